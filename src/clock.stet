@@ -1,0 +1,43 @@
+// Times of day, in seconds after midnight on the day of the gala.
+
+pub const minute = 60
+pub const hour = 3600
+
+pub type TimeOfDay = Int where 0 <= it < 24 * hour
+
+// Reads a time such as 9:05 or 09:05:30.
+pub fn parse(text: Str) -> TimeOfDay? {
+  (hours, rest) = text.cut(':')
+  (minutes, seconds) = (try rest).cut(':')
+  if not 1 <= hours.size <= 2 { return none }
+  whole_hours = try TimeOfDay.of(try hours.parse_digits(10))
+  TimeOfDay.of(
+    whole_hours * hour + (try sixtieths(minutes)) * minute + (try sixtieths(seconds else "00"))
+  )
+}
+
+fn sixtieths(text: Str) -> Int? {
+  number = try text.parse_digits(10)
+  if text.size == 2 and number < 60 { Int(number) } else { none }
+}
+
+// A train that's delayed past midnight arrives at 24:10, so that times stay in order.
+pub fn to_the_minute(time: Int) -> Text {
+  "{(time / hour).zero_pad(2)}:{(time % hour / minute).zero_pad(2)}"
+}
+
+pub fn to_the_second(time: Int) -> Text { "{to_the_minute(time)}:{(time % minute).zero_pad(2)}" }
+
+// Shows the seconds only if there are any.
+pub fn brief(time: Int) -> Text {
+  if time % minute == 0 { to_the_minute(time) } else { to_the_second(time) }
+}
+
+expect parse("9:05") == 32_700 and parse("23:59:59") == 86_399
+expect brief(32_700) == "09:05" and brief(87_001) == "24:10:01"
+
+test "a malformed time is refused" {
+  expect parse(each("", "9", "9:5", "24:00", "09:60", "09:00:60", "-1:00", "09:00:00:00")) is none
+}
+
+test "a time reads back" (time: TimeOfDay) { expect parse(brief(time)) == time }

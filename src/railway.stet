@@ -1,0 +1,59 @@
+// What the volunteers tell us: the line, the trains and the runs that they wish for.
+import ./clock { TimeOfDay }
+
+// These ranges are far beyond any real railway. They're here to keep the arithmetic exact.
+pub type Position = Int where 0 <= it <= 10_000_000  // metres from the line's zero post
+pub type Length = Int where 1 <= it <= 10_000        // metres
+pub type Height = Int where -10_000 <= it <= 10_000  // metres above the sea
+pub type Speed = Int where 1 <= it <= 1000           // km/h
+pub type Priority = Int where 1 <= it <= 1_000_000
+pub type TrackCount = Int where 1 <= it <= 100
+pub type Allowance = Int where 0 <= it <= 86_400  // seconds
+pub type Margin = Int where 1 <= it <= 86_400     // seconds
+
+pub type PlaceKind = station | passing_loop
+
+// A station or a loop. Its tracks lie side by side, and each is `length` long.
+pub data Place {
+  name: Text,
+  kind: PlaceKind,
+  middle: Position,
+  length: Length,
+  tracks: TrackCount,
+  height: Height?,
+}
+
+// A booked stop, and the time that the train is wished to leave it.
+pub data Call { place: Size, wished: TimeOfDay? }
+
+// A journey in one direction. The first call is its origin, and the last is its destination.
+pub data Run { calls: List<Call> } where calls.size >= 2
+
+pub data Train {
+  name: Text,
+  length: Length,
+  speed: Speed,
+  priority: Priority,
+  starting: Allowance,  // the time lost in getting up to speed
+  braking: Allowance,   // the time lost in coming to a stop
+  runs: List<Run>,
+}
+
+pub data Timings {
+  dwell: Allowance = 60,        // the shortest booked stop
+  turnaround: Allowance = 300,  // the shortest stop between two runs
+  margin: Margin = 30,          // how long track stays reserved after a train has cleared it
+}
+
+// The places are in order along the line. Section n is the single track from place n to place
+// n + 1.
+pub data Railway { title: Text, timings: Timings, places: List<Place>, trains: List<Train> }
+
+pub fn Place.fits(self, train: Train) -> Bool { train.length <= @length }
+
+pub fn Run.origin(self) -> Size { @calls[0].place }
+
+pub fn Run.destination(self) -> Size { @calls[@calls.size - 1].place }
+
+// "Up" is away from the first place in the file.
+pub fn Run.is_up(self) -> Bool { @destination() > @origin() }

@@ -1,0 +1,207 @@
+// Reads a gala file. README.md describes the format.
+import unicode
+import ./clock
+import ./railway {
+  Allowance, Call, Height, Length, Margin, Place, PlaceKind, Position, Priority, Railway, Run,
+  Speed, Timings, TrackCount, Train,
+}
+
+// The line is none if the mistake is in the file as a whole.
+pub data Mistake { line: Int?, message: Text }
+
+type BadLine { message: Text }
+
+fn bad(message: Str) -> BadLine { BadLine { message } }
+
+pub fn read_railway(text: Str) -> Railway {
+  var railway = Railway { title: "Gala day", timings: Timings {}, places: [], trains: [] }
+  for index, line in text.trim_prefix("\u{feff}").lines() {
+    content = line.trim()
+    if content.is_empty() or content.starts_with("#") { continue }
+    read_line(edit railway, content) catch e {
+      fail Mistake { line: index + 1, message: e.message }
+    }
+  }
+
+  if railway.places.size < 2 {
+    fail Mistake { line: none, message: "the line needs at least two stations" }
+  }
+
+  if railway.trains.all(train => train.runs.is_empty()) {
+    fail Mistake { line: none, message: "no train has a run" }
+  }
+
+  railway
+}
+
+fn read_line(edit railway: Railway, line: Str) {
+  (heading, some(rest)) = line.cut(':') else fail bad("expected a colon, as in `title: Gala day`")
+  if heading.chars.any(c => c.is_unsafe_to_print()) { fail bad("a name has a control character") }
+  words = heading.words().list()
+  name = words.last_items(max(words.size - 1, 0)).join(" ")
+  match words {
+    ["title"] => railway.title = rest.trim()
+    ["timings"] => railway.timings = read_timings(rest, railway.timings)
+    ["run"] => add_run(edit railway, rest)
+    ["station", _, ..] => add_place(edit railway.places, read_place(:station, name, rest))
+    ["loop", _, ..] => add_place(edit railway.places, read_place(:passing_loop, name, rest))
+    ["train", _, ..] => add_train(edit railway.trains, read_train(name, rest))
+    else => fail bad("expected title, timings, station NAME, loop NAME, train NAME or run")
+  }
+}
+
+// The part of a line such as `length 90, speed 20`.
+type Fields { values: Map<Text, Text> }
+
+fn Fields.new(text: Str, known: [Str]) -> Fields {
+  var values = Map<Text, Text>()
+  for field in text.split(',') {
+    [key, value] =
+      field.words().list() else fail bad("expected a word and a number, but found `{field.trim()}`")
+
+    if not known.has(key) { fail bad("`{key}` isn't one of {known.join(", ")}") }
+    if values.has(key) { fail bad("{key} is given twice") }
+    values[key] = value
+  }
+
+  Fields { values }
+}
+
+fn Fields.number(self, key: Str, low: Int, high: Int) -> Int? {
+  claim if succeeds and result is some(number) { low <= number <= high }
+
+  text = try @values.get(key)
+  if text.to_int() is some(number) and low <= number <= high { return number }
+  fail bad("{key} must be a whole number from {low} to {high}")
+}
+
+fn Fields.allowance(self, key: Str) -> Allowance? { try @number(key, 0, 86_400) }
+
+fn Fields.length(self) -> Length {
+  @number("length", 1, 10_000) else fail bad("length is missing")
+}
+
+fn Fields.position(self) -> Position {
+  text = @values.get("km") else fail bad("km is missing")
+  if Kilometres.read(text) is some(km) and Position.of(km.units) is some(metres) { return metres }
+  fail bad("km must be from 0 to 10000, with at most three decimals")
+}
+
+type Kilometres = Decimal(3)
+
+fn read_timings(text: Str, before: Timings) -> Timings {
+  fields = Fields(text, ["dwell", "turnaround", "margin"])
+  Timings {
+    dwell: fields.allowance("dwell") else before.dwell,
+    turnaround: fields.allowance("turnaround") else before.turnaround,
+    margin: fields.number("margin", 1, 86_400) else before.margin,
+  }
+}
+
+fn read_place(kind: PlaceKind, name: Str, text: Str) -> Place {
+  if name.contains(",") { fail bad("a place's name can't have a comma") }
+  fields = Fields(text, ["km", "length", "tracks", "height"])
+  Place {
+    name,
+    kind,
+    middle: fields.position(),
+    length: fields.length(),
+    tracks: fields.number("tracks", 1, 100) else 2,
+    height: fields.number("height", -10_000, 10_000),
+  }
+}
+
+fn is_same_name(a: Str, b: Str) -> Bool { unicode.name_key(a) == unicode.name_key(b) }
+
+fn add_place(edit places: List<Place>, take place: Place) {
+  if places.any(other => is_same_name(other.name, place.name)) {
+    fail bad("there's already a place called {place.name}")
+  }
+
+  if places.last() is some(previous) {
+    if place.middle <= previous.middle { fail bad("{place.name} must be beyond {previous.name}") }
+    if 2 * (place.middle - previous.middle) <= place.length + previous.length {
+      fail bad("{place.name} leaves no single track between it and {previous.name}")
+    }
+
+    if (place.height is none) != (previous.height is none) {
+      fail bad("give a height for every place, or for none")
+    }
+  }
+
+  places.push(place)
+}
+
+fn read_train(name: Str, text: Str) -> Train {
+  fields = Fields(text, ["length", "speed", "priority", "starting", "braking"])
+  Train {
+    name,
+    length: fields.length(),
+    speed: fields.number("speed", 1, 1000) else 20,
+    priority: fields.number("priority", 1, 1_000_000) else 1,
+    starting: fields.allowance("starting") else 30,
+    braking: fields.allowance("braking") else 20,
+    runs: [],
+  }
+}
+
+fn add_train(edit trains: List<Train>, take train: Train) {
+  if trains.any(other => is_same_name(other.name, train.name)) {
+    fail bad("there's already a train called {train.name}")
+  }
+
+  trains.push(train)
+}
+
+// Reads a call such as `Glenfoot 09:30` or `Summit`.
+fn read_call(places: [Place], text: Str) -> Call {
+  var words = text.words().list()
+  var wished: clock.TimeOfDay? = none
+  if words.last() is some(last) and last.contains(":") {
+    wished = clock.parse(last) else fail bad("`{last}` isn't a time from 00:00 to 23:59:59")
+    _ = words.pop()
+  }
+
+  name = words.join(" ")
+  place = places.find_where(place => is_same_name(place.name, name))
+    else fail bad("no station or loop above is called `{name}`")
+
+  Call { place, wished }
+}
+
+fn read_run(places: [Place], text: Str) -> Run {
+  calls = text.split(',').map(call => read_call(places, call))
+  if calls.size < 2 {
+    fail bad("a run needs two places, as in `run: Foot 09:30, Summit`")
+  }
+
+  if calls[0].wished is none { fail bad("the first place needs a departure time") }
+  if calls[calls.size - 1].wished is not none {
+    fail bad("times are departures, so the last place can't have one")
+  }
+
+  run = Run { calls }
+  for i in 1..run.calls.size {
+    step = run.calls[i].place - run.calls[i - 1].place
+    if step == 0 or (step > 0) != run.is_up() { fail bad("a run must keep going one way") }
+  }
+
+  run
+}
+
+fn add_run(edit railway: Railway, text: Str) {
+  run = read_run(railway.places, text)
+  edit train = railway.trains.last() else fail bad("a run must come after its train")
+  var times = run.calls.filter_map(call => call.wished)
+  if train.runs.last() is some(previous) {
+    if previous.destination() != run.origin() {
+      left_at = railway.places[previous.destination()].name
+      fail bad("{train.name} is at {left_at}, so its next run must start there")
+    }
+
+    times = previous.calls.filter_map(call => call.wished) + times
+  }
+
+  if not times.is_sorted() { fail bad("a train's departures must be in order of time") }
+  train.runs.push(run)
+}

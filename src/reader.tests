@@ -1,0 +1,97 @@
+const two_stations = "station Foot: km 0, length 100\nstation Top: km 2, length 100\n"
+
+test "a file is read, with defaults for what it leaves out" {
+  railway = read_railway("""
+    # A comment.
+    title: Autumn gala: day 1
+    timings: margin 10
+    station Foot: km 0, length 120, tracks 3, height -5
+    loop Birch  Wood: km 1.25, length 70, height 80
+    station Top: km 3, length 100, height 300
+
+    train No. 2: length 60, priority 4
+      run: foot 9:00, birch wood 09:10:30, Top
+    """)
+  expect railway.title == "Autumn gala: day 1"
+  expect railway.timings == Timings { dwell: 60, turnaround: 300, margin: 10 }
+  expect railway.places[1] == Place {
+    name: "Birch Wood",
+    kind: :passing_loop,
+    middle: 1250,
+    length: 70,
+    tracks: 2,
+    height: 80,
+  }
+
+  calls: List<Call> = [
+    Call { place: 0, wished: 32_400 },
+    Call { place: 1, wished: 33_030 },
+    Call { place: 2, wished: none },
+  ]
+  expect railway.trains == [
+    Train {
+      name: "No. 2",
+      length: 60,
+      speed: 20,
+      priority: 4,
+      starting: 30,
+      braking: 20,
+      runs: [Run { calls }],
+    },
+  ]
+}
+
+// Returns the complaint about some lines that follow two good stations.
+fn complaint(lines: Str) -> Text {
+  _ = read_railway(two_stations + lines) catch e { return "{e.line else 0}: {e.message}" }
+  "accepted"
+}
+
+test "a mistake in a place or a train is named, with its line" {
+  expect complaint("") == "0: no train has a run"
+  expect complaint("hello") == "3: expected a colon, as in `title: Gala day`"
+  expect complaint("loop: km 3")
+    == "3: expected title, timings, station NAME, loop NAME, train NAME or run"
+  expect complaint("loop A: km 3") == "3: length is missing"
+  expect complaint("loop A: km 3, km 4") == "3: km is given twice"
+  expect complaint("loop A: km 3 length 50")
+    == "3: expected a word and a number, but found `km 3 length 50`"
+  expect complaint("loop A: miles 3") == "3: `miles` isn't one of km, length, tracks, height"
+  expect complaint("loop A: km 3.0001")
+    == "3: km must be from 0 to 10000, with at most three decimals"
+  expect complaint("loop A: km 1, length 50") == "3: A must be beyond Top"
+  expect complaint("loop A: km 2.1, length 100") == "3: A leaves no single track between it and Top"
+  expect complaint("loop A: km 3, length 50, height 9")
+    == "3: give a height for every place, or for none"
+  expect complaint("loop A, B: km 3, length 50") == "3: a place's name can't have a comma"
+  expect complaint("loop TOP: km 3, length 50") == "3: there's already a place called TOP"
+  expect complaint("train A: length 0") == "3: length must be a whole number from 1 to 10000"
+  expect complaint("train A\u{1b}: length 9") == "3: a name has a control character"
+  expect complaint("train A: length 9\ntrain a: length 9") == "4: there's already a train called a"
+  expect complaint("run: Foot 9:00, Top") == "3: a run must come after its train"
+  expect read_railway("") fails Mistake {
+    line: none,
+    message: "the line needs at least two stations",
+  }
+}
+
+fn run_complaint(runs: Str) -> Text { complaint("train A: length 50\nrun: {runs}") }
+
+test "a mistake in a run is named" {
+  expect run_complaint("Foot 9:00") == "4: a run needs two places, as in `run: Foot 09:30, Summit`"
+  expect run_complaint("Foot, Top") == "4: the first place needs a departure time"
+  expect run_complaint("Foot 9:00, Top 9:30")
+    == "4: times are departures, so the last place can't have one"
+  expect run_complaint("Foot 25:00, Top") == "4: `25:00` isn't a time from 00:00 to 23:59:59"
+  expect run_complaint("Foot 9:00, Peak") == "4: no station or loop above is called `Peak`"
+  expect run_complaint("Foot 9:00, Top, Foot") == "4: a run must keep going one way"
+  expect run_complaint("Foot 9:00, Top\nrun: Foot 10:00, Top")
+    == "5: A is at Top, so its next run must start there"
+  expect run_complaint("Foot 9:00, Top\nrun: Top 8:00, Foot")
+    == "5: a train's departures must be in order of time"
+}
+
+test "Windows line ends and a byte-order mark are accepted" {
+  text = "\u{feff}{two_stations}train A: length 50\nrun: Foot 9:00, Top\n"
+  expect read_railway(text.replace("\n", "\r\n")).places.size == 2
+}
