@@ -1,0 +1,66 @@
+// How long a train takes to cover a stretch of line, with its starting and braking time.
+
+// `cruising` is the seconds that the stretch takes at full speed. `starting` and `braking` are the
+// seconds lost at each end, and are 0 where the train runs through.
+pub data Motion { metres: Int, cruising: Int, starting: Int, braking: Int }
+
+pub fn cruising_seconds(metres: Int, km_per_hour: Int) -> Int {
+  (metres * 3600).ceil_div(km_per_hour * 1000)
+}
+
+pub fn Motion.seconds(self) -> Int { @starting + @cruising + @braking }
+
+// The last whole second at which the driver can still choose between stopping and running through.
+pub fn Motion.seconds_to_braking(self) -> Int {
+  @starting + @cruising - min(@braking, @cruising.ceil_div(2))
+}
+
+// A train that speeds up or slows down steadily, and loses n seconds by it, covers as much ground
+// as it would in n seconds at full speed. On a short stretch, each of the two gets half.
+fn Motion.ramp_metres(self, lost: Int) -> F64 {
+  F64(@metres) * min(F64(lost) / F64(@cruising), 0.5)
+}
+
+pub fn Motion.starting_metres(self) -> F64 { @ramp_metres(@starting) }
+
+pub fn Motion.braking_metres(self) -> F64 { @ramp_metres(@braking) }
+
+// The share of a ramp's lost time that falls within `metres` of its standing end.
+fn share_lost(metres: F64, ramp: F64) -> F64 {
+  if metres >= ramp { 1.0 } else { 2.0 * (metres / ramp).sqrt() - metres / ramp }
+}
+
+// How long the train takes to cover the first `metres` of the stretch.
+pub fn Motion.seconds_to(self, metres: F64) -> F64 {
+  require 0.0 <= metres <= F64(@metres)
+
+  F64(@cruising) * metres / F64(@metres)
+    + F64(@starting) * share_lost(metres, @starting_metres())
+    + F64(@braking) * (1.0 - share_lost(F64(@metres) - metres, @braking_metres()))
+}
+
+test "a kilometre at 36 km/h takes 100 seconds, plus starting and braking" {
+  motion = Motion { metres: 1000, cruising: cruising_seconds(1000, 36), starting: 30, braking: 20 }
+  expect motion.seconds() == 150 and motion.seconds_to_braking() == 110
+
+  // It reaches 10 m/s after 60 s and 300 m, and has gone a quarter as far in half that time.
+  expect [0.0, 75.0, 300.0, 800.0, 1000.0].map(at => motion.seconds_to(at))
+    == [0.0, 30.0, 60.0, 110.0, 150.0]
+}
+
+test "a part of a second counts as a whole one" { expect cruising_seconds(1001, 36) == 101 }
+
+test "time goes forward, and braking changes nothing before the braking point" (
+  cruising: u8,
+  starting: u8,
+  braking: u8,
+) {
+  stopping = Motion { metres: 100, cruising: Int(cruising) + 1, starting, braking }
+  passing = Motion { ..stopping, braking: 0 }
+  expect stopping.seconds_to(0.0) == 0.0 and stopping.seconds_to(100.0) == F64(stopping.seconds())
+  for metre in 1..=100 {
+    time = stopping.seconds_to(F64(metre))
+    expect time > stopping.seconds_to(F64(metre - 1))
+    if time < F64(stopping.seconds_to_braking()) { expect time == passing.seconds_to(F64(metre)) }
+  }
+}
