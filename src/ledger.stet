@@ -1,0 +1,41 @@
+// The day's record of who held one piece of track.
+
+// A hold covers the seconds from `from` up to, but not including, `until`.
+pub data Hold { train: Size, from: Int, until: Int }
+
+pub type Ledger { pub readonly holds: List<Hold> = [], pub readonly free_at: Int = 0 }
+  claim every hold in @holds { hold.until <= @free_at }
+
+  // Each hold ends before any later one begins, so no two share a second.
+  claim every later in 0..@holds.size {
+    every earlier in 0..later { @holds[earlier].until <= @holds[later].from }
+  }
+
+pub fn Ledger.new() -> Ledger { Ledger {} }
+
+pub fn Ledger.add(edit self, hold: Hold) {
+  proved require @free_at <= hold.from
+  claim @holds == old @holds + [hold]
+
+  @holds.push(hold)
+  @free_at = max(@free_at, hold.until)
+}
+
+// The holds that were given up after `after`, and no later than `by`.
+pub fn Ledger.ending_between(self, after: Int, by: Int) -> [Hold] {
+  require after <= by
+
+  first = @holds.partition_point(hold => hold.until <= after)
+  @holds[first..@holds.partition_point(hold => hold.until <= by)]
+}
+
+test "holds are found by when they end" {
+  var ledger = Ledger()
+  for train in 0..3 {
+    ledger.add(Hold { train, from: ledger.free_at, until: 10 * (train + 1) })
+  }
+
+  expect ledger.free_at == 30
+  expect ledger.ending_between(10, 30).map(hold => hold.train) == [1, 2]
+  expect ledger.ending_between(9, 19).map(hold => hold.train) == [0]
+}
