@@ -1,0 +1,56 @@
+// Makes small, crowded galas for other tests, with many ties, short loops and one-track halts.
+import random
+import ./clock
+import ./railway { Railway }
+import ./reader
+
+fn pick(edit rng: random.Rng, choices: [Int]) -> Int { choices[rng.below(choices.size)] }
+
+fn places_text(edit rng: random.Rng, count: Int) -> Text {
+  var text = "", metres = 0
+  for place in 0..count {
+    length = pick(edit rng, [40, 61, 100, 100, 100, 100])
+    tracks = pick(edit rng, [1, 2, 2, 2, 3])
+    km = "{metres / 1000}.{(metres % 1000).zero_pad(3)}"
+    text.add("station P{place}: km {km}, length {length}, tracks {tracks}\n")
+    metres += pick(edit rng, [101, 300, 700, 1500])
+  }
+
+  text
+}
+
+fn runs_text(edit rng: random.Rng, place_count: Int, first_time: Int) -> Text {
+  var text = "", at = rng.below(place_count), time = first_time
+  for _ in 0..rng.between(1, 4) {
+    to = (at + rng.between(1, place_count - 1)) % place_count
+    time += pick(edit rng, [0, 0, 1, 200, 900])
+    text.add("run: P{at} {clock.brief(time)}")
+    for step in 1..(to - at).abs() {
+      if not rng.chance(0.2) { continue }
+      time += pick(edit rng, [0, 400])
+      wished = if rng.chance(0.5) { clock.brief(time) } else { "" }
+      text.add(", P{at + step * (to - at).sign()} {wished}")
+    }
+
+    text.add(", P{to}\n")
+    at = to
+  }
+
+  text
+}
+
+pub fn gala(seed: u64) -> Railway {
+  var rng = random.new(seed)
+  place_count = rng.between(2, 7)
+  var text = "timings: margin {pick(edit rng, [1, 30])}, dwell {pick(edit rng, [0, 60])}, "
+  text.add("turnaround {pick(edit rng, [0, 300])}\n{places_text(edit rng, place_count)}")
+  first_time = pick(edit rng, [0, 36_000, 72_000])
+  for train in 0..rng.between(1, 9) {
+    text.add("train T{train}: length {pick(edit rng, [5, 40, 40, 41, 61, 100])}, ")
+    text.add("speed {pick(edit rng, [7, 20, 60])}, priority {pick(edit rng, [1, 1, 3, 1000])}, ")
+    text.add("starting {pick(edit rng, [0, 30, 200])}, braking {pick(edit rng, [0, 20, 200])}\n")
+    text.add(runs_text(edit rng, place_count, first_time))
+  }
+
+  reader.read_railway(text) catch e { panic("a generated gala is valid: {e.message}") }
+}

@@ -1,0 +1,46 @@
+// When a train can begin a leg, given how it finished the one before. This is what carries a delay
+// forward, along a run and on to the train's next one.
+import ./railway { Railway, Timings }
+import ./route { Beginning, Leg }
+import ./signal_box { Start }
+
+// The end of a leg. If the next leg is clear by `brakes_at`, the train can run through at
+// `passes_at`. If not, it comes to a stand at `stops_at`.
+pub data Arrival { brakes_at: Int, passes_at: Int, stops_at: Int }
+
+// A turnaround lasts at least the margin, as the track behind a train is still held until then.
+pub fn shortest_stand(timings: Timings, beginning: Beginning) -> Int {
+  match beginning {
+    :from_shed | :through => 0
+    :call => timings.dwell
+    :turnaround => max(timings.turnaround, timings.margin)
+  }
+}
+
+// The earliest start, given that the leg is clear from `clear_at`. A first leg has no `previous`.
+pub fn start_of(timings: Timings, leg: Leg, previous: Arrival?, clear_at: Int) -> Start {
+  var time = max(clear_at, leg.wished else 0)
+  if previous is some(arrival) {
+    if leg.beginning is :through and time <= arrival.brakes_at {
+      return Start { reserved: arrival.brakes_at, time: arrival.passes_at, is_from_rest: false }
+    }
+
+    time = max(time, arrival.stops_at + shortest_stand(timings, leg.beginning))
+  }
+
+  Start { reserved: time, time, is_from_rest: true }
+}
+
+// The start if no other train were in the way.
+pub fn unhindered_start(timings: Timings, leg: Leg, previous: Arrival?) -> Start {
+  start_of(timings, leg, previous, clear_at: 0)
+}
+
+pub fn arrival_of(railway: Railway, leg: Leg, start: Start) -> Arrival {
+  motion = leg.motion(railway, starts: start.is_from_rest, stops: true)
+  Arrival {
+    brakes_at: start.time + motion.seconds_to_braking(),
+    passes_at: start.time + motion.seconds() - motion.braking,
+    stops_at: start.time + motion.seconds(),
+  }
+}
