@@ -3,6 +3,7 @@
 // This only chooses an order. Each train then starts as soon as the trains before it have cleared
 // its way, so a train never waits unless another is using track that it needs.
 import ./gridlock { Traffic }
+import ./priority
 import ./railway { Railway }
 import ./route { Leg }
 import ./signal_box { SignalBox, Start }
@@ -20,8 +21,11 @@ pub data Move {
 // `moves` has a list for each train, in the order that it makes them.
 pub data Plan { moves: List<List<Move>>, box: SignalBox }
 
-// A train's next leg, and the soonest that it could start.
-data Offer { leg: Leg, start: Start }
+// A train's next leg, the soonest that it could start, and when it would have liked to reserve it.
+data Offer { leg: Leg, start: Start, wanted: Int }
+
+// An offer that can't jam the line, with the traffic that it would leave.
+data Choice { offer: Offer, turn: Int, traffic: Traffic }
 
 type Dispatcher {
   routes: List<List<Leg>>,
@@ -41,9 +45,9 @@ pub fn plan_day(railway: Railway) -> Plan {
   }
 
   for _ in 0..leg_count {
-    (offer, traffic) = dispatcher.choose(railway)
-    dispatcher.traffic = traffic
-    dispatcher.send(railway, offer)
+    choice = dispatcher.choose(railway)
+    dispatcher.traffic = choice.traffic
+    dispatcher.send(railway, choice.offer)
   }
 
   dispatcher.plan
@@ -53,27 +57,58 @@ fn Dispatcher.offer(self, railway: Railway, train: Size) -> Offer? {
   moves = @plan.moves[train]
   leg = try @routes[train].get(moves.size)
   clear_at = try @plan.box.clear_at(leg)
-  Offer { leg, start: timing.start_of(railway.timings, leg, moves.last()?.arrival, clear_at) }
+  previous = moves.last()?.arrival
+  Offer {
+    leg,
+    start: timing.start_of(railway.timings, leg, previous, clear_at),
+    wanted: timing.unhindered_start(railway.timings, leg, previous).reserved,
+  }
 }
 
-// Chooses the earliest offer that can't jam the line.
-fn Dispatcher.choose(edit self, railway: Railway) -> (Offer, Traffic) {
+// A train that gives way takes its turn just after its rival is due. If the rival is held up in the
+// meantime, the train goes after all, so giving way can never stall the line.
+fn Dispatcher.turn_of(self, railway: Railway, offer: Offer, offers: [Offer]) -> Int {
+  var turn = offer.start.reserved
+  for rival in offers {
+    train = rival.leg.train
+    if train == offer.leg.train { continue }
+    legs = @routes[train][@plan.moves[train].size..]
+    due = priority.gives_way_until(railway, offer.leg, offer.start, legs, rival.start) else continue
+    turn = max(turn, due + 1)
+  }
+
+  turn
+}
+
+// Chooses the offer with the earliest turn that can't jam the line. A tie goes to the higher
+// priority, then to the train that has waited longer, and then to the one that's listed first.
+fn Dispatcher.choose(edit self, railway: Railway) -> Choice {
   var offers = List<Offer>()
   for train in 0..railway.trains.size {
     if @offer(railway, train) is some(offer) { offers.push(offer) }
   }
 
-  offers.sort_by(offer => offer.start.reserved)
+  offers.sort_by(
+    offer => (offer.start.reserved, -railway.trains[offer.leg.train].priority, offer.wanted)
+  )
+  var best: Choice? = none
   for offer in offers {
-    if @traffic.after_leg(@routes, offer.leg.train) is some(traffic) { return (offer, traffic) }
-    @is_held_for_jam[offer.leg.train] = true
+    turn_to_beat = best?.turn else Int.max_value()
+    if offer.start.reserved >= turn_to_beat { break }
+    turn = @turn_of(railway, offer, offers)
+    if turn >= turn_to_beat { continue }
+    if @traffic.after_leg(@routes, offer.leg.train) is some(traffic) {
+      best = Choice { offer, turn, traffic }
+    } else {
+      @is_held_for_jam[offer.leg.train] = true
+    }
   }
 
-  panic("the traffic always has a way out")
+  best else panic("the traffic always has a way out")
 }
 
 fn Dispatcher.send(edit self, railway: Railway, offer: Offer) {
-  Offer { leg, start } = offer
+  Offer { leg, start, .. } = offer
   tracks = @plan.box.reserve(railway, leg, start)
   arrival = timing.arrival_of(railway, leg, start)
   was_held_for_jam = replace(edit @is_held_for_jam[leg.train], false)

@@ -71,3 +71,46 @@ test "a delay is carried forward to the next run" {
 test "a train that fits neither end stays in the shed" {
   expect times("train A: length 101\nrun: Foot 10:00, Top") == [""]
 }
+
+fn goods_and_express(priority: Int) -> List<Text> {
+  times("""
+    train Goods: length 50, speed 36
+    run: Foot 10:00, Top
+    train Express: length 50, speed 36, priority {priority}
+    run: Top 10:02:30, Foot
+    """)
+}
+
+test "a train gives way when its wait costs less than the other's" {
+  // The goods could hold the upper section from 10:01:50 to 10:04:20, and the express from 10:02:30
+  // to 10:05:10. So one would wait 200 seconds, or the other 110.
+  expect goods_and_express(priority: 1)[1] == "leaves 10:04:06, passes 10:06:16, arrives 10:08:16"
+  expect goods_and_express(priority: 2) == [
+    "leaves 10:00, leaves 10:05:04, arrives 10:07:34",
+    "leaves 10:02:30, passes 10:04:40, arrives 10:06:40",
+  ]
+}
+
+test "a slow train waits in a loop to be overtaken" {
+  expect times("""
+    train Slow: length 50, speed 12
+    run: Foot 10:00, Loop, Top
+    train Quick: length 50, speed 36, priority 3
+    run: Foot 10:06, Top
+    """)
+    == [
+      "leaves 10:00, leaves 10:10:06, arrives 10:15:56",
+      "leaves 10:06, passes 10:08:10, arrives 10:10:10",
+    ]
+}
+
+test "of two trains that want to leave together, the higher priority goes, or else the first listed" {
+  priority = each(1, 2)
+  both = times("""
+    train A: length 50, speed 36
+    run: Foot 10:00, Top
+    train B: length 50, speed 36, priority {priority}
+    run: Foot 10:00, Top
+    """)
+  expect both.find_where(text => text.starts_with("leaves 10:00,")) == priority - 1
+}
