@@ -6,8 +6,11 @@ import ./gridlock { Traffic }
 import ./priority
 import ./railway { Railway }
 import ./route { Leg }
-import ./signal_box { SignalBox, Start }
+import ./signal_box { Obstacle, SignalBox, Start }
 import ./timing { Arrival }
+
+// Why a train was passed over for its next leg, when it could have had the track.
+pub data Deferrals { gave_way_to: List<Size> = [], could_jam: Bool = false }
 
 // A leg as it's run.
 pub data Move {
@@ -15,7 +18,8 @@ pub data Move {
   start: Start,
   arrival: Arrival,
   tracks: List<Size>,  // the track used at each place, from leg.from to leg.to
-  was_held_for_jam: Bool,
+  obstacles: List<Obstacle>,
+  deferrals: Deferrals,
 }
 
 // `moves` has a list for each train, in the order that it makes them.
@@ -31,7 +35,7 @@ type Dispatcher {
   routes: List<List<Leg>>,
   plan: Plan,
   traffic: Traffic,
-  is_held_for_jam: List<Bool>,  // by train
+  deferrals: List<Deferrals>,  // by train
 }
 
 pub fn plan_day(railway: Railway) -> Plan {
@@ -41,7 +45,7 @@ pub fn plan_day(railway: Railway) -> Plan {
     routes,
     plan: Plan { moves: railway.trains.map(_ => List<Move>()), box: SignalBox(railway) },
     traffic: Traffic(railway),
-    is_held_for_jam: List.filled(railway.trains.size, false),
+    deferrals: List.filled(railway.trains.size, Deferrals {}),
   }
 
   for _ in 0..leg_count {
@@ -67,7 +71,7 @@ fn Dispatcher.offer(self, railway: Railway, train: Size) -> Offer? {
 
 // A train that gives way takes its turn just after its rival is due. If the rival is held up in the
 // meantime, the train goes after all, so giving way can never stall the line.
-fn Dispatcher.turn_of(self, railway: Railway, offer: Offer, offers: [Offer]) -> Int {
+fn Dispatcher.turn_of(edit self, railway: Railway, offer: Offer, offers: [Offer]) -> Int {
   var turn = offer.start.reserved
   for rival in offers {
     train = rival.leg.train
@@ -75,6 +79,7 @@ fn Dispatcher.turn_of(self, railway: Railway, offer: Offer, offers: [Offer]) -> 
     legs = @routes[train][@plan.moves[train].size..]
     due = priority.gives_way_until(railway, offer.leg, offer.start, legs, rival.start) else continue
     turn = max(turn, due + 1)
+    @deferrals[offer.leg.train].gave_way_to.push_unique(train)
   }
 
   turn
@@ -100,7 +105,7 @@ fn Dispatcher.choose(edit self, railway: Railway) -> Choice {
     if @traffic.after_leg(@routes, offer.leg.train) is some(traffic) {
       best = Choice { offer, turn, traffic }
     } else {
-      @is_held_for_jam[offer.leg.train] = true
+      @deferrals[offer.leg.train].could_jam = true
     }
   }
 
@@ -108,11 +113,12 @@ fn Dispatcher.choose(edit self, railway: Railway) -> Choice {
 }
 
 fn Dispatcher.send(edit self, railway: Railway, offer: Offer) {
-  Offer { leg, start, .. } = offer
+  Offer { leg, start, wanted } = offer
+  obstacles = @plan.box.obstacles(leg, wanted)
   tracks = @plan.box.reserve(railway, leg, start)
   arrival = timing.arrival_of(railway, leg, start)
-  was_held_for_jam = replace(edit @is_held_for_jam[leg.train], false)
-  @plan.moves[leg.train].push(Move { leg, start, arrival, tracks, was_held_for_jam })
+  deferrals = replace(edit @deferrals[leg.train], Deferrals {})
+  @plan.moves[leg.train].push(Move { leg, start, arrival, tracks, obstacles, deferrals })
   if @plan.moves[leg.train].size == @routes[leg.train].size {
     put_away = arrival.stops_at + railway.timings.dwell + railway.timings.margin
     @plan.box.leave_track(leg.to, leg.train, put_away)

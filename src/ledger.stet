@@ -21,12 +21,8 @@ pub fn Ledger.add(edit self, hold: Hold) {
   @free_at = max(@free_at, hold.until)
 }
 
-// The holds that were given up after `after`, and no later than `by`.
-pub fn Ledger.ending_between(self, after: Int, by: Int) -> [Hold] {
-  require after <= by
-
-  first = @holds.partition_point(hold => hold.until <= after)
-  @holds[first..@holds.partition_point(hold => hold.until <= by)]
+pub fn Ledger.ending_after(self, time: Int) -> [Hold] {
+  @holds[@holds.partition_point(hold => hold.until <= time)..]
 }
 
 test "holds are found by when they end" {
@@ -36,6 +32,6 @@ test "holds are found by when they end" {
   }
 
   expect ledger.free_at == 30
-  expect ledger.ending_between(10, 30).map(hold => hold.train) == [1, 2]
-  expect ledger.ending_between(9, 19).map(hold => hold.train) == [0]
+  expect ledger.ending_after(10).map(hold => hold.train) == [1, 2]
+  expect ledger.ending_after(9).map(hold => hold.train) == [0, 1, 2]
 }

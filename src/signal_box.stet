@@ -43,6 +43,31 @@ pub fn SignalBox.clear_at(self, leg: Leg) -> Int? {
   time
 }
 
+pub type Piece = section(Size) | track_at(Size)
+
+// Another train's hold on something that a leg needs.
+pub data Obstacle { piece: Piece, hold: Hold }
+
+// The holds that keep a leg from being reserved at `wanted`, in the order that they end.
+pub fn SignalBox.obstacles(self, leg: Leg, wanted: Int) -> List<Obstacle> {
+  var found = List<Obstacle>()
+  for section in leg.first_section()..leg.end_section() {
+    for hold in @sections[section].ending_after(wanted) {
+      found.push(Obstacle { piece: :section(section), hold })
+    }
+  }
+
+  for place in leg.first_section()..=leg.end_section() {
+    if place == leg.from and leg.beginning is not :from_shed { continue }
+    first_free = @places[place].min_by(track => track.free_at() else Int.max_value())
+    if first_free?.ledger.holds.last() is some(hold) and hold.until > wanted {
+      found.push(Obstacle { piece: :track_at(place), hold })
+    }
+  }
+
+  found.sorted_by(obstacle => obstacle.hold.until)
+}
+
 // Up trains take the first track that's free and down trains the last, so they keep to their sides.
 fn SignalBox.take_track(edit self, place: Size, leg: Leg, since: Int) -> Size {
   edit tracks = @places[place]

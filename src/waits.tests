@@ -1,0 +1,105 @@
+import ./dispatch
+import ./random_galas
+import ./reader
+import ./timing
+
+// The explanations of every wait that the last train has.
+fn explained(trains: Str) -> List<Text> {
+  railway = reader.read_railway("""
+    station Foot: km 0, length 100
+    loop Loop: km 1, length 60
+    station Top: km 2, length 100, tracks 1
+    {trains}
+    """)
+  plan = dispatch.plan_day(railway)
+  waits = plan.moves[plan.moves.size - 1].flat_map(move => before(railway, plan, move))
+  waits.map(wait => copy "{wait.text} {wait.note}".trim())
+}
+
+test "a meeting, and a train ahead" {
+  expect explained(
+    "train A: length 50\nrun: Loop 10:01, Foot\ntrain B: length 50\nrun: Foot 10:03, Loop"
+  ) == ["Waits at Foot for A to come down the single line."]
+  expect explained(
+    "train A: length 50\nrun: Foot 10:00, Loop\ntrain B: length 50\nrun: Foot 10:01, Loop"
+  ) == ["Waits at Foot for A to clear the single line ahead."]
+}
+
+test "no room at the next place, or at the first" {
+  first = "train A: length 50\nrun: Loop 10:00, Top\ntrain B: length 50"
+  expect explained("{first}\nrun: Loop 10:01, Top")
+    == ["Waits at Loop for A to free a track at Top."]
+  expect explained("{first}\nrun: Top 10:03, Loop") == ["Waits at Top for A to free a platform."]
+}
+
+test "a train that's too long for the loop" {
+  expect explained(
+    "train A: length 50\nrun: Loop 10:00, Foot\ntrain B: length 90\nrun: Foot 10:01, Top"
+  )
+    == [
+      "Waits at Foot for A to come down the single line. "
+        + "At 90 m it's too long for Loop (60 m), so it needs the line to Top.",
+    ]
+}
+
+test "giving way, to a higher priority or to a quicker train" {
+  slow = "train B: length 50, speed 5\nrun: Foot 10:00, Loop"
+  expect explained("train A: length 50, priority 2\nrun: Loop 10:01, Foot\n{slow}")
+    == ["Waits at Foot for A to come down the single line. It gives way, as A has priority."]
+  expect explained("train A: length 50\nrun: Loop 10:01, Foot\n{slow}")
+    == ["Waits at Foot for A to come down the single line. It gives way, as that loses less time."]
+}
+
+test "being overtaken" {
+  expect explained("""
+    train A: length 50, priority 9
+    run: Top 10:00, Foot
+    train B: length 50, speed 5
+    run: Loop 10:01, Foot
+    """)
+    == ["Waits at Loop for A to overtake. It gives way, as A has priority."]
+}
+
+test "being held so that the line can't jam" {
+  waits = explained("""
+    train A: length 90
+    run: Foot 09:00, Top
+    run: Top 11:00, Foot
+    train B: length 50
+    run: Foot 10:00, Loop
+    run: Loop 12:00, Top
+    train C: length 50
+    run: Foot 10:10, Top
+    """)
+  expect waits[0]
+    == "Waits at Foot for A to come down the single line. Going sooner could jam the line."
+}
+
+test "a train is late away only if another holds what it needs, right up to then" (seed: u64) {
+  railway = random_galas.gala(seed)
+  plan = dispatch.plan_day(railway)
+  for train, moves in plan.moves {
+    for index, move in moves {
+      leg = move.leg
+      previous = moves.get(index - 1)?.arrival
+      unhindered = timing.unhindered_start(railway.timings, leg, previous)
+      waits = before(railway, plan, move)
+      expect waits.is_empty() == (move.start == unhindered)
+      var ledgers = copy plan.box.sections[leg.first_section()..leg.end_section()]
+      for tracks in plan.box.places[leg.first_section()..=leg.end_section()] {
+        ledgers.append(tracks.map(track => track.ledger))
+      }
+
+      for wait in waits {
+        // A train that has had to brake goes on only once it has stopped.
+        was_checked = leg.beginning is :through and wait.until == previous?.stops_at
+        expect wait.for_train != train and wait.text.contains(" for T{wait.for_train} to ")
+        expect ledgers.any(ledger => ledger.holds.any(hold => {
+          hold.train == wait.for_train
+            and (hold.until == wait.until
+              or (was_checked and unhindered.reserved < hold.until < wait.until))
+        }))
+      }
+    }
+  }
+}
