@@ -33,6 +33,13 @@ pub fn brief(time: Int) -> Text {
   if time % minute == 0 { to_the_minute(time) } else { to_the_second(time) }
 }
 
+pub fn duration(seconds: Int) -> Text {
+  parts = [(seconds / hour, "h"), (seconds % hour / minute, "min"), (seconds % minute, "s")]
+  if seconds == 0 { return "0 s" }
+  parts.filter(((count, _)) => count > 0).map(((count, unit)) => "{count} {unit}").join(" ")
+}
+
+expect duration(0) == "0 s" and duration(180) == "3 min" and duration(3725) == "1 h 2 min 5 s"
 expect parse("9:05") == 32_700 and parse("23:59:59") == 86_399
 expect brief(32_700) == "09:05" and brief(87_001) == "24:10:01"
 

@@ -25,6 +25,13 @@ pub data Move {
 // `moves` has a list for each train, in the order that it makes them.
 pub data Plan { moves: List<List<Move>>, box: SignalBox }
 
+// When a train that makes any move comes out of the shed onto its first platform.
+pub fn Plan.brought_out_at(self, train: Size) -> Int {
+  first = @moves[train][0]
+  holds = @box.places[first.leg.from][first.tracks[0]].ledger.holds
+  (holds.first_where(hold => hold.train == train) else panic("it held its first track")).from
+}
+
 // A train's next leg, the soonest that it could start, and when it would have liked to reserve it.
 data Offer { leg: Leg, start: Start, wanted: Int }
 
@@ -120,7 +127,7 @@ fn Dispatcher.send(edit self, railway: Railway, offer: Offer) {
   deferrals = replace(edit @deferrals[leg.train], Deferrals {})
   @plan.moves[leg.train].push(Move { leg, start, arrival, tracks, obstacles, deferrals })
   if @plan.moves[leg.train].size == @routes[leg.train].size {
-    put_away = arrival.stops_at + railway.timings.dwell + railway.timings.margin
-    @plan.box.leave_track(leg.to, leg.train, put_away)
+    put_away = timing.put_away_at(railway.timings, arrival)
+    @plan.box.leave_track(leg.to, leg.train, put_away + railway.timings.margin)
   }
 }

@@ -44,3 +44,6 @@ pub fn arrival_of(railway: Railway, leg: Leg, start: Start) -> Arrival {
     stops_at: start.time + motion.seconds(),
   }
 }
+
+// After its last run, a train sets down its passengers and goes to the shed.
+pub fn put_away_at(timings: Timings, arrival: Arrival) -> Int { arrival.stops_at + timings.dwell }

@@ -1,0 +1,160 @@
+// Tells each train's day as a series of captions, with no gaps between them.
+import ./clock
+import ./dispatch { Move, Plan }
+import ./railway { Railway }
+import ./route
+import ./timing { Arrival }
+import ./waits
+
+// `late` is a stop that overruns because of an earlier delay, and `held` is a wait for another
+// train.
+pub type Mood = running | standing | late | held
+
+pub data Caption { from: Int, until: Int, mood: Mood, text: Text, note: Text = "" }
+
+pub data Story {
+  beforehand: Text,
+  captions: List<Caption>,
+  afterwards: Text,
+  is_held_back: Bool,  // whether `afterwards` says that a run can't be made
+}
+
+// How much later each move ends than if its run had left as wished, with the line to itself.
+pub fn lateness(railway: Railway, moves: [Move]) -> List<Int> {
+  var previous: Arrival? = none
+  moves.map(move => {
+    if move.leg.beginning is :turnaround { previous = none }
+    start = timing.unhindered_start(railway.timings, move.leg, previous)
+    due = timing.arrival_of(railway, move.leg, start)
+    previous = due
+    move.arrival.stops_at - due.stops_at
+  })
+}
+
+pub fn punctuality(late: Int) -> Text {
+  if late == 0 { "on time" } else { "{clock.duration(late)} late" }
+}
+
+pub fn held_back_reason(railway: Railway, train_index: Size) -> Text? {
+  train = railway.trains[train_index]
+  run = try train.runs.get(route.possible_runs(railway, train))
+  short = railway.places[try route.short_stop(railway, train, run)]
+  wished = run.calls[0].wished else panic("a run has a departure time")
+  "Held back from its {clock.brief(wished)} run: it's {train.length} m long, "
+    + "and {short.name} has room for {short.length} m."
+}
+
+pub fn tell(railway: Railway, plan: Plan, train: Size) -> Story {
+  moves = plan.moves[train]
+  held_back = held_back_reason(railway, train)
+  [first, ..] = moves else {
+    afterwards = held_back else "Has no runs today."
+    return Story {
+      beforehand: afterwards,
+      captions: [],
+      afterwards,
+      is_held_back: held_back is not none,
+    }
+  }
+
+  late = lateness(railway, moves)
+  var captions = List<Caption>(), now = min(plan.brought_out_at(train), wished_time(first))
+  for index, move in moves {
+    if not move.start.is_from_rest { continue }
+    stop = tell_stop(railway, plan, move, moves.get(index - 1)?.arrival, now)
+
+    // The train runs on until the next move that it makes from rest.
+    last = index
+      + (moves[index + 1..].find_where(next => next.start.is_from_rest) else moves.size - index - 1)
+    running = tell_running(railway, move, moves[last], late[last], stop)
+    now = running.until
+    captions.append(stop)
+    captions.push(running)
+  }
+
+  last = moves[moves.size - 1]
+  terminus = railway.places[last.leg.to].name
+  until = timing.put_away_at(railway.timings, last.arrival)
+  captions.push(Caption { from: now, until, mood: :standing, text: "Ends its day at {terminus}." })
+  captions.retain(caption => caption.from < caption.until or caption.mood is :held)
+  Story {
+    beforehand: "In the shed at {railway.places[first.leg.from].name}.",
+    captions,
+    afterwards: held_back else "In the shed at {terminus}.",
+    is_held_back: held_back is not none,
+  }
+}
+
+fn wished_time(move: Move) -> Int { move.leg.wished else panic("a run has a departure time") }
+
+// The stop before a move: first the part that the train would have made anyway, and then its waits.
+// A train that's only checked at a signal has a wait that takes no time.
+fn tell_stop(
+  railway: Railway,
+  plan: Plan,
+  move: Move,
+  previous: Arrival?,
+  from: Int,
+) -> List<Caption> {
+  var captions = List<Caption>(), now = from
+  if move.leg.beginning is not :through {
+    now = timing.unhindered_start(railway.timings, move.leg, previous).time
+    captions.push(tell_booked_stop(railway, move, from, now))
+  }
+
+  for wait in waits.before(railway, plan, move) {
+    until = max(now, wait.until)  // The other train may clear the line while this one is braking.
+    captions.push(Caption { from: now, until, mood: :held, text: wait.text, note: wait.note })
+    now = until
+  }
+
+  captions
+}
+
+fn tell_booked_stop(railway: Railway, move: Move, from: Int, until: Int) -> Caption {
+  here = railway.places[move.leg.from].name
+  doing = match move.leg.beginning {
+    :from_shed => "Boards at {here}"
+    :turnaround => "Turns round at {here}"
+    :call | :through => "Calls at {here}"
+  }
+
+  wished = move.leg.wished else return Caption { from, until, mood: :standing, text: "{doing}." }
+  if until == wished {
+    return Caption {
+      from,
+      until,
+      mood: :standing,
+      text: "{doing}, due out at {clock.brief(wished)}.",
+    }
+  }
+
+  Caption {
+    from,
+    until,
+    mood: :late,
+    text: "{doing}, and can't be ready for {clock.brief(wished)}.",
+    note: "It came in at {clock.brief(from)} and must stand for {clock.duration(until - from)}, "
+      + "so it carries {clock.duration(until - wished)} of delay forward.",
+  }
+}
+
+// The note recalls what kept the train at its last stop, since a short wait is gone in a blink.
+fn tell_running(railway: Railway, first: Move, last: Move, late: Int, stop: [Caption]) -> Caption {
+  way = if first.leg.is_up() { "up" } else { "down" }
+  arrives = last.arrival.stops_at
+  cause = stop.last_where(caption => caption.mood is :held | :late)
+  Caption {
+    from: first.start.time,
+    until: arrives,
+    mood: :running,
+    text: "Runs {way} to {railway.places[last.leg.to].name}, arriving at {clock.brief(arrives)}, "
+      + "{punctuality(late)}.",
+    note: match cause {
+      some(caption) if caption.mood is :held =>
+        "Waited{caption.text.trim_prefix("Waits")} {caption.note}".trim()
+      some(caption) => caption.note
+      none => ""
+    },
+  }
+}
