@@ -1,10 +1,12 @@
 // passing-loop [FILE]
 //
-// Reads a gala file, and says what's in it.
+// Reads a gala file, and prints how the day plays out.
 import cli
 import io
 import system
+import ./dispatch
 import ./reader
+import ./timetable
 
 // Shows how a gala timetable plays out on a single-track mountain railway.
 data Options { file: cli.File? }
@@ -28,6 +30,7 @@ fn main() -> u8 {
     return report(1, if e.line is some(line) { "line {line}: {e.message}" } else { e.message })
   }
 
-  Console.print("{railway.places.size} places, {railway.trains.size.with_noun("train", "trains")}")
+  output = timetable.write(railway, dispatch.plan_day(railway))
+  io.with_stdout(add => add(output)) catch e { return report(3, "the output is incomplete: {e}") }
   0
 }

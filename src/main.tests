@@ -3,13 +3,34 @@ import server/scenarios { CommandResult, run_command }
 
 const meeting: Str = embed "../examples/meeting.txt"
 
+const meeting_timetable = """
+  Meeting at the passing loop
+
+  Wished    Train      From    To      Leaves    Arrives   Outcome
+  10:00:00  Heather    Foot    Summit  10:00:00  10:19:55  4 min 5 s late
+  10:00:00  Ptarmigan  Summit  Foot    10:00:00  10:15:50  on time
+
+  Heather, 60 m, priority 1
+    09:55:00  Boards at Foot, due out at 10:00.
+    10:00:00  Runs up to Birch Loop, arriving at 10:06:50, on time.
+    10:06:50  Waits at Birch Loop for Ptarmigan to come down the single line.
+    10:10:05  Runs up to Summit, arriving at 10:19:55, 4 min 5 s late.
+    10:19:55  Ends its day at Summit.
+
+  Ptarmigan, 45 m, priority 1
+    09:55:00  Boards at Summit, due out at 10:00.
+    10:00:00  Runs down to Foot, arriving at 10:15:50, on time.
+    10:15:50  Ends its day at Foot.
+
+  """
+
 fn with_tool(scene: fn()) {
   scenarios.run(main, autostart: false, files: [("meeting.txt", meeting)], scene)
 }
 
 test "a file or standard input is read" with scenarios {
   with_tool(() => {
-    expect run_command("meeting.txt") == CommandResult { stdout: "3 places, 2 trains\n" }
+    expect run_command("meeting.txt") == CommandResult { stdout: meeting_timetable }
     expect run_command("", input: meeting) == run_command("meeting.txt")
   })
 }
@@ -20,5 +41,13 @@ test "a mistake in the file exits with 1, and a missing file with 2" with scenar
       == CommandResult { exit_code: 1, stderr: "passing-loop: line 2: length is missing\n" }
     expect run_command("x")
       == CommandResult { exit_code: 2, stderr: "passing-loop: \"x\": no such file or folder\n" }
+  })
+}
+
+test "a run that can't be made is listed as held back" with scenarios {
+  with_tool(() => {
+    printed = run_command("", input: meeting.replace("length 45", "length 101")).stdout
+    expect printed.contains("10:00:00  Ptarmigan  Summit  Foot    -         -         held back\n")
+    expect printed.ends_with("run: it's 101 m long, and Summit has room for 100 m.\n")
   })
 }

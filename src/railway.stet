@@ -27,7 +27,7 @@ pub data Place {
 pub data Call { place: Size, wished: TimeOfDay? }
 
 // A journey in one direction. The first call is its origin, and the last is its destination.
-pub data Run { calls: List<Call> } where calls.size >= 2
+pub data Run { calls: List<Call> } where calls.size >= 2 and calls[0].wished is not none
 
 pub data Train {
   name: Text,
@@ -50,6 +50,8 @@ pub data Timings {
 pub data Railway { title: Text, timings: Timings, places: List<Place>, trains: List<Train> }
 
 pub fn Place.fits(self, train: Train) -> Bool { train.length <= @length }
+
+pub fn Run.wished(self) -> TimeOfDay { @calls[0].wished else panic("its type rules this out") }
 
 pub fn Run.origin(self) -> Size { @calls[0].place }
 

@@ -36,7 +36,10 @@ pub fn read_railway(text: Str) -> Railway {
 
 fn read_line(edit railway: Railway, line: Str) {
   (heading, some(rest)) = line.cut(':') else fail bad("expected a colon, as in `title: Gala day`")
-  if heading.chars.any(c => c.is_unsafe_to_print()) { fail bad("a name has a control character") }
+  if line.chars.any(c => c != '\t' and c.is_unsafe_to_print()) {
+    fail bad("there's a control character")
+  }
+
   words = heading.words().list()
   name = words.last_items(max(words.size - 1, 0)).join(" ")
   match words {

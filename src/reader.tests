@@ -66,7 +66,8 @@ test "a mistake in a place or a train is named, with its line" {
   expect complaint("loop A, B: km 3, length 50") == "3: a place's name can't have a comma"
   expect complaint("loop TOP: km 3, length 50") == "3: there's already a place called TOP"
   expect complaint("train A: length 0") == "3: length must be a whole number from 1 to 10000"
-  expect complaint("train A\u{1b}: length 9") == "3: a name has a control character"
+  expect complaint("train A\u{1b}: length 9") == "3: there's a control character"
+  expect complaint("title: \u{1b}[2J") == "3: there's a control character"
   expect complaint("train A: length 9\ntrain a: length 9") == "4: there's already a train called a"
   expect complaint("run: Foot 9:00, Top") == "3: a run must come after its train"
   expect read_railway("") fails Mistake {

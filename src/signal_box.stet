@@ -138,7 +138,7 @@ pub fn SignalBox.reserve(edit self, railway: Railway, leg: Leg, start: Start) ->
 
 // Puts a train on its first platform a turnaround before it's due to leave, or as soon as it can.
 fn SignalBox.bring_out(edit self, railway: Railway, leg: Leg) {
-  wished = leg.wished else panic("a run has a departure time")
+  wished = railway.trains[leg.train].runs[leg.run].wished()
   free_at = @room_at(leg.from) else panic("a track was free")
   _ = @take_track(leg.from, leg, max(wished - railway.timings.turnaround, free_at))
 }

@@ -39,8 +39,7 @@ pub fn held_back_reason(railway: Railway, train_index: Size) -> Text? {
   train = railway.trains[train_index]
   run = try train.runs.get(route.possible_runs(railway, train))
   short = railway.places[try route.short_stop(railway, train, run)]
-  wished = run.calls[0].wished else panic("a run has a departure time")
-  "Held back from its {clock.brief(wished)} run: it's {train.length} m long, "
+  "Held back from its {clock.brief(run.wished())} run: it's {train.length} m long, "
     + "and {short.name} has room for {short.length} m."
 }
 
@@ -58,7 +57,8 @@ pub fn tell(railway: Railway, plan: Plan, train: Size) -> Story {
   }
 
   late = lateness(railway, moves)
-  var captions = List<Caption>(), now = min(plan.brought_out_at(train), wished_time(first))
+  var captions = List<Caption>()
+  var now = min(plan.brought_out_at(train), railway.trains[train].runs[0].wished())
   for index, move in moves {
     if not move.start.is_from_rest { continue }
     stop = tell_stop(railway, plan, move, moves.get(index - 1)?.arrival, now)
@@ -84,8 +84,6 @@ pub fn tell(railway: Railway, plan: Plan, train: Size) -> Story {
     is_held_back: held_back is not none,
   }
 }
-
-fn wished_time(move: Move) -> Int { move.leg.wished else panic("a run has a departure time") }
 
 // The stop before a move: first the part that the train would have made anyway, and then its waits.
 // A train that's only checked at a signal has a wait that takes no time.
