@@ -2,7 +2,7 @@
 //
 // This only chooses an order. Each train then starts as soon as the trains before it have cleared
 // its way, so a train never waits unless another is using track that it needs.
-import ./gridlock { Traffic }
+import ./day { Day, Offer }
 import ./priority
 import ./railway { Railway }
 import ./route { Leg }
@@ -32,102 +32,31 @@ pub fn Plan.brought_out_at(self, train: Size) -> Int {
   (holds.first_where(hold => hold.train == train) else panic("it held its first track")).from
 }
 
-// A train's next leg, the soonest that it could start, and when it would have liked to reserve it.
-data Offer { leg: Leg, start: Start, wanted: Int }
-
-// An offer that can't jam the line, with the traffic that it would leave.
-data Choice { offer: Offer, turn: Int, traffic: Traffic }
-
-type Dispatcher {
-  routes: List<List<Leg>>,
-  plan: Plan,
-  traffic: Traffic,
-  deferrals: List<Deferrals>,  // by train
-}
-
 pub fn plan_day(railway: Railway) -> Plan {
   routes = List.filled_by(railway.trains.size, train => route.legs_of(railway, train))
-  leg_count = routes.sum(legs => legs.size)
-  var dispatcher = Dispatcher {
-    routes,
-    plan: Plan { moves: railway.trains.map(_ => List<Move>()), box: SignalBox(railway) },
-    traffic: Traffic(railway),
-    deferrals: List.filled(railway.trains.size, Deferrals {}),
-  }
-
-  for _ in 0..leg_count {
-    choice = dispatcher.choose(railway)
-    dispatcher.traffic = choice.traffic
-    dispatcher.send(railway, choice.offer)
-  }
-
-  dispatcher.plan
-}
-
-fn Dispatcher.offer(self, railway: Railway, train: Size) -> Offer? {
-  moves = @plan.moves[train]
-  leg = try @routes[train].get(moves.size)
-  clear_at = try @plan.box.clear_at(leg)
-  previous = moves.last()?.arrival
-  Offer {
-    leg,
-    start: timing.start_of(railway.timings, leg, previous, clear_at),
-    wanted: timing.unhindered_start(railway.timings, leg, previous).reserved,
-  }
-}
-
-// A train that gives way takes its turn just after its rival is due. If the rival is held up in the
-// meantime, the train goes after all, so giving way can never stall the line.
-fn Dispatcher.turn_of(edit self, railway: Railway, offer: Offer, offers: [Offer]) -> Int {
-  var turn = offer.start.reserved
-  for rival in offers {
-    train = rival.leg.train
-    if train == offer.leg.train { continue }
-    legs = @routes[train][@plan.moves[train].size..]
-    due = priority.gives_way_until(railway, offer.leg, offer.start, legs, rival.start) else continue
-    turn = max(turn, due + 1)
-    @deferrals[offer.leg.train].gave_way_to.push_unique(train)
-  }
-
-  turn
-}
-
-// Chooses the offer with the earliest turn that can't jam the line. A tie goes to the higher
-// priority, then to the train that has waited longer, and then to the one that's listed first.
-fn Dispatcher.choose(edit self, railway: Railway) -> Choice {
-  var offers = List<Offer>()
-  for train in 0..railway.trains.size {
-    if @offer(railway, train) is some(offer) { offers.push(offer) }
-  }
-
-  offers.sort_by(
-    offer => (offer.start.reserved, -railway.trains[offer.leg.train].priority, offer.wanted)
-  )
-  var best: Choice? = none
-  for offer in offers {
-    turn_to_beat = best?.turn else Int.max_value()
-    if offer.start.reserved >= turn_to_beat { break }
-    turn = @turn_of(railway, offer, offers)
-    if turn >= turn_to_beat { continue }
-    if @traffic.after_leg(@routes, offer.leg.train) is some(traffic) {
-      best = Choice { offer, turn, traffic }
-    } else {
-      @deferrals[offer.leg.train].could_jam = true
+  var today = Day(railway), moves = railway.trains.map(_ => List<Move>())
+  var deferrals = List.filled(railway.trains.size, Deferrals {})
+  loop {
+    turn = today.next_turn(railway, routes) else break
+    Offer { leg, start, wanted } = turn.offer
+    for train in turn.could_jam { deferrals[train].could_jam = true }
+    if not today.is_giving_way(leg.train)
+        and priority.best_yield(railway, routes, today, turn) is some(order) {
+      today.give_way(leg.train, order)
+      deferrals[leg.train].gave_way_to.push_unique(order.rival)
+      continue
     }
+
+    obstacles = today.box.obstacles(leg, wanted)
+    moves[leg.train].push(Move {
+      leg,
+      start,
+      arrival: timing.arrival_of(railway, leg, start),
+      tracks: today.send(railway, routes, turn),
+      obstacles,
+      deferrals: replace(edit deferrals[leg.train], Deferrals {}),
+    })
   }
 
-  best else panic("the traffic always has a way out")
-}
-
-fn Dispatcher.send(edit self, railway: Railway, offer: Offer) {
-  Offer { leg, start, wanted } = offer
-  obstacles = @plan.box.obstacles(leg, wanted)
-  tracks = @plan.box.reserve(railway, leg, start)
-  arrival = timing.arrival_of(railway, leg, start)
-  deferrals = replace(edit @deferrals[leg.train], Deferrals {})
-  @plan.moves[leg.train].push(Move { leg, start, arrival, tracks, obstacles, deferrals })
-  if @plan.moves[leg.train].size == @routes[leg.train].size {
-    put_away = timing.put_away_at(railway.timings, arrival)
-    @plan.box.leave_track(leg.to, leg.train, put_away + railway.timings.margin)
-  }
+  Plan { moves, box: today.box }
 }

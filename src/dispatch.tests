@@ -59,7 +59,7 @@ test "a train that's too long for the loop is held until the line is clear right
 
 test "a delay is carried forward to the next run" {
   expect times("""
-    train First: length 100, speed 36
+    train First: length 100, speed 36, priority 2
     run: Top 10:00, Foot
     train Second: length 100, speed 36
     run: Foot 10:00:01, Top
@@ -82,10 +82,10 @@ fn goods_and_express(priority: Int) -> List<Text> {
 }
 
 test "a train gives way when its wait costs less than the other's" {
-  // The goods could hold the upper section from 10:01:50 to 10:04:20, and the express from 10:02:30
-  // to 10:05:10. So one would wait 200 seconds, or the other 110.
-  expect goods_and_express(priority: 1)[1] == "leaves 10:04:06, passes 10:06:16, arrives 10:08:16"
-  expect goods_and_express(priority: 2) == [
+  // Either the goods ends its run 204 seconds late, or the express 96.
+  expect goods_and_express(priority: each(1, 2))[1]
+    == "leaves 10:04:06, passes 10:06:16, arrives 10:08:16"
+  expect goods_and_express(priority: 3) == [
     "leaves 10:00, leaves 10:05:04, arrives 10:07:34",
     "leaves 10:02:30, passes 10:04:40, arrives 10:06:40",
   ]
@@ -113,4 +113,13 @@ test "of two trains that want to leave together, the higher priority goes, or el
     run: Foot 10:00, Top
     """)
   expect both.find_where(text => text.starts_with("leaves 10:00,")) == priority - 1
+}
+
+test "a long express isn't kept waiting by a stream of short trains" {
+  var trains = "train Express: length 100, speed 36, priority 20\nrun: Foot 10:01, Top\n"
+  for n in 0..6 {
+    trains.add("train Local {n}: length 50, speed 36\nrun: Top 10:0{n}, Foot\n")
+  }
+
+  expect times(trains)[0] == "leaves 10:01, arrives 10:05:10"
 }

@@ -1,0 +1,102 @@
+// A day that's partly planned. Trains are sent on a leg at a time, first come first served, unless
+// one has been told to give way. It's copied to try out a choice.
+import ./gridlock { Traffic }
+import ./railway { Railway }
+import ./route { Leg }
+import ./signal_box { SignalBox, Start }
+import ./timing { Arrival }
+
+pub type Day {
+  pub readonly box: SignalBox,
+  pub readonly traffic: Traffic,
+  pub readonly arrivals: List<Arrival?>,  // the end of each train's latest leg
+  pub readonly now: Int = 0,              // the time of the latest reservation
+  yields: List<Yield?>,                   // by train
+}
+
+// An order to stay put until a rival has been sent on the leg with this index.
+pub data Yield { rival: Size, leg: Size }
+
+// A train's next leg, the soonest that it could start, and when it would have liked to reserve it.
+pub data Offer { leg: Leg, start: Start, wanted: Int }
+
+// The next train to go, the traffic that it leaves, and those passed over for fear of a jam.
+pub data Turn { offer: Offer, traffic: Traffic, could_jam: List<Size> }
+
+pub fn Day.new(railway: Railway) -> Day {
+  Day {
+    box: SignalBox(railway),
+    traffic: Traffic(railway),
+    arrivals: List.filled(railway.trains.size, none),
+    yields: List.filled(railway.trains.size, none),
+  }
+}
+
+pub fn Day.give_way(edit self, train: Size, order: Yield) { @yields[train] = order }
+
+pub fn Day.is_giving_way(self, train: Size) -> Bool {
+  @yields[train] is some(order) and @traffic.legs_done[order.rival] <= order.leg
+}
+
+// There's no offer from a train that has finished, or that needs a place that's full.
+fn Day.offer(self, railway: Railway, legs: [Leg], train: Size) -> Offer? {
+  leg = try legs.get(@traffic.legs_done[train])
+  clear_at = try @box.clear_at(leg)
+  Offer {
+    leg,
+    start: timing.start_of(railway.timings, leg, @arrivals[train], clear_at),
+    wanted: timing.unhindered_start(railway.timings, leg, @arrivals[train]).reserved,
+  }
+}
+
+// Finds the earliest offer that can't jam the line, or none when the day is over. A tie goes to the
+// higher priority, then to the train that has waited longer, and then to the one that's listed
+// first. A train that's giving way still goes if no other can, so giving way never stalls the line.
+pub fn Day.next_turn(self, railway: Railway, routes: [List<Leg>]) -> Turn? {
+  var offers = List<Offer>()
+  for train, legs in routes {
+    if @offer(railway, legs, train) is some(offer) { offers.push(offer) }
+  }
+
+  offers.sort_by(offer => {
+    train = offer.leg.train
+    (@is_giving_way(train), offer.start.reserved, -railway.trains[train].priority, offer.wanted)
+  })
+
+  var could_jam = List<Size>()
+  for offer in offers {
+    if @traffic.after_leg(routes, offer.leg.train) is some(traffic) {
+      return Turn { offer, traffic, could_jam }
+    }
+
+    could_jam.push(offer.leg.train)
+  }
+
+  if every train in 0..routes.size { @traffic.legs_done[train] == routes[train].size } {
+    return none
+  }
+
+  panic("the traffic always has a way out")
+}
+
+// Sends a train on its leg, and returns the track that it uses at each place.
+pub fn Day.send(
+  edit self,
+  railway: Railway,
+  routes: [List<Leg>],
+  take turn: Turn,
+) -> ignorable List<Size> {
+  Offer { leg, start, .. } = turn.offer
+  tracks = @box.reserve(railway, leg, start)
+  arrival = timing.arrival_of(railway, leg, start)
+  @traffic = take turn.traffic
+  @arrivals[leg.train] = arrival
+  @yields[leg.train] = none
+  @now = max(@now, start.reserved)
+  if @traffic.legs_done[leg.train] == routes[leg.train].size {
+    put_away = timing.put_away_at(railway.timings, arrival)
+    @box.leave_track(leg.to, leg.train, put_away + railway.timings.margin)
+  }
+
+  tracks
+}
