@@ -1,5 +1,5 @@
 // These tests run the real main on a simulated machine.
-import server/scenarios { CommandResult, run_command }
+import server/scenarios { CommandResult, read_file, run_command }
 
 const meeting: Str = embed "../examples/meeting.txt"
 
@@ -30,7 +30,7 @@ fn with_tool(scene: fn()) {
 
 test "a file or standard input is read" with scenarios {
   with_tool(() => {
-    expect run_command("meeting.txt") == CommandResult { stdout: meeting_timetable }
+    expect run_command("meeting.txt --timetable") == CommandResult { stdout: meeting_timetable }
     expect run_command("", input: meeting) == run_command("meeting.txt")
   })
 }
@@ -46,8 +46,21 @@ test "a mistake in the file exits with 1, and a missing file with 2" with scenar
 
 test "a run that can't be made is listed as held back" with scenarios {
   with_tool(() => {
-    printed = run_command("", input: meeting.replace("length 45", "length 101")).stdout
+    printed = run_command("--timetable", input: meeting.replace("length 45", "length 101")).stdout
     expect printed.contains("10:00:00  Ptarmigan  Summit  Foot    -         -         held back\n")
     expect printed.ends_with("run: it's 101 m long, and Summit has room for 100 m.\n")
+  })
+}
+
+test "the picture is printed, or saved anywhere but over the gala file" with scenarios {
+  with_tool(() => {
+    printed = run_command("meeting.txt").stdout
+    expect printed.starts_with("<svg ") and printed.contains(">Birch Loop</text>")
+    expect run_command("meeting.txt -o day.svg") == CommandResult {}
+    expect read_file("day.svg") == printed
+    expect run_command("meeting.txt -o ./meeting.txt")
+      == CommandResult { exit_code: 2, stderr: "passing-loop: --out is the gala file\n" }
+    expect read_file("meeting.txt") == meeting
+    expect run_command("meeting.txt -o nowhere/day.svg").exit_code == 3
   })
 }

@@ -8,7 +8,7 @@ station Summit: km 2, length 100
 train Heather: length 60
   run: Foot 10:00, Summit
 END
-"$PROGRAM" gala.txt | grep -q '10:06:50  on time'
+"$PROGRAM" gala.txt --timetable | grep -q '10:06:50  on time'
 
 if "$PROGRAM" missing.txt 2> errors; then exit 1; fi
 grep -q 'no such file or folder' errors
