@@ -1,22 +1,29 @@
-// passing-loop [FILE] [--out FILE] [--timetable]
+// passing-loop [FILE] [--out FILE] [--speed N] [--start TIME] [--timetable]
 //
 // Reads a gala file, plans the day, and writes it as an animated SVG or as text.
 import cli
 import io
 import system
-import ./dispatch
+import ./animation { Span, Timeline }
+import ./clock
+import ./dispatch { Plan }
 import ./picture
+import ./railway { Railway }
 import ./reader
 import ./timetable
 
 // Shows how a gala timetable plays out on a single-track mountain railway, as an animated SVG.
 data Options {
-  file: cli.File?,  // the gala file, or standard input if there's none
-  out: cli.File?,   // save to this file, and don't print
-  timetable: Bool,  // write the times and captions as text, in place of the SVG
+  file: cli.File?,    // the gala file, or standard input if there's none
+  out: cli.File?,     // save to this file, and don't print
+  speed: Speed = 60,  // seconds of the day to play each second
+  start: Text?,       // open the animation at this time of day, such as 10:30
+  timetable: Bool,    // write the times and captions as text, in place of the SVG
 }
 
-Options is cli.Cli { file as "FILE", out as "-o --out" }
+Options is cli.Cli { file as "FILE", out as "-o --out", start as "--start TIME" }
+
+type Speed = Int where 1 <= it <= 86_400
 
 data Failure { exit_code: u8, message: Text }
 
@@ -35,6 +42,19 @@ fn would_overwrite_input(options: Options) -> Bool {
     and io.is_same_file(file.path(), out.path())
 }
 
+fn animate(railway: Railway, plan: Plan, options: Options) -> Text {
+  Span { from, until } = picture.busy_hours(railway, plan)
+  var start = from
+  if options.start is some(text) {
+    start = clock.parse(text) else fail bad_command("--start must be a time such as 10:30")
+    if not from <= start < until {
+      fail bad_command("--start must be from {clock.brief(from)} to before {clock.brief(until)}")
+    }
+  }
+
+  picture.draw(railway, plan, Timeline { from, until, start, speed: options.speed })
+}
+
 fn run(options: Options) {
   input = read_input(options) catch e { fail bad_command("{e}") }
   overwrites = would_overwrite_input(options) catch e { fail bad_command("{e}") }
@@ -45,7 +65,12 @@ fn run(options: Options) {
   }
 
   plan = dispatch.plan_day(railway)
-  output = if options.timetable { timetable.write(railway, plan) } else { picture.draw(railway) }
+  output = if options.timetable {
+    timetable.write(railway, plan)
+  } else {
+    animate(railway, plan, options)
+  }
+
   io.save_or_print(options.out?.path(), add => add(output)) catch e {
     fail Failure { exit_code: 3, message: "couldn't write the output: {e}" }
   }

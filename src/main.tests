@@ -64,3 +64,18 @@ test "the picture is printed, or saved anywhere but over the gala file" with sce
     expect run_command("meeting.txt -o nowhere/day.svg").exit_code == 3
   })
 }
+
+test "the animation's speed and opening time can be chosen" with scenarios {
+  with_tool(() => {
+    // The day is played from 09:50 to 10:30.
+    expect run_command("meeting.txt").stdout.contains("begin='-0.000000s' dur='40.000000s'")
+    expect run_command("meeting.txt --speed 10 --start 10:00").stdout
+      .contains("begin='-60.000000s' dur='240.000000s'")
+    expect run_command("meeting.txt --start 10:30") == CommandResult {
+      exit_code: 2,
+      stderr: "passing-loop: --start must be from 09:50 to before 10:30\n",
+    }
+
+    expect run_command("meeting.txt {each("--start noon", "--speed 0")}").exit_code == 2
+  })
+}

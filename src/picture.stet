@@ -1,17 +1,42 @@
 // Puts the SVG together.
 import markup
+import ./animation { Span, Timeline }
+import ./clock
+import ./dispatch { Plan }
 import ./drawing { px }
 import ./layout { Layout }
 import ./railway { Railway }
 import ./scenery
+import ./story
+import ./trains
 
-pub fn draw(railway: Railway) -> Text {
+const ten_minutes = 10 * clock.minute
+
+// The part of the day in which anything happens or was wished to, in whole tens of minutes.
+pub fn busy_hours(railway: Railway, plan: Plan) -> Span {
+  var times = railway.trains.flat_map(train => train.runs.map(run => Int(run.wished())))
+  for tracks in plan.box.places {
+    for track in tracks {
+      for hold in track.ledger.holds { times.append([hold.from, hold.until]) }
+    }
+  }
+
+  first = times.min() else panic("there's a run")
+  last = times.max() else panic("there's a run")
+  Span { from: first - first % ten_minutes, until: (last + 1).round_up(ten_minutes) }
+}
+
+pub fn draw(railway: Railway, plan: Plan, timeline: Timeline) -> Text {
   layout = Layout(railway)
+  stories = List.filled_by(railway.trains.size, train => story.tell(railway, plan, train))
   (width, height) = (px(layout.width), px(layout.height))
   svg: Html = """
     <svg xmlns='http://www.w3.org/2000/svg' viewBox='0 0 {width} {height}' width='{width}' height='{height}' style='width:100%;height:auto' font-family='Helvetica, Arial, sans-serif'>
     <title>{railway.title}</title>
+    {trains.shapes}
     {scenery.sky(layout)}{scenery.landscape(railway, layout)}{scenery.line(railway, layout)}
+    {trains.reservations(plan, layout, timeline)}
+    {trains.all_runs(railway, plan, stories, layout, timeline)}
     </svg>
 
     """
