@@ -4,6 +4,7 @@
 // Html won't take data in these attributes, so this module uses any_html. To keep that safe, its
 // functions take only numbers.
 import markup
+import ./drawing { Point, px }
 
 // The part of the day that's played, over and over. It opens at `start`, and shows `speed` seconds
 // of the day each second.
@@ -55,6 +56,39 @@ pub fn Timeline.along_run(self, train: Size, run: Size, keys: [Key<F64>], tilts:
   markup.any_html(
     "<animateMotion calcMode='linear' rotate='{if tilts { "auto" } else { "0" }}' "
       + "{@keyed("keyPoints", points)}><mpath href='#path-{train}-{run}'/></animateMotion>"
+  )
+}
+
+// Shows its parent for one of `count` equal turns that repeat every `period` seconds, as a digit of
+// a clock is shown. The timeline must begin and end on a whole period.
+pub fn Timeline.shown_in_turn(self, turn: Int, count: Int, period: Int) -> Html {
+  require @from % period == 0 and @until % period == 0
+
+  values = List.filled_by(count, i => if i == turn { "inline" } else { "none" }).join(";")
+  markup.any_html(
+    "<animate attributeName='display' calcMode='discrete' values='{values}' {@repeating(period)}/>"
+  )
+}
+
+pub fn Timeline.fading(self, keys: [Key<F64>]) -> Html {
+  values = keys.map(key => Key { time: key.time, value: fraction(key.value) })
+  markup.any_html("<animate attributeName='opacity' {@keyed("values", values)}/>")
+}
+
+pub fn Timeline.sliding(self, keys: [Key<Point>]) -> Html {
+  values = keys.map(key => Key { time: key.time, value: "{px(key.value.x)} {px(key.value.y)}" })
+  markup.any_html(
+    "<animateTransform attributeName='transform' type='translate' {@keyed("values", values)}/>"
+  )
+}
+
+// Turns its parent like a clock's hand, which points up at midnight and goes round once each
+// period.
+pub fn Timeline.turning(self, period: Int) -> Html {
+  values =
+    [@from, @until].map(time => Key { time: F64(time), value: px(360.0 * F64(time) / F64(period)) })
+  markup.any_html(
+    "<animateTransform attributeName='transform' type='rotate' {@keyed("values", values)}/>"
   )
 }
 

@@ -1,6 +1,7 @@
 // Times of day, in seconds after midnight on the day of the gala.
 
 pub const minute = 60
+pub const ten_minutes = 600
 pub const hour = 3600
 
 pub type TimeOfDay = Int where 0 <= it < 24 * hour

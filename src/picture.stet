@@ -1,7 +1,9 @@
 // Puts the SVG together.
 import markup
 import ./animation { Span, Timeline }
+import ./board
 import ./clock
+import ./daylight
 import ./dispatch { Plan }
 import ./drawing { px }
 import ./layout { Layout }
@@ -9,8 +11,6 @@ import ./railway { Railway }
 import ./scenery
 import ./story
 import ./trains
-
-const ten_minutes = 10 * clock.minute
 
 // The part of the day in which anything happens or was wished to, in whole tens of minutes.
 pub fn busy_hours(railway: Railway, plan: Plan) -> Span {
@@ -23,20 +23,29 @@ pub fn busy_hours(railway: Railway, plan: Plan) -> Span {
 
   first = times.min() else panic("there's a run")
   last = times.max() else panic("there's a run")
-  Span { from: first - first % ten_minutes, until: (last + 1).round_up(ten_minutes) }
+  Span { from: first - first % clock.ten_minutes, until: (last + 1).round_up(clock.ten_minutes) }
 }
 
 pub fn draw(railway: Railway, plan: Plan, timeline: Timeline) -> Text {
   layout = Layout(railway)
   stories = List.filled_by(railway.trains.size, train => story.tell(railway, plan, train))
-  (width, height) = (px(layout.width), px(layout.height))
+  board_y = board.header_height + layout.height
+  (width, height) = (px(layout.width), px(board_y + board.rows_height(railway)))
   svg: Html = """
     <svg xmlns='http://www.w3.org/2000/svg' viewBox='0 0 {width} {height}' width='{width}' height='{height}' style='width:100%;height:auto' font-family='Helvetica, Arial, sans-serif'>
     <title>{railway.title}</title>
     {trains.shapes}
-    {scenery.sky(layout)}{scenery.landscape(railway, layout)}{scenery.line(railway, layout)}
+    <rect width='{width}' height='{height}' fill='{drawing.paper}'/>
+    {board.header(railway, layout.width, timeline)}
+    <clipPath id='scene'><rect width='{width}' height='{px(layout.height)}'/></clipPath>
+    <g transform='translate(0 {px(board.header_height)})' clip-path='url(#scene)'>
+    {scenery.sky(layout)}{daylight.sun(layout, timeline)}
+    {scenery.landscape(railway, layout)}{daylight.dusk(layout, timeline)}
+    {scenery.line(railway, layout)}
     {trains.reservations(plan, layout, timeline)}
     {trains.all_runs(railway, plan, stories, layout, timeline)}
+    </g>
+    <g transform='translate(0 {px(board_y)})'>{board.rows(railway, stories, layout.width, timeline)}</g>
     </svg>
 
     """

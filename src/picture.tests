@@ -1,5 +1,6 @@
 import ./dispatch
 import ./random_galas
+import ./reader
 
 // The values of an attribute, wherever it's used.
 fn lists_of(svg: Str, attribute: Str) -> List<List<Text>> {
@@ -10,14 +11,39 @@ fn lists_of(svg: Str, attribute: Str) -> List<List<Text>> {
 
 // A browser silently ignores an animation whose times are out of order.
 test "every animation's times run in order from 0 to 1" (seed: u64) {
-  railway = random_galas.gala(seed)
-  plan = dispatch.plan_day(railway)
-  Span { from, until } = busy_hours(railway, plan)
-  svg = draw(railway, plan, Timeline { from, until, start: from, speed: 60 })
+  svg = drawn(random_galas.gala(seed))
   expect not svg.contains("NaN")
   for texts in lists_of(svg, "keyTimes") {
     times = texts.map(text => text.to_float() else panic("a time is a number"))
     expect times[0] == 0.0 and times[times.size - 1] == 1.0
     for i in 1..times.size { expect times[i - 1] <= times[i] }
   }
+}
+
+fn drawn(railway: Railway) -> Text {
+  plan = dispatch.plan_day(railway)
+  Span { from, until } = busy_hours(railway, plan)
+  draw(railway, plan, Timeline { from, until, start: from, speed: 60 })
+}
+
+test "every caption is in the picture" (seed: u64) {
+  railway = random_galas.gala(seed)
+  svg = drawn(railway).replace("&#39;", "'")
+  plan = dispatch.plan_day(railway)
+  for train in 0..railway.trains.size {
+    told = story.tell(railway, plan, train)
+    expect svg.contains(">{told.afterwards}</text>")
+    for caption in told.captions { expect svg.contains(">{caption.text}</text>") }
+  }
+}
+
+test "names can't add markup" {
+  svg = drawn(reader.read_railway("""
+    title: <script>
+    station <script>: km 0, length 50
+    station Top: km 1, length 50
+    train '><script>: length 50
+    run: <script> 10:00, Top
+    """))
+  expect not svg.contains("<script") and svg.contains("&lt;script&gt;")
 }

@@ -114,6 +114,19 @@ fn one_run(
     """
 }
 
+// A train fades in from the shed. That also leaves time for the platform's last train, which is
+// drawn larger than life, to be seen to leave.
+fn shed_fade(railway: Railway, timeline: Timeline, brought_out: Int, moves: [Move]) -> Html {
+  arrival = moves[moves.size - 1].arrival
+  put_away = F64(timing.put_away_at(railway.timings, arrival))
+  timeline.fading([
+    Key { time: F64(brought_out), value: 0.0 },
+    Key { time: F64(min(brought_out + 120, moves[0].start.time)), value: 1.0 },
+    Key { time: (F64(arrival.stops_at) + put_away) / 2.0, value: 1.0 },
+    Key { time: put_away, value: 0.0 },
+  ])
+}
+
 pub fn all_runs(
   railway: Railway,
   plan: Plan,
@@ -124,7 +137,8 @@ pub fn all_runs(
   var drawn = List<Html>()
   for train, moves in plan.moves {
     final_move = moves.last() else continue
-    var from = plan.brought_out_at(train)
+    var from = plan.brought_out_at(train), runs = List<Html>()
+    fade = shed_fade(railway, timeline, from, moves)
     for run in moves.chunks_by(move => move.leg.run) {
       last = run[run.size - 1]
       until = if last.leg.run == final_move.leg.run {
@@ -133,9 +147,11 @@ pub fn all_runs(
         last.arrival.stops_at
       }
 
-      drawn.push(one_run(railway, layout, timeline, stories[train], run, Span { from, until }))
+      runs.push(one_run(railway, layout, timeline, stories[train], run, Span { from, until }))
       from = until
     }
+
+    drawn.push("<g>{fade}{runs}</g>")
   }
 
   drawn
