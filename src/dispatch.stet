@@ -15,6 +15,7 @@ pub data Deferrals { gave_way_to: List<Size> = [], could_jam: Bool = false }
 // A leg as it's run.
 pub data Move {
   leg: Leg,
+  wanted: Int,  // when it would have been reserved if nothing were in the way
   start: Start,
   arrival: Arrival,
   tracks: List<Size>,  // the track used at each place, from leg.from to leg.to
@@ -50,6 +51,7 @@ pub fn plan_day(railway: Railway) -> Plan {
     obstacles = today.box.obstacles(leg, wanted)
     moves[leg.train].push(Move {
       leg,
+      wanted,
       start,
       arrival: timing.arrival_of(railway, leg, start),
       tracks: today.send(railway, routes, turn),

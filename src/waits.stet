@@ -24,7 +24,7 @@ pub fn before(railway: Railway, plan: Plan, move: Move) -> List<Wait> {
     waits.push(Wait {
       until: if next is none { move.start.time } else { obstacle.hold.until },
       for_train: other.leg.train,
-      text: headline(railway, move, obstacle, other),
+      text: headline(railway, plan, move, obstacle, other),
       note: reasons(railway, move, other.leg.train).join(" "),
     })
   }
@@ -34,25 +34,28 @@ pub fn before(railway: Railway, plan: Plan, move: Move) -> List<Wait> {
 
 fn is_same_run(a: Move, b: Move) -> Bool { a.leg.train == b.leg.train and a.leg.run == b.leg.run }
 
-fn headline(railway: Railway, move: Move, obstacle: Obstacle, other: Move) -> Text {
+fn headline(railway: Railway, plan: Plan, move: Move, obstacle: Obstacle, other: Move) -> Text {
   here = move.leg.from
-  start = "Waits at {railway.places[here].name} for {railway.trains[other.leg.train].name} to"
+  is_in_shed =
+    move.leg.beginning is :from_shed and obstacle.hold.until <= plan.brought_out_at(move.leg.train)
+  waits = if is_in_shed { "Waits in the shed" } else { "Waits" }
+  start = "{waits} at {railway.places[here].name} for {railway.trains[other.leg.train].name} to"
   match obstacle.piece {
     :track_at(place) if place == here => "{start} free a platform."
     :track_at(place) => "{start} free a track at {railway.places[place].name}."
     :section(_) if other.leg.is_up() != move.leg.is_up() => {
       "{start} come {if other.leg.is_up() { "up" } else { "down" }} the single line."
     }
+    :section(_) if obstacle.hold.from < move.wanted => "{start} clear the single line ahead."
     :section(_) if is_overtaking(railway, move, other) => "{start} overtake."
-    :section(_) => "{start} clear the single line ahead."
+    :section(_) => "{start} go first."
   }
 }
 
-// Whether `other`, which is going the same way, came from behind and was let by.
+// Whether `other`, which is going the same way, began its run behind this train.
 fn is_overtaking(railway: Railway, move: Move, other: Move) -> Bool {
   origin = railway.trains[other.leg.train].runs[other.leg.run].origin()
-  was_behind = if move.leg.is_up() { origin < move.leg.from } else { origin > move.leg.from }
-  was_behind and move.deferrals.gave_way_to.has(other.leg.train)
+  if move.leg.is_up() { origin < move.leg.from } else { origin > move.leg.from }
 }
 
 fn reasons(railway: Railway, move: Move, other_index: Size) -> List<Text> {

@@ -29,7 +29,8 @@ test "no room at the next place, or at the first" {
   first = "train A: length 50\nrun: Loop 10:00, Top\ntrain B: length 50"
   expect explained("{first}\nrun: Loop 10:01, Top")
     == ["Waits at Loop for A to free a track at Top."]
-  expect explained("{first}\nrun: Top 10:03, Loop") == ["Waits at Top for A to free a platform."]
+  expect explained("{first}\nrun: Top 10:03, Loop")
+    == ["Waits in the shed at Top for A to free a platform."]
 }
 
 test "a train that's too long for the loop" {
@@ -58,6 +59,12 @@ test "being overtaken" {
     run: Loop 10:01, Foot
     """)
     == ["Waits at Loop for A to overtake. It gives way, as A has priority."]
+}
+
+test "letting a train from the same place go first" {
+  expect explained(
+    "train A: length 50\nrun: Foot 10:01, Loop\ntrain B: length 50, speed 5\nrun: Foot 10:00, Loop"
+  ) == ["Waits at Foot for A to go first. It gives way, as that loses less time."]
 }
 
 test "being held so that the line can't jam" {
