@@ -6,6 +6,7 @@ import ./clock
 import ./daylight
 import ./dispatch { Plan }
 import ./drawing { px }
+import ./graph
 import ./layout { Layout }
 import ./railway { Railway }
 import ./scenery
@@ -30,7 +31,8 @@ pub fn draw(railway: Railway, plan: Plan, timeline: Timeline) -> Text {
   layout = Layout(railway)
   stories = List.filled_by(railway.trains.size, train => story.tell(railway, plan, train))
   board_y = board.header_height + layout.height
-  (width, height) = (px(layout.width), px(board_y + board.rows_height(railway)))
+  graph_y = board_y + board.rows_height(railway)
+  (width, height) = (px(layout.width), px(graph_y + graph.height(railway)))
   svg: Html = """
     <svg xmlns='http://www.w3.org/2000/svg' viewBox='0 0 {width} {height}' width='{width}' height='{height}' style='width:100%;height:auto' font-family='Helvetica, Arial, sans-serif'>
     <title>{railway.title}</title>
@@ -46,6 +48,7 @@ pub fn draw(railway: Railway, plan: Plan, timeline: Timeline) -> Text {
     {trains.all_runs(railway, plan, stories, layout, timeline)}
     </g>
     <g transform='translate(0 {px(board_y)})'>{board.rows(railway, stories, layout.width, timeline)}</g>
+    <g transform='translate(0 {px(graph_y)})'>{graph.draw(railway, plan, stories, layout, timeline)}</g>
     </svg>
 
     """

@@ -26,14 +26,19 @@ fn drawn(railway: Railway) -> Text {
   draw(railway, plan, Timeline { from, until, start: from, speed: 60 })
 }
 
-test "every caption is in the picture" (seed: u64) {
+test "every caption is on the board, and every wait is on the graph" (seed: u64) {
   railway = random_galas.gala(seed)
   svg = drawn(railway).replace("&#39;", "'")
   plan = dispatch.plan_day(railway)
   for train in 0..railway.trains.size {
     told = story.tell(railway, plan, train)
     expect svg.contains(">{told.afterwards}</text>")
-    for caption in told.captions { expect svg.contains(">{caption.text}</text>") }
+    for caption in told.captions {
+      expect svg.contains(">{caption.text}</text>")
+      if caption.mood is :held {
+        expect svg.contains("T{train}: {caption.text} {caption.note}</title>")
+      }
+    }
   }
 }
 
