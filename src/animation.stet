@@ -51,10 +51,10 @@ pub fn Timeline.shown_during(self, spans: [Span]) -> Html {
 }
 
 // Moves its parent along the path whose id is path-TRAIN-RUN. Each value is a share of its length.
-pub fn Timeline.along_run(self, train: Size, run: Size, keys: [Key<F64>], tilts: Bool) -> Html {
+pub fn Timeline.along_run(self, train: Size, run: Size, keys: [Key<F64>]) -> Html {
   points = keys.map(key => Key { time: key.time, value: fraction(key.value) })
   markup.any_html(
-    "<animateMotion calcMode='linear' rotate='{if tilts { "auto" } else { "0" }}' "
+    "<animateMotion calcMode='linear' rotate='auto' "
       + "{@keyed("keyPoints", points)}><mpath href='#path-{train}-{run}'/></animateMotion>"
   )
 }

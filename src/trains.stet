@@ -100,7 +100,7 @@ fn one_run(
     }
 
     parts.push("""
-      <g>{timeline.along_run(leg.train, leg.run, shares, tilts: true)}<g transform='scale({(each_width / vehicle_width).to_fixed(2)} 1)'>{body}</g></g>
+      <g>{timeline.along_run(leg.train, leg.run, shares)}<g transform='scale({(each_width / vehicle_width).to_fixed(2)} 1)'>{body}</g></g>
       """)
   }
 
@@ -109,7 +109,7 @@ fn one_run(
   """
     <defs><path id='path-{leg.train}-{leg.run}' d='M{drawing.points_text(rails.points)}'/></defs>
     <g class='train' display='none' fill='{drawing.livery(leg.train)}'>{timeline.shown_during([span])}{parts}
-    <g class='tag'>{timeline.along_run(leg.train, leg.run, middle, tilts: false)}{tag}</g></g>
+    <g class='tag'>{timeline.along_run(leg.train, leg.run, middle)}{tag}</g></g>
 
     """
 }
