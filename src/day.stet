@@ -38,6 +38,14 @@ pub fn Day.is_giving_way(self, train: Size) -> Bool {
   @yields[train] is some(order) and @traffic.legs_done[order.rival] <= order.leg
 }
 
+// Whether the offer's leg is one of these, its line is clear, and it waits for its wished-for time.
+pub spec fn is_safe(box: SignalBox, routes: [List<Leg>], offer: Offer) -> Bool {
+  (any legs in routes { legs.has(offer.leg) })
+    and signal_box.is_line_clear(box, offer.leg, offer.start.reserved)
+    and offer.start.reserved <= offer.start.time
+    and (offer.leg.wished else 0) <= offer.start.time
+}
+
 // There's no offer from a train that has finished, or that needs a place that's full.
 fn Day.offer(self, railway: Railway, legs: [Leg], train: Size) -> Offer? {
   leg = try legs.get(@traffic.legs_done[train])
@@ -53,6 +61,8 @@ fn Day.offer(self, railway: Railway, legs: [Leg], train: Size) -> Offer? {
 // higher priority, then to the train that has waited longer, and then to the one that's listed
 // first. A train that's giving way still goes if no other can, so giving way never stalls the line.
 pub fn Day.next_turn(self, railway: Railway, routes: [List<Leg>]) -> Turn? {
+  claim if result is some(turn) { is_safe(@box, routes, turn.offer) }
+
   var offers = List<Offer>()
   for train, legs in routes {
     if @offer(railway, legs, train) is some(offer) { offers.push(offer) }
@@ -86,6 +96,10 @@ pub fn Day.send(
   routes: [List<Leg>],
   take turn: Turn,
 ) -> ignorable List<Size> {
+  proved require is_safe(@box, routes, turn.offer)
+  claim signal_box.has_reserved(@box, old turn.offer.leg, old turn.offer.start.reserved)
+  claim signal_box.keeps_reservations(old @box, @box)
+
   Offer { leg, start, .. } = turn.offer
   tracks = @box.reserve(railway, leg, start)
   arrival = timing.arrival_of(railway, leg, start)

@@ -34,6 +34,15 @@ pub fn Plan.brought_out_at(self, train: Size) -> Int {
 }
 
 pub fn plan_day(railway: Railway) -> Plan {
+  claim every moves in result.moves {
+    every move in moves {
+      route.is_not_early(railway, move.leg, move.start.time)
+        and route.ends_where_it_fits(railway, move.leg)
+        and move.start.reserved <= move.start.time
+        and signal_box.has_reserved(result.box, move.leg, move.start.reserved)
+    }
+  }
+
   routes = List.filled_by(railway.trains.size, train => route.legs_of(railway, train))
   var today = Day(railway), moves = railway.trains.map(_ => List<Move>())
   var deferrals = List.filled(railway.trains.size, Deferrals {})
@@ -49,12 +58,13 @@ pub fn plan_day(railway: Railway) -> Plan {
     }
 
     obstacles = today.box.obstacles(leg, wanted)
+    tracks = today.send(railway, routes, turn)
     moves[leg.train].push(Move {
       leg,
       wanted,
       start,
       arrival: timing.arrival_of(railway, leg, start),
-      tracks: today.send(railway, routes, turn),
+      tracks,
       obstacles,
       deferrals: replace(edit deferrals[leg.train], Deferrals {}),
     })

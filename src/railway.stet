@@ -27,7 +27,10 @@ pub data Place {
 pub data Call { place: Size, wished: TimeOfDay? }
 
 // A journey in one direction. The first call is its origin, and the last is its destination.
-pub data Run { calls: List<Call> } where calls.size >= 2 and calls[0].wished is not none
+pub data Run { calls: List<Call> }
+  where calls.size >= 2 and calls[0].wished is not none and every j in 0..calls.size {
+    every i in 0..j { calls[i].place != calls[j].place }
+  }
 
 pub data Train {
   name: Text,
@@ -56,6 +59,3 @@ pub fn Run.wished(self) -> TimeOfDay { @calls[0].wished else panic("its type rul
 pub fn Run.origin(self) -> Size { @calls[0].place }
 
 pub fn Run.destination(self) -> Size { @calls[@calls.size - 1].place }
-
-// "Up" is away from the first place in the file.
-pub fn Run.is_up(self) -> Bool { @destination() > @origin() }

@@ -183,13 +183,13 @@ fn read_run(places: [Place], text: Str) -> Run {
     fail bad("times are departures, so the last place can't have one")
   }
 
-  run = Run { calls }
-  for i in 1..run.calls.size {
-    step = run.calls[i].place - run.calls[i - 1].place
-    if step == 0 or (step > 0) != run.is_up() { fail bad("a run must keep going one way") }
+  is_up = calls[1].place > calls[0].place
+  for i in 1..calls.size {
+    step = calls[i].place - calls[i - 1].place
+    if step == 0 or (step > 0) != is_up { fail bad("a run must keep going one way") }
   }
 
-  run
+  Run { calls }
 }
 
 fn add_run(edit railway: Railway, text: Str) {

@@ -16,6 +16,7 @@ pub data Leg {
   wished: TimeOfDay?,
 }
 
+// "Up" is away from the first place in the file.
 pub fn Leg.is_up(self) -> Bool { @to > @from }
 
 // The leg's sections are first_section()..end_section().
@@ -40,7 +41,29 @@ pub fn possible_runs(railway: Railway, train: Train) -> Size {
   train.runs.find_where(run => short_stop(railway, train, run) is not none) else train.runs.size
 }
 
+// Whether the leg ends at a place that's at least as long as its train.
+pub spec fn ends_where_it_fits(railway: Railway, leg: Leg) -> Bool {
+  leg.train < railway.trains.size
+    and leg.to < railway.places.size
+    and railway.trains[leg.train].length <= railway.places[leg.to].length
+}
+
+// Whether leaving at `time` is no earlier than the gala file wishes, for the leg's run and place.
+pub spec fn is_not_early(railway: Railway, leg: Leg, time: Int) -> Bool {
+  leg.train < railway.trains.size
+    and leg.run < railway.trains[leg.train].runs.size
+    and every call in railway.trains[leg.train].runs[leg.run].calls {
+      if call.place == leg.from and call.wished is some(wished) { wished <= time }
+    }
+}
+
+pub spec fn is_sound(railway: Railway, leg: Leg) -> Bool {
+  ends_where_it_fits(railway, leg) and is_not_early(railway, leg, leg.wished else 0)
+}
+
 pub fn legs_of(railway: Railway, train_index: Size) -> List<Leg> {
+  claim every leg in result { is_sound(railway, leg) }
+
   train = railway.trains[train_index]
   var legs = List<Leg>()
   for run_index in 0..possible_runs(railway, train) {

@@ -32,8 +32,17 @@ fn SignalBox.room_at(self, place: Size) -> Int? {
   @places[place].filter_map(track => track.free_at()).min()
 }
 
+// Whether every hold on the leg's sections has ended by `time`.
+pub spec fn is_line_clear(box: SignalBox, leg: Leg, time: Int) -> Bool {
+  every section in min(leg.from, leg.to)..max(leg.from, leg.to) {
+    section < box.sections.size and box.sections[section].free_at <= time
+  }
+}
+
 // When all that a leg needs is free: each of its sections, and a track at each of its places.
 pub fn SignalBox.clear_at(self, leg: Leg) -> Int? {
+  claim if result is some(clear) { is_line_clear(self, leg, clear) }
+
   var time = if leg.beginning is :from_shed { try @room_at(leg.from) } else { 0 }
   for section in leg.first_section()..leg.end_section() {
     time = max(time, @sections[section].free_at)
@@ -70,6 +79,9 @@ pub fn SignalBox.obstacles(self, leg: Leg, wanted: Int) -> List<Obstacle> {
 
 // Up trains take the first track that's free and down trains the last, so they keep to their sides.
 fn SignalBox.take_track(edit self, place: Size, leg: Leg, since: Int) -> Size {
+  claim has_track(self, place, leg.train, since)
+  claim keeps_reservations(old self, self)
+
   edit tracks = @places[place]
   free = if leg.is_up() {
     tracks.find_where(track => track.is_free(since))
@@ -83,6 +95,8 @@ fn SignalBox.take_track(edit self, place: Size, leg: Leg, since: Int) -> Size {
 }
 
 pub fn SignalBox.leave_track(edit self, place: Size, train: Size, until: Int) -> ignorable Size {
+  claim keeps_reservations(old self, self)
+
   index = @places[place].find_where(track => track.occupant?.train == train) else {
     panic("the train is at this place")
   }
@@ -112,12 +126,50 @@ fn ends_of(railway: Railway, leg: Leg, place: Size) -> (F64, F64) {
   (middle - half, middle + half)
 }
 
+spec fn is_recorded(ledger: Ledger, train: Int, from: Int) -> Bool {
+  any hold in ledger.holds { hold.train == train and hold.from == from }
+}
+
+spec fn has_section(box: SignalBox, section: Int, train: Int, from: Int) -> Bool {
+  0 <= section < box.sections.size and is_recorded(box.sections[section], train, from)
+}
+
+spec fn has_track(box: SignalBox, place: Int, train: Int, from: Int) -> Bool {
+  0 <= place < box.places.size and any track in box.places[place] {
+    is_recorded(track.ledger, train, from)
+      or (track.occupant is some(occupant) and occupant.train == train and occupant.since == from)
+  }
+}
+
+// Whether the leg's train has a hold from this time on each of its sections, and on a track at its
+// end.
+pub spec fn has_reserved(box: SignalBox, leg: Leg, from: Int) -> Bool {
+  has_track(box, leg.to, leg.train, from)
+    and every section in min(leg.from, leg.to)..max(leg.from, leg.to) {
+      has_section(box, section, leg.train, from)
+    }
+}
+
+pub spec fn keeps_reservations(before: SignalBox, after: SignalBox) -> Bool {
+  every at: Int, train: Int, from: Int {
+    (if has_section(before, at, train, from) { has_section(after, at, train, from) })
+      and (if has_track(before, at, train, from) { has_track(after, at, train, from) })
+  }
+}
+
 // Reserves a whole leg. The train keeps the track at its end until it's sent on. Returns the track
 // that it uses at each place, beginning with the one that it leaves.
 pub fn SignalBox.reserve(edit self, railway: Railway, leg: Leg, start: Start) -> List<Size> {
-  require @clear_at(leg) is some(time) and time <= start.reserved
+  proved require is_line_clear(self, leg, start.reserved)
+
+  claim has_reserved(self, leg, start.reserved)
+  claim keeps_reservations(old self, self)
 
   for section in leg.first_section()..leg.end_section() {
+    invariant every rest in section..leg.end_section() {
+      rest < @sections.size and @sections[rest].free_at <= start.reserved
+    }
+
     (near_end, _) = ends_of(railway, leg, if leg.is_up() { section + 1 } else { section })
     until = release_time(railway, leg, start, near_end)
     @sections[section].add(Hold { train: leg.train, from: start.reserved, until })
@@ -128,11 +180,11 @@ pub fn SignalBox.reserve(edit self, railway: Railway, leg: Leg, start: Start) ->
   for place in leg.places_ahead() {
     (_, far_end) = ends_of(railway, leg, behind)
     tracks.push(@leave_track(behind, leg.train, release_time(railway, leg, start, far_end)))
-    ahead = @take_track(place, leg, start.reserved)
-    if place == leg.to { tracks.push(ahead) }
+    if place != leg.to { _ = @take_track(place, leg, start.reserved) }
     behind = place
   }
 
+  tracks.push(@take_track(leg.to, leg, start.reserved))
   tracks
 }
 

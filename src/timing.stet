@@ -7,6 +7,7 @@ import ./signal_box { Start }
 // The end of a leg. If the next leg is clear by `brakes_at`, the train can run through at
 // `passes_at`. If not, it comes to a stand at `stops_at`.
 pub data Arrival { brakes_at: Int, passes_at: Int, stops_at: Int }
+  where brakes_at <= passes_at <= stops_at
 
 // A turnaround lasts at least the margin, as the track behind a train is still held until then.
 pub fn shortest_stand(timings: Timings, beginning: Beginning) -> Int {
@@ -19,6 +20,9 @@ pub fn shortest_stand(timings: Timings, beginning: Beginning) -> Int {
 
 // The earliest start, given that the leg is clear from `clear_at`. A first leg has no `previous`.
 pub fn start_of(timings: Timings, leg: Leg, previous: Arrival?, clear_at: Int) -> Start {
+  claim result.time >= (leg.wished else 0)
+  claim clear_at <= result.reserved <= result.time
+
   var time = max(clear_at, leg.wished else 0)
   if previous is some(arrival) {
     if leg.beginning is :through and time <= arrival.brakes_at {
