@@ -29,7 +29,8 @@ fn Axes.x(self, time: F64) -> F64 {
 
 fn Axes.y(self, metres: F64) -> F64 {
   (first, last) = (@layout.sites[0].x, @layout.sites[@layout.sites.size - 1].x)
-  top + plot_height(@railway) * (last - journey.scene_x(@railway, @layout, metres)) / (last - first)
+  along = (journey.scene_x(@railway, @layout, metres) - first) / (last - first)
+  top + plot_height(@railway) * if @railway.is_listed_uphill() { 1.0 - along } else { along }
 }
 
 fn Axes.place_y(self, place: Size) -> F64 { @y(F64(@railway.places[place].middle)) }

@@ -52,6 +52,11 @@ pub data Timings {
 // n + 1.
 pub data Railway { title: Text, timings: Timings, places: List<Place>, trains: List<Train> }
 
+// A line climbs from its first place, unless its heights say otherwise.
+pub fn Railway.is_listed_uphill(self) -> Bool {
+  (@places[0].height else 0) <= (@places[@places.size - 1].height else 0)
+}
+
 pub fn Place.fits(self, train: Train) -> Bool { train.length <= @length }
 
 pub fn Run.wished(self) -> TimeOfDay { @calls[0].wished else panic("its type rules this out") }

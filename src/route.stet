@@ -19,6 +19,12 @@ pub data Leg {
 // "Up" is away from the first place in the file.
 pub fn Leg.is_up(self) -> Bool { @to > @from }
 
+// "up" or "down" as people would say it, which is the other way round if the summit is listed
+// first.
+pub fn Leg.way(self, railway: Railway) -> Str {
+  if @is_up() == railway.is_listed_uphill() { "up" } else { "down" }
+}
+
 // The leg's sections are first_section()..end_section().
 pub fn Leg.first_section(self) -> Int { min(@from, @to) }
 

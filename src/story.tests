@@ -72,3 +72,13 @@ test "captions have no gaps, and each stop that wasn't booked is explained" (see
     }
   }
 }
+
+test "up is toward the summit, even if it's listed first" {
+  railway = reader.read_railway("""
+    station Top: km 0, length 80, height 500
+    station Foot: km 1, length 80, height 0
+    train A: length 50
+    run: Foot 10:00, Top
+    """)
+  expect tell(railway, dispatch.plan_day(railway), 0).captions[1].text.starts_with("Runs up to Top")
+}

@@ -72,7 +72,7 @@ fn name_tag(name: Str, is_up: Bool, while_held: Html) -> Html {
 }
 
 // Draws a train during `span`, in which it makes one run. As on many mountain lines, the engine
-// stays at the lower end. A very short train is a railcar.
+// stays at the same end. A very short train is a railcar.
 fn one_run(
   railway: Railway,
   layout: Layout,

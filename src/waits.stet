@@ -44,7 +44,7 @@ fn headline(railway: Railway, plan: Plan, move: Move, obstacle: Obstacle, other:
     :track_at(place) if place == here => "{start} free a platform."
     :track_at(place) => "{start} free a track at {railway.places[place].name}."
     :section(_) if other.leg.is_up() != move.leg.is_up() => {
-      "{start} come {if other.leg.is_up() { "up" } else { "down" }} the single line."
+      "{start} come {other.leg.way(railway)} the single line."
     }
     :section(_) if obstacle.hold.from < move.wanted => "{start} clear the single line ahead."
     :section(_) if is_overtaking(railway, move, other) => "{start} overtake."
