@@ -1,5 +1,5 @@
 // These tests run the real main on a simulated machine.
-import server/scenarios { CommandResult, read_file, run_command }
+import server/scenarios { CommandResult, read_file, run_command, write_file }
 
 const meeting: Str = embed "../examples/meeting.txt"
 
@@ -77,5 +77,23 @@ test "the animation's speed and opening time can be chosen" with scenarios {
     }
 
     expect run_command("meeting.txt {each("--start noon", "--speed 0")}").exit_code == 2
+  })
+}
+
+test "a damaged file is drawn or refused, and never crashes" (position: u16, new_byte: u8?)
+    with scenarios {
+  var input = copy meeting.bytes
+  index = Int(position) % input.size
+  if new_byte is some(byte) { input[index] = byte } else { input.truncate(index) }
+  with_tool(() => {
+    write_file("damaged.txt", input)
+    outcome = run_command("damaged.txt")
+    if outcome.exit_code == 0 {
+      expect outcome.stdout.ends_with("</svg>\n")
+    } else {
+      expect outcome.exit_code == 1
+        and outcome.stdout == ""
+        and outcome.stderr.starts_with("passing-loop: ")
+    }
   })
 }

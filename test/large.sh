@@ -1,0 +1,31 @@
+#!/bin/sh
+# Runs a gala far busier than a real one, and one with every number at the end of its range.
+set -e
+
+awk 'BEGIN {
+  for (p = 0; p < 16; p++)
+    printf "station P%d: km %.1f, length %d, tracks %d\n", p, p * 1.3, p % 3 ? 70 : 130, p % 15 ? 2 : 4
+  for (t = 0; t < 20; t++) {
+    printf "train T%d: length %d, speed %d, priority %d\n", t, 40 + t % 4 * 25, 15 + t, 1 + t % 5
+    for (r = 0; r < 6; r++) {
+      minutes = 360 + t * 12 + r * 110
+      printf "run: P%d %d:%02d, P%d\n", (t + r) % 2 * 15, minutes / 60, minutes % 60, (t + r + 1) % 2 * 15
+    }
+  }
+}' > busy.txt
+"$PROGRAM" busy.txt --out busy.svg
+test "$(grep -c "class='train'" busy.svg)" = 120
+
+cat > extreme.txt <<'END'
+timings: dwell 86400, turnaround 86400, margin 86400
+station A: km 0, length 10000, tracks 100, height 10000
+loop B: km 10.001, length 10000, height -10000
+station C: km 10000, length 10000, tracks 1, height 0
+train Huge: length 10000, speed 1, priority 1000000, starting 86400, braking 86400
+run: A 0:00, C
+run: C 23:59:59, A
+train Tiny: length 1, speed 1000, starting 0, braking 0
+run: C 0:00, A
+END
+"$PROGRAM" extreme.txt --speed 86400 --out extreme.svg
+test "$(grep -c "class='train'" extreme.svg)" = 3
