@@ -13,3 +13,18 @@
 5. The line never jams: every run that fits its stops is made, however late.
 6. Every wait has a caption, and the train that it names really was in the way.
 7. The animation shows the plan: each train is drawn where the plan has it at the time on the clock.
+
+## Other rules that a user would notice
+- A train that's too long for one of a run's stops is held back from that run and all its later ones. The picture and the timetable say why, and the command still succeeds.
+- A train comes onto its first platform a turnaround before it's due out, or as soon as one is free. It's put away a dwell after its last arrival.
+- A turnaround is never shorter than the margin.
+- To run through a place, a train needs the track beyond it before it would have to brake. Otherwise it stops there, if only for a moment.
+- Track is released as if the train were going to stop at the next place, even if it then runs through.
+- Of two trains that could go at the same moment, the higher priority is tried first, then the one that has waited longer, then the one listed first.
+- The test for a jam is cautious. With nearly every track on the line taken, it may hold a train that could have got through.
+- "Late" compares an arrival with the same run leaving as wished and having the line to itself.
+- Wished-for times lie within one day. A delay can run past midnight, and is then shown as 24:10 and so on.
+- "Up" is toward the higher end of the line, or away from the first place if there are no heights.
+- Trains and places are drawn larger than life, so a train can seem to linger on track that it has given up.
+- Names are matched without regard to case. They can't have a colon, and a place's can't have a comma.
+- Numbers have wide ranges, such as 10,000 km of line and 100 tracks at a place, and one outside its range is refused with its line number.
