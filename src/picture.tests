@@ -42,6 +42,18 @@ test "every caption is on the board, and every wait is on the graph" (seed: u64)
   }
 }
 
+test "the board shows a train as late once it has missed its time at a stop" {
+  svg = drawn(reader.read_railway("""
+    station Foot: km 0, length 100
+    station Halfway: km 2, length 100
+    station Summit: km 5, length 100
+    train Heather: length 50
+    run: Foot 10:00, Halfway 10:05, Summit
+    """))
+  expect svg.contains(">Runs up to Halfway, arriving at 10:06:50, on time.</text>")
+  expect svg.contains(">Runs up to Summit, arriving at 10:17:40, 2 min 50 s late.</text>")
+}
+
 test "names can't add markup" {
   svg = drawn(reader.read_railway("""
     title: <script>
