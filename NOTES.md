@@ -13,6 +13,8 @@
 5. The line never jams: every run that fits its stops is made, however late.
 6. Every wait has a caption, and the train that it names really was in the way.
 7. The animation shows the plan: each train is drawn where the plan has it at the time on the clock.
+8. A train that leaves a stop after its wished-for time is shown as at least that late at every arrival until its next wished-for departure.
+9. The table and the captions agree on how late a run ends.
 
 ## Other rules that a user would notice
 - A train that's too long for one of a run's stops is held back from that run and all its later ones. The picture and the timetable say why, and the command still succeeds.
@@ -22,7 +24,7 @@
 - Track is released as if the train were going to stop at the next place, even if it then runs through.
 - Of two trains that could go at the same moment, the higher priority is tried first, then the one that has waited longer, then the one listed first.
 - The test for a jam is cautious. With nearly every track on the line taken, it may hold a train that could have got through.
-- "Late" compares an arrival with the same run leaving as wished and having the line to itself.
+- An arrival's lateness is measured from the last wished-for departure before it on the same run, whether or not the train could have met that wish. It's compared with the same train leaving there exactly as wished, having the line to itself, and standing only the dwell at any later stop without a time. So a later wished-for time starts the count afresh.
 - Wished-for times lie within one day. A delay can run past midnight, and is then shown as 24:10 and so on.
 - "Up" is toward the higher end of the line, or away from the first place if there are no heights.
 - Trains and places are drawn larger than life, so a train can seem to linger on track that it has given up.

@@ -57,4 +57,5 @@ Only tested, on examples and on random crowded galas:
 - A reservation lasts until the train's tail has cleared the track, and covers any short loop that it runs through.
 - Every run is made, with its stops and its starting and braking time. The line never jams, which is also checked at each step of planning.
 - Every wait has a caption, which names a train that was in the way.
+- How late each arrival is said to be. A train that leaves late is shown as at least that late until its next wished-for departure, and the table agrees with the captions.
 - Reading the file, choosing who gives way, and the picture. One test plays the picture in Chromium. No other browser has been tried.

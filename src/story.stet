@@ -19,11 +19,12 @@ pub data Story {
   is_held_back: Bool,  // whether `afterwards` says that a run can't be made
 }
 
-// How much later each move ends than if its run had left as wished, with the line to itself.
+// How much later each move ends than if the train had made its last wished-for departure on time,
+// whether or not it could have, and then had the line to itself. Every run begins with one.
 pub fn lateness(railway: Railway, moves: [Move]) -> List<Int> {
   var previous: Arrival? = none
   moves.map(move => {
-    if move.leg.beginning is :turnaround { previous = none }
+    if move.leg.wished is not none { previous = none }
     start = timing.unhindered_start(railway.timings, move.leg, previous)
     due = timing.arrival_of(railway, move.leg, start)
     previous = due
