@@ -1,9 +1,7 @@
 # Notes
 
 ## Open questions
-- **Does a train that's too long for a loop get to run through it?** The spec only says that it needs a long enough place to stop. We let it run through, once it has reserved all the track as far as the next place that it fits.
-- **Is a priority absolute?** We treat it as a weight. Otherwise a goods train could wait half an hour at a terminus to save an express ten seconds at a loop.
-- **Where is a train outside its runs?** The spec mentions no sheds. We bring a train onto a platform just before its first run, and put it away after its last. Between runs it takes up a track.
+None.
 
 ## Rules that must always hold
 1. Two trains never hold the same single-track section in the same second.
@@ -18,6 +16,7 @@
 
 ## Other rules that a user would notice
 - A train that's too long for one of a run's stops is held back from that run and all its later ones. The picture and the timetable say why, and the command still succeeds.
+- A train is in a shed before its first run and after its last. Between runs it takes up a track.
 - A train comes onto its first platform a turnaround before it's due out, or as soon as one is free. It's put away a dwell after its last arrival.
 - A turnaround is never shorter than the margin.
 - To run through a place, a train needs the track beyond it before it would have to brake. Otherwise it stops there, if only for a moment.

@@ -42,7 +42,7 @@ A run lists its stops, each with an optional wished-for departure. The first nee
 
 ## How the day is planned
 
-A train moves only when it has reserved all the track as far as the next place that it fits, and a track there. So a long train can run through a short loop, but never waits in one. Trains go first come first served, unless that could jam the line, or playing the day on shows that giving way loses less time, weighted by priority. The plan is usually good, but it isn't always the best possible.
+A train moves only when it has reserved all the track as far as the next place that it fits, and a track there. So a long train can run through a short loop, but never waits in one. Trains go first come first served, unless that could jam the line, or playing the day on shows that giving way loses less time, weighted by priority. So a priority is a weight, and a higher one doesn't always go first. The plan is usually good, but it isn't always the best possible.
 
 A gala of 12 trains and 120 runs takes under a second. One of 100 trains and 400 runs, over 30 places, takes about a minute.
 
