@@ -29,7 +29,13 @@ pub data Call { place: Size, wished: TimeOfDay? }
 // A journey in one direction. The first call is its origin, and the last is its destination.
 pub data Run { calls: List<Call> }
   where calls.size >= 2 and calls[0].wished is not none and every j in 0..calls.size {
-    every i in 0..j { calls[i].place != calls[j].place }
+    every i in 0..j {
+      if calls[0].place < calls[1].place {
+        calls[i].place < calls[j].place
+      } else {
+        calls[i].place > calls[j].place
+      }
+    }
   }
 
 pub data Train {
@@ -40,7 +46,7 @@ pub data Train {
   starting: Allowance,  // the time lost in getting up to speed
   braking: Allowance,   // the time lost in coming to a stop
   runs: List<Run>,
-}
+} where every i in 1..runs.size { runs[i - 1].destination() == runs[i].origin() }
 
 pub data Timings {
   dwell: Allowance = 60,        // the shortest booked stop

@@ -63,42 +63,158 @@ pub spec fn is_not_early(railway: Railway, leg: Leg, time: Int) -> Bool {
     }
 }
 
+spec fn fits_its_stops(railway: Railway, train: Train, run: Run) -> Bool {
+  every call in run.calls {
+    call.place < railway.places.size and train.length <= railway.places[call.place].length
+  }
+}
+
+// Whether the train is no longer than any stop of this run, or of a run before it.
+pub spec fn can_make(railway: Railway, train: Train, run: Int) -> Bool {
+  0 <= run < train.runs.size
+    and every earlier in 0..=run { fits_its_stops(railway, train, train.runs[earlier]) }
+}
+
+// Whether the leg goes the run's way, between its two ends, and passes none of its booked stops.
+spec fn is_part_of(leg: Leg, run: Run) -> Bool {
+  (first, last) = (run.calls[0].place, run.calls[run.calls.size - 1].place)
+  (first <= leg.from < leg.to <= last or first >= leg.from > leg.to >= last)
+    and every call in run.calls {
+      not (min(leg.from, leg.to) < call.place < max(leg.from, leg.to))
+    }
+}
+
+// Whether the leg begins as its run says that it should, at that place.
+spec fn begins_as_booked(leg: Leg, run: Run) -> Bool {
+  if leg.from == run.calls[0].place {
+    if leg.run == 0 { leg.beginning is :from_shed } else { leg.beginning is :turnaround }
+  } else if any call in run.calls { call.place == leg.from } {
+    leg.beginning is :call
+  } else {
+    leg.beginning is :through
+  }
+}
+
 pub spec fn is_sound(railway: Railway, leg: Leg) -> Bool {
-  ends_where_it_fits(railway, leg) and is_not_early(railway, leg, leg.wished else 0)
+  ends_where_it_fits(railway, leg)
+    and is_not_early(railway, leg, leg.wished else 0)
+    and can_make(railway, railway.trains[leg.train], leg.run)
+    and is_part_of(leg, railway.trains[leg.train].runs[leg.run])
+    and begins_as_booked(leg, railway.trains[leg.train].runs[leg.run])
+}
+
+// Whether `next` sets off where `leg` ends, on the same run or at the start of the one after.
+pub spec fn follows(leg: Leg, next: Leg) -> Bool {
+  next.from == leg.to
+    and next.beginning is not :from_shed
+    and next.run == if next.beginning is :turnaround { leg.run + 1 } else { leg.run }
+}
+
+pub spec fn is_unbroken(legs: [Leg]) -> Bool {
+  (if legs.size > 0 { legs[0].beginning is :from_shed })
+    and every i in 1..legs.size { follows(legs[i - 1], legs[i]) }
+}
+
+// Whether one of these legs takes the run to that place.
+pub spec fn reaches(legs: [Leg], run: Int, place: Int) -> Bool {
+  any leg in legs { leg.run == run and leg.to == place }
+}
+
+// Whether the legs reach each booked stop of each run that the train can make.
+pub spec fn reaches_every_stop(railway: Railway, train: Train, legs: [Leg]) -> Bool {
+  every index, run in train.runs {
+    if can_make(railway, train, index) {
+      every i in 1..run.calls.size { reaches(legs, index, run.calls[i].place) }
+    }
+  }
 }
 
 pub fn legs_of(railway: Railway, train_index: Size) -> List<Leg> {
-  claim every leg in result { is_sound(railway, leg) }
+  claim every leg in result { leg.train == train_index and is_sound(railway, leg) }
+  claim is_unbroken(result)
+  claim reaches_every_stop(railway, railway.trains[train_index], result)
 
   train = railway.trains[train_index]
   var legs = List<Leg>()
   for run_index in 0..possible_runs(railway, train) {
-    run = train.runs[run_index]
-    var from = run.origin()
-    for to in places_after(run.origin(), run.destination()) {
-      if not railway.places[to].fits(train) { continue }
-      call = run.calls.first_where(call => call.place == from)
-      beginning: Beginning = if legs.is_empty() {
-        :from_shed
-      } else if from == run.origin() {
-        :turnaround
-      } else if call is not none {
-        :call
-      } else {
-        :through
-      }
-
-      legs.push(Leg {
-        train: train_index,
-        run: run_index,
-        from,
-        to,
-        beginning,
-        wished: call?.wished,
-      })
-
-      from = to
+    invariant every leg in legs { leg.train == train_index and is_sound(railway, leg) }
+    invariant is_unbroken(legs)
+    invariant legs.is_empty() == (run_index == 0)
+    invariant if legs.last() is some(last) {
+      last.run == run_index - 1 and last.to == train.runs[run_index - 1].destination()
     }
+
+    invariant every done in 0..run_index {
+      every i in 1..train.runs[done].calls.size {
+        reaches(legs, done, train.runs[done].calls[i].place)
+      }
+    }
+
+    legs.append(legs_of_run(railway, train_index, run_index))
+  }
+
+  legs
+}
+
+fn legs_of_run(railway: Railway, train_index: Size, run_index: Size) -> List<Leg> {
+  proved require train_index < railway.trains.size
+  proved require can_make(railway, railway.trains[train_index], run_index)
+
+  spec booked = railway.trains[train_index].runs[run_index]
+  claim every leg in result {
+    leg.train == train_index and leg.run == run_index and is_sound(railway, leg)
+  }
+
+  claim result.size > 0
+    and result[0].from == booked.origin()
+    and result[result.size - 1].to == booked.destination()
+  claim every i in 1..result.size { follows(result[i - 1], result[i]) }
+  claim every i in 1..booked.calls.size { reaches(result, run_index, booked.calls[i].place) }
+
+  train = railway.trains[train_index]
+  run = train.runs[run_index]
+  var legs = List<Leg>(), from = run.origin()
+  for passed, to in places_after(run.origin(), run.destination()) {
+    invariant (from - run.origin()).abs() <= passed
+    invariant if run.origin() < run.destination() {
+      from >= run.origin()
+    } else {
+      from <= run.origin()
+    }
+
+    invariant every call in run.calls {
+      not ((from - run.origin()).abs() < (call.place - run.origin()).abs() <= passed)
+    }
+
+    invariant every leg in legs {
+      leg.train == train_index and leg.run == run_index and is_sound(railway, leg)
+    }
+
+    invariant if legs.is_empty() {
+      from == run.origin()
+    } else {
+      from != run.origin() and legs[0].from == run.origin() and legs[legs.size - 1].to == from
+    }
+
+    invariant every i in 1..legs.size { follows(legs[i - 1], legs[i]) }
+    invariant every i in 1..run.calls.size {
+      if (run.calls[i].place - run.origin()).abs() <= passed {
+        reaches(legs, run_index, run.calls[i].place)
+      }
+    }
+
+    if not railway.places[to].fits(train) { continue }
+    call = run.calls.first_where(call => call.place == from)
+    beginning: Beginning = if from == run.origin() {
+      if run_index == 0 { :from_shed } else { :turnaround }
+    } else if call is not none {
+      :call
+    } else {
+      :through
+    }
+
+    legs.push(Leg { train: train_index, run: run_index, from, to, beginning, wished: call?.wished })
+    from = to
   }
 
   legs
