@@ -38,12 +38,29 @@ pub fn Day.is_giving_way(self, train: Size) -> Bool {
   @yields[train] is some(order) and @traffic.legs_done[order.rival] <= order.leg
 }
 
-// Whether the offer's leg is one of these, its line is clear, and it waits for its wished-for time.
-pub spec fn is_safe(box: SignalBox, routes: [List<Leg>], offer: Offer) -> Bool {
-  (any legs in routes { legs.has(offer.leg) })
-    and signal_box.is_line_clear(box, offer.leg, offer.start.reserved)
+// Whether the offer's line is clear, and it waits for its wished-for time.
+pub spec fn is_safe(box: SignalBox, offer: Offer) -> Bool {
+  signal_box.is_line_clear(box, offer.leg, offer.start.reserved)
     and offer.start.reserved <= offer.start.time
     and (offer.leg.wished else 0) <= offer.start.time
+}
+
+// Whether each train's route has only its own legs.
+pub spec fn are_by_train(routes: [List<Leg>]) -> Bool {
+  every train, legs in routes {
+    every leg in legs { leg.train == train }
+  }
+}
+
+// Whether the offer is for its train's next leg, and follows on from the train's last arrival.
+pub spec fn is_next(today: Day, railway: Railway, routes: [List<Leg>], offer: Offer) -> Bool {
+  train = offer.leg.train
+  train < routes.size
+    and train < today.traffic.legs_done.size
+    and train < today.arrivals.size
+    and today.traffic.legs_done[train] < routes[train].size
+    and offer.leg == routes[train][today.traffic.legs_done[train]]
+    and timing.can_follow(railway.timings, today.arrivals[train], offer.leg, offer.start)
 }
 
 // There's no offer from a train that has finished, or that needs a place that's full.
@@ -61,10 +78,28 @@ fn Day.offer(self, railway: Railway, legs: [Leg], train: Size) -> Offer? {
 // higher priority, then to the train that has waited longer, and then to the one that's listed
 // first. A train that's giving way still goes if no other can, so giving way never stalls the line.
 pub fn Day.next_turn(self, railway: Railway, routes: [List<Leg>]) -> Turn? {
-  claim if result is some(turn) { is_safe(@box, routes, turn.offer) }
+  claim if result is some(turn) { is_safe(@box, turn.offer) }
+  claim if result is some(turn) and are_by_train(routes) {
+    is_next(self, railway, routes, turn.offer)
+  }
+
+  claim if result is some(turn) {
+    gridlock.is_one_leg_on(@traffic, turn.traffic, turn.offer.leg.train)
+  }
+
+  claim if result is none {
+    every train, legs in routes {
+      train < @traffic.legs_done.size and @traffic.legs_done[train] == legs.size
+    }
+  }
 
   var offers = List<Offer>()
   for train, legs in routes {
+    invariant every offer in offers { is_safe(@box, offer) }
+    invariant if are_by_train(routes) {
+      every offer in offers { is_next(self, railway, routes, offer) }
+    }
+
     if @offer(railway, legs, train) is some(offer) { offers.push(offer) }
   }
 
@@ -96,9 +131,17 @@ pub fn Day.send(
   routes: [List<Leg>],
   take turn: Turn,
 ) -> ignorable List<Size> {
-  proved require is_safe(@box, routes, turn.offer)
+  proved require is_safe(@box, turn.offer)
   claim signal_box.has_reserved(@box, old turn.offer.leg, old turn.offer.start.reserved)
   claim signal_box.keeps_reservations(old @box, @box)
+  claim @traffic.legs_done == old turn.traffic.legs_done
+  claim @arrivals.size == old @arrivals.size and every train, arrival in @arrivals {
+    if train == old turn.offer.leg.train {
+      arrival == timing.arrival_of(railway, old turn.offer.leg, old turn.offer.start)
+    } else {
+      arrival == (old @arrivals)[train]
+    }
+  }
 
   Offer { leg, start, .. } = turn.offer
   tracks = @box.reserve(railway, leg, start)

@@ -33,7 +33,27 @@ pub fn Plan.brought_out_at(self, train: Size) -> Int {
   (holds.first_where(hold => hold.train == train) else panic("it held its first track")).from
 }
 
+// Whether each move takes its time, and begins where and when the one before it allows.
+spec fn keeps_time(railway: Railway, moves: [Move]) -> Bool {
+  every index, move in moves {
+    timing.takes_its_time(railway, move.leg, move.start, move.arrival)
+      and timing.can_follow(railway.timings, moves.get(index - 1)?.arrival, move.leg, move.start)
+  }
+}
+
+// Whether the moves are the first of these legs, in order.
+spec fn begins_route(moves: [Move], legs: [Leg]) -> Bool {
+  moves.size <= legs.size and every index, move in moves { move.leg == legs[index] }
+}
+
 pub fn plan_day(railway: Railway) -> Plan {
+  // Each train makes every run that it fits, and no other, and stands at each booked stop.
+  claim result.moves.size == railway.trains.size
+  claim every train, moves in result.moves {
+    route.is_route_of(railway, train, moves.map(move => move.leg)) and keeps_time(railway, moves)
+  }
+
+  // No train leaves early, or without a reserved place to stop that's long enough for it.
   claim every moves in result.moves {
     every move in moves {
       route.is_not_early(railway, move.leg, move.start.time)
@@ -47,6 +67,23 @@ pub fn plan_day(railway: Railway) -> Plan {
   var today = Day(railway), moves = railway.trains.map(_ => List<Move>())
   var deferrals = List.filled(railway.trains.size, Deferrals {})
   loop {
+    invariant moves.size == routes.size
+      and today.arrivals.size == routes.size
+      and today.traffic.legs_done.size == routes.size
+    invariant every train, made in moves {
+      made.size == today.traffic.legs_done[train] and today.arrivals[train] == made.last()?.arrival
+    }
+
+    invariant every train, made in moves { begins_route(made, routes[train]) }
+    invariant every made in moves { keeps_time(railway, made) }
+    invariant every made in moves {
+      every move in made {
+        (move.leg.wished else 0) <= move.start.time
+          and move.start.reserved <= move.start.time
+          and signal_box.has_reserved(today.box, move.leg, move.start.reserved)
+      }
+    }
+
     turn = today.next_turn(railway, routes) else break
     Offer { leg, start, wanted } = turn.offer
     for train in turn.could_jam { deferrals[train].could_jam = true }
@@ -70,5 +107,6 @@ pub fn plan_day(railway: Railway) -> Plan {
     })
   }
 
+  prove every train, made in moves { made.map(move => move.leg) == routes[train] }
   Plan { moves, box: today.box }
 }

@@ -79,9 +79,18 @@ fn Traffic.find_way_out(self, routes: [List<Leg>]) -> List<Advance>? {
   way_out
 }
 
+// Whether this train has done one more leg, and no other has moved.
+pub spec fn is_one_leg_on(before: Traffic, after: Traffic, train: Int) -> Bool {
+  after.legs_done.size == before.legs_done.size and every index, done in before.legs_done {
+    after.legs_done[index] == if index == train { done + 1 } else { done }
+  }
+}
+
 // The traffic after a train's next leg, or none if that could jam the line. There must be room for
 // it.
 pub fn Traffic.after_leg(self, routes: [List<Leg>], train: Size) -> Traffic? {
+  claim if result is some(after) { is_one_leg_on(self, after, train) }
+
   step = Advance { train, legs_done: @legs_done[train] + 1 }
   var next = copy self
   next.apply(routes, step)

@@ -18,7 +18,7 @@ data Trial { order: Yield, cost: i128 }
 
 // Returns the order to give way that saves most, or none if the train had best take its turn.
 pub fn best_yield(railway: Railway, routes: [List<Leg>], today: Day, turn: Turn) -> Yield? {
-  proved require day.is_safe(today.box, routes, turn.offer)
+  proved require day.is_safe(today.box, turn.offer)
 
   Offer { leg, start, .. } = turn.offer
   here = try best_trial(railway, routes, today, leg, start)

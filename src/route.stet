@@ -129,10 +129,16 @@ pub spec fn reaches_every_stop(railway: Railway, train: Train, legs: [Leg]) -> B
   }
 }
 
+// Whether these legs are the whole of a train's day.
+pub spec fn is_route_of(railway: Railway, train: Int, legs: [Leg]) -> Bool {
+  0 <= train < railway.trains.size
+    and (every leg in legs { leg.train == train and is_sound(railway, leg) })
+    and is_unbroken(legs)
+    and reaches_every_stop(railway, railway.trains[train], legs)
+}
+
 pub fn legs_of(railway: Railway, train_index: Size) -> List<Leg> {
-  claim every leg in result { leg.train == train_index and is_sound(railway, leg) }
-  claim is_unbroken(result)
-  claim reaches_every_stop(railway, railway.trains[train_index], result)
+  claim is_route_of(railway, train_index, result)
 
   train = railway.trains[train_index]
   var legs = List<Leg>()

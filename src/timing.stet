@@ -18,10 +18,26 @@ pub fn shortest_stand(timings: Timings, beginning: Beginning) -> Int {
   }
 }
 
+// Whether a train can begin `leg` like this, after that arrival. It runs through only where it has
+// no booked stop, and only if it has the track beyond before it would have to brake.
+pub spec fn can_follow(timings: Timings, previous: Arrival?, leg: Leg, start: Start) -> Bool {
+  arrival = previous else return start.is_from_rest
+  if not start.is_from_rest {
+    return leg.beginning is :through
+      and start.reserved <= arrival.brakes_at
+      and start.time == arrival.passes_at
+  }
+
+  start.time >= arrival.stops_at
+    and (if leg.beginning is :call { start.time >= arrival.stops_at + timings.dwell })
+    and (if leg.beginning is :turnaround { start.time >= arrival.stops_at + timings.turnaround })
+}
+
 // The earliest start, given that the leg is clear from `clear_at`. A first leg has no `previous`.
 pub fn start_of(timings: Timings, leg: Leg, previous: Arrival?, clear_at: Int) -> Start {
   claim result.time >= (leg.wished else 0)
   claim clear_at <= result.reserved <= result.time
+  claim can_follow(timings, previous, leg, result)
 
   var time = max(clear_at, leg.wished else 0)
   if previous is some(arrival) {
@@ -40,7 +56,21 @@ pub fn unhindered_start(timings: Timings, leg: Leg, previous: Arrival?) -> Start
   start_of(timings, leg, previous, clear_at: 0)
 }
 
+// Whether the leg takes as long as its distance does at the train's speed, to the next whole
+// second, plus the time that's lost in starting and in braking.
+pub spec fn takes_its_time(railway: Railway, leg: Leg, start: Start, arrival: Arrival) -> Bool {
+  train = railway.trains.get(leg.train) else return false
+  from = railway.places.get(leg.from) else return false
+  to = railway.places.get(leg.to) else return false
+  metres = (to.middle - from.middle).abs()
+  cruising = arrival.passes_at - start.time - if start.is_from_rest { train.starting } else { 0 }
+  (cruising - 1) * train.speed * 1000 < metres * 3600 <= cruising * train.speed * 1000
+    and arrival.stops_at == arrival.passes_at + train.braking
+}
+
 pub fn arrival_of(railway: Railway, leg: Leg, start: Start) -> Arrival {
+  claim takes_its_time(railway, leg, start, result)
+
   motion = leg.motion(railway, starts: start.is_from_rest, stops: true)
   Arrival {
     brakes_at: start.time + motion.seconds_to_braking(),
