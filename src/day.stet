@@ -1,6 +1,7 @@
 // A day that's partly planned. Trains are sent on a leg at a time, first come first served, unless
 // one has been told to give way. It's copied to try out a choice.
 import ./gridlock { Traffic }
+import ./protection
 import ./railway { Railway }
 import ./route { Leg }
 import ./signal_box { SignalBox, Start }
@@ -133,6 +134,7 @@ pub fn Day.send(
 ) -> ignorable List<Size> {
   proved require is_safe(@box, turn.offer)
   claim signal_box.has_reserved(@box, old turn.offer.leg, old turn.offer.start.reserved)
+  claim protection.has_line(@box, railway, old turn.offer.leg, old turn.offer.start)
   claim signal_box.keeps_reservations(old @box, @box)
   claim @traffic.legs_done == old turn.traffic.legs_done
   claim @arrivals.size == old @arrivals.size and every train, arrival in @arrivals {

@@ -4,6 +4,7 @@
 // its way, so a train never waits unless another is using track that it needs.
 import ./day { Day, Offer }
 import ./priority
+import ./protection
 import ./railway { Railway }
 import ./route { Leg }
 import ./signal_box { Obstacle, SignalBox, Start }
@@ -60,6 +61,7 @@ pub fn plan_day(railway: Railway) -> Plan {
         and route.ends_where_it_fits(railway, move.leg)
         and move.start.reserved <= move.start.time
         and signal_box.has_reserved(result.box, move.leg, move.start.reserved)
+        and protection.has_line(result.box, railway, move.leg, move.start)
     }
   }
 
@@ -81,6 +83,7 @@ pub fn plan_day(railway: Railway) -> Plan {
         (move.leg.wished else 0) <= move.start.time
           and move.start.reserved <= move.start.time
           and signal_box.has_reserved(today.box, move.leg, move.start.reserved)
+          and protection.has_line(today.box, railway, move.leg, move.start)
       }
     }
 

@@ -1,7 +1,7 @@
 // The day's record of who held one piece of track.
 
 // A hold covers the seconds from `from` up to, but not including, `until`.
-pub data Hold { train: Size, from: Int, until: Int }
+pub data Hold { train: Size, from: Int, until: Int } where from < until
 
 pub type Ledger { pub readonly holds: List<Hold> = [], pub readonly free_at: Int = 0 }
   claim every hold in @holds { hold.until <= @free_at }
@@ -12,6 +12,19 @@ pub type Ledger { pub readonly holds: List<Hold> = [], pub readonly free_at: Int
   }
 
 pub fn Ledger.new() -> Ledger { Ledger {} }
+
+// Whether the train holds this track for the whole of a time.
+pub spec fn covers(ledger: Ledger, train: Int, from: Int, until: Int) -> Bool {
+  any hold in ledger.holds {
+    hold.train == train and hold.from <= from and until <= hold.until
+  }
+}
+
+pub proof fn is_never_shared(ledger: Ledger, a: Hold, b: Hold) {
+  require covers(ledger, a.train, a.from, a.until), covers(ledger, b.train, b.from, b.until)
+
+  claim a.train == b.train or a.until <= b.from or b.until <= a.from
+}
 
 pub fn Ledger.add(edit self, hold: Hold) {
   proved require @free_at <= hold.from

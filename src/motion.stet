@@ -1,8 +1,12 @@
 // How long a train takes to cover a stretch of line, with its starting and braking time.
+import ./railway { Allowance }
+
+type Distance = Int where 1 <= it <= 10_000_000  // metres, up to the longest line
+type Cruising = Int where 1 <= it <= 36_000_000  // seconds, up to that line at 1 km/h
 
 // `cruising` is the seconds that the stretch takes at full speed. `starting` and `braking` are the
 // seconds lost at each end, and are 0 where the train runs through.
-pub data Motion { metres: Int, cruising: Int, starting: Int, braking: Int }
+pub data Motion { metres: Distance, cruising: Cruising, starting: Allowance, braking: Allowance }
 
 pub fn cruising_seconds(metres: Int, km_per_hour: Int) -> Int {
   (metres * 3600).ceil_div(km_per_hour * 1000)
@@ -17,7 +21,9 @@ pub fn Motion.seconds_to_braking(self) -> Int {
 
 // A train that speeds up or slows down steadily, and loses n seconds by it, covers as much ground
 // as it would in n seconds at full speed. On a short stretch, each of the two gets half.
-fn Motion.ramp_metres(self, lost: Int) -> F64 {
+fn Motion.ramp_metres(self, lost: Allowance) -> F64 {
+  claim result == 0.0 or 1e-9 <= result <= F64(@metres) * 0.5
+
   F64(@metres) * min(F64(lost) / F64(@cruising), 0.5)
 }
 
@@ -27,6 +33,10 @@ pub fn Motion.braking_metres(self) -> F64 { @ramp_metres(@braking) }
 
 // The share of a ramp's lost time that falls within `metres` of its standing end.
 fn share_lost(metres: F64, ramp: F64) -> F64 {
+  claim if 0.0 <= metres <= 1e7 and (ramp == 0.0 or 1e-9 <= ramp <= 1e7) {
+    -1e-9 <= result <= 1.0 + 1e-9
+  }
+
   if metres >= ramp { 1.0 } else { 2.0 * (metres / ramp).sqrt() - metres / ramp }
 }
 
@@ -34,9 +44,39 @@ fn share_lost(metres: F64, ramp: F64) -> F64 {
 pub fn Motion.seconds_to(self, metres: F64) -> F64 {
   require 0.0 <= metres <= F64(@metres)
 
-  F64(@cruising) * metres / F64(@metres)
-    + F64(@starting) * share_lost(metres, @starting_metres())
-    + F64(@braking) * (1.0 - share_lost(F64(@metres) - metres, @braking_metres()))
+  // It never beats its full speed, and by half way it has lost all of its starting time.
+  spec at_full_speed = F64(@cruising) * metres / F64(@metres)
+  claim result >= at_full_speed - 0.001
+  claim if metres >= F64(@metres) * 0.5 { result >= at_full_speed + F64(@starting) - 0.001 }
+
+  cruising = F64(@cruising) * metres / F64(@metres)
+  started = share_lost(metres, @starting_metres())
+  unbraked = share_lost(F64(@metres) - metres, @braking_metres())
+  prove 0.0 <= cruising <= 4e7
+  prove -1e-9 <= started <= 1.0 + 1e-9
+  prove 0.0 <= F64(@metres) - metres <= 1e7
+  prove -1e-9 <= unbraked <= 1.0 + 1e-9
+  prove -0.0002 <= F64(@starting) * started <= 90000.0
+  prove -0.0002 <= F64(@braking) * (1.0 - unbraked) <= 90000.0
+  prove if metres >= F64(@metres) * 0.5 { started == 1.0 }
+  proof adds_up(cruising, F64(@starting) * started, F64(@braking) * (1.0 - unbraked))
+  prove if started == 1.0 { F64(@starting) * started == F64(@starting) }
+  cruising + F64(@starting) * started + F64(@braking) * (1.0 - unbraked)
+}
+
+// The same, to the next whole second. The ends of trains and of places fall on half metres.
+pub fn Motion.whole_seconds_to(self, half_metres: Int) -> Int {
+  claim F64(result) >= @seconds_to(F64(half_metres) / 2.0)
+
+  @seconds_to(F64(half_metres) / 2.0).ceil().to_int() else panic("times are finite")
+}
+
+// Rounding takes next to nothing from a sum of three times.
+proof fn adds_up(cruising: F64, starting: F64, braking: F64) {
+  require 0.0 <= cruising <= 4e7, -0.0002 <= starting <= 90000.0, -0.0002 <= braking <= 90000.0
+
+  claim cruising + starting + braking >= cruising - 0.001
+  claim cruising + starting + braking >= cruising + starting - 0.001
 }
 
 test "a kilometre at 36 km/h takes 100 seconds, plus starting and braking" {

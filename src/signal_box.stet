@@ -1,5 +1,6 @@
 // Reserves track for trains. Whatever order they're sent in, it keeps them apart.
 import ./ledger { Hold, Ledger }
+import ./protection { has_section }
 import ./railway { Railway }
 import ./route { Leg }
 
@@ -111,27 +112,24 @@ pub fn SignalBox.leave_track(edit self, place: Size, train: Size, until: Int) ->
 // little later.
 pub data Start { reserved: Int, time: Int, is_from_rest: Bool }
 
-// When track is free again, once the train's tail has passed a point `metres` into the leg. It
+// When track is free again, once the train's tail has passed a point `half_metres` into the leg. It
 // isn't known yet whether the train will stop at the leg's end, so this allows for braking.
-fn release_time(railway: Railway, leg: Leg, start: Start, metres: F64) -> Int {
+fn release_time(railway: Railway, leg: Leg, start: Start, half_metres: Int) -> Int {
+  claim result == protection.freed_at(railway, leg, start, half_metres)
+
   motion = leg.motion(railway, starts: start.is_from_rest, stops: true)
-  seconds = motion.seconds_to(metres + F64(railway.trains[leg.train].length) / 2.0)
-  start.time + (seconds.ceil().to_int() else panic("times are finite")) + railway.timings.margin
+  seconds = motion.whole_seconds_to(half_metres + railway.trains[leg.train].length)
+  start.time + seconds + railway.timings.margin
 }
 
-// The distances from the start of a leg to the two ends of one of its places.
-fn ends_of(railway: Railway, leg: Leg, place: Size) -> (F64, F64) {
-  middle = F64(leg.metres_to(railway, place))
-  half = F64(railway.places[place].length) / 2.0
-  (middle - half, middle + half)
+// The distances from the start of a leg to the two ends of one of its places, in half metres.
+fn ends_of(railway: Railway, leg: Leg, place: Size) -> (Int, Int) {
+  middle = 2 * leg.metres_to(railway, place)
+  (middle - railway.places[place].length, middle + railway.places[place].length)
 }
 
 spec fn is_recorded(ledger: Ledger, train: Int, from: Int) -> Bool {
   any hold in ledger.holds { hold.train == train and hold.from == from }
-}
-
-spec fn has_section(box: SignalBox, section: Int, train: Int, from: Int) -> Bool {
-  0 <= section < box.sections.size and is_recorded(box.sections[section], train, from)
 }
 
 spec fn has_track(box: SignalBox, place: Int, train: Int, from: Int) -> Bool {
@@ -141,18 +139,14 @@ spec fn has_track(box: SignalBox, place: Int, train: Int, from: Int) -> Bool {
   }
 }
 
-// Whether the leg's train has a hold from this time on each of its sections, and on a track at its
-// end.
+// Whether the leg's train has a hold from this time on a track at its end.
 pub spec fn has_reserved(box: SignalBox, leg: Leg, from: Int) -> Bool {
   has_track(box, leg.to, leg.train, from)
-    and every section in min(leg.from, leg.to)..max(leg.from, leg.to) {
-      has_section(box, section, leg.train, from)
-    }
 }
 
 pub spec fn keeps_reservations(before: SignalBox, after: SignalBox) -> Bool {
-  every at: Int, train: Int, from: Int {
-    (if has_section(before, at, train, from) { has_section(after, at, train, from) })
+  every at: Int, train: Int, from: Int, until: Int {
+    (if has_section(before, at, train, from, until) { has_section(after, at, train, from, until) })
       and (if has_track(before, at, train, from) { has_track(after, at, train, from) })
   }
 }
@@ -163,6 +157,7 @@ pub fn SignalBox.reserve(edit self, railway: Railway, leg: Leg, start: Start) ->
   proved require is_line_clear(self, leg, start.reserved)
 
   claim has_reserved(self, leg, start.reserved)
+  claim protection.has_line(self, railway, leg, start)
   claim keeps_reservations(old self, self)
 
   for section in leg.first_section()..leg.end_section() {
