@@ -42,6 +42,9 @@ pub fn Day.is_giving_way(self, train: Size) -> Bool {
 // Whether the offer's line is clear, and it waits for its wished-for time.
 pub spec fn is_safe(box: SignalBox, offer: Offer) -> Bool {
   signal_box.is_line_clear(box, offer.leg, offer.start.reserved)
+    and (if offer.leg.beginning is :from_shed {
+      protection.has_room(box, offer.leg.from, offer.start.time)
+    })
     and offer.start.reserved <= offer.start.time
     and (offer.leg.wished else 0) <= offer.start.time
 }
@@ -133,9 +136,31 @@ pub fn Day.send(
   take turn: Turn,
 ) -> ignorable List<Size> {
   proved require is_safe(@box, turn.offer)
-  claim signal_box.has_reserved(@box, old turn.offer.leg, old turn.offer.start.reserved)
+  spec sent = old turn.offer.leg
+  spec begun = old turn.offer.start
+  claim every track: Int, since: Int {
+    if sent.from != sent.to and protection.is_ready(old @box, railway, sent, track, since) {
+      protection.has_tracks(@box, railway, sent, begun, result, since)
+        and (sent.beginning is :from_shed or result[0] == track)
+        and if @traffic.legs_done[sent.train] == routes[sent.train].size {
+          protection.has_track(
+            @box,
+            sent.to,
+            result[result.size - 1],
+            sent.train,
+            begun.reserved,
+            timing.arrival_of(railway, sent, begun).stops_at
+              + railway.timings.dwell
+              + railway.timings.margin,
+          )
+        } else {
+          protection.stands_on(@box, sent.train, sent.to, result[result.size - 1], begun.reserved)
+        }
+    }
+  }
+
   claim protection.has_line(@box, railway, old turn.offer.leg, old turn.offer.start)
-  claim signal_box.keeps_reservations(old @box, @box)
+  claim protection.keeps_holds(old @box, @box) and protection.moves_only(old @box, @box, sent.train)
   claim @traffic.legs_done == old turn.traffic.legs_done
   claim @arrivals.size == old @arrivals.size and every train, arrival in @arrivals {
     if train == old turn.offer.leg.train {

@@ -7,6 +7,7 @@ import ./priority
 import ./protection
 import ./railway { Railway }
 import ./route { Leg }
+import ./rules
 import ./signal_box { Obstacle, SignalBox, Start }
 import ./timing { Arrival }
 
@@ -34,35 +35,27 @@ pub fn Plan.brought_out_at(self, train: Size) -> Int {
   (holds.first_where(hold => hold.train == train) else panic("it held its first track")).from
 }
 
-// Whether each move takes its time, and begins where and when the one before it allows.
-spec fn keeps_time(railway: Railway, moves: [Move]) -> Bool {
-  every index, move in moves {
-    timing.takes_its_time(railway, move.leg, move.start, move.arrival)
-      and timing.can_follow(railway.timings, moves.get(index - 1)?.arrival, move.leg, move.start)
-  }
-}
-
-// Whether the moves are the first of these legs, in order.
-spec fn begins_route(moves: [Move], legs: [Leg]) -> Bool {
-  moves.size <= legs.size and every index, move in moves { move.leg == legs[index] }
-}
-
 pub fn plan_day(railway: Railway) -> Plan {
   // Each train makes every run that it fits, and no other, and stands at each booked stop.
   claim result.moves.size == railway.trains.size
   claim every train, moves in result.moves {
-    route.is_route_of(railway, train, moves.map(move => move.leg)) and keeps_time(railway, moves)
+    route.is_route_of(railway, train, moves.map(move => move.leg))
+      and rules.keeps_time(railway, moves)
   }
 
-  // No train leaves early, or without a reserved place to stop that's long enough for it.
+  // No train leaves early, or before it has reserved its way to a place that's long enough for it.
   claim every moves in result.moves {
     every move in moves {
       route.is_not_early(railway, move.leg, move.start.time)
         and route.ends_where_it_fits(railway, move.leg)
         and move.start.reserved <= move.start.time
-        and signal_box.has_reserved(result.box, move.leg, move.start.reserved)
-        and protection.has_line(result.box, railway, move.leg, move.start)
     }
+  }
+
+  // Each train holds all the track that it's on or heading for, from the shed and back to it.
+  claim every moves in result.moves {
+    rules.is_protected(railway, result.box, moves)
+      and if moves.last() is some(last) { rules.is_put_away(railway, result.box, last) }
   }
 
   routes = List.filled_by(railway.trains.size, train => route.legs_of(railway, train))
@@ -76,14 +69,16 @@ pub fn plan_day(railway: Railway) -> Plan {
       made.size == today.traffic.legs_done[train] and today.arrivals[train] == made.last()?.arrival
     }
 
-    invariant every train, made in moves { begins_route(made, routes[train]) }
-    invariant every made in moves { keeps_time(railway, made) }
+    invariant every train, made in moves { rules.begins_route(made, routes[train]) }
+    invariant every made in moves { rules.keeps_time(railway, made) }
+    invariant every made in moves { rules.is_protected(railway, today.box, made) }
+    invariant every train, made in moves {
+      rules.is_in_place(railway, today.box, train, made.last(), made.size == routes[train].size)
+    }
+
     invariant every made in moves {
       every move in made {
-        (move.leg.wished else 0) <= move.start.time
-          and move.start.reserved <= move.start.time
-          and signal_box.has_reserved(today.box, move.leg, move.start.reserved)
-          and protection.has_line(today.box, railway, move.leg, move.start)
+        (move.leg.wished else 0) <= move.start.time and move.start.reserved <= move.start.time
       }
     }
 
@@ -97,9 +92,16 @@ pub fn plan_day(railway: Railway) -> Plan {
       continue
     }
 
+    spec before = today.box
+    spec latest = moves[leg.train].last()
+    spec track = latest?.tracks.last() else 0
+    spec since = latest?.start.reserved else start.time
+    prove route.is_sound(railway, leg) and leg.from != leg.to
+    prove (leg.beginning is :from_shed) == (latest is none)
+    prove protection.is_ready(today.box, railway, leg, track, since)
     obstacles = today.box.obstacles(leg, wanted)
     tracks = today.send(railway, routes, turn)
-    moves[leg.train].push(Move {
+    move = Move {
       leg,
       wanted,
       start,
@@ -107,7 +109,39 @@ pub fn plan_day(railway: Railway) -> Plan {
       tracks,
       obstacles,
       deferrals: replace(edit deferrals[leg.train], Deferrals {}),
-    })
+    }
+
+    prove every made in moves { rules.is_protected(railway, today.box, made) } by {
+      rules.stays_protected(railway, before, today.box, made)
+    }
+
+    prove every train, made in moves {
+      if train != leg.train {
+        rules.is_in_place(railway, today.box, train, made.last(), made.size == routes[train].size)
+      }
+    } by {
+      rules.stays_in_place(
+        railway,
+        before,
+        today.box,
+        leg.train,
+        train,
+        made.last(),
+        made.size == routes[train].size,
+      )
+    }
+
+    prove rules.is_covered(railway, today.box, latest, move)
+    prove rules.is_in_place(
+      railway,
+      today.box,
+      leg.train,
+      move,
+      moves[leg.train].size + 1 == routes[leg.train].size,
+    )
+    spec earlier = moves[leg.train]
+    moves[leg.train].push(move)
+    proof rules.protects_one_more(railway, today.box, earlier, moves[leg.train])
   }
 
   prove every train, made in moves { made.map(move => move.leg) == routes[train] }

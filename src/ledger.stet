@@ -20,6 +20,10 @@ pub spec fn covers(ledger: Ledger, train: Int, from: Int, until: Int) -> Bool {
   }
 }
 
+pub spec fn is_kept(before: Ledger, after: Ledger) -> Bool {
+  every hold in before.holds { after.holds.has(hold) }
+}
+
 pub proof fn is_never_shared(ledger: Ledger, a: Hold, b: Hold) {
   require covers(ledger, a.train, a.from, a.until), covers(ledger, b.train, b.from, b.until)
 

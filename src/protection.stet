@@ -3,7 +3,7 @@
 import ./ledger
 import ./railway { Railway }
 import ./route { Leg }
-import ./signal_box { SignalBox, Start }
+import ./signal_box { Occupant, SignalBox, Start }
 
 // Where a train enters a place.
 spec fn near_end(railway: Railway, leg: Leg, place: Int) -> Int {
@@ -12,9 +12,16 @@ spec fn near_end(railway: Railway, leg: Leg, place: Int) -> Int {
   2 * (here.middle - from.middle).abs() - here.length
 }
 
+// Where it leaves one.
+spec fn far_end(railway: Railway, leg: Leg, place: Int) -> Int {
+  here = railway.places.get(place) else return 0
+  near_end(railway, leg, place) + 2 * here.length
+}
+
 // A margin after the train's tail has passed a point, if it brakes for the end of the leg. The
 // train's middle is then half its length further on.
 pub spec fn freed_at(railway: Railway, leg: Leg, start: Start, point: Int) -> Int {
+  opaque
   train = railway.trains.get(leg.train) else return Int.max_value()
   middle = Int.of(point + train.length) else return Int.max_value()
   motion = leg.motion(railway, starts: start.is_from_rest, stops: true)
@@ -37,4 +44,172 @@ pub spec fn has_line(box: SignalBox, railway: Railway, leg: Leg, start: Start) -
     until = section_freed_at(railway, leg, start, section)
     has_section(box, section, leg.train, start.reserved, until)
   }
+}
+
+pub spec fn has_track(
+  box: SignalBox,
+  place: Int,
+  track: Int,
+  train: Int,
+  from: Int,
+  until: Int,
+) -> Bool {
+  0 <= place < box.places.size
+    and 0 <= track < box.places[place].size
+    and ledger.covers(box.places[place][track].ledger, train, from, until)
+}
+
+// The place that's this many along from the start of a leg.
+pub spec fn place_at(leg: Leg, step: Int) -> Int {
+  if leg.from < leg.to { leg.from + step } else { leg.from - step }
+}
+
+// Whether the train holds its track at this step of the leg until it has left it. It has the first
+// from `since`, and the rest from the leg's reservation.
+pub spec fn has_passed(
+  box: SignalBox,
+  railway: Railway,
+  leg: Leg,
+  start: Start,
+  step: Int,
+  track: Int,
+  since: Int,
+) -> Bool {
+  place = place_at(leg, step)
+  until = freed_at(railway, leg, start, far_end(railway, leg, place))
+  has_track(box, place, track, leg.train, if step == 0 { since } else { start.reserved }, until)
+}
+
+// Whether that's so at each place before the leg's end. `tracks` has one for the end too.
+pub spec fn has_tracks(
+  box: SignalBox,
+  railway: Railway,
+  leg: Leg,
+  start: Start,
+  tracks: [Size],
+  since: Int,
+) -> Bool {
+  tracks.size == (leg.to - leg.from).abs() + 1 and every step in 0..tracks.size - 1 {
+    has_passed(box, railway, leg, start, step, tracks[step], since)
+  }
+}
+
+// Whether no hold has been dropped or cut short.
+pub spec fn keeps_holds(before: SignalBox, after: SignalBox) -> Bool {
+  after.sections.size == before.sections.size
+    and after.places.size == before.places.size
+    and (every section, was in before.sections { ledger.is_kept(was, after.sections[section]) })
+    and every place, tracks in before.places {
+      after.places[place].size == tracks.size and every track, was in tracks {
+        ledger.is_kept(was.ledger, after.places[place][track].ledger)
+      }
+    }
+}
+
+pub proof fn still_has_track(
+  before: SignalBox,
+  after: SignalBox,
+  place: Int,
+  track: Int,
+  train: Int,
+  from: Int,
+  until: Int,
+) {
+  about keeps_holds(before, after), has_track(before, place, track, train, from, until)
+
+  require keeps_holds(before, after), has_track(before, place, track, train, from, until)
+
+  claim has_track(after, place, track, train, from, until)
+}
+
+pub proof fn still_has_line(
+  before: SignalBox,
+  after: SignalBox,
+  railway: Railway,
+  leg: Leg,
+  start: Start,
+) {
+  about keeps_holds(before, after), has_line(before, railway, leg, start)
+
+  require keeps_holds(before, after), has_line(before, railway, leg, start)
+
+  claim has_line(after, railway, leg, start)
+}
+
+pub proof fn still_has_tracks(
+  before: SignalBox,
+  after: SignalBox,
+  railway: Railway,
+  leg: Leg,
+  start: Start,
+  tracks: [Size],
+  since: Int,
+) {
+  about keeps_holds(before, after), has_tracks(before, railway, leg, start, tracks, since)
+
+  require keeps_holds(before, after), has_tracks(before, railway, leg, start, tracks, since)
+
+  claim has_tracks(after, railway, leg, start, tracks, since)
+}
+
+pub spec fn occupant(box: SignalBox, place: Int, track: Int) -> Occupant? {
+  if 0 <= place < box.places.size and 0 <= track < box.places[place].size {
+    box.places[place][track].occupant
+  } else {
+    none
+  }
+}
+
+pub spec fn is_in_shed(box: SignalBox, train: Int) -> Bool {
+  every place: Int, track: Int {
+    not (occupant(box, place, track) is some(it) and it.train == train)
+  }
+}
+
+// Whether the train has this track with no end yet, and has no other like that.
+pub spec fn stands_on(box: SignalBox, train: Int, place: Int, track: Int, since: Int) -> Bool {
+  is_on_one_track(box, train)
+    and occupant(box, place, track) is some(it)
+    and it.train == train
+    and it.since <= since
+}
+
+pub spec fn is_on_one_track(box: SignalBox, train: Int) -> Bool {
+  every place: Int, track: Int, other_place: Int, other_track: Int {
+    if occupant(box, place, track) is some(a)
+        and a.train == train
+        and occupant(box, other_place, other_track) is some(b)
+        and b.train == train {
+      other_place == place and other_track == track
+    }
+  }
+}
+
+// Whether every other train stands just where it did.
+pub spec fn moves_only(before: SignalBox, after: SignalBox, train: Int) -> Bool {
+  every place: Int, track: Int {
+    (was, now) = (occupant(before, place, track), occupant(after, place, track))
+    was == now or ((was?.train else train) == train and (now?.train else train) == train)
+  }
+}
+
+// Whether a train that's at the start of a leg is on this track there. If it's in the shed, any
+// will do, so long as one is free by `since`.
+pub spec fn is_ready(box: SignalBox, railway: Railway, leg: Leg, track: Int, since: Int) -> Bool {
+  if leg.beginning is :from_shed {
+    is_in_shed(box, leg.train) and has_room(box, leg.from, since) and is_due(railway, leg, since)
+  } else {
+    stands_on(box, leg.train, leg.from, track, since)
+  }
+}
+
+pub spec fn has_room(box: SignalBox, place: Int, time: Int) -> Bool {
+  0 <= place < box.places.size
+    and any track in box.places[place] { track.occupant is none and track.ledger.free_at <= time }
+}
+
+pub spec fn is_due(railway: Railway, leg: Leg, time: Int) -> Bool {
+  train = railway.trains.get(leg.train) else return false
+  run = train.runs.get(leg.run) else return false
+  (run.calls[0].wished else 0) <= time
 }

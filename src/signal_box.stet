@@ -1,6 +1,6 @@
 // Reserves track for trains. Whatever order they're sent in, it keeps them apart.
 import ./ledger { Hold, Ledger }
-import ./protection { has_section }
+import ./protection { has_room, has_track, is_in_shed, keeps_holds, moves_only, stands_on }
 import ./railway { Railway }
 import ./route { Leg }
 
@@ -20,6 +20,8 @@ fn Track.is_free(self, time: Int) -> Bool { @occupant is none and @ledger.free_a
 pub type SignalBox { pub readonly sections: List<Ledger>, pub readonly places: List<List<Track>> }
 
 pub fn SignalBox.new(railway: Railway) -> SignalBox {
+  claim every train: Int { is_in_shed(result, train) }
+
   SignalBox {
     sections: List.filled(railway.places.size - 1, Ledger()),
     places: railway.places.map(place => {
@@ -30,6 +32,13 @@ pub fn SignalBox.new(railway: Railway) -> SignalBox {
 
 // When a track at this place is next free. It's none if each has a train that's yet to be sent on.
 fn SignalBox.room_at(self, place: Size) -> Int? {
+  claim if result is some(time) { has_room(self, place, time) }
+  claim if result is some(time) {
+    every track in @places[place] {
+      if track.occupant is none { time <= track.ledger.free_at }
+    }
+  }
+
   @places[place].filter_map(track => track.free_at()).min()
 }
 
@@ -43,6 +52,7 @@ pub spec fn is_line_clear(box: SignalBox, leg: Leg, time: Int) -> Bool {
 // When all that a leg needs is free: each of its sections, and a track at each of its places.
 pub fn SignalBox.clear_at(self, leg: Leg) -> Int? {
   claim if result is some(clear) { is_line_clear(self, leg, clear) }
+  claim if result is some(clear) and leg.beginning is :from_shed { has_room(self, leg.from, clear) }
 
   var time = if leg.beginning is :from_shed { try @room_at(leg.from) } else { 0 }
   for section in leg.first_section()..leg.end_section() {
@@ -80,8 +90,8 @@ pub fn SignalBox.obstacles(self, leg: Leg, wanted: Int) -> List<Obstacle> {
 
 // Up trains take the first track that's free and down trains the last, so they keep to their sides.
 fn SignalBox.take_track(edit self, place: Size, leg: Leg, since: Int) -> Size {
-  claim has_track(self, place, leg.train, since)
-  claim keeps_reservations(old self, self)
+  claim if is_in_shed(old self, leg.train) { stands_on(self, leg.train, place, result, since) }
+  claim keeps_holds(old self, self) and moves_only(old self, self, leg.train)
 
   edit tracks = @places[place]
   free = if leg.is_up() {
@@ -96,7 +106,11 @@ fn SignalBox.take_track(edit self, place: Size, leg: Leg, since: Int) -> Size {
 }
 
 pub fn SignalBox.leave_track(edit self, place: Size, train: Size, until: Int) -> ignorable Size {
-  claim keeps_reservations(old self, self)
+  claim protection.occupant(old self, place, result) is some(it)
+    and it.train == train
+    and has_track(self, place, result, train, it.since, until)
+  claim if protection.is_on_one_track(old self, train) { is_in_shed(self, train) }
+  claim keeps_holds(old self, self) and moves_only(old self, self, train)
 
   index = @places[place].find_where(track => track.occupant?.train == train) else {
     panic("the train is at this place")
@@ -128,54 +142,120 @@ fn ends_of(railway: Railway, leg: Leg, place: Size) -> (Int, Int) {
   (middle - railway.places[place].length, middle + railway.places[place].length)
 }
 
-spec fn is_recorded(ledger: Ledger, train: Int, from: Int) -> Bool {
-  any hold in ledger.holds { hold.train == train and hold.from == from }
-}
-
-spec fn has_track(box: SignalBox, place: Int, train: Int, from: Int) -> Bool {
-  0 <= place < box.places.size and any track in box.places[place] {
-    is_recorded(track.ledger, train, from)
-      or (track.occupant is some(occupant) and occupant.train == train and occupant.since == from)
-  }
-}
-
-// Whether the leg's train has a hold from this time on a track at its end.
-pub spec fn has_reserved(box: SignalBox, leg: Leg, from: Int) -> Bool {
-  has_track(box, leg.to, leg.train, from)
-}
-
-pub spec fn keeps_reservations(before: SignalBox, after: SignalBox) -> Bool {
-  every at: Int, train: Int, from: Int, until: Int {
-    (if has_section(before, at, train, from, until) { has_section(after, at, train, from, until) })
-      and (if has_track(before, at, train, from) { has_track(after, at, train, from) })
-  }
-}
-
 // Reserves a whole leg. The train keeps the track at its end until it's sent on. Returns the track
 // that it uses at each place, beginning with the one that it leaves.
 pub fn SignalBox.reserve(edit self, railway: Railway, leg: Leg, start: Start) -> List<Size> {
   proved require is_line_clear(self, leg, start.reserved)
 
-  claim has_reserved(self, leg, start.reserved)
   claim protection.has_line(self, railway, leg, start)
-  claim keeps_reservations(old self, self)
+  claim every track: Int, since: Int {
+    if leg.from != leg.to and protection.is_ready(old self, railway, leg, track, since) {
+      protection.has_tracks(self, railway, leg, start, result, since)
+        and (leg.beginning is :from_shed or result[0] == track)
+        and stands_on(self, leg.train, leg.to, result[result.size - 1], start.reserved)
+    }
+  }
+
+  claim keeps_holds(old self, self) and moves_only(old self, self, leg.train)
+
+  @reserve_sections(railway, leg, start)
+  spec with_line = self
+  if leg.beginning is :from_shed { @bring_out(railway, leg) }
+  spec brought_out = self
+  tracks = @reserve_tracks(railway, leg, start)
+  prove keeps_holds(with_line, self)
+  tracks
+}
+
+fn SignalBox.reserve_sections(edit self, railway: Railway, leg: Leg, start: Start) {
+  proved require is_line_clear(self, leg, start.reserved)
+
+  claim protection.has_line(self, railway, leg, start)
+  claim keeps_holds(old self, self) and identical(@places, old @places)
 
   for section in leg.first_section()..leg.end_section() {
     invariant every rest in section..leg.end_section() {
       rest < @sections.size and @sections[rest].free_at <= start.reserved
     }
 
+    invariant keeps_holds(old self, self)
+    invariant every done in leg.first_section()..section {
+      protection.has_section(
+        self,
+        done,
+        leg.train,
+        start.reserved,
+        protection.section_freed_at(railway, leg, start, done),
+      )
+    }
+
     (near_end, _) = ends_of(railway, leg, if leg.is_up() { section + 1 } else { section })
     until = release_time(railway, leg, start, near_end)
     @sections[section].add(Hold { train: leg.train, from: start.reserved, until })
   }
+}
 
-  if leg.beginning is :from_shed { @bring_out(railway, leg) }
+// Moves the train from its track to one at each place ahead in turn.
+fn SignalBox.reserve_tracks(edit self, railway: Railway, leg: Leg, start: Start) -> List<Size> {
+  claim if leg.from != leg.to and protection.is_on_one_track(old self, leg.train) {
+    result.size > 1
+      and protection.occupant(old self, leg.from, result[0]) is some(it)
+      and it.train == leg.train
+      and protection.has_tracks(self, railway, leg, start, result, it.since)
+      and stands_on(self, leg.train, leg.to, result[result.size - 1], start.reserved)
+  }
+
+  claim keeps_holds(old self, self) and moves_only(old self, self, leg.train)
+
+  spec is_single = protection.is_on_one_track(self, leg.train)
+  spec var on = 0
+  spec var since = 0
   var tracks = List<Size>(), behind = leg.from
-  for place in leg.places_ahead() {
+  for step, place in leg.places_ahead() {
+    invariant tracks.size == step and behind == protection.place_at(leg, step)
+    invariant keeps_holds(old self, self)
+    invariant moves_only(old self, self, leg.train)
+    invariant if step == 0 { identical(self, old self) }
+    invariant if step > 0 {
+      protection.occupant(old self, leg.from, tracks[0]) is some(it)
+        and it.train == leg.train
+        and it.since == since
+    }
+
+    invariant if step > 0 and is_single {
+      if behind == leg.to {
+        is_in_shed(self, leg.train)
+      } else {
+        stands_on(self, leg.train, behind, on, start.reserved)
+      }
+    }
+
+    invariant if is_single {
+      every done in 0..step {
+        protection.has_passed(self, railway, leg, start, done, tracks[done], since)
+      }
+    }
+
+    spec before = self
     (_, far_end) = ends_of(railway, leg, behind)
-    tracks.push(@leave_track(behind, leg.train, release_time(railway, leg, start, far_end)))
-    if place != leg.to { _ = @take_track(place, leg, start.reserved) }
+    left = @leave_track(behind, leg.train, release_time(railway, leg, start, far_end))
+    spec since = if step == 0 {
+      protection.occupant(before, behind, left)?.since else 0
+    } else {
+      since
+    }
+
+    prove if is_single {
+      protection.has_passed(self, railway, leg, start, step, left, since)
+    }
+
+    tracks.push(left)
+    if place != leg.to {
+      taken = @take_track(place, leg, start.reserved)
+      spec on = taken
+    }
+
+    prove keeps_holds(before, self)
     behind = place
   }
 
@@ -185,6 +265,16 @@ pub fn SignalBox.reserve(edit self, railway: Railway, leg: Leg, start: Start) ->
 
 // Puts a train on its first platform a turnaround before it's due to leave, or as soon as it can.
 fn SignalBox.bring_out(edit self, railway: Railway, leg: Leg) {
+  claim every since: Int {
+    if is_in_shed(old self, leg.train)
+        and has_room(old self, leg.from, since)
+        and protection.is_due(railway, leg, since) {
+      any track: Int { stands_on(self, leg.train, leg.from, track, since) }
+    }
+  }
+
+  claim keeps_holds(old self, self) and moves_only(old self, self, leg.train)
+
   wished = railway.trains[leg.train].runs[leg.run].wished()
   free_at = @room_at(leg.from) else panic("a track was free")
   _ = @take_track(leg.from, leg, max(wished - railway.timings.turnaround, free_at))
