@@ -58,6 +58,9 @@ pub fn plan_day(railway: Railway) -> Plan {
       and if moves.last() is some(last) { rules.is_put_away(railway, result.box, last) }
   }
 
+  // The harm that all this is for: two trains are never on one section of single line together.
+  claim rules.no_trains_meet(railway, result.moves)
+
   routes = List.filled_by(railway.trains.size, train => route.legs_of(railway, train))
   var today = Day(railway), moves = railway.trains.map(_ => List<Move>())
   var deferrals = List.filled(railway.trains.size, Deferrals {})
@@ -145,5 +148,6 @@ pub fn plan_day(railway: Railway) -> Plan {
   }
 
   prove every train, made in moves { made.map(move => move.leg) == routes[train] }
+  proof rules.protection_keeps_apart(railway, today.box, moves)
   Plan { moves, box: today.box }
 }

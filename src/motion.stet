@@ -49,6 +49,10 @@ pub fn Motion.seconds_to(self, metres: F64) -> F64 {
   claim result >= at_full_speed - 0.001
   claim if metres >= F64(@metres) * 0.5 { result >= at_full_speed + F64(@starting) - 0.001 }
 
+  // Braking only adds time.
+  spec without_braking = at_full_speed + F64(@starting) * share_lost(metres, @starting_metres())
+  claim result + 0.001 >= without_braking and (if @braking == 0 { result == without_braking })
+
   cruising = F64(@cruising) * metres / F64(@metres)
   started = share_lost(metres, @starting_metres())
   unbraked = share_lost(F64(@metres) - metres, @braking_metres())
@@ -71,11 +75,20 @@ pub fn Motion.whole_seconds_to(self, half_metres: Int) -> Int {
   @seconds_to(F64(half_metres) / 2.0).ceil().to_int() else panic("times are finite")
 }
 
+// Track is held as if the train will stop, which is enough, since it's no slower if it doesn't.
+pub proof fn running_through_is_no_slower(stopping: Motion, metres: F64) {
+  require 0.0 <= metres <= F64(stopping.metres)
+
+  claim Motion { ..stopping, braking: 0 }.seconds_to(metres) <= stopping.seconds_to(metres) + 0.001
+}
+
 // Rounding takes next to nothing from a sum of three times.
 proof fn adds_up(cruising: F64, starting: F64, braking: F64) {
   require 0.0 <= cruising <= 4e7, -0.0002 <= starting <= 90000.0, -0.0002 <= braking <= 90000.0
 
   claim cruising + starting + braking >= cruising - 0.001
+  claim cruising + starting + braking + 0.001 >= cruising + starting
+  claim if braking == 0.0 { cruising + starting + braking == cruising + starting }
   claim cruising + starting + braking >= cruising + starting - 0.001
 }
 

@@ -232,6 +232,8 @@ pub fn Leg.metres_to(self, railway: Railway, place: Size) -> Int {
 }
 
 pub fn Leg.motion(self, railway: Railway, starts: Bool, stops: Bool) -> Motion {
+  claim result.metres == (railway.places[@to].middle - railway.places[@from].middle).abs()
+
   train = railway.trains[@train]
   metres = @metres_to(railway, @to)
   Motion {

@@ -54,6 +54,53 @@ pub spec fn is_in_place(
   protection.stands_on(box, train, last.leg.to, track, last.start.reserved)
 }
 
+// Whether, on each section that both moves cross, one train has been gone for a margin by the time
+// that the other sets off. This looks only at where and when they go, and not at what they hold.
+pub spec fn are_apart(railway: Railway, a: Move, b: Move) -> Bool {
+  every section in min(a.leg.from, a.leg.to)..max(a.leg.from, a.leg.to) {
+    if min(b.leg.from, b.leg.to) <= section < max(b.leg.from, b.leg.to) {
+      protection.section_freed_at(railway, a.leg, a.start, section) <= b.start.time
+        or protection.section_freed_at(railway, b.leg, b.start, section) <= a.start.time
+    }
+  }
+}
+
+pub spec fn no_trains_meet(railway: Railway, moves: [List<Move>]) -> Bool {
+  every one in moves, other in moves {
+    every a in one, b in other {
+      if a.leg.train != b.leg.train { are_apart(railway, a, b) }
+    }
+  }
+}
+
+proof fn holds_keep_apart(railway: Railway, box: SignalBox, a: Move, b: Move) {
+  require protection.has_line(box, railway, a.leg, a.start), a.start.reserved <= a.start.time
+  require protection.has_line(box, railway, b.leg, b.start), b.start.reserved <= b.start.time
+
+  claim if a.leg.train != b.leg.train { are_apart(railway, a, b) }
+}
+
+pub proof fn protection_keeps_apart(railway: Railway, box: SignalBox, moves: [List<Move>]) {
+  require every made in moves { is_protected(railway, box, made) }
+  require every made in moves {
+    every move in made { move.start.reserved <= move.start.time }
+  }
+
+  claim no_trains_meet(railway, moves)
+
+  prove every made in moves {
+    every move in made { protection.has_line(box, railway, move.leg, move.start) }
+  }
+
+  prove every one in moves, other in moves {
+    every a in one, b in other {
+      if a.leg.train != b.leg.train { are_apart(railway, a, b) }
+    }
+  } by {
+    holds_keep_apart(railway, box, a, b)
+  }
+}
+
 pub proof fn stays_protected(railway: Railway, before: SignalBox, after: SignalBox, moves: [Move]) {
   require protection.keeps_holds(before, after), is_protected(railway, before, moves)
 
