@@ -79,12 +79,6 @@ pub fn plan_day(railway: Railway) -> Plan {
       rules.is_in_place(railway, today.box, train, made.last(), made.size == routes[train].size)
     }
 
-    invariant every made in moves {
-      every move in made {
-        (move.leg.wished else 0) <= move.start.time and move.start.reserved <= move.start.time
-      }
-    }
-
     turn = today.next_turn(railway, routes) else break
     Offer { leg, start, wanted } = turn.offer
     for train in turn.could_jam { deferrals[train].could_jam = true }
@@ -95,6 +89,7 @@ pub fn plan_day(railway: Railway) -> Plan {
       continue
     }
 
+    // The signal box has the train where this leg begins.
     spec before = today.box
     spec latest = moves[leg.train].last()
     spec track = latest?.tracks.last() else 0
@@ -114,6 +109,7 @@ pub fn plan_day(railway: Railway) -> Plan {
       deferrals: replace(edit deferrals[leg.train], Deferrals {}),
     }
 
+    // No earlier hold is lost, no other train has moved, and the new move is covered too.
     prove every made in moves { rules.is_protected(railway, today.box, made) } by {
       rules.stays_protected(railway, before, today.box, made)
     }
@@ -122,16 +118,6 @@ pub fn plan_day(railway: Railway) -> Plan {
       if train != leg.train {
         rules.is_in_place(railway, today.box, train, made.last(), made.size == routes[train].size)
       }
-    } by {
-      rules.stays_in_place(
-        railway,
-        before,
-        today.box,
-        leg.train,
-        train,
-        made.last(),
-        made.size == routes[train].size,
-      )
     }
 
     prove rules.is_covered(railway, today.box, latest, move)

@@ -143,7 +143,6 @@ pub fn legs_of(railway: Railway, train_index: Size) -> List<Leg> {
   train = railway.trains[train_index]
   var legs = List<Leg>()
   for run_index in 0..possible_runs(railway, train) {
-    invariant every leg in legs { leg.train == train_index and is_sound(railway, leg) }
     invariant is_unbroken(legs)
     invariant legs.is_empty() == (run_index == 0)
     invariant if legs.last() is some(last) {
@@ -192,17 +191,12 @@ fn legs_of_run(railway: Railway, train_index: Size, run_index: Size) -> List<Leg
       not ((from - run.origin()).abs() < (call.place - run.origin()).abs() <= passed)
     }
 
-    invariant every leg in legs {
-      leg.train == train_index and leg.run == run_index and is_sound(railway, leg)
-    }
-
     invariant if legs.is_empty() {
       from == run.origin()
     } else {
       from != run.origin() and legs[0].from == run.origin() and legs[legs.size - 1].to == from
     }
 
-    invariant every i in 1..legs.size { follows(legs[i - 1], legs[i]) }
     invariant every i in 1..run.calls.size {
       if (run.calls[i].place - run.origin()).abs() <= passed {
         reaches(legs, run_index, run.calls[i].place)

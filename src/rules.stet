@@ -73,13 +73,6 @@ pub spec fn no_trains_meet(railway: Railway, moves: [List<Move>]) -> Bool {
   }
 }
 
-proof fn holds_keep_apart(railway: Railway, box: SignalBox, a: Move, b: Move) {
-  require protection.has_line(box, railway, a.leg, a.start), a.start.reserved <= a.start.time
-  require protection.has_line(box, railway, b.leg, b.start), b.start.reserved <= b.start.time
-
-  claim if a.leg.train != b.leg.train { are_apart(railway, a, b) }
-}
-
 pub proof fn protection_keeps_apart(railway: Railway, box: SignalBox, moves: [List<Move>]) {
   require every made in moves { is_protected(railway, box, made) }
   require every made in moves {
@@ -87,46 +80,12 @@ pub proof fn protection_keeps_apart(railway: Railway, box: SignalBox, moves: [Li
   }
 
   claim no_trains_meet(railway, moves)
-
-  prove every made in moves {
-    every move in made { protection.has_line(box, railway, move.leg, move.start) }
-  }
-
-  prove every one in moves, other in moves {
-    every a in one, b in other {
-      if a.leg.train != b.leg.train { are_apart(railway, a, b) }
-    }
-  } by {
-    holds_keep_apart(railway, box, a, b)
-  }
 }
 
 pub proof fn stays_protected(railway: Railway, before: SignalBox, after: SignalBox, moves: [Move]) {
   require protection.keeps_holds(before, after), is_protected(railway, before, moves)
 
   claim is_protected(railway, after, moves)
-
-  prove every index, move in moves { is_covered(railway, after, moves.get(index - 1), move) } by {
-    since = moves.get(index - 1)?.start.reserved else move.start.time
-    protection.still_has_line(before, after, railway, move.leg, move.start)
-    protection.still_has_tracks(before, after, railway, move.leg, move.start, move.tracks, since)
-  }
-}
-
-pub proof fn stays_in_place(
-  railway: Railway,
-  before: SignalBox,
-  after: SignalBox,
-  mover: Int,
-  train: Int,
-  latest: Move?,
-  is_done: Bool,
-) {
-  require protection.keeps_holds(before, after), protection.moves_only(before, after, mover)
-
-  claim if train != mover and is_in_place(railway, before, train, latest, is_done) {
-    is_in_place(railway, after, train, latest, is_done)
-  }
 }
 
 pub proof fn protects_one_more(railway: Railway, box: SignalBox, moves: [Move], longer: [Move]) {

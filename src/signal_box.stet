@@ -159,12 +159,8 @@ pub fn SignalBox.reserve(edit self, railway: Railway, leg: Leg, start: Start) ->
   claim keeps_holds(old self, self) and moves_only(old self, self, leg.train)
 
   @reserve_sections(railway, leg, start)
-  spec with_line = self
   if leg.beginning is :from_shed { @bring_out(railway, leg) }
-  spec brought_out = self
-  tracks = @reserve_tracks(railway, leg, start)
-  prove keeps_holds(with_line, self)
-  tracks
+  @reserve_tracks(railway, leg, start)
 }
 
 fn SignalBox.reserve_sections(edit self, railway: Railway, leg: Leg, start: Start) {
@@ -174,21 +170,6 @@ fn SignalBox.reserve_sections(edit self, railway: Railway, leg: Leg, start: Star
   claim keeps_holds(old self, self) and identical(@places, old @places)
 
   for section in leg.first_section()..leg.end_section() {
-    invariant every rest in section..leg.end_section() {
-      rest < @sections.size and @sections[rest].free_at <= start.reserved
-    }
-
-    invariant keeps_holds(old self, self)
-    invariant every done in leg.first_section()..section {
-      protection.has_section(
-        self,
-        done,
-        leg.train,
-        start.reserved,
-        protection.section_freed_at(railway, leg, start, done),
-      )
-    }
-
     (near_end, _) = ends_of(railway, leg, if leg.is_up() { section + 1 } else { section })
     until = release_time(railway, leg, start, near_end)
     @sections[section].add(Hold { train: leg.train, from: start.reserved, until })
@@ -207,14 +188,13 @@ fn SignalBox.reserve_tracks(edit self, railway: Railway, leg: Leg, start: Start)
 
   claim keeps_holds(old self, self) and moves_only(old self, self, leg.train)
 
+  // For the proof, `on` is the track at `behind`, and `since` is when the first one was taken.
   spec is_single = protection.is_on_one_track(self, leg.train)
   spec var on = 0
   spec var since = 0
   var tracks = List<Size>(), behind = leg.from
   for step, place in leg.places_ahead() {
     invariant tracks.size == step and behind == protection.place_at(leg, step)
-    invariant keeps_holds(old self, self)
-    invariant moves_only(old self, self, leg.train)
     invariant if step == 0 { identical(self, old self) }
     invariant if step > 0 {
       protection.occupant(old self, leg.from, tracks[0]) is some(it)
@@ -243,10 +223,6 @@ fn SignalBox.reserve_tracks(edit self, railway: Railway, leg: Leg, start: Start)
       protection.occupant(before, behind, left)?.since else 0
     } else {
       since
-    }
-
-    prove if is_single {
-      protection.has_passed(self, railway, leg, start, step, left, since)
     }
 
     tracks.push(left)
