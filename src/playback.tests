@@ -1,7 +1,8 @@
 // Plays the picture of random galas, and checks that it shows the plan at the time on the clock.
 import ./animation { Span, Timeline }
 import ./clock
-import ./dispatch { Plan }
+import ./dispatch { Move, Plan }
+import ./drawing { Point }
 import ./layout { Layout }
 import ./ledger { Ledger }
 import ./picture
@@ -20,10 +21,11 @@ fn Showing.new(take railway: Railway, speed: Int) -> Showing {
   Showing { layout: Layout(railway), railway, plan, timeline, svg }
 }
 
-// How long the picture has played when it reaches a time of day.
+// How long the picture has played when it reaches a time of day. Its length is rounded, so this is
+// a hair later, or the day's first moment could fall in the round before.
 fn Showing.played(self, time: F64) -> F64 {
   round = if time < F64(@timeline.start) { @timeline.until - @timeline.from } else { 0 }
-  (time + F64(round - @timeline.start)) / F64(@timeline.speed)
+  (time + 0.0001 + F64(round - @timeline.start)) / F64(@timeline.speed)
 }
 
 fn Showing.shown(self, elements: [Size], time: F64) -> List<Size> {
@@ -112,10 +114,117 @@ fn Showing.expect_reservations(self) {
   expect matched.sorted() == lights.map(((light, _)) => light)
 }
 
+// The drawings of a train, of which there's one for each run.
+fn Showing.drawings(self, train: Size) -> List<Size> {
+  name = @railway.trains[train].name
+  @svg.having("g", "class", "train").filter(drawing => @svg.texts(drawing)[0].words().has(name))
+}
+
+// Where each vehicle of a drawing is, and last its name.
+fn Showing.vehicles(self, drawing: Size, time: F64) -> List<Point> {
+  @svg.named("animatemotion", drawing)
+    .map(motion => @svg.position(@svg.parent(motion), @played(time)))
+}
+
+fn Showing.expect_at(self, drawing: Size, time: F64, place: Size, track: Size) {
+  var vehicles = @vehicles(drawing, time)
+  name = vehicles.pop() else panic("a train has a name")
+  site = @layout.sites[place]
+  expect (name.x - site.x).hypot(name.y - site.y - 34.0 * F64(track)) < 1.0
+
+  // The vehicles are in a row under the name.
+  for i in 1..vehicles.size { expect vehicles[i - 1].x < vehicles[i].x }
+  expect ((vehicles[0].x + vehicles[vehicles.size - 1].x) / 2.0 - name.x).abs() < 1.0
+}
+
+// How far across the scene a point is that's this far into a move.
+fn Showing.across(self, move: Move, metres: F64) -> F64 {
+  var behind = move.leg.from
+  for place in move.leg.places_ahead() {
+    (a, b) = (F64(move.leg.metres_to(@railway, behind)), F64(move.leg.metres_to(@railway, place)))
+    (left, right) = (@layout.sites[behind].x, @layout.sites[place].x)
+    if metres <= b {
+      return left + (right - left) * (max(metres, 0.0) - a) / (b - a)
+    }
+
+    behind = place
+  }
+
+  @layout.sites[behind].x
+}
+
+fn Showing.expect_move(self, drawings: [Size], move: Move, stops: Bool) {
+  leg = move.leg
+  drawing = drawings[leg.run]
+  motion = leg.motion(@railway, starts: move.start.is_from_rest, stops)
+  places = [leg.from] + leg.places_ahead()
+  for step, place in places {
+    time = F64(move.start.time) + motion.seconds_to(F64(leg.metres_to(@railway, place)))
+    @expect_at(drawing, time, place, move.tracks[step])
+  }
+
+  // Between places it's drawn less exactly. A start or a stop is three steps at steady speeds. They
+  // stray by a 36th of its length, or up to a 6th if it's squeezed into half of a short leg. A
+  // slope or a turnout also makes the rails up to 40 pixels longer.
+  is_squeezed = 2 * max(motion.starting, motion.braking) > motion.cruising
+  stray = max(motion.starting_metres(), motion.braking_metres())
+    / if is_squeezed { 6.0 } else { 36.0 }
+  for eighth in 1..8 {
+    metres = F64(motion.metres * eighth) / 8.0
+    time = F64(move.start.time) + motion.seconds_to(metres)
+    expect @shown(drawings, time) == [drawing]
+    vehicles = @vehicles(drawing, time)
+    name = vehicles[vehicles.size - 1]
+    (a, b) = (@across(move, metres - stray), @across(move, metres + stray))
+    expect min(a, b) - 40.0 < name.x < max(a, b) + 40.0
+    for at in vehicles {
+      expect (at.x - name.x).abs() < 48.0
+      var y = @layout.line_y(at.x)
+      for step, place in places { y += @layout.track_offset(place, move.tracks[step], at.x) }
+      expect (at.y - y).abs() < 1.0
+    }
+  }
+}
+
+fn Showing.expect_train(self, train: Size) {
+  moves = @plan.moves[train]
+  drawings = @drawings(train)
+  [first, ..] = moves else {
+    expect drawings.is_empty()
+    return
+  }
+
+  expect drawings.all(drawing => @svg.attribute(drawing, "fill") == @colour(train))
+  brought_out = @plan.brought_out_at(train)
+  last_arrival = moves[moves.size - 1].arrival.stops_at
+  put_away = last_arrival + @railway.timings.dwell
+  for time in @around([brought_out, put_away] + moves.map(move => move.arrival.stops_at)) {
+    expect @shown(drawings, time).size == if is_during(time, brought_out, put_away) { 1 } else { 0 }
+  }
+
+  for time in [F64(first.start.time) + 0.5, F64(last_arrival) - 0.5] {
+    expect @svg.value(@svg.parent(drawings[0]), "opacity", @played(time)) == 1.0
+  }
+
+  @expect_at(drawings[0], F64(brought_out), first.leg.from, first.tracks[0])
+  for index, move in moves {
+    next = moves.get(index + 1)
+    stops = next?.start.is_from_rest else true
+    @expect_move(drawings, move, stops)
+    leaves = next?.start.time else put_away
+    if stops and move.arrival.stops_at < leaves {
+      for time in [F64(move.arrival.stops_at) + 0.5, F64(leaves) - 0.5] {
+        @expect_at(@shown(drawings, time)[0], time, move.leg.to, move.tracks[move.tracks.size - 1])
+      }
+    }
+  }
+}
+
 fn expect_plan_shown(seed: u64) {
   showing = Showing(random_galas.gala(seed), speed: [60, 7, 1][Int(seed % 3)])
   showing.expect_clock()
   showing.expect_reservations()
+  for train in 0..showing.railway.trains.size { showing.expect_train(train) }
 }
 
 test "the picture shows the plan of any gala" (seed: u64) { expect_plan_shown(seed) }
