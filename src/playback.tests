@@ -9,6 +9,8 @@ import ./picture
 import ./player { Player, number }
 import ./railway { Railway }
 import ./random_galas
+import ./reader
+import ./story
 
 type Showing { railway: Railway, plan: Plan, layout: Layout, timeline: Timeline, svg: Player }
 
@@ -220,11 +222,78 @@ fn Showing.expect_train(self, train: Size) {
   }
 }
 
+// When a train runs, and when it stands although it's ready to go. These come from the plan and the
+// gala file, and not from the captions.
+data Doings { running: List<Span> = [], held: List<Span> = [] }
+
+fn Showing.doings(self, train: Size) -> Doings {
+  (moves, timings) = (@plan.moves[train], @railway.timings)
+  var doings = Doings {}
+  for index, move in moves {
+    stops = moves.get(index + 1)?.start.is_from_rest else true
+    until = if stops { move.arrival.stops_at } else { move.arrival.passes_at }
+    doings.running.push(Span { from: move.start.time, until })
+    if not move.start.is_from_rest { continue }
+    stand = match move.leg.beginning {
+      :from_shed | :through => 0
+      :call => timings.dwell
+      :turnaround => max(timings.turnaround, timings.margin)
+    }
+
+    ready = max((moves.get(index - 1)?.arrival.stops_at else 0) + stand, move.leg.wished else 0)
+    doings.held.push(Span { from: ready, until: move.start.time })
+  }
+
+  doings
+}
+
+fn is_in(spans: [Span], time: F64) -> Bool {
+  spans.any(span => is_during(time, span.from, span.until))
+}
+
+// The red signal, the steam and the board all have to say what the train is doing.
+fn Showing.expect_signs(self, train: Size) {
+  Doings { running, held } = @doings(train)
+  told = story.tell(@railway, @plan, train)
+  drawings = @drawings(train)
+  signals = drawings.flat_map(drawing => @svg.having("circle", "fill", "#e01b1b", drawing))
+  steam = drawings.flat_map(drawing => @svg.having("use", "href", "#steam", drawing))
+  has_engine =
+    drawings.any(drawing => not @svg.having("use", "href", "#engine", drawing).is_empty())
+  row = @svg.parent(@svg.parent(@label(@railway.trains[train].name, 0)))
+  captions = @svg.having("g", "class", "caption", row)
+  var changes = (running + held).flat_map(span => [span.from, span.until])
+  changes.append(told.captions.flat_map(caption => [caption.from, caption.until]))
+  if not drawings.is_empty() { changes.push(@plan.brought_out_at(train)) }
+  for time in @around(changes) {
+    (is_running, is_held) = (is_in(running, time), is_in(held, time))
+    is_out = not @shown(drawings, time).is_empty()
+    expect @shown(signals, time).size == if is_held and is_out { 1 } else { 0 }
+    expect @shown(steam, time).size == if is_running and has_engine { 1 } else { 0 }
+
+    [caption] = @shown(captions, time) else panic("a row has one caption at a time")
+    lines = @svg.texts(caption)
+    expect (lines[0] == "RUNNING") == is_running and (lines[0] == "WAITING") == is_held
+    if told.captions.first_where(it => is_during(time, it.from, it.until)) is some(current) {
+      expect lines[1] == current.text and (lines.get(2) else "") == current.note
+      expect (lines[0] == "LATE") == current.text.contains("can't be ready")
+    } else if time < F64(told.captions.first()?.from else 0) {
+      expect not is_out and lines == ["IN SHED", told.beforehand]
+    } else {
+      badge = if told.afterwards.starts_with("Held back") { "HELD BACK" } else { "IN SHED" }
+      expect not is_out and lines == [badge, told.afterwards]
+    }
+  }
+}
+
 fn expect_plan_shown(seed: u64) {
   showing = Showing(random_galas.gala(seed), speed: [60, 7, 1][Int(seed % 3)])
   showing.expect_clock()
   showing.expect_reservations()
-  for train in 0..showing.railway.trains.size { showing.expect_train(train) }
+  for train in 0..showing.railway.trains.size {
+    showing.expect_train(train)
+    showing.expect_signs(train)
+  }
 }
 
 test "the picture shows the plan of any gala" (seed: u64) { expect_plan_shown(seed) }
@@ -232,4 +301,16 @@ test "the picture shows the plan of any gala" (seed: u64) { expect_plan_shown(se
 test "the picture shows the plan of a fixed run of galas" {
   set_time_limit(120s)
   for seed in 0..200 { expect_plan_shown(u64(seed)) }
+}
+
+test "a train that comes out of the shed partway through a wait has its red signal" {
+  railway = reader.read_railway("""
+    station Foot: km 0, length 100, tracks 1
+    station Top: km 2, length 100
+    train A: length 50
+    run: Foot 10:00, Top
+    train B: length 50
+    run: Foot 10:00, Top
+    """)
+  Showing(railway, speed: 60).expect_signs(1)
 }

@@ -50,10 +50,11 @@ pub fn reservations(plan: Plan, layout: Layout, timeline: Timeline) -> Html {
   "<g transform='translate(0 3.5)' fill='none' stroke-width='6' opacity='0.8'>{lights}</g>"
 }
 
-// Shows its parent whenever the train's caption has this mood during `span`.
+// Shows its parent whenever the train's caption has this mood during `span`. A wait can begin
+// before that, in the shed.
 fn shown_while(timeline: Timeline, told: Story, mood: Mood, span: Span) -> Html {
   captions = told.captions.filter(caption => {
-    caption.mood == mood and span.from <= caption.from < span.until
+    caption.mood == mood and span.from < caption.until and caption.from < span.until
   })
 
   timeline.shown_during(captions.map(caption => Span { from: caption.from, until: caption.until }))
