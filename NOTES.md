@@ -1,7 +1,7 @@
 # Notes
 
 ## Open questions
-None.
+- Should a train ever wait for a track while another at that place stands empty? It can, on a crowded line, because a track is chosen when a move is planned and never changed. The empty one may be promised to another train for later. Far more rarely, it's left by a train that was passed over and so planned afterwards. The caption names the train that held the track that was waited for, which is how rule 6 is read today. Mending it would change some plans.
 
 ## Rules that must always hold
 1. Two trains never hold the same single-track section in the same second.

@@ -52,5 +52,14 @@ pub fn gala(seed: u64) -> Railway {
     text.add(runs_text(edit rng, place_count, first_time))
   }
 
-  reader.read_railway(text) catch e { panic("a generated gala is valid: {e.message}") }
+  var railway = reader.read_railway(text) catch e {
+    panic("a generated gala is valid: {e.message}")
+  }
+
+  // With heights, the line may rise and fall, and may be listed from its summit.
+  if rng.chance(0.5) {
+    for edit place in railway.places { place.height = pick(edit rng, [0, 100, 900]) }
+  }
+
+  railway
 }

@@ -110,3 +110,21 @@ test "a train is late away only if another holds what it needs, right up to then
     }
   }
 }
+
+test "a train with two short places ahead is told of the first, and of the one that's full" {
+  railway = reader.read_railway("""
+    station Foot: km 0, length 100
+    loop Lower: km 1, length 60
+    station Halt: km 2, length 70, tracks 1
+    station Top: km 3, length 100
+    train A: length 50
+    run: Lower 09:30, Halt
+    run: Halt 09:45, Top
+    train Long: length 90
+    run: Foot 09:44, Top
+    """)
+  plan = dispatch.plan_day(railway)
+  wait = before(railway, plan, plan.moves[1][0])[0]
+  expect wait.text == "Waits at Foot for A to free a track at Halt."
+  expect wait.note == "At 90 m it's too long for Lower (60 m), so it needs the line to Top."
+}

@@ -1,0 +1,254 @@
+// Reads the timetable that's printed for random galas, and checks that what it says is so. This
+// goes by the plan's moves and ledgers, and not by the obstacles from which the words were made.
+import ./clock
+import ./dispatch { Deferrals, Move, Plan }
+import ./ledger { Hold, Ledger }
+import ./railway { Railway }
+import ./random_galas
+import ./timetable
+
+data Line { time: Int, text: Text, note: Text = "" }
+
+// Reads a time such as 24:10:00, which may be past midnight.
+fn seconds(text: Str) -> Int {
+  [hours, minutes, rest] = text.split(':')
+      .map(part => part.to_int() else panic("it's a number")) else {
+    panic("a time has three parts")
+  }
+
+  3600 * hours + 60 * minutes + rest
+}
+
+// The timed captions under a train's name, each with the note below it.
+fn lines_of(printed: Str, train: Size) -> List<Line> {
+  block = printed.cut_text("\nT{train}, ").1 else panic("each train has captions")
+  var lines = List<Line>()
+  for line in block.cut_text("\n\n").0.lines()[1..] {
+    if line.starts_with("   ") {
+      lines[lines.size - 1].note = line.trim()
+    } else if line.trim().cut_text("  ") is (time, some(text)) {
+      lines.push(Line { time: seconds(time), text })
+    }
+  }
+
+  lines
+}
+
+// The place or the train whose name is these words and a number, as random galas name them.
+fn numbered(text: Str, words: Str) -> Size? {
+  rest = try text.cut_text(words).1
+  Size.of(try rest.first_bytes(1).to_int())
+}
+
+fn way(railway: Railway, move: Move) -> Str {
+  (first, last) = (railway.places[0], railway.places[railway.places.size - 1])
+  is_from_summit = (first.height else 0) > (last.height else 0)
+  if (move.leg.to > move.leg.from) != is_from_summit { "up" } else { "down" }
+}
+
+// A printed wait before a move. The train was ready to reserve its way at `ready`.
+type Wait {
+  railway: read Railway,
+  plan: read Plan,
+  move: read Move,
+  line: read Line,
+  until: Int,
+  ready: Int,
+}
+
+// The holds in a ledger that this wait could be for. One ends as the wait does, unless the train
+// was still braking then.
+fn Wait.holds_in(self, ledger: Ledger, other: Size) -> List<Hold> {
+  was_braking = @move.leg.beginning is :through and @line.time == @until
+  ledger.holds.filter(hold => {
+    hold.train == other and (hold.until == @until or (was_braking and @ready < hold.until < @until))
+  })
+}
+
+// Expects the other train to give up a track at the place. Each of the rest is taken then or
+// promised for later, unless a train that was passed over has been planned out of time order (see
+// NOTES.md).
+fn Wait.expect_full(self, place: Size, other: Size) {
+  tracks = @plan.box.places[place]
+  freed = tracks.flat_map(track => @holds_in(track.ledger, other))
+  expect not freed.is_empty()
+  if @plan.moves.any(moves => moves.any(move => move.deferrals != Deferrals {})) { return }
+  expect freed.any(given_up => tracks.all(track => track.ledger.holds.any(hold => {
+    hold.train != @move.leg.train and given_up.until <= hold.until
+  })))
+}
+
+// What the other train can truly be said to do, on each section that it kept from this one.
+fn Wait.true_endings(self, other: Size) -> List<Text> {
+  leg = @move.leg
+  var endings = List<Text>()
+  for section in min(leg.from, leg.to)..max(leg.from, leg.to) {
+    for hold in @holds_in(@plan.box.sections[section], other) {
+      theirs = @plan.moves[other].first_where(move => {
+        move.start.reserved == hold.from
+          and min(move.leg.from, move.leg.to) <= section < max(move.leg.from, move.leg.to)
+      }) else panic("each hold is for a move")
+
+      origin = @railway.trains[other].runs[theirs.leg.run].calls[0].place
+      endings.push(
+        if way(@railway, theirs) != way(@railway, @move) {
+          "come {way(@railway, theirs)} the single line."
+        } else if hold.from < @ready {
+          "clear the single line ahead."
+        } else if (leg.from - origin) * (leg.to - leg.from) > 0 {
+          "overtake."
+        } else {
+          "go first."
+        }
+      )
+    }
+  }
+
+  endings
+}
+
+fn Wait.expect_true_note(self, other: Size) {
+  (leg, places) = (@move.leg, @railway.places)
+  train = @railway.trains[leg.train]
+  var reasons = List<Text>()
+  if @move.deferrals.gave_way_to.has(other) {
+    has_priority = @railway.trains[other].priority > train.priority
+    reasons.push(
+      "It gives way, as {if has_priority { "T{other} has priority" } else { "that loses less time" }}."
+    )
+  }
+
+  step = (leg.to - leg.from).sign()
+  next = leg.from + step
+  var room = next
+  while places[room].length < train.length { room += step }
+  if room != next {
+    reasons.push(
+      "At {train.length} m it's too long for P{next} ({places[next].length} m), so it needs the line to P{room}."
+    )
+  }
+
+  if @move.deferrals.could_jam { reasons.push("Going sooner could jam the line.") }
+  expect @line.note == reasons.join(" ")
+}
+
+fn Wait.expect_true(self) {
+  leg = @move.leg
+  other = numbered(@line.text, " for T") else panic("a wait names a train")
+  expect other != leg.train
+  is_in_shed = @until <= @plan.brought_out_at(leg.train)
+  start = "Waits {if is_in_shed { "in the shed " } else { "" }}at P{leg.from} for T{other} to "
+  ending = @line.text.strip_prefix(start) else panic("`{@line.text}` should begin `{start}`")
+  if ending == "free a platform." {
+    expect is_in_shed
+    @expect_full(leg.from, other)
+  } else if numbered(ending, "free a track at P") is some(place) {
+    expect leg.from < place <= leg.to or leg.from > place >= leg.to
+    @expect_full(place, other)
+  } else {
+    expect @true_endings(other).has(ending)
+  }
+
+  @expect_true_note(other)
+}
+
+fn expect_true_captions(railway: Railway, plan: Plan, train: Size, lines: [Line]) {
+  moves = plan.moves[train]
+  var next = 0  // the move that the train makes next
+  for index, line in lines {
+    until = lines.get(index + 1)?.time else line.time
+    previous = moves.get(next - 1)
+    move = moves.get(next) else {
+      expect index == lines.size - 1 and line.time == previous?.arrival.stops_at
+      expect line.text == "Ends its day at P{moves[next - 1].leg.to}."
+      continue
+    }
+
+    if line.text.starts_with("Runs ") {
+      next += 1
+      while next < moves.size and not moves[next].start.is_from_rest { next += 1 }
+      last = moves[next - 1]
+      expect line.time == move.start.time
+      expect line.text.starts_with(
+        "Runs {way(railway, move)} to P{last.leg.to}, arriving at {clock.brief(last.arrival.stops_at)}, "
+      )
+    } else if line.text.starts_with("Waits ") {
+      Wait { railway, plan, move, line, until, ready: move.wanted }.expect_true()
+    } else {
+      doing = if next == 0 {
+        "Boards"
+      } else if previous?.leg.run == move.leg.run {
+        "Calls"
+      } else {
+        "Turns round"
+      }
+
+      calls = railway.trains[train].runs[move.leg.run].calls
+      call = calls.first_where(call => call.place == move.leg.from) else panic("the stop is booked")
+      ending = match call.wished {
+        none => "."
+        some(wished) if wished == until => ", due out at {clock.brief(wished)}."
+        some(wished) => ", and can't be ready for {clock.brief(wished)}."
+      }
+
+      expect line.text == "{doing} at P{call.place}{ending}"
+    }
+  }
+
+  expect next == moves.size
+}
+
+// Each run has a row with its own times, or else it's held back, and its train is told why.
+fn expect_true_table(railway: Railway, plan: Plan, index: Size, printed: Str) {
+  train = railway.trains[index]
+  rows = printed.lines()
+    .map(line => line.words().list())
+    .filter(row => row.get(1) == train.name and row.size >= 8)
+  expect rows.size == train.runs.size
+  var is_held_back = false
+  for number, run in train.runs {
+    (row, wished) = (rows[number], run.calls[0].wished else 0)
+    expect seconds(row[0]) == wished
+    expect row[2] == "P{run.calls[0].place}" and row[3] == "P{run.calls[run.calls.size - 1].place}"
+    short = run.calls
+      .map(call => railway.places[call.place])
+      .filter(place => place.length < train.length)
+      .first()
+    if not is_held_back and short is some(place) {
+      is_held_back = true
+      expect printed.cut_text("\n{train.name}, ").1?.cut_text("Held back from its ").1?.cut('\n').0
+        == "{clock.brief(wished)} run: it's {train.length} m long, and {place.name} has room for {place.length} m."
+    }
+
+    if is_held_back {
+      expect row[4..].join(" ") == "- - held back"
+    } else {
+      made = plan.moves[index].filter(move => move.leg.run == number)
+      expect seconds(row[4]) == made[0].start.time and seconds(row[4]) >= wished
+      expect seconds(row[5]) == made[made.size - 1].arrival.stops_at
+    }
+  }
+}
+
+fn expect_true_timetable(railway: Railway) {
+  plan = dispatch.plan_day(railway)
+  printed = timetable.write(railway, plan)
+  for train in 0..railway.trains.size {
+    expect_true_captions(railway, plan, train, lines_of(printed, train))
+    expect_true_table(railway, plan, train, printed)
+  }
+}
+
+test "all that's printed of any gala is true" (seed: u64) {
+  expect_true_timetable(random_galas.gala(seed))
+}
+
+test "all that's printed of a fixed run of galas is true" {
+  set_time_limit(120s)
+  for seed in 0..500 { expect_true_timetable(random_galas.gala(u64(seed))) }
+}
+
+// T2 waits for T1's track at P1, although T5, which is planned later, leaves the other one sooner.
+test "a train that's planned out of time order doesn't change who is named" {
+  expect_true_timetable(random_galas.gala(16_131_779_910_099_659_558))
+}
