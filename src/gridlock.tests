@@ -1,3 +1,5 @@
+import random
+import ./random_galas
 import ./reader
 import ./route
 
@@ -63,4 +65,68 @@ test "a train may not block the only way back from a terminus" {
     run: Foot 1:00, Top
     """
   expect not allows(file, [0, 0, 1])
+}
+
+// Whether a train's next leg has a free track at each place that it needs. This counts the trains
+// afresh, and doesn't use the traffic's own count.
+fn has_room(railway: Railway, routes: [List<Leg>], done: [Size], train: Size) -> Bool {
+  leg = routes[train].get(done[train]) else return false
+  for place in min(leg.from, leg.to)..=max(leg.from, leg.to) {
+    var others = 0
+    for other, legs in routes {
+      if other != train and 0 < done[other] < legs.size and legs[done[other] - 1].to == place {
+        others += 1
+      }
+    }
+
+    if others >= railway.places[place].tracks { return false }
+  }
+
+  true
+}
+
+// Sends trains in any order that's allowed, and not just the planner's. It fills the line when it
+// can, by choosing among the trains that have done least.
+fn expect_no_jam(seed: u64) {
+  railway = random_galas.gala(seed)
+  routes = List.filled_by(railway.trains.size, train => route.legs_of(railway, train))
+  var rng = random.new(seed), traffic = Traffic(railway)
+  for _ in 0..routes.sum(legs => legs.size) {
+    var allowed = List<(Size, Traffic)>()
+    for train in 0..routes.size {
+      if has_room(railway, routes, traffic.legs_done, train)
+          and traffic.after_leg(routes, train) is some(next) {
+        allowed.push((train, next))
+      }
+    }
+
+    expect not allowed.is_empty()
+    rng.shuffle(edit allowed)
+    if rng.chance(0.7) { allowed.sort_by(((train, _)) => traffic.legs_done[train]) }
+    traffic = allowed[0].1
+
+    // The way out that it keeps can really be taken, and leaves no place full.
+    var done = copy traffic.legs_done
+    for advance in traffic.way_out {
+      expect done[advance.train] < advance.legs_done
+      while done[advance.train] < advance.legs_done {
+        expect has_room(railway, routes, done, advance.train)
+        done[advance.train] += 1
+      }
+    }
+
+    for index, place in railway.places {
+      standing = List.filled_by(routes.size, train => place_after(routes[train], done[train]))
+      expect standing.count(at => at == index) < place.tracks
+    }
+  }
+}
+
+test "some train can always move, in whatever order they're sent" (seed: u64) {
+  expect_no_jam(seed)
+}
+
+test "some train can always move, on a fixed run of galas" {
+  set_time_limit(120s)
+  for seed in 0..1000 { expect_no_jam(u64(seed)) }
 }
