@@ -286,6 +286,45 @@ fn Showing.expect_signs(self, train: Size) {
   }
 }
 
+// On the graph, time runs across and each place has a level line beside its name.
+fn Showing.expect_graph(self, train: Size) {
+  [cursor] = @svg.having("path", "stroke-width", "1.5")
+      .filter(path => not @svg.named("animatetransform", path).is_empty()) else {
+    panic("one line slides across the graph")
+  }
+
+  graph = @svg.parent(cursor)
+  levels =
+    @railway.places.map(place => number(@svg.attribute(@label(place.name, graph), "y")) - 4.5)
+  drawn = @svg.having("g", "stroke", @colour(train), graph)[0]
+  line = player.points(@svg.attribute(@svg.named("polyline", drawn)[0], "points"))
+  moves = @plan.moves[train]
+  for index, move in moves {
+    stops = moves.get(index + 1)?.start.is_from_rest else true
+    arrives = if stops { move.arrival.stops_at } else { move.arrival.passes_at }
+    for (time, place) in [(move.start.time, move.leg.from), (arrives, move.leg.to)] {
+      x = @svg.value(cursor, "transform", @played(F64(time)))
+      expect line.any(at => (at.x - x).hypot(at.y - levels[place]) < 0.2)
+    }
+  }
+
+  // A wait's bar lies at the place that its caption names.
+  waits = story.tell(@railway, @plan, train).captions.filter(caption => caption.mood is :held)
+  bars = @svg.named("path", drawn)
+  expect bars.size == waits.size
+  for index, wait in waits {
+    (start, some(end)) =
+      @svg.attribute(bars[index], "d").trim_prefix("M").cut('H') else panic("a bar is level")
+    at = player.points(start.replace(" ", ","))[0]
+    place = @railway.places.find_where(place => wait.text.contains("at {place.name} for"))
+      else panic("it names a place")
+    expect (at.y - levels[place]).abs() < 0.2
+    for (x, time) in [(at.x, wait.from), (number(end), wait.until)] {
+      expect (x - @svg.value(cursor, "transform", @played(F64(time)))).abs() < 0.2
+    }
+  }
+}
+
 fn expect_plan_shown(seed: u64) {
   showing = Showing(random_galas.gala(seed), speed: [60, 7, 1][Int(seed % 3)])
   showing.expect_clock()
@@ -293,6 +332,7 @@ fn expect_plan_shown(seed: u64) {
   for train in 0..showing.railway.trains.size {
     showing.expect_train(train)
     showing.expect_signs(train)
+    showing.expect_graph(train)
   }
 }
 
