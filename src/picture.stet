@@ -15,7 +15,8 @@ import ./trains
 
 // The part of the day in which anything happens or was wished to, in whole tens of minutes.
 pub fn busy_hours(railway: Railway, plan: Plan) -> Span {
-  var times = railway.trains.flat_map(train => train.runs.map(run => Int(run.wished())))
+  calls = railway.trains.flat_map(train => train.runs.flat_map(run => run.calls))
+  var times = calls.filter_map(call => call.wished.map(time => Int(time)))
   for tracks in plan.box.places {
     for track in tracks {
       for hold in track.ledger.holds { times.append([hold.from, hold.until]) }

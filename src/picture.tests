@@ -64,3 +64,14 @@ test "names can't add markup" {
     """))
   expect not svg.contains("<script") and svg.contains("&lt;script&gt;")
 }
+
+test "the day reaches a time that's wished for partway through a run that's held back" {
+  railway = reader.read_railway("""
+    station Foot: km 0, length 100
+    station Halfway: km 2, length 100
+    station Summit: km 5, length 40
+    train Heather: length 50
+    run: Foot 10:00, Halfway 10:30, Summit
+    """)
+  expect busy_hours(railway, dispatch.plan_day(railway)) == Span { from: 36_000, until: 38_400 }
+}

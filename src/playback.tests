@@ -7,7 +7,7 @@ import ./layout { Layout }
 import ./ledger { Ledger }
 import ./picture
 import ./player { Player, number }
-import ./railway { Railway }
+import ./railway { Place, Railway }
 import ./random_galas
 import ./reader
 import ./story
@@ -96,6 +96,9 @@ fn Showing.expect_reservations(self) {
   for place, site in @layout.sites {
     nameplate = @label(@railway.places[place].name, @scene())
     expect (number(@svg.attribute(nameplate, "x")) - site.x).abs() < 0.1
+    Place { tracks, length, .. } = @railway.places[place]
+    expect @svg.texts(@svg.parent(@svg.parent(nameplate)))[1]
+      == "{tracks} {if tracks == 1 { "track" } else { "tracks" }} of {length} m"
     for index, track in @plan.box.places[place] {
       y = site.y + 34.0 * F64(index)
       here = lights
@@ -158,6 +161,18 @@ fn Showing.across(self, move: Move, metres: F64) -> F64 {
 fn Showing.expect_move(self, drawings: [Size], move: Move, stops: Bool) {
   leg = move.leg
   drawing = drawings[leg.run]
+  train = @railway.trains[leg.train]
+  expect @svg.texts(drawing)
+    == [if leg.to > leg.from { "{train.name} ▸" } else { "◂ {train.name}" }]
+
+  // Each vehicle is scaled from 24 pixels, to two decimals.
+  scales = @svg.named("use", drawing)
+    .filter(it => @svg.attribute(it, "href") is "#engine" | "#coach")
+    .map(it => {
+      number(@svg.attribute(@svg.parent(it), "transform").trim_prefix("scale(").cut(' ').0)
+    })
+
+  expect (24.0 * scales.sum() - @layout.train_width(train.length)).abs() < 0.5
   motion = leg.motion(@railway, starts: move.start.is_from_rest, stops)
   places = [leg.from] + leg.places_ahead()
   for step, place in places {
@@ -296,6 +311,16 @@ fn Showing.expect_graph(self, train: Size) {
   graph = @svg.parent(cursor)
   levels =
     @railway.places.map(place => number(@svg.attribute(@label(place.name, graph), "y")) - 4.5)
+  expect (levels[0] > levels[levels.size - 1]) == @railway.is_listed_uphill()
+  for label in @svg.having("text", "text-anchor", "middle", graph) {
+    time = clock.parse(@svg.text(label)) else continue
+    if time < @timeline.until {
+      expect (
+        number(@svg.attribute(label, "x")) - @svg.value(cursor, "transform", @played(F64(time)))
+      ).abs() < 0.2
+    }
+  }
+
   drawn = @svg.having("g", "stroke", @colour(train), graph)[0]
   line = player.points(@svg.attribute(@svg.named("polyline", drawn)[0], "points"))
   moves = @plan.moves[train]
@@ -306,6 +331,16 @@ fn Showing.expect_graph(self, train: Size) {
       x = @svg.value(cursor, "transform", @played(F64(time)))
       expect line.any(at => (at.x - x).hypot(at.y - levels[place]) < 0.2)
     }
+  }
+
+  wishes =
+    @railway.trains[train].runs.flat_map(run => run.calls).filter(call => call.wished is not none)
+  rings = @svg.named("circle", drawn)
+  expect rings.size == wishes.size
+  for index, call in wishes {
+    x = @svg.value(cursor, "transform", @played(F64(call.wished else 0)))
+    expect (number(@svg.attribute(rings[index], "cx")) - x).abs() < 0.2
+    expect (number(@svg.attribute(rings[index], "cy")) - levels[call.place]).abs() < 0.2
   }
 
   // A wait's bar lies at the place that its caption names.
