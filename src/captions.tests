@@ -233,6 +233,11 @@ fn expect_true_table(railway: Railway, plan: Plan, index: Size, printed: Str) {
 fn expect_true_timetable(railway: Railway) {
   plan = dispatch.plan_day(railway)
   printed = timetable.write(railway, plan)
+  expect printed.split_text("\n\n")
+    .list()[1]
+    .lines()[1..]
+    .map(row => row.first_bytes(8))
+    .is_sorted()
   for train in 0..railway.trains.size {
     expect_true_captions(railway, plan, train, lines_of(printed, train))
     expect_true_table(railway, plan, train, printed)

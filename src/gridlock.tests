@@ -130,3 +130,6 @@ test "some train can always move, on a fixed run of galas" {
   set_time_limit(120s)
   for seed in 0..1000 { expect_no_jam(u64(seed)) }
 }
+
+// These are the only two in 40,000 that jam if the way out that was kept isn't followed.
+test "some train can move when the search loses its way" { expect_no_jam(each(3449, 19_676)) }

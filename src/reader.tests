@@ -96,3 +96,17 @@ test "Windows line ends and a byte-order mark are accepted" {
   text = "\u{feff}{two_stations}train A: length 50\nrun: Foot 9:00, Top\n"
   expect read_railway(text.replace("\n", "\r\n")).places.size == 2
 }
+
+test "each number goes to its own field, and a later timings line changes only what it gives" {
+  railway = read_railway("""
+    timings: dwell 1, turnaround 2, margin 3
+    timings: {each("dwell 1", "turnaround 2", "margin 3")}
+    {two_stations}
+    train A: length 4, speed 5, priority 6, starting 7, braking 8
+    run: Foot 9:00, Top
+    """)
+  expect railway.timings == Timings { dwell: 1, turnaround: 2, margin: 3 }
+  train = railway.trains[0]
+  expect (train.length, train.speed, train.priority, train.starting, train.braking)
+    == (4, 5, 6, 7, 8)
+}

@@ -32,6 +32,11 @@ test "a wait makes a train late, and the next run starts late too" {
     == "It came in at 10:03:49 and must stand for 5 min, so it carries 49 s of delay forward."
 }
 
+test "a train is in the shed where its day begins, and then where it ends" {
+  story = last_story("train A: length 50\nrun: Foot 10:00, Top")
+  expect story.beforehand == "In the shed at Foot." and story.afterwards == "In the shed at Top."
+}
+
 test "a train that fits nowhere to stop is told why it's held back" {
   story = last_story("train A: length 90\nrun: Foot 10:00, Top")
   expect story.captions.is_empty() and story.is_held_back
@@ -66,6 +71,11 @@ test "captions have no gaps, and each stop that wasn't booked is explained" (see
         caption => caption.from == move.start.time and caption.mood is :running
       )
       if is_late { expect running?.note != "" }
+      if captions.last_where(caption => caption.until == move.start.time and caption.mood is :held)
+          is some(wait) {
+        expect running?.note == "{wait.text} {wait.note}".trim().replace("Waits", "Waited")
+      }
+
       if not move.obstacles.is_empty() {
         expect captions.any(caption => caption.until == move.start.time and caption.mood is :held)
       }

@@ -51,6 +51,22 @@ test "giving way, to a higher priority or to a quicker train" {
     == ["Waits at Foot for A to come down the single line. It gives way, as that loses less time."]
 }
 
+test "giving way is the reason only for the train that was let by, and only at that place" {
+  expect explained("""
+    train Spare: length 50
+    train A: length 50, priority 2
+    run: Loop 10:01, Foot
+    run: Foot 10:21, Loop
+    train B: length 50, speed 5
+    run: Foot 10:00, Loop
+    run: Loop 10:20, Foot
+    """)
+    == [
+      "Waits at Foot for A to come down the single line. It gives way, as A has priority.",
+      "Waits at Loop for A to come up the single line.",
+    ]
+}
+
 test "being overtaken" {
   expect explained("""
     train A: length 50, priority 9
@@ -69,6 +85,7 @@ test "letting a train from the same place go first" {
 
 test "being held so that the line can't jam" {
   waits = explained("""
+    {each("", "train Spare: length 50")}
     train A: length 90
     run: Foot 09:00, Top
     run: Top 11:00, Foot
