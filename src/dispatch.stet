@@ -53,6 +53,7 @@ pub fn plan_day(railway: Railway) -> Plan {
   }
 
   // Each train holds all the track that it's on or heading for, from the shed and back to it.
+  claim protection.is_box_of(result.box, railway)
   claim every moves in result.moves {
     rules.is_protected(railway, result.box, moves)
       and if moves.last() is some(last) { rules.is_put_away(railway, result.box, last) }
@@ -72,6 +73,7 @@ pub fn plan_day(railway: Railway) -> Plan {
       made.size == today.traffic.legs_done[train] and today.arrivals[train] == made.last()?.arrival
     }
 
+    invariant protection.is_box_of(today.box, railway)
     invariant every train, made in moves { rules.begins_route(made, routes[train]) }
     invariant every made in moves { rules.keeps_time(railway, made) }
     invariant every made in moves { rules.is_protected(railway, today.box, made) }

@@ -94,6 +94,12 @@ pub spec fn has_tracks(
   }
 }
 
+// Whether the signal box has just the tracks that the gala file gives each place.
+pub spec fn is_box_of(box: SignalBox, railway: Railway) -> Bool {
+  box.places.size == railway.places.size
+    and every index, place in railway.places { box.places[index].size == place.tracks }
+}
+
 // Whether no hold has been dropped or cut short.
 pub spec fn keeps_holds(before: SignalBox, after: SignalBox) -> Bool {
   after.sections.size == before.sections.size
