@@ -26,6 +26,8 @@
 - An arrival's lateness is measured from the last wished-for departure before it on the same run, whether or not the train could have met that wish. It's compared with the same train leaving there exactly as wished, having the line to itself, and standing only the dwell at any later stop without a time. So a later wished-for time starts the count afresh.
 - Wished-for times lie within one day. A delay can run past midnight, and is then shown as 24:10 and so on.
 - "Up" is toward the higher end of the line, or away from the first place if there are no heights.
+- A train has a red signal beside its name for as long as it's out of the shed, ready to go and held.
+- There are nine colours for trains, so a tenth has the same colour as the first.
 - Trains and places are drawn larger than life, so a train can seem to linger on track that it has given up.
 - Names are matched without regard to case. They can't have a colon, and a place's can't have a comma.
 - Numbers have wide ranges, such as 10,000 km of line and 100 tracks at a place, and one outside its range is refused with its line number.

@@ -48,14 +48,25 @@ A gala of 12 trains and 120 runs takes under a second. One of 100 trains and 400
 
 ## What's proved, and what's tested
 
-Proved, for every plan that the program makes:
-- No two reservations of a single-track section share a second. Nor do two of one track at a loop or a station.
-- No train sets off from a stop before the time that its run wishes there. That it makes every booked stop is only tested.
-- Each move ends at a place that's long enough for the train. By the time that it starts, the train has reserved a track there and every section on the way.
+Proved, for every plan that the program makes. The claims are on `plan_day`, in src/dispatch.stet.
+- Two trains are never on one single-track section together. One has been gone for a margin by the time that the other sets off for it.
+- No two reservations of a section share a second. Nor do two of one track at a loop or a station, and a place has only the tracks that it was given.
+- A train sets off only once it has reserved every section as far as a place that's long enough for it, a track there, and a track at any short loop on the way.
+- It keeps each of those until a margin after its tail has left it. It leaves a place from the track that it came in on, and keeps its last one until it's put away.
+- A train makes each of its runs, up to the first with a stop that's too short for it, and none from there on. It stops at every booked stop, and stands for at least the dwell or the turnaround before it goes on.
+- No train leaves a stop before the time that's wished there.
+- The time between two stops allows for the distance at the train's speed, and for starting and braking.
+
+Where the proofs stop:
+- They begin with the gala as it was read, and end with the plan. Reading the file, the timetable's words and the picture are only tested.
+- The moment that a tail passes a point comes from the curve in src/motion.stet, which the claims share with the code. To within a millisecond, that curve is proved never to beat the train's speed, to lose all of the starting time by half way, and to be no slower for a train that runs through. Its exact shape is only tested, and so is the point at which a train would have to brake.
+- They say nothing of a run of the program that stops with an error or never ends. That the line never jams is checked at each step of planning, and the program would stop if it did.
+- They don't say that a train leaves as soon as it could, or that track is given up as soon as it could be.
 
 Only tested, on examples and on random crowded galas:
-- A reservation lasts until the train's tail has cleared the track, and covers any short loop that it runs through.
-- Every run is made, with its stops and its starting and braking time. The line never jams, which is also checked at each step of planning.
-- Every wait has a caption, which names a train that was in the way.
-- How late each arrival is said to be. A train that leaves late is shown as at least that late until its next wished-for departure, and the table agrees with the captions.
-- Reading the file, choosing who gives way, and the picture. One test plays the picture in Chromium. No other browser has been tried.
+- The line never jams, in the planner's order or in any other that it allows.
+- A train is late away only if another holds track that it needs. Every wait has a caption, and the trains, places, directions and lengths that it names are the right ones. The words about giving way and about a jam are checked on examples.
+- The table has the plan's times, and says truly how late each arrival is. A train that leaves late is shown as at least that late until its next wished-for departure, and the table agrees with the captions.
+- The picture shows the plan at the time on its clock: the lit track and its colour, each train on its own rails, the red signal, the steam, the board and the graph. A train is checked to a pixel at each place, and more loosely between places. These tests play the SVG with a small player of their own. One gala is also played in Chromium, and no other browser has been tried.
+
+Reading the file, breaking ties and choosing who gives way are tested on examples.
