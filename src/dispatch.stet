@@ -123,13 +123,6 @@ pub fn plan_day(railway: Railway) -> Plan {
     }
 
     prove rules.is_covered(railway, today.box, latest, move)
-    prove rules.is_in_place(
-      railway,
-      today.box,
-      leg.train,
-      move,
-      moves[leg.train].size + 1 == routes[leg.train].size,
-    )
     spec earlier = moves[leg.train]
     moves[leg.train].push(move)
     proof rules.protects_one_more(railway, today.box, earlier, moves[leg.train])

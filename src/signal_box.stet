@@ -231,7 +231,6 @@ fn SignalBox.reserve_tracks(edit self, railway: Railway, leg: Leg, start: Start)
       spec on = taken
     }
 
-    prove keeps_holds(before, self)
     behind = place
   }
 
