@@ -3,14 +3,15 @@ import ./random_galas
 import ./reader
 import ./timing
 
+const line_with_loop = """
+  station Foot: km 0, length 100
+  loop Loop: km 1, length 60
+  station Top: km 2, length 100, tracks 1
+  """
+
 // The explanations of every wait that the last train has.
-fn explained(trains: Str) -> List<Text> {
-  railway = reader.read_railway("""
-    station Foot: km 0, length 100
-    loop Loop: km 1, length 60
-    station Top: km 2, length 100, tracks 1
-    {trains}
-    """)
+fn explained(trains: Str, line: Str = line_with_loop) -> List<Text> {
+  railway = reader.read_railway("{line}\n{trains}")
   plan = dispatch.plan_day(railway)
   waits = plan.moves[plan.moves.size - 1].flat_map(move => before(railway, plan, move))
   waits.map(wait => copy "{wait.text} {wait.note}".trim())
@@ -144,4 +145,50 @@ test "a train with two short places ahead is told of the first, and of the one t
   wait = before(railway, plan, plan.moves[1][0])[0]
   expect wait.text == "Waits at Foot for A to free a track at Halt."
   expect wait.note == "At 90 m it's too long for Lower (60 m), so it needs the line to Top."
+}
+
+const line_with_halt = """
+  station Foot: km 0, length 100, tracks 3
+  station Halt: km 1, length 100, tracks 1
+  station Top: km 2, length 100
+  """
+
+test "each train that keeps a place full is named in its turn" {
+  trains = """
+    train A: length 50, speed 2, priority 99
+    run: Top 10:00, Halt
+    train B: length 50
+    run: Halt 10:01, Top
+    train C: length 50
+    run: Foot 10:02, Halt
+    """
+  expect explained(trains, line_with_halt) == [
+    "Waits at Foot for A to free a track at Halt.",
+    "Waits at Foot for B to free a track at Halt.",
+  ]
+}
+
+test "a train isn't said to wait for a track at a loop that has one empty" {
+  expect explained("""
+    train A: length 50
+    run: Foot 10:00, Loop
+    train B: length 50
+    run: Foot 10:01, Loop
+    train C: length 50
+    run: Foot 10:02, Loop
+    """)[0]
+    == "Waits at Foot for A to clear the single line ahead."
+}
+
+test "a train isn't asked to free a track that it has yet to take" {
+  trains = """
+    train A: length 50, priority 9
+    run: Top 10:01, Halt
+    train B: length 50, priority 9
+    run: Halt 10:07, Foot
+    train C: length 50, speed 5
+    run: Foot 10:00, Halt
+    """
+  expect explained(trains, line_with_halt)[0]
+    .starts_with("Waits at Foot for A to use a track at Halt first.")
 }
