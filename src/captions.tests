@@ -78,6 +78,57 @@ fn Wait.expect_full(self, place: Size, other: Size) {
   })))
 }
 
+// The other trains that hold any of these at a moment.
+fn Wait.holders(self, ledgers: [Ledger], time: Int) -> List<Size> {
+  ledgers
+    .flat_map(ledger => ledger.holds)
+    .filter(hold => hold.train != @move.leg.train and hold.from <= time < hold.until)
+    .map(hold => hold.train)
+}
+
+fn Wait.sections(self) -> [Ledger] {
+  @plan.box.sections[min(@move.leg.from, @move.leg.to)..max(@move.leg.from, @move.leg.to)]
+}
+
+// The trains at a place, if they leave it no track.
+fn Wait.filling(self, place: Size, time: Int) -> List<Size> {
+  holders = @holders(@plan.box.places[place].map(track => track.ledger), time)
+  if holders.size == @railway.places[place].tracks { holders } else { [] }
+}
+
+fn Wait.in_the_way(self, time: Int) -> List<Size> {
+  leg = @move.leg
+  var trains = @holders(@sections(), time)
+  for place in min(leg.from, leg.to)..=max(leg.from, leg.to) {
+    if place != leg.from or leg.beginning is :from_shed { trains.append(@filling(place, time)) }
+  }
+
+  trains
+}
+
+// The wait's first second, and each later one at which any track is taken or given up.
+fn Wait.moments(self) -> List<Int> {
+  ledgers = @plan.box.sections + @plan.box.places.flat_map(tracks => tracks.map(it => it.ledger))
+  changes = ledgers.flat_map(ledger => ledger.holds.flat_map(hold => [hold.from, hold.until]))
+  (changes + [@line.time]).filter(time => @line.time <= time < @until)
+}
+
+// For as long as the caption is shown, the train that it names is in the way, if any is. A track
+// that's to be freed is that train's, at a place that's full.
+fn Wait.expect_true_throughout(self, other: Size, ending: Str) {
+  full = if ending == "free a platform." {
+    some(@move.leg.from)
+  } else {
+    numbered(ending, "free a track at P")
+  }
+
+  for time in @moments() {
+    in_the_way = @in_the_way(time)
+    expect in_the_way.is_empty() or in_the_way.has(other)
+    if full is some(place) { expect @filling(place, time).has(other) }
+  }
+}
+
 // What the other train can truly be said to do, on each section that it kept from this one.
 fn Wait.true_endings(self, other: Size) -> List<Text> {
   leg = @move.leg
@@ -149,6 +200,7 @@ fn Wait.expect_true(self) {
     expect @true_endings(other).has(ending)
   }
 
+  @expect_true_throughout(other, ending)
   @expect_true_note(other)
 }
 
