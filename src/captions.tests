@@ -129,6 +129,22 @@ fn Wait.expect_true_throughout(self, other: Size, ending: Str) {
   }
 }
 
+// Expects the way to be clear, until the other train takes the last track at the place, or gives up
+// the one that this train is to have.
+fn Wait.expect_promised(self, place: Size, other: Size) {
+  expect @moments().all(time => @in_the_way(time).is_empty())
+  was_braking = @move.leg.beginning is :through and @line.time == @until
+  tracks = @plan.box.places[place]
+  fills = tracks.any(track => track.ledger.holds.any(hold => {
+    hold.train == other
+      and (hold.from == @until or (was_braking and @ready < hold.from < @until))
+      and @filling(place, hold.from).has(other)
+  }))
+
+  own = tracks[@move.tracks[(place - @move.leg.from).abs()]]
+  expect fills or not @holds_in(own.ledger, other).is_empty()
+}
+
 // What the other train can truly be said to do, on each section that it kept from this one.
 fn Wait.true_endings(self, other: Size) -> List<Text> {
   leg = @move.leg
@@ -196,6 +212,11 @@ fn Wait.expect_true(self) {
   } else if numbered(ending, "free a track at P") is some(place) {
     expect leg.from < place <= leg.to or leg.from > place >= leg.to
     @expect_full(place, other)
+  } else if numbered(ending, "use a track at P") is some(place) {
+    expect ending == "use a track at P{place} first."
+    expect min(leg.from, leg.to) <= place <= max(leg.from, leg.to)
+    expect place != leg.from or is_in_shed
+    @expect_promised(place, other)
   } else {
     expect @true_endings(other).has(ending)
   }

@@ -1,7 +1,7 @@
 // Plans the day, by choosing again and again which train takes its next leg.
 //
 // This only chooses an order. Each train then starts as soon as the trains before it have cleared
-// its way, so a train never waits unless another is using track that it needs.
+// its way, so a train never waits unless another has, or has been promised, track that it needs.
 import ./day { Day, Offer }
 import ./priority
 import ./protection
@@ -21,7 +21,7 @@ pub data Move {
   start: Start,
   arrival: Arrival,
   tracks: List<Size>,  // the track used at each place, from leg.from to leg.to
-  obstacles: List<Obstacle>,
+  last_obstacle: Obstacle?,
   deferrals: Deferrals,
 }
 
@@ -99,7 +99,7 @@ pub fn plan_day(railway: Railway) -> Plan {
     prove route.is_sound(railway, leg) and leg.from != leg.to
     prove (leg.beginning is :from_shed) == (latest is none)
     prove protection.is_ready(today.box, railway, leg, track, since)
-    obstacles = today.box.obstacles(leg, wanted)
+    last_obstacle = today.box.last_obstacle(leg, wanted)
     tracks = today.send(railway, routes, turn)
     move = Move {
       leg,
@@ -107,7 +107,7 @@ pub fn plan_day(railway: Railway) -> Plan {
       start,
       arrival: timing.arrival_of(railway, leg, start),
       tracks,
-      obstacles,
+      last_obstacle,
       deferrals: replace(edit deferrals[leg.train], Deferrals {}),
     }
 

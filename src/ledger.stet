@@ -42,6 +42,11 @@ pub fn Ledger.ending_after(self, time: Int) -> [Hold] {
   @holds[@holds.partition_point(hold => hold.until <= time)..]
 }
 
+pub fn Ledger.hold_at(self, time: Int) -> Hold? {
+  hold = try @ending_after(time).first()
+  if hold.from <= time { hold } else { none }
+}
+
 test "holds are found by when they end" {
   var ledger = Ledger()
   for train in 0..3 {
@@ -51,4 +56,5 @@ test "holds are found by when they end" {
   expect ledger.free_at == 30
   expect ledger.ending_after(10).map(hold => hold.train) == [1, 2]
   expect ledger.ending_after(9).map(hold => hold.train) == [0, 1, 2]
+  expect [-1, 0, 9, 10, 30].map(time => ledger.hold_at(time)?.train) == [none, 0, 0, 1, none]
 }

@@ -37,6 +37,11 @@ pub fn places_after(from: Size, to: Size) -> List<Size> {
 
 pub fn Leg.places_ahead(self) -> List<Size> { places_after(@from, @to) }
 
+// The places at which the train has to be given a track. It has its first, unless it's in the shed.
+pub fn Leg.places_needed(self) -> List<Size> {
+  if @beginning is :from_shed { [@from] + @places_ahead() } else { @places_ahead() }
+}
+
 // The first of a run's stops that's too short for the train.
 pub fn short_stop(railway: Railway, train: Train, run: Run) -> Size? {
   run.calls.first_where(call => not railway.places[call.place].fits(train))?.place

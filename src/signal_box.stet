@@ -68,24 +68,70 @@ pub type Piece = section(Size) | track_at(Size)
 // Another train's hold on something that a leg needs.
 pub data Obstacle { piece: Piece, hold: Hold }
 
-// The holds that keep a leg from being reserved at `wanted`, in the order that they end.
-pub fn SignalBox.obstacles(self, leg: Leg, wanted: Int) -> List<Obstacle> {
+// The hold that keeps a leg from being reserved for longest, if it can't be at `wanted`.
+pub fn SignalBox.last_obstacle(self, leg: Leg, wanted: Int) -> Obstacle? {
   var found = List<Obstacle>()
   for section in leg.first_section()..leg.end_section() {
-    for hold in @sections[section].ending_after(wanted) {
+    if @sections[section].holds.last() is some(hold) {
       found.push(Obstacle { piece: :section(section), hold })
     }
   }
 
-  for place in leg.first_section()..=leg.end_section() {
-    if place == leg.from and leg.beginning is not :from_shed { continue }
+  for place in leg.places_needed() {
     first_free = @places[place].min_by(track => track.free_at() else Int.max_value())
-    if first_free?.ledger.holds.last() is some(hold) and hold.until > wanted {
+    if first_free?.ledger.holds.last() is some(hold) {
+      found.push(Obstacle { piece: :track_at(place), hold })
+    }
+  }
+
+  found.filter(obstacle => obstacle.hold.until > wanted).max_by(obstacle => obstacle.hold.until)
+}
+
+// The holds on a place's tracks at a moment, if other trains have them all.
+fn SignalBox.filling(self, place: Size, train: Size, time: Int) -> List<Hold> {
+  holds = @places[place]
+    .filter_map(track => track.ledger.hold_at(time))
+    .filter(hold => hold.train != train)
+  if holds.size == @places[place].size { holds } else { [] }
+}
+
+// What's in a leg's way at a moment of the finished day, in the order that it's given up. At a full
+// place, that's the first track to be freed.
+pub fn SignalBox.obstacles_at(self, leg: Leg, time: Int) -> List<Obstacle> {
+  var found = List<Obstacle>()
+  for section in leg.first_section()..leg.end_section() {
+    if @sections[section].hold_at(time) is some(hold) {
+      found.push(Obstacle { piece: :section(section), hold })
+    }
+  }
+
+  for place in leg.places_needed() {
+    if @filling(place, leg.train, time).min_by(hold => hold.until) is some(hold) {
       found.push(Obstacle { piece: :track_at(place), hold })
     }
   }
 
   found.sorted_by(obstacle => obstacle.hold.until)
+}
+
+// The first hold between two times to take one of a leg's sections, or the last track at a place.
+pub fn SignalBox.next_obstacle(self, leg: Leg, after: Int, before: Int) -> Obstacle? {
+  var found = List<Obstacle>()
+  for section in leg.first_section()..leg.end_section() {
+    for hold in @sections[section].holds {
+      if after < hold.from < before { found.push(Obstacle { piece: :section(section), hold }) }
+    }
+  }
+
+  for place in leg.places_needed() {
+    for hold in @places[place].flat_map(track => track.ledger.holds) {
+      if after < hold.from < before and @filling(place, leg.train, hold.from).has(hold) {
+        found.push(Obstacle { piece: :track_at(place), hold })
+      }
+    }
+  }
+
+  found.min_by(obstacle => obstacle.hold.from)
 }
 
 // Up trains take the first track that's free and down trains the last, so they keep to their sides.

@@ -76,7 +76,7 @@ test "captions have no gaps, and each stop that wasn't booked is explained" (see
         expect running?.note == "{wait.text} {wait.note}".trim().replace("Waits", "Waited")
       }
 
-      if not move.obstacles.is_empty() {
+      if move.start.reserved > move.wanted {
         expect captions.any(caption => caption.until == move.start.time and caption.mood is :held)
       }
     }

@@ -115,14 +115,21 @@ test "a train is late away only if another holds what it needs, right up to then
         ledgers.append(tracks.map(track => track.ledger))
       }
 
-      for wait in waits {
+      for number, wait in waits {
         // A train that has had to brake goes on only once it has stopped.
         was_checked = leg.beginning is :through and wait.until == previous?.stops_at
         expect wait.for_train != train and wait.text.contains(" for T{wait.for_train} to ")
         expect ledgers.any(ledger => ledger.holds.any(hold => {
-          hold.train == wait.for_train
-            and (hold.until == wait.until
-              or (was_checked and unhindered.reserved < hold.until < wait.until))
+          // A wait for a train to use a track first can end as it takes that track.
+          ends: List<Int> = if number < waits.size - 1 and wait.text.contains(" to use ") {
+            [hold.from, hold.until]
+          } else {
+            [hold.until]
+          }
+
+          hold.train == wait.for_train and ends.any(end => {
+            end == wait.until or (was_checked and unhindered.reserved < end < wait.until)
+          })
         }))
       }
     }
