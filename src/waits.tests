@@ -78,6 +78,30 @@ test "being overtaken" {
     == ["Waits at Loop for A to overtake. It gives way, as A has priority."]
 }
 
+test "a train that was ahead all along doesn't overtake" {
+  expect explained("""
+    train A: length 50, priority 9
+    run: Foot 10:00, Loop 10:12, Top
+    train B: length 50
+    run: Foot 10:06, Top
+    """)[0]
+    == "Waits at Loop for A to go first. It gives way, as A has priority."
+}
+
+test "a train that has already gone on to a short loop is just ahead" {
+  line = """
+    station Foot: km 0, length 100
+    station Middle: km 1, length 100
+    loop Short: km 2, length 60
+    station Top: km 3, length 100
+    """
+  trains = "train A: length 50\nrun: Foot 10:00, Top\ntrain B: length 90\nrun: Middle 10:05, Top"
+  expect explained(trains, line) == [
+    "Waits at Middle for A to clear the single line ahead. "
+      + "At 90 m it's too long for Short (60 m), so it needs the line to Top.",
+  ]
+}
+
 test "letting a train from the same place go first" {
   expect explained(
     "train A: length 50\nrun: Foot 10:01, Loop\ntrain B: length 50, speed 5\nrun: Foot 10:00, Loop"
