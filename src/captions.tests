@@ -145,6 +145,17 @@ fn Wait.expect_promised(self, place: Size, other: Size) {
   expect fills or not @holds_in(own.ledger, other).is_empty()
 }
 
+// Whether the other train's run brought it here after this one, by the record of the place's
+// tracks.
+fn Wait.came_in_later(self, theirs: Move) -> Bool {
+  (here, own, other) = (@move.leg.from, @move.leg.train, theirs.leg.train)
+  holds = @plan.box.places[here].flat_map(track => track.ledger.holds).sorted_by(hold => hold.from)
+  ours = holds.last_where(hold => hold.train == own and hold.from <= @move.start.reserved)
+    else panic("the train is here")
+  @railway.trains[other].runs[theirs.leg.run].origin() != here
+    and holds.any(hold => hold.train == other and ours.from < hold.from <= theirs.start.reserved)
+}
+
 // What the other train can truly be said to do, on each section that it kept from this one.
 fn Wait.true_endings(self, other: Size) -> List<Text> {
   leg = @move.leg
@@ -156,13 +167,13 @@ fn Wait.true_endings(self, other: Size) -> List<Text> {
           and min(move.leg.from, move.leg.to) <= section < max(move.leg.from, move.leg.to)
       }) else panic("each hold is for a move")
 
-      origin = @railway.trains[other].runs[theirs.leg.run].calls[0].place
+      is_beyond = (theirs.leg.from - leg.from) * (leg.to - leg.from) > 0
       endings.push(
         if way(@railway, theirs) != way(@railway, @move) {
           "come {way(@railway, theirs)} the single line."
-        } else if hold.from < @ready {
+        } else if hold.from < @ready or is_beyond {
           "clear the single line ahead."
-        } else if (leg.from - origin) * (leg.to - leg.from) > 0 {
+        } else if @came_in_later(theirs) {
           "overtake."
         } else {
           "go first."
