@@ -72,16 +72,30 @@ fn headline(railway: Railway, plan: Plan, move: Move, cause: Cause) -> Text {
     :section(_) if other.leg.is_up() != move.leg.is_up() => {
       "{start} come {other.leg.way(railway)} the single line."
     }
-    :section(_) if obstacle.hold.from < move.wanted => "{start} clear the single line ahead."
-    :section(_) if is_overtaking(railway, move, other) => "{start} overtake."
+    :section(_) if obstacle.hold.from < move.wanted or is_ahead(other.leg, move.leg) => {
+      "{start} clear the single line ahead."
+    }
+    :section(_) if is_overtaking(plan, other, move) => "{start} overtake."
     :section(_) => "{start} go first."
   }
 }
 
-// Whether `other`, which is going the same way, began its run behind this train.
-fn is_overtaking(railway: Railway, move: Move, other: Move) -> Bool {
-  origin = railway.trains[other.leg.train].runs[other.leg.run].origin()
-  if move.leg.is_up() { origin < move.leg.from } else { origin > move.leg.from }
+// Whether `other`, which is going the same way, begins further on than `leg` does.
+fn is_ahead(other: Leg, leg: Leg) -> Bool {
+  if leg.is_up() { other.from > leg.from } else { other.from < leg.from }
+}
+
+// Whether `other`, which is going the same way, is on a run that followed this train into its
+// place.
+fn is_overtaking(plan: Plan, other: Move, move: Move) -> Bool {
+  own = move.leg.train
+  previous = plan.moves[own].last_where(it => it.start.time < move.start.time)
+  here_since = previous?.start.reserved else plan.brought_out_at(own)
+  plan.moves[other.leg.train].any(it => {
+    it.leg.run == other.leg.run
+      and it.start.reserved > here_since
+      and it.leg.places_ahead().has(move.leg.from)
+  })
 }
 
 fn reasons(railway: Railway, move: Move, other_index: Size) -> List<Text> {
