@@ -223,3 +223,34 @@ test "a train isn't asked to free a track that it has yet to take" {
   expect explained(trains, line_with_halt)[0]
     .starts_with("Waits at Foot for A to use a track at Halt first.")
 }
+
+test "a train that stands at a clear line says whom it's giving way to" {
+  expect explained("""
+    train A: length 50
+    run: Loop 10:05, Top
+    train B: length 50, priority 2
+    run: Top 10:12, Loop
+    train C: length 50
+    run: Loop 10:00, Top
+    run: Top 12:00, Loop
+    """)[0]
+    == "Waits at Loop for A to go first. It gives way to B, as B has priority."
+}
+
+test "a jam isn't given as a reason if the train couldn't have gone sooner" {
+  line = """
+    station P0: km 0, length 130, tracks 1
+    station P1: km 1.279, length 80, tracks 3
+    station P2: km 2.218, length 130, tracks 1
+    station P3: km 3.195, length 130, tracks 1
+    station P4: km 4.432, length 130, tracks 1
+    """
+  trains = """
+    train A: length 30, speed 13, priority 2
+    run: P2 11:09:18, P4
+    run: P4 11:25, P0
+    train B: length 70, speed 14, priority 2
+    run: P0 11:05, P3
+    """
+  expect explained(trains, line) == ["Waits at P1 for A to free a track at P2."]
+}
