@@ -210,6 +210,23 @@ fn Wait.expect_true_note(self, other: Size) {
   expect @line.note == reasons.join(" ")
 }
 
+// A train that stands with its way clear is given a reason. One that gives way does let the other
+// move before it, and one that could jam the line by going sooner had stopped for long enough to.
+fn Wait.expect_explained(self, other: Size) {
+  if @moments().any(time => @in_the_way(time).is_empty()) {
+    expect ["gives way", "could jam", "was promised"].any(words => @line.note.contains(words))
+  }
+
+  if @line.note.contains("gives way") {
+    rival = numbered(@line.note, "gives way to T") else other
+    expect @plan.moves[rival].any(it => @ready <= it.start.reserved <= @move.start.reserved)
+  }
+
+  if @line.note.contains("could jam") {
+    expect @plan.moves[@move.leg.train].all(it => it.arrival.stops_at != @move.start.time)
+  }
+}
+
 fn Wait.expect_true(self) {
   leg = @move.leg
   other = numbered(@line.text, " for T") else panic("a wait names a train")
@@ -233,6 +250,7 @@ fn Wait.expect_true(self) {
   }
 
   @expect_true_throughout(other, ending)
+  @expect_explained(other)
   @expect_true_note(other)
 }
 
