@@ -106,12 +106,28 @@ fn Wait.in_the_way(self, time: Int) -> List<Size> {
   trains
 }
 
-// The wait's first second, and each later one at which any track is taken or given up.
-fn Wait.moments(self) -> List<Int> {
+// Whether the train's way was clear at a moment, or was only taken in that very second.
+fn Wait.had_the_chance(self, time: Int) -> Bool {
+  leg = @move.leg
+  @sections().all(ledger => @is_to_be_had(ledger, time))
+    and every place in min(leg.from, leg.to)..=max(leg.from, leg.to) {
+      (place == leg.from and leg.beginning is not :from_shed)
+        or @plan.box.places[place].any(track => @is_to_be_had(track.ledger, time))
+    }
+}
+
+fn Wait.is_to_be_had(self, ledger: Ledger, time: Int) -> Bool {
+  not ledger.holds.any(hold => hold.train != @move.leg.train and hold.from < time < hold.until)
+}
+
+// The first second of a time, and each later one at which any track is taken or given up.
+fn Wait.moments_between(self, from: Int, until: Int) -> List<Int> {
   ledgers = @plan.box.sections + @plan.box.places.flat_map(tracks => tracks.map(it => it.ledger))
   changes = ledgers.flat_map(ledger => ledger.holds.flat_map(hold => [hold.from, hold.until]))
-  (changes + [@line.time]).filter(time => @line.time <= time < @until)
+  (changes + [from]).filter(time => from <= time < until)
 }
+
+fn Wait.moments(self) -> List<Int> { @moments_between(@line.time, @until) }
 
 // For as long as the caption is shown, the train that it names is in the way, if any is. A track
 // that's to be freed is that train's, at a place that's full.
@@ -185,15 +201,27 @@ fn Wait.true_endings(self, other: Size) -> List<Text> {
   endings
 }
 
-fn Wait.expect_true_note(self, other: Size) {
+// The trains that were let by, on the moves that they were to be, from a time on.
+fn Wait.let_by(self, time: Int) -> List<Size> {
+  @move.deferrals.yields.filter_map(order => {
+    went = @plan.moves[order.rival][order.leg].start.reserved
+    if time <= went <= @move.start.reserved { order.rival } else { none }
+  })
+}
+
+// The note, given the first moment of the wait at which the way was clear.
+fn Wait.true_note(self, other: Size, clear: Int?) -> Text {
   (leg, places) = (@move.leg, @railway.places)
   train = @railway.trains[leg.train]
-  var reasons = List<Text>()
-  if @move.deferrals.gave_way_to.has(other) {
-    has_priority = @railway.trains[other].priority > train.priority
-    reasons.push(
-      "It gives way, as {if has_priority { "T{other} has priority" } else { "that loses less time" }}."
-    )
+  could_jam = @move.deferrals.could_jam_at.any(time => time < @until and @had_the_chance(time))
+  var rivals = @let_by(@ready).filter(rival => rival == other), reasons = List<Text>()
+  if clear is some(time) { rivals.append(@let_by(time)) }
+  if rivals.first() is some(rival) {
+    has_priority = @railway.trains[rival].priority > train.priority
+    why = if has_priority { "T{rival} has priority" } else { "that loses less time" }
+    reasons.push("It gives way{if rival == other { "" } else { " to T{rival}" }}, as {why}.")
+  } else if clear is not none and not could_jam {
+    reasons.push("T{other} was promised the track first.")
   }
 
   step = (leg.to - leg.from).sign()
@@ -206,12 +234,24 @@ fn Wait.expect_true_note(self, other: Size) {
     )
   }
 
-  if @move.deferrals.could_jam { reasons.push("Going sooner could jam the line.") }
-  expect @line.note == reasons.join(" ")
+  if could_jam { reasons.push("Going sooner could jam the line.") }
+  reasons.join(" ")
+}
+
+fn Wait.expect_true_note(self, other: Size) {
+  clear = @moments().filter(time => @in_the_way(time).is_empty()).min()
+  if @line.note == @true_note(other, clear) { return }
+
+  // Otherwise the wait began while the train was braking, which isn't printed, with its way clear.
+  expect @move.leg.beginning is :through
+  expect @plan.moves[@move.leg.train].any(it => it.arrival.stops_at == @line.time)
+  expect @moments_between(@ready, @line.time).any(time => {
+    @in_the_way(time).is_empty() and @line.note == @true_note(other, time)
+  })
 }
 
 // A train that stands with its way clear is given a reason. One that gives way does let the other
-// move before it, and one that could jam the line by going sooner had stopped for long enough to.
+// move before it, and one that could jam the line by going sooner did have the chance to.
 fn Wait.expect_explained(self, other: Size) {
   if @moments().any(time => @in_the_way(time).is_empty()) {
     expect ["gives way", "could jam", "was promised"].any(words => @line.note.contains(words))
@@ -223,7 +263,9 @@ fn Wait.expect_explained(self, other: Size) {
   }
 
   if @line.note.contains("could jam") {
-    expect @plan.moves[@move.leg.train].all(it => it.arrival.stops_at != @move.start.time)
+    has_stood = @plan.moves[@move.leg.train].all(it => it.arrival.stops_at != @move.start.time)
+    expect has_stood or @had_the_chance(@ready)
+    expect @moments_between(@ready, @until).any(time => @had_the_chance(time))
   }
 }
 
@@ -358,4 +400,16 @@ test "all that's printed of a fixed run of galas is true" {
 // T2 waits for T1's track at P1, although T5, which is planned later, leaves the other one sooner.
 test "a train that's planned out of time order doesn't change who is named" {
   expect_true_timetable(random_galas.gala(16_131_779_910_099_659_558))
+}
+
+// T3 is refused for fear of a jam, but T2, which is planned later, is in its way by then.
+test "a jam isn't given as a reason if a train that's planned later was already in the way" {
+  expect_true_timetable(random_galas.gala(3885))
+}
+
+test "a train can be kept from running through for fear of a jam, and then go on at once" {
+  railway = random_galas.gala(7031)
+  expect_true_timetable(railway)
+  expect timetable.write(railway, dispatch.plan_day(railway))
+    .contains("Going sooner could jam the line.\n  10:51:53  Runs up to P3")
 }

@@ -22,7 +22,7 @@ pub data Yield { rival: Size, leg: Size }
 pub data Offer { leg: Leg, start: Start, wanted: Int }
 
 // The next train to go, the traffic that it leaves, and those passed over for fear of a jam.
-pub data Turn { offer: Offer, traffic: Traffic, could_jam: List<Size> }
+pub data Turn { offer: Offer, traffic: Traffic, could_jam: List<Offer> }
 
 pub fn Day.new(railway: Railway) -> Day {
   Day {
@@ -112,13 +112,13 @@ pub fn Day.next_turn(self, railway: Railway, routes: [List<Leg>]) -> Turn? {
     (@is_giving_way(train), offer.start.reserved, -railway.trains[train].priority, offer.wanted)
   })
 
-  var could_jam = List<Size>()
+  var could_jam = List<Offer>()
   for offer in offers {
     if @traffic.after_leg(routes, offer.leg.train) is some(traffic) {
       return Turn { offer, traffic, could_jam }
     }
 
-    could_jam.push(offer.leg.train)
+    could_jam.push(offer)
   }
 
   if every train in 0..routes.size { @traffic.legs_done[train] == routes[train].size } {

@@ -2,7 +2,7 @@
 //
 // This only chooses an order. Each train then starts as soon as the trains before it have cleared
 // its way, so a train never waits unless another has, or has been promised, track that it needs.
-import ./day { Day, Offer }
+import ./day { Day, Offer, Yield }
 import ./priority
 import ./protection
 import ./railway { Railway }
@@ -12,7 +12,10 @@ import ./signal_box { Obstacle, SignalBox, Start }
 import ./timing { Arrival }
 
 // Why a train was passed over for its next leg, when it could have had the track.
-pub data Deferrals { gave_way_to: List<Size> = [], could_jam: Bool = false }
+pub data Deferrals {
+  yields: List<Yield> = [],
+  could_jam_at: List<Int> = [],  // when it would have gone, but for fear of a jam
+}
 
 // A leg as it's run.
 pub data Move {
@@ -83,11 +86,14 @@ pub fn plan_day(railway: Railway) -> Plan {
 
     turn = today.next_turn(railway, routes) else break
     Offer { leg, start, wanted } = turn.offer
-    for train in turn.could_jam { deferrals[train].could_jam = true }
+    for refused in turn.could_jam {
+      deferrals[refused.leg.train].could_jam_at.push_unique(refused.start.reserved)
+    }
+
     if not today.is_giving_way(leg.train)
         and priority.best_yield(railway, routes, today, turn) is some(order) {
       today.give_way(leg.train, order)
-      deferrals[leg.train].gave_way_to.push_unique(order.rival)
+      deferrals[leg.train].yields.push(order)
       continue
     }
 

@@ -13,46 +13,50 @@ fn move_behind(plan: Plan, obstacle: Obstacle) -> read Move {
   moves[max(moves.partition_point(move => move.start.reserved <= obstacle.hold.from) - 1, 0)]
 }
 
-// What a train is waiting for, until a time. If its way is clear, the obstacle is one that has been
-// promised to another train.
-data Cause { obstacle: Obstacle, until: Int, is_way_clear: Bool }
+// What a train is waiting for, over part of its wait. If its way is clear, the obstacle is one that
+// has been promised to another train.
+data Cause { obstacle: Obstacle, from: Int, until: Int, is_way_clear: Bool }
 
 // Why a train isn't yet on a leg, at a time before the last obstacle to it has gone.
 fn cause_at(box: SignalBox, leg: Leg, last: Obstacle, time: Int) -> Cause {
   // A train that's in the way on several pieces of track is named once, for the last of them.
   in_the_way = box.obstacles_at(leg, time)
   if in_the_way.chunks_by(obstacle => obstacle.hold.train).first()?.last() is some(obstacle) {
-    return Cause { obstacle, until: obstacle.hold.until, is_way_clear: false }
+    return Cause { obstacle, from: time, until: obstacle.hold.until, is_way_clear: false }
   }
 
   next = box.next_obstacle(leg, after: time, before: last.hold.until)
-    else return Cause { obstacle: last, until: last.hold.until, is_way_clear: true }
+    else return Cause { obstacle: last, from: time, until: last.hold.until, is_way_clear: true }
 
   // Once a place is full, the wait is for whichever train leaves it first.
   until = if next.piece is :track_at(_) { next.hold.from } else { next.hold.until }
-  Cause { obstacle: next, until, is_way_clear: true }
+  Cause { obstacle: next, from: time, until, is_way_clear: true }
+}
+
+fn causes_of(box: SignalBox, move: Move) -> List<Cause> {
+  last = move.last_obstacle else return []
+  var causes = List<Cause>(), now = move.wanted
+  while now < last.hold.until {
+    cause = cause_at(box, move.leg, last, now)
+    now = cause.until
+    causes.push(cause)
+  }
+
+  // A train that has had to brake goes on only once it has stopped.
+  causes[causes.size - 1].until = move.start.time
+  causes
 }
 
 // Splits the wait before a move among the trains that caused it.
 pub fn before(railway: Railway, plan: Plan, move: Move) -> List<Wait> {
-  last = move.last_obstacle else return []
-  var waits = List<Wait>(), now = move.wanted
-  while now < last.hold.until {
-    cause = cause_at(plan.box, move.leg, last, now)
-    now = cause.until
-    wait = Wait {
-      until: if now < last.hold.until { now } else { move.start.time },
-      for_train: cause.obstacle.hold.train,
-      text: headline(railway, plan, move, cause),
-      note: reasons(railway, move, cause.obstacle.hold.train).join(" "),
-    }
-
-    // A caption stays up while the other train goes on from one section to the next.
-    if waits.last()?.text == wait.text and waits.last()?.note == wait.note { _ = waits.pop() }
-    waits.push(wait)
-  }
-
-  waits
+  // A caption stays up while the other train goes on from one section to the next.
+  causes = causes_of(plan.box, move)
+  causes.chunks_by(cause => headline(railway, plan, move, cause)).map(alike => Wait {
+    until: alike[alike.size - 1].until,
+    for_train: alike[0].obstacle.hold.train,
+    text: headline(railway, plan, move, alike[0]),
+    note: reasons(railway, plan, move, alike).join(" "),
+  })
 }
 
 fn headline(railway: Railway, plan: Plan, move: Move, cause: Cause) -> Text {
@@ -98,18 +102,51 @@ fn is_overtaking(plan: Plan, other: Move, move: Move) -> Bool {
   })
 }
 
-fn reasons(railway: Railway, move: Move, other_index: Size) -> List<Text> {
-  train = railway.trains[move.leg.train]
-  other = railway.trains[other_index]
-  var found = List<Text>()
-  if move.deferrals.gave_way_to.has(other_index) {
-    why = if other.priority > train.priority {
-      "{other.name} has priority"
-    } else {
-      "that loses less time"
-    }
+// The trains that this one gave way to, from a time on. An order to give way can come to nothing,
+// if the rival turns out to be held up itself.
+fn let_by(plan: Plan, move: Move, from: Int) -> List<Size> {
+  move.deferrals.yields
+    .filter(
+      order => from <= plan.moves[order.rival][order.leg].start.reserved <= move.start.reserved
+    )
+    .map(order => order.rival)
+}
 
-    found.push("It gives way, as {why}.")
+fn giving_way(railway: Railway, own: Size, rival_index: Size, named: Size) -> Text {
+  rival = railway.trains[rival_index]
+  whom = if rival_index == named { "" } else { " to {rival.name}" }
+  why = if rival.priority > railway.trains[own].priority {
+    "{rival.name} has priority"
+  } else {
+    "that loses less time"
+  }
+
+  "It gives way{whom}, as {why}."
+}
+
+// Whether the train was kept back for fear of a jam, at a moment when it could have gone. It
+// couldn't if a train that was planned afterwards turns out to have been in its way already.
+fn could_have_jammed(box: SignalBox, move: Move, before: Int) -> Bool {
+  move.deferrals.could_jam_at.any(time => {
+    already = box.obstacles_at(move.leg, time - 1)
+    time < before and not box.obstacles_at(move.leg, time).any(obstacle => already.has(obstacle))
+  })
+}
+
+// The note under one caption, whose causes all name the same train.
+fn reasons(railway: Railway, plan: Plan, move: Move, causes: [Cause]) -> List<Text> {
+  train = railway.trains[move.leg.train]
+  named = causes[0].obstacle.hold.train
+  could_jam = could_have_jammed(plan.box, move, before: causes[causes.size - 1].until)
+  var found = List<Text>()
+  if let_by(plan, move, move.wanted).has(named) {
+    found.push(giving_way(railway, move.leg.train, named, named))
+  } else if causes.first_where(cause => cause.is_way_clear) is some(clear) {
+    if let_by(plan, move, clear.from).first() is some(rival) {
+      found.push(giving_way(railway, move.leg.train, rival, named))
+    } else if not could_jam {
+      found.push("{railway.trains[named].name} was promised the track first.")
+    }
   }
 
   ahead = move.leg.places_ahead()
@@ -121,6 +158,6 @@ fn reasons(railway: Railway, move: Move, other_index: Size) -> List<Text> {
     )
   }
 
-  if move.deferrals.could_jam { found.push("Going sooner could jam the line.") }
+  if could_jam { found.push("Going sooner could jam the line.") }
   found
 }
