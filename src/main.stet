@@ -36,10 +36,13 @@ fn read_input(options: Options) -> List<u8> {
   input.read_all()
 }
 
+// Ask this before reading, as standard input can't say which file it is once it has been read.
 fn would_overwrite_input(options: Options) -> Bool {
-  options.file is some(file)
-    and options.out is some(out)
-    and io.is_same_file(file.path(), out.path())
+  out = options.out else return false
+  if options.file is some(file) { return io.is_same_file(file.path(), out.path()) }
+  Stdin.stat_file() is :ok(input)
+    and io.stat(out.path()) is some(old_output)
+    and input.is_same_file(old_output)
 }
 
 fn animate(railway: Railway, plan: Plan, options: Options) -> Text {
@@ -56,9 +59,9 @@ fn animate(railway: Railway, plan: Plan, options: Options) -> Text {
 }
 
 fn run(options: Options) {
-  input = read_input(options) catch e { fail bad_command("{e}") }
   overwrites = would_overwrite_input(options) catch e { fail bad_command("{e}") }
   if overwrites { fail bad_command("--out is the gala file") }
+  input = read_input(options) catch e { fail bad_command("{e}") }
   text = input.utf8() else fail bad_gala("the file isn't UTF-8 text")
   railway = reader.read_railway(text) catch e {
     fail bad_gala(if e.line is some(line) { "line {line}: {e.message}" } else { e.message })
