@@ -254,3 +254,22 @@ test "a jam isn't given as a reason if the train couldn't have gone sooner" {
     """
   expect explained(trains, line) == ["Waits at P1 for A to free a track at P2."]
 }
+
+// D is told to let C by, but C then lets D by. So it's only A that gains by D's wait.
+test "a train that's held back says so, even if it's another train that gets by" {
+  line = "station Foot: km 0, length 130\nstation Top: km 2.8, length 130"
+  trains = """
+    train A: length 40, speed 18, priority 2
+    run: Top 09:45, Foot
+    train B: length 40, speed 16
+    run: Foot 10:30, Top
+    run: Top 11:45, Foot
+    train C: length 60, speed 26, priority 5
+    run: Top 10:35, Foot
+    train D: length 60, speed 25
+    run: Foot 09:15, Top
+    run: Top 11:05, Foot
+    """
+  expect explained(trains, line)
+    == ["Waits at Foot for A to come down the single line. It gives way, as A has priority."]
+}
