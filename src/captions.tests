@@ -209,6 +209,13 @@ fn Wait.let_by(self, time: Int) -> List<Size> {
   })
 }
 
+// Whether this train had been held back by choice, and the other then moved before it.
+fn Wait.was_held_back_for(self, other: Size) -> Bool {
+  @move.deferrals.gave_way_at is some(chosen)
+    and chosen < @until
+    and @plan.moves[other].any(it => chosen <= it.start.reserved <= @move.start.reserved)
+}
+
 // The note, given the first moment of the wait at which the way was clear.
 fn Wait.true_note(self, other: Size, clear: Int?) -> Text {
   (leg, places) = (@move.leg, @railway.places)
@@ -261,6 +268,8 @@ fn Wait.expect_explained(self, other: Size) {
     rival = numbered(@line.note, "gives way to T") else other
     expect @plan.moves[rival].any(it => @ready <= it.start.reserved <= @move.start.reserved)
   }
+
+  if @line.note.contains("was promised") { expect not @was_held_back_for(other) }
 
   if @line.note.contains("could jam") {
     has_stood = @plan.moves[@move.leg.train].all(it => it.arrival.stops_at != @move.start.time)

@@ -14,6 +14,7 @@ import ./timing { Arrival }
 // Why a train was passed over for its next leg, when it could have had the track.
 pub data Deferrals {
   yields: List<Yield> = [],
+  gave_way_at: Int? = none,  // when it would have gone, but for the first of those
   could_jam_at: List<Int> = [],  // when it would have gone, but for fear of a jam
 }
 
@@ -93,7 +94,9 @@ pub fn plan_day(railway: Railway) -> Plan {
     if not today.is_giving_way(leg.train)
         and priority.best_yield(railway, routes, today, turn) is some(order) {
       today.give_way(leg.train, order)
-      deferrals[leg.train].yields.push(order)
+      edit deferred = deferrals[leg.train]
+      deferred.yields.push(order)
+      deferred.gave_way_at = deferred.gave_way_at else start.reserved
       continue
     }
 
