@@ -222,7 +222,11 @@ fn Wait.true_note(self, other: Size, clear: Int?) -> Text {
   train = @railway.trains[leg.train]
   could_jam = @move.deferrals.could_jam_at.any(time => time < @until and @had_the_chance(time))
   var rivals = @let_by(@ready).filter(rival => rival == other), reasons = List<Text>()
-  if clear is some(time) { rivals.append(@let_by(time)) }
+  if clear is some(time) {
+    rivals.append(@let_by(time))
+    if @was_held_back_for(other) { rivals.push(other) }
+  }
+
   if rivals.first() is some(rival) {
     has_priority = @railway.trains[rival].priority > train.priority
     why = if has_priority { "T{rival} has priority" } else { "that loses less time" }
@@ -421,4 +425,9 @@ test "a train can be kept from running through for fear of a jam, and then go on
   expect_true_timetable(railway)
   expect timetable.write(railway, dispatch.plan_day(railway))
     .contains("Going sooner could jam the line.\n  10:51:53  Runs up to P3")
+}
+
+// A train is held back, and then waits for a track that T4 had taken before that.
+test "a train doesn't give way to one that had already gone" {
+  expect_true_timetable(random_galas.gala(2427))
 }

@@ -14,7 +14,7 @@ import ./timing { Arrival }
 // Why a train was passed over for its next leg, when it could have had the track.
 pub data Deferrals {
   yields: List<Yield> = [],
-  gave_way_at: Int? = none,  // when it would have gone, but for the first of those
+  gave_way_at: Int? = none,      // when it would have gone, but for the first of those
   could_jam_at: List<Int> = [],  // when it would have gone, but for fear of a jam
 }
 

@@ -112,6 +112,12 @@ fn let_by(plan: Plan, move: Move, from: Int) -> List<Size> {
     .map(order => order.rival)
 }
 
+// Whether another train got by while this one was held back, whichever it was held back for.
+fn went_instead(plan: Plan, move: Move, other: Size, before: Int) -> Bool {
+  time = move.deferrals.gave_way_at else return false
+  time < before and plan.moves[other].any(it => time <= it.start.reserved <= move.start.reserved)
+}
+
 fn giving_way(railway: Railway, own: Size, rival_index: Size, named: Size) -> Text {
   rival = railway.trains[rival_index]
   whom = if rival_index == named { "" } else { " to {rival.name}" }
@@ -137,13 +143,16 @@ fn could_have_jammed(box: SignalBox, move: Move, before: Int) -> Bool {
 fn reasons(railway: Railway, plan: Plan, move: Move, causes: [Cause]) -> List<Text> {
   train = railway.trains[move.leg.train]
   named = causes[0].obstacle.hold.train
-  could_jam = could_have_jammed(plan.box, move, before: causes[causes.size - 1].until)
+  until = causes[causes.size - 1].until
+  could_jam = could_have_jammed(plan.box, move, before: until)
   var found = List<Text>()
   if let_by(plan, move, move.wanted).has(named) {
     found.push(giving_way(railway, move.leg.train, named, named))
   } else if causes.first_where(cause => cause.is_way_clear) is some(clear) {
     if let_by(plan, move, clear.from).first() is some(rival) {
       found.push(giving_way(railway, move.leg.train, rival, named))
+    } else if went_instead(plan, move, named, before: until) {
+      found.push(giving_way(railway, move.leg.train, named, named))
     } else if not could_jam {
       found.push("{railway.trains[named].name} was promised the track first.")
     }
