@@ -1,7 +1,11 @@
 # Notes
 
 ## Open questions
-- Should a train ever wait for a track while another at that place stands empty? It can, on a crowded line, because a track is chosen when a move is planned and never changed. The empty one may be promised to another train for later. Far more rarely, it's left by a train that was passed over and so planned afterwards. The caption names the train that held the track that was waited for, which is how rule 6 is read today. Mending it would change some plans.
+Mending any of the first three would change some plans. The rates are from 8,000 generated galas of 2 to 6 trains.
+- Should track ever be promised to a train ahead of its turn? While one train is passed over, the others are planned on, perhaps hours ahead, and what they're given is never taken back. So a train can stand at an empty line for one that isn't yet due, and is told that the other "was promised the track first". About 1 gala in 35 has such a wait of over 5 minutes, and 1 in 1,000 of over an hour. It can save time overall, as when it keeps the line clear for a higher priority. The alternative is to plan strictly in order of time.
+- Should a train ever wait for a track while another at that place stands empty? It can, because a track is chosen when a move is planned and never changed. The empty one may be promised to another train for later. Far more rarely, it's left by a train that was planned afterwards. The caption then says that it waits for a train "to use a track first". The alternative is to choose tracks once the times are settled.
+- Should the test for a jam be exact? It's cautious, and misses a way out that needs several trains to take turns. In about 1 gala in 15 it refuses a move that couldn't have jammed the line, even with only four trains out, and the caption still says that going sooner could. An exact search could take very long on a large gala.
+- Are nine colours enough? A tenth train has the same colour as the first, so the picture can't show which of the two has reserved a track.
 
 ## Rules that must always hold
 1. Two trains never hold the same single-track section in the same second.
@@ -9,7 +13,7 @@
 3. A train is held back unless it has a reserved place to stop that is long enough for it.
 4. Two trains never hold the same track of a loop or a station in the same second.
 5. The line never jams: every run that fits its stops is made, however late.
-6. Every wait has a caption, and the train that it names really was in the way.
+6. Every wait has a caption, and the train that it names really is in the way. If none is, it names one that has the track first, and says why.
 7. The animation shows the plan: each train is drawn where the plan has it at the time on the clock.
 8. A train that leaves a stop after its wished-for time is shown as at least that late at every arrival until its next wished-for departure.
 9. The table and the captions agree on how late a run ends.
@@ -22,12 +26,14 @@
 - To run through a place, a train needs the track beyond it before it would have to brake. Otherwise it stops there, if only for a moment.
 - Track is released as if the train were going to stop at the next place, even if it then runs through.
 - Of two trains that could go at the same moment, the higher priority is tried first, then the one that has waited longer, then the one listed first.
-- The test for a jam is cautious. With nearly every track on the line taken, it may hold a train that could have got through.
+- A wait has a new caption whenever what's in the way changes. At a full place, it names the train that leaves first.
+- A train is said to overtake only if it came into the place after the one that waits.
+- Giving way is a reason only if the other train does move first, and a jam only if the train could otherwise have gone.
 - An arrival's lateness is measured from the last wished-for departure before it on the same run, whether or not the train could have met that wish. It's compared with the same train leaving there exactly as wished, having the line to itself, and standing only the dwell at any later stop without a time. So a later wished-for time starts the count afresh.
 - Wished-for times lie within one day. A delay can run past midnight, and is then shown as 24:10 and so on.
 - "Up" is toward the higher end of the line, or away from the first place if there are no heights.
 - A train has a red signal beside its name for as long as it's out of the shed, ready to go and held.
-- There are nine colours for trains, so a tenth has the same colour as the first.
 - Trains and places are drawn larger than life, so a train can seem to linger on track that it has given up.
+- `--out` is refused if it's the gala file, even by a link or by `< file`. A file that comes through a pipe can't be recognized.
 - Names are matched without regard to case. They can't have a colon, and a place's can't have a comma.
 - Numbers have wide ranges, such as 10,000 km of line and 100 tracks at a place, and one outside its range is refused with its line number.

@@ -42,7 +42,7 @@ A run lists its stops, each with an optional wished-for departure. The first nee
 
 ## How the day is planned
 
-A train moves only when it has reserved all the track as far as the next place that it fits, and a track there. So a long train can run through a short loop, but never waits in one. Trains go first come first served, unless that could jam the line, or playing the day on shows that giving way loses less time, weighted by priority. So a priority is a weight, and a higher one doesn't always go first. The plan is usually good, but it isn't always the best possible.
+A train moves only when it has reserved all the track as far as the next place that it fits, and a track there. So a long train can run through a short loop, but never waits in one. Trains go first come first served, unless that could jam the line, or playing the day on shows that giving way loses less time, weighted by priority. So a priority is a weight, and a higher one doesn't always go first. The plan is usually good, but it isn't always the best possible. Track that has been promised is never taken back, so a train can stand at an empty line for one that's due later. The test for a jam is cautious, and can hold a train that would have got through.
 
 A gala of 12 trains and 120 runs takes under a second. One of 100 trains and 400 runs, over 30 places, takes about a minute.
 
@@ -65,8 +65,9 @@ Where the proofs stop:
 
 Only tested, on examples and on random crowded galas:
 - The line never jams, in the planner's order or in any other that it allows.
-- A train is late away only if another holds track that it needs. Every wait has a caption, and the trains, places, directions and lengths that it names are the right ones. The words about giving way and about a jam are checked on examples.
+- A train is late away only if another holds track that it needs, or has been promised it. Every wait has a caption, and the trains, places, directions and lengths that it names are the right ones for as long as it's shown.
+- A train that stands at a clear line is given a reason. One that gives way lets the other move first, and one that's kept back for fear of a jam could otherwise have gone. That it really would have jammed the line isn't checked.
 - The table has the plan's times, and says truly how late each arrival is. A train that leaves late is shown as at least that late until its next wished-for departure, and the table agrees with the captions.
 - The picture shows the plan at the time on its clock: the lit track and its colour, each train on its own rails, the red signal, the steam, the board and the graph. A train is checked to a pixel at each place, and more loosely between places. These tests play the SVG with a small player of their own. One gala is also played in Chromium, and no other browser has been tried.
 
-Reading the file, breaking ties and choosing who gives way are tested on examples.
+Reading the file, not saving over it, breaking ties and choosing who gives way are tested on examples.
