@@ -389,3 +389,18 @@ test "a train that comes out of the shed partway through a wait has its red sign
     """)
   Showing(railway, speed: 60).expect_signs(1)
 }
+
+// A gala in which this many trains follow each other up the line.
+fn procession(trains: Size) -> Showing {
+  var text = "station Foot: km 0, length 100\nstation Top: km 2, length 100\n"
+  for train in 0..trains {
+    text.add("train T{train}: length 50\nrun: Foot 10:00, Top\n")
+  }
+
+  Showing(reader.read_railway(text), speed: 60)
+}
+
+test "the tenth train doesn't look like the first" {
+  showing = procession(10)
+  expect showing.colour(9) != showing.colour(0)
+}
