@@ -1,4 +1,5 @@
 // Plays the picture of random galas, and checks that it shows the plan at the time on the clock.
+import colors
 import ./animation { Span, Timeline }
 import ./clock
 import ./dispatch { Move, Plan }
@@ -403,4 +404,36 @@ fn procession(trains: Size) -> Showing {
 test "the tenth train doesn't look like the first" {
   showing = procession(10)
   expect showing.colour(9) != showing.colour(0)
+}
+
+// How unlike two colours look. In Oklab, about 0.02 can just be seen.
+fn unlikeness(a: Str, b: Str) -> F64 {
+  (p, q) = (oklab(a), oklab(b))
+  (p.0 - q.0).hypot(p.1 - q.1).hypot(p.2 - q.2)
+}
+
+fn oklab(colour: Str) -> (F64, F64, F64) {
+  (colors.parse(colour) else panic("{colour} is a colour")).to_oklab()
+}
+
+test "each of twelve trains has a colour of its own, on the line, the board and the graph" {
+  showing = procession(12)
+  for train in 0..12 {
+    // The closest two of the first nine colours are 0.116 apart.
+    for other in 0..train {
+      expect unlikeness(showing.colour(train), showing.colour(other)) > 0.11
+    }
+
+    expect unlikeness(showing.colour(train), drawing.paper) > 0.3
+    showing.expect_train(train)
+    showing.expect_graph(train)
+  }
+
+  showing.expect_reservations()
+}
+
+test "the first nine trains keep the colours that volunteers know" {
+  showing = procession(12)
+  expect List.filled_by(9, train => copy showing.colour(train)).join(" ")
+    == "#b3262e #7d3c98 #1565c0 #d96c06 #00838f #c2187a #795548 #37474f #8a8500"
 }
