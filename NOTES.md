@@ -1,11 +1,10 @@
 # Notes
 
 ## Open questions
-Mending any of the first three would change some plans. The rates are from 8,000 generated galas of 2 to 6 trains.
+Mending any of these would change some plans. The rates are from 8,000 generated galas of 2 to 6 trains.
 - Should track ever be promised to a train ahead of its turn? While one train is passed over, the others are planned on, perhaps hours ahead, and what they're given is never taken back. So a train can stand at an empty line for one that isn't yet due, and is told that the other "was promised the track first". About 1 gala in 35 has such a wait of over 5 minutes, and 1 in 1,000 of over an hour. It can save time overall, as when it keeps the line clear for a higher priority. The alternative is to plan strictly in order of time.
 - Should a train ever wait for a track while another at that place stands empty? It can, because a track is chosen when a move is planned and never changed. The empty one may be promised to another train for later. Far more rarely, it's left by a train that was planned afterwards. The caption then says that it waits for a train "to use a track first". The alternative is to choose tracks once the times are settled.
 - Should the test for a jam be exact? It's cautious, and misses a way out that needs several trains to take turns. In about 1 gala in 15 it refuses a move that couldn't have jammed the line, even with only four trains out, and the caption still says that going sooner could. An exact search could take very long on a large gala.
-- Are nine colours enough? A tenth train has the same colour as the first, so the picture can't show which of the two has reserved a track.
 
 ## Rules that must always hold
 1. Two trains never hold the same single-track section in the same second.
@@ -17,6 +16,7 @@ Mending any of the first three would change some plans. The rates are from 8,000
 7. The animation shows the plan: each train is drawn where the plan has it at the time on the clock.
 8. A train that leaves a stop after its wished-for time is shown as at least that late at every arrival until its next wished-for departure.
 9. The table and the captions agree on how late a run ends.
+10. In a gala of up to twelve trains, no two share a colour.
 
 ## Other rules that a user would notice
 - A train that's too long for one of a run's stops is held back from that run and all its later ones. The picture and the timetable say why, and the command still succeeds.

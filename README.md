@@ -1,6 +1,6 @@
 # Meeting at the Passing Loop
 
-Shows how a gala timetable will play out on a single-track mountain railway. It reserves track ahead of each train, decides who waits at which loop, and carries delays forward. The result is one animated SVG, with the line, a clock, a caption for every wait and a graph of the whole day. Open it in a web browser.
+Shows how a gala timetable will play out on a single-track mountain railway. It reserves track ahead of each train, decides who waits at which loop, and carries delays forward. The result is one animated SVG, with the line, a clock, a caption for every wait and a graph of the whole day. Open it in a web browser. Each of the first twelve trains has a colour of its own, and after that the colours repeat.
 
     stet build
     tmp/main examples/gala.txt --out gala.svg
@@ -69,5 +69,6 @@ Only tested, on examples and on random crowded galas:
 - A train that stands at a clear line is given a reason. One that gives way lets the other move first, and one that's kept back for fear of a jam could otherwise have gone. That it really would have jammed the line isn't checked.
 - The table has the plan's times, and says truly how late each arrival is. A train that leaves late is shown as at least that late until its next wished-for departure, and the table agrees with the captions.
 - The picture shows the plan at the time on its clock: the lit track and its colour, each train on its own rails, the red signal, the steam, the board and the graph. A train is checked to a pixel at each place, and more loosely between places. These tests play the SVG with a small player of their own. One gala is also played in Chromium, and no other browser has been tried.
+- Twelve trains have colours that are well apart, to ordinary colour vision.
 
 Reading the file, not saving over it, breaking ties and choosing who gives way are tested on examples.

@@ -8,8 +8,10 @@ pub const ink = "#22303a"
 pub const faint_ink = "#5d6b74"
 pub const paper = "#f7f3e8"
 
+// Each is dark enough to read on the paper, and to carry a white name.
 const liveries: List<Text> = [
   "#b3262e", "#7d3c98", "#1565c0", "#d96c06", "#00838f", "#c2187a", "#795548", "#37474f", "#8a8500",
+  "#009a2e", "#d42cff", "#08006b",
 ]
 
 pub fn livery(train: Size) -> Text { liveries[train % liveries.size] }
