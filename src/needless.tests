@@ -1,0 +1,163 @@
+// Looks for needless waits in the slow and obvious way, by trying every second of every wait. It
+// works out for itself what a train would hold, and counts the trains at each place.
+import ./dispatch { Move, Plan }
+import ./ledger { Hold, Ledger }
+import ./railway { Railway }
+import ./random_galas
+
+// A section, or all the tracks of a place, with the holds that other trains have there.
+data Berths { count: Int, holds: List<Hold> }
+
+fn Berths.new(ledgers: [Ledger], train: Size) -> Berths {
+  holds = ledgers.flat_map(ledger => ledger.holds).filter(hold => hold.train != train)
+  Berths { count: ledgers.size, holds }
+}
+
+fn Berths.has_room_at(self, time: Int) -> Bool {
+  @holds.count(hold => hold.from <= time < hold.until) < @count
+}
+
+// Room can only run out as a hold begins.
+fn Berths.has_room(self, from: Int, until: Int) -> Bool {
+  @has_room_at(from)
+    and @holds.all(hold => not (from < hold.from < until) or @has_room_at(hold.from))
+}
+
+// One train's moves, and the line as the others leave it.
+type Outlook {
+  railway: read Railway,
+  moves: read List<Move>,
+  sections: List<Berths>,
+  places: List<Berths>,
+}
+
+// When the track is free behind a train whose tail passes the near end of a place (-1) or its far
+// end (1), on a move that begins at `time`.
+fn Outlook.freed(self, move: Move, time: Int, is_from_rest: Bool, place: Size, end: Int) -> Int {
+  (leg, places) = (move.leg, @railway.places)
+  half_metres = 2 * (places[place].middle - places[leg.from].middle).abs()
+    + end * places[place].length
+    + @railway.trains[leg.train].length
+  motion = leg.motion(@railway, starts: is_from_rest, stops: true)
+  time + motion.whole_seconds_to(half_metres) + @railway.timings.margin
+}
+
+// Whether the train could begin this move at `leaves`, run on to its next booked stop, and stay
+// there until it really leaves. `reserves` is earlier than `leaves` if it runs through.
+fn Outlook.could_go(self, first: Size, reserves: Int, leaves: Int, stops_first: Bool) -> Bool {
+  var reserved = reserves, time = leaves, is_from_rest = stops_first
+
+  // When it takes its track at the start of each move. It has the first, unless it's in the shed.
+  var taken: Int? = if first == 0 { reserves } else { none }
+  for index in first..@moves.size {
+    move = @moves[index]
+    (from, to) = (move.leg.from, move.leg.to)
+    if taken is some(since)
+        and not @places[from].has_room(since, @freed(move, time, is_from_rest, from, 1)) {
+      return false
+    }
+
+    var behind = from
+    for place in move.leg.places_ahead() {
+      section = @sections[min(behind, place)]
+      if not section.has_room(reserved, @freed(move, time, is_from_rest, place, -1)) {
+        return false
+      }
+
+      if place != to
+          and not @places[place].has_room(reserved, @freed(move, time, is_from_rest, place, 1)) {
+        return false
+      }
+
+      behind = place
+    }
+
+    motion = move.leg.motion(@railway, starts: is_from_rest, stops: true)
+    next = @moves.get(index + 1) else {
+      put_away = time + motion.seconds() + @railway.timings.dwell
+      return @places[to].has_room(reserved, put_away + @railway.timings.margin)
+    }
+
+    if @railway.trains[move.leg.train].runs[move.leg.run].calls.any(call => call.place == to) {
+      return @places[to].has_room(reserved, @freed(next, next.start.time, true, to, 1))
+    }
+
+    taken = reserved
+    reserved = time + motion.seconds_to_braking()
+    time += motion.seconds() - motion.braking
+    is_from_rest = false
+  }
+
+  panic("the last move ends the day")
+}
+
+// The first time at which the train could have made this move, if that's sooner than it did.
+fn Outlook.sooner(self, index: Size) -> Int? {
+  (move, timings) = (@moves[index], @railway.timings)
+  if not move.start.is_from_rest { return none }
+  var ready: Int = move.leg.wished else 0
+  if @moves.get(index - 1)?.arrival is some(arrival) {
+    if move.leg.beginning is :through
+        and @could_go(index, arrival.brakes_at, arrival.passes_at, stops_first: false) {
+      return arrival.passes_at
+    }
+
+    stand = match move.leg.beginning {
+      :from_shed | :through => 0
+      :call => timings.dwell
+      :turnaround => max(timings.turnaround, timings.margin)
+    }
+
+    ready = max(ready, arrival.stops_at + stand)
+  }
+
+  for time in ready..move.start.time {
+    if @could_go(index, time, time, stops_first: true) { return time }
+  }
+
+  none
+}
+
+// A needless wait before one of a train's moves, and when it could have ended.
+data Needless { train: Size, move: Size, could_leave: Int }
+
+fn needless_waits(railway: Railway, plan: Plan) -> List<Needless> {
+  var found = List<Needless>()
+  for train, moves in plan.moves {
+    outlook = Outlook {
+      railway,
+      moves,
+      sections: plan.box.sections.map(section => Berths([section], train)),
+      places: plan.box.places.map(tracks => Berths(tracks.map(track => track.ledger), train)),
+    }
+
+    for index, move in moves {
+      if outlook.sooner(index) is some(could_leave) {
+        found.push(Needless { train, move: index, could_leave })
+      }
+
+      // The search isn't too strict, as it allows what the train really did.
+      is_last_stop =
+        moves[index + 1..].first_where(it => it.start.is_from_rest)?.leg.beginning is not :through
+      if is_last_stop {
+        expect outlook.could_go(
+          index, move.start.reserved, move.start.time, move.start.is_from_rest,
+        )
+      }
+    }
+  }
+
+  found
+}
+
+fn expect_no_needless_wait(seed: u64) {
+  railway = random_galas.gala(seed)
+  expect needless_waits(railway, dispatch.plan_day(railway)) == []
+}
+
+test "no train is held for no gain, in any gala" (seed: u64) { expect_no_needless_wait(seed) }
+
+test "no train is held for no gain, in a fixed run of galas" {
+  set_time_limit(120s)
+  for seed in 0..1000 { expect_no_needless_wait(u64(seed)) }
+}
