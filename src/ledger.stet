@@ -42,6 +42,12 @@ pub fn Ledger.ending_after(self, time: Int) -> [Hold] {
   @holds[@holds.partition_point(hold => hold.until <= time)..]
 }
 
+// The holds that cover any second from `from` up to, but not including, `until`.
+pub fn Ledger.during(self, from: Int, until: Int) -> [Hold] {
+  later = @ending_after(from)
+  later[..later.partition_point(hold => hold.from < until)]
+}
+
 pub fn Ledger.hold_at(self, time: Int) -> Hold? {
   hold = try @ending_after(time).first()
   if hold.from <= time { hold } else { none }
@@ -56,5 +62,7 @@ test "holds are found by when they end" {
   expect ledger.free_at == 30
   expect ledger.ending_after(10).map(hold => hold.train) == [1, 2]
   expect ledger.ending_after(9).map(hold => hold.train) == [0, 1, 2]
+  expect ledger.during(10, 20).map(hold => hold.train) == [1]
+  expect ledger.during(9, 21).map(hold => hold.train) == [0, 1, 2]
   expect [-1, 0, 9, 10, 30].map(time => ledger.hold_at(time)?.train) == [none, 0, 0, 1, none]
 }

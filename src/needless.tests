@@ -1,8 +1,7 @@
 // Looks for needless waits in the slow and obvious way, by trying every second of every wait. It
 // works out for itself what a train would hold, and counts the trains at each place.
-import ./dispatch { Move, Plan }
+import ./dispatch
 import ./ledger { Hold, Ledger }
-import ./railway { Railway }
 import ./random_galas
 
 // A section, or all the tracks of a place, with the holds that other trains have there.
@@ -148,6 +147,24 @@ fn needless_waits(railway: Railway, plan: Plan) -> List<Needless> {
   }
 
   found
+}
+
+test "the planner's search finds what the slow one does" {
+  set_time_limit(120s)
+  for seed in 0..1000 {
+    railway = random_galas.gala(u64(seed))
+    plan = dispatch.plan_day(railway)
+    var found = List<Needless>()
+    for train, moves in plan.moves {
+      for move in 0..moves.size {
+        if soonest(railway, plan, train, move) is some(sooner) {
+          found.push(Needless { train, move, could_leave: sooner.starts[0].time })
+        }
+      }
+    }
+
+    expect found == needless_waits(railway, plan)
+  }
 }
 
 fn expect_no_needless_wait(seed: u64) {

@@ -134,6 +134,26 @@ pub fn SignalBox.next_obstacle(self, leg: Leg, after: Int, before: Int) -> Obsta
   found.min_by(obstacle => obstacle.hold.from)
 }
 
+// If other trains leave this one no room on a piece of the line at some moment between two times,
+// when there's next a chance of it. Any track at a place will do, since they can be changed round.
+pub fn SignalBox.taken_until(self, piece: Piece, train: Size, from: Int, until: Int) -> Int? {
+  match piece {
+    :section(section) => {
+      @sections[section].during(from, until).first_where(hold => hold.train != train)?.until
+    }
+    :track_at(place) => {
+      for track in @places[place] {
+        for hold in track.ledger.during(from, until) {
+          full = @filling(place, train, max(hold.from, from))
+          if not full.is_empty() { return full.map(other => other.until).min() }
+        }
+      }
+
+      none
+    }
+  }
+}
+
 // Up trains take the first track that's free and down trains the last, so they keep to their sides.
 fn SignalBox.take_track(edit self, place: Size, leg: Leg, since: Int) -> Size {
   claim if is_in_shed(old self, leg.train) { stands_on(self, leg.train, place, result, since) }
@@ -188,6 +208,16 @@ fn ends_of(railway: Railway, leg: Leg, place: Size) -> (Int, Int) {
   (middle - railway.places[place].length, middle + railway.places[place].length)
 }
 
+pub fn section_release(railway: Railway, leg: Leg, start: Start, section: Size) -> Int {
+  (near_end, _) = ends_of(railway, leg, if leg.is_up() { section + 1 } else { section })
+  release_time(railway, leg, start, near_end)
+}
+
+pub fn track_release(railway: Railway, leg: Leg, start: Start, place: Size) -> Int {
+  (_, far_end) = ends_of(railway, leg, place)
+  release_time(railway, leg, start, far_end)
+}
+
 // Reserves a whole leg. The train keeps the track at its end until it's sent on. Returns the track
 // that it uses at each place, beginning with the one that it leaves.
 pub fn SignalBox.reserve(edit self, railway: Railway, leg: Leg, start: Start) -> List<Size> {
@@ -216,8 +246,7 @@ fn SignalBox.reserve_sections(edit self, railway: Railway, leg: Leg, start: Star
   claim keeps_holds(old self, self) and identical(@places, old @places)
 
   for section in leg.first_section()..leg.end_section() {
-    (near_end, _) = ends_of(railway, leg, if leg.is_up() { section + 1 } else { section })
-    until = release_time(railway, leg, start, near_end)
+    until = section_release(railway, leg, start, section)
     @sections[section].add(Hold { train: leg.train, from: start.reserved, until })
   }
 }
@@ -263,8 +292,7 @@ fn SignalBox.reserve_tracks(edit self, railway: Railway, leg: Leg, start: Start)
     }
 
     spec before = self
-    (_, far_end) = ends_of(railway, leg, behind)
-    left = @leave_track(behind, leg.train, release_time(railway, leg, start, far_end))
+    left = @leave_track(behind, leg.train, track_release(railway, leg, start, behind))
     spec since = if step == 0 {
       protection.occupant(before, behind, left)?.since else 0
     } else {
