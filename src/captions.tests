@@ -415,19 +415,20 @@ test "a train that's planned out of time order doesn't change who is named" {
   expect_true_timetable(random_galas.gala(16_131_779_910_099_659_558))
 }
 
-// T3 is refused for fear of a jam, but T2, which is planned later, is in its way by then.
+// A train is refused for fear of a jam, but one that's planned later is in its way by then.
 test "a jam isn't given as a reason if a train that's planned later was already in the way" {
-  expect_true_timetable(random_galas.gala(3885))
+  expect_true_timetable(random_galas.gala(each(54, 3885)))
 }
 
 test "a train can be kept from running through for fear of a jam, and then go on at once" {
-  railway = random_galas.gala(7031)
+  expect_true_timetable(random_galas.gala(7031))
+  railway = random_galas.gala(8529)
   expect_true_timetable(railway)
   expect timetable.write(railway, dispatch.plan_day(railway))
-    .contains("Going sooner could jam the line.\n  10:51:53  Runs up to P3")
+    .contains("Going sooner could jam the line.\n  20:35:44  Runs down to P4")
 }
 
-// A train is held back, and then waits for a track that T4 had taken before that.
+// A train is held back, and then waits for a track that another had taken before that.
 test "a train doesn't give way to one that had already gone" {
-  expect_true_timetable(random_galas.gala(2427))
+  expect_true_timetable(random_galas.gala(each(1620, 2427)))
 }

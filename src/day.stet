@@ -128,6 +128,18 @@ pub fn Day.next_turn(self, railway: Railway, routes: [List<Leg>]) -> Turn? {
   panic("the traffic always has a way out")
 }
 
+// The turn of a train that's next in a settled order, which leaves it room and can't jam the line.
+pub fn Day.turn_of(self, railway: Railway, routes: [List<Leg>], train: Size) -> Turn {
+  claim is_safe(@box, result.offer)
+  claim if are_by_train(routes) {
+    is_next(self, railway, routes, result.offer)
+      and gridlock.is_one_leg_on(@traffic, result.traffic, result.offer.leg.train)
+  }
+
+  offer = @offer(railway, routes[train], train) else panic("the order leaves room for each leg")
+  Turn { offer, traffic: @traffic.after_settled_leg(routes, train), could_jam: [] }
+}
+
 // Sends a train on its leg, and returns the track that it uses at each place.
 pub fn Day.send(
   edit self,

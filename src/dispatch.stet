@@ -2,10 +2,13 @@
 //
 // This only chooses an order. Each train then starts as soon as the trains before it have cleared
 // its way, so a train never waits unless another has, or has been promised, track that it needs.
+// If the finished day has a needless wait, that train moves up the order and all are sent again.
 import ./day { Day, Offer, Yield }
+import ./needless
 import ./priority
 import ./protection
 import ./railway { Railway }
+import ./replan
 import ./route { Leg }
 import ./rules
 import ./signal_box { Obstacle, SignalBox, Start }
@@ -67,6 +70,40 @@ pub fn plan_day(railway: Railway) -> Plan {
   claim rules.no_trains_meet(railway, result.moves)
 
   routes = List.filled_by(railway.trains.size, train => route.legs_of(railway, train))
+  first = send_trains(railway, routes, order: none)
+
+  // Each round moves something earlier, and nothing before it any later, so the rounds end.
+  var plan = copy first
+  while needless.find(railway, plan) is some(sooner) {
+    plan = settle(railway, routes, replan.running_order(plan, sooner))
+  }
+
+  if plan != first { give_reasons(railway, routes, first, edit plan) }
+  plan
+}
+
+// Sends the trains in an order. Some may then go sooner than those that they were sent after, which
+// can free a track for others, so it sends them again until that order is the order of time.
+fn settle(railway: Railway, routes: [List<Leg>], take order: List<Size>) -> Plan {
+  loop {
+    plan = send_trains(railway, routes, order)
+    by_time = replan.running_order(plan)
+    if by_time == order { return plan }
+    order = by_time
+  }
+}
+
+fn give_reasons(railway: Railway, routes: [List<Leg>], first: Plan, edit plan: Plan) {
+  for train in 0..routes.size {
+    for index in 0..routes[train].size {
+      deferrals = replan.deferrals_of(railway, routes, first, plan, train, index)
+      plan.moves[train][index].deferrals = deferrals
+    }
+  }
+}
+
+// Sends every train on all its legs. If there's no order to follow, it chooses one as it goes.
+pub fn send_trains(railway: Railway, routes: [List<Leg>], order: [Size]?) -> Plan {
   var today = Day(railway), moves = railway.trains.map(_ => List<Move>())
   var deferrals = List.filled(railway.trains.size, Deferrals {})
   loop {
@@ -85,17 +122,23 @@ pub fn plan_day(railway: Railway) -> Plan {
       rules.is_in_place(railway, today.box, train, made.last(), made.size == routes[train].size)
     }
 
-    turn = today.next_turn(railway, routes) else break
+    turn = if order is some(settled) {
+      today.turn_of(railway, routes, settled.get(today.traffic.legs_done.sum()) else break)
+    } else {
+      today.next_turn(railway, routes) else break
+    }
+
     Offer { leg, start, wanted } = turn.offer
     for refused in turn.could_jam {
       deferrals[refused.leg.train].could_jam_at.push_unique(refused.start.reserved)
     }
 
-    if not today.is_giving_way(leg.train)
-        and priority.best_yield(railway, routes, today, turn) is some(order) {
-      today.give_way(leg.train, order)
+    if order is none
+        and not today.is_giving_way(leg.train)
+        and priority.best_yield(railway, routes, today, turn) is some(yield) {
+      today.give_way(leg.train, yield)
       edit deferred = deferrals[leg.train]
-      deferred.yields.push(order)
+      deferred.yields.push(yield)
       deferred.gave_way_at = deferred.gave_way_at else start.reserved
       continue
     }

@@ -86,6 +86,16 @@ pub spec fn is_one_leg_on(before: Traffic, after: Traffic, train: Int) -> Bool {
   }
 }
 
+// The traffic after a train's next leg, in an order that's already known to get every train home.
+// It keeps no way out, as that order is one.
+pub fn Traffic.after_settled_leg(self, routes: [List<Leg>], train: Size) -> Traffic {
+  claim is_one_leg_on(self, result, train)
+
+  var next = Traffic { legs_done: @legs_done, spare_tracks: @spare_tracks, way_out: [] }
+  next.apply(routes, Advance { train, legs_done: @legs_done[train] + 1 })
+  next
+}
+
 // The traffic after a train's next leg, or none if that could jam the line. There must be room for
 // it.
 pub fn Traffic.after_leg(self, routes: [List<Leg>], train: Size) -> Traffic? {
@@ -105,4 +115,14 @@ pub fn Traffic.after_leg(self, routes: [List<Leg>], train: Size) -> Traffic? {
   }
 
   next
+}
+
+// Whether a train's next leg could jam the line, when each train has done this many.
+pub fn could_jam(railway: Railway, routes: [List<Leg>], legs_done: [Size], train: Size) -> Bool {
+  var traffic = Traffic(railway)
+  for each, done in legs_done {
+    traffic.apply(routes, Advance { train: each, legs_done: done })
+  }
+
+  traffic.after_leg(routes, train) is none
 }

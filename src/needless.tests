@@ -3,6 +3,8 @@
 import ./dispatch
 import ./ledger { Hold, Ledger }
 import ./random_galas
+import ./route
+import ./story
 
 // A section, or all the tracks of a place, with the holds that other trains have there.
 data Berths { count: Int, holds: List<Hold> }
@@ -149,11 +151,17 @@ fn needless_waits(railway: Railway, plan: Plan) -> List<Needless> {
   found
 }
 
+// The day as it's first planned, before any needless wait is looked for.
+fn first_plan(railway: Railway) -> Plan {
+  routes = List.filled_by(railway.trains.size, train => route.legs_of(railway, train))
+  dispatch.send_trains(railway, routes, order: none)
+}
+
 test "the planner's search finds what the slow one does" {
   set_time_limit(120s)
   for seed in 0..1000 {
     railway = random_galas.gala(u64(seed))
-    plan = dispatch.plan_day(railway)
+    plan = first_plan(railway)
     var found = List<Needless>()
     for train, moves in plan.moves {
       for move in 0..moves.size {
@@ -177,4 +185,35 @@ test "no train is held for no gain, in any gala" (seed: u64) { expect_no_needles
 test "no train is held for no gain, in a fixed run of galas" {
   set_time_limit(120s)
   for seed in 0..1000 { expect_no_needless_wait(u64(seed)) }
+}
+
+// The seconds by which runs end late, each counted `priority` times.
+fn weighted_lateness(railway: Railway, plan: Plan) -> Int {
+  var total = 0
+  for index, train in railway.trains {
+    late = story.lateness(railway, plan.moves[index])
+    for number, move in plan.moves[index] {
+      if move.leg.to == train.runs[move.leg.run].destination() {
+        total += train.priority * late[number]
+      }
+    }
+  }
+
+  total
+}
+
+test "only a day with a needless wait is changed, and less time is lost over many of those" {
+  set_time_limit(120s)
+  var savings = List<Int>()
+  for seed in 0..1000 {
+    railway = random_galas.gala(u64(seed))
+    (first, plan) = (first_plan(railway), dispatch.plan_day(railway))
+    if needless_waits(railway, first).is_empty() {
+      expect plan == first
+    } else {
+      savings.push(weighted_lateness(railway, first) - weighted_lateness(railway, plan))
+    }
+  }
+
+  expect savings.size > 50 and savings.sum() > 0
 }

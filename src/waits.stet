@@ -7,15 +7,15 @@ import ./signal_box { Obstacle, SignalBox }
 // The part of a wait that's down to one other train. It lasts until that train is out of the way.
 pub data Wait { until: Int, for_train: Size, text: Text, note: Text }
 
-// The move for which a train took the track in question. Its first platform is taken before any.
-fn move_behind(plan: Plan, obstacle: Obstacle) -> read Move {
+// For which of its moves a train took this track. Its first platform is taken before any.
+pub fn move_behind(plan: Plan, obstacle: Obstacle) -> Size {
   moves = plan.moves[obstacle.hold.train]
-  moves[max(moves.partition_point(move => move.start.reserved <= obstacle.hold.from) - 1, 0)]
+  max(moves.partition_point(move => move.start.reserved <= obstacle.hold.from) - 1, 0)
 }
 
 // What a train is waiting for, over part of its wait. If its way is clear, the obstacle is one that
 // has been promised to another train.
-data Cause { obstacle: Obstacle, from: Int, until: Int, is_way_clear: Bool }
+pub data Cause { obstacle: Obstacle, from: Int, until: Int, is_way_clear: Bool }
 
 // Why a train isn't yet on a leg, at a time before the last obstacle to it has gone.
 fn cause_at(box: SignalBox, leg: Leg, last: Obstacle, time: Int) -> Cause {
@@ -33,7 +33,7 @@ fn cause_at(box: SignalBox, leg: Leg, last: Obstacle, time: Int) -> Cause {
   Cause { obstacle: next, from: time, until, is_way_clear: true }
 }
 
-fn causes_of(box: SignalBox, move: Move) -> List<Cause> {
+pub fn causes_of(box: SignalBox, move: Move) -> List<Cause> {
   last = move.last_obstacle else return []
   var causes = List<Cause>(), now = move.wanted
   while now < last.hold.until {
@@ -61,7 +61,7 @@ pub fn before(railway: Railway, plan: Plan, move: Move) -> List<Wait> {
 
 fn headline(railway: Railway, plan: Plan, move: Move, cause: Cause) -> Text {
   obstacle = cause.obstacle
-  other = move_behind(plan, obstacle)
+  other = plan.moves[obstacle.hold.train][move_behind(plan, obstacle)]
   here = move.leg.from
   is_in_shed =
     move.leg.beginning is :from_shed and cause.until <= plan.brought_out_at(move.leg.train)
@@ -130,13 +130,16 @@ fn giving_way(railway: Railway, own: Size, rival_index: Size, named: Size) -> Te
   "It gives way{whom}, as {why}."
 }
 
+// Whether a leg's way was clear at a moment, or was only taken in that very second.
+pub fn had_the_chance(box: SignalBox, leg: Leg, time: Int) -> Bool {
+  already = box.obstacles_at(leg, time - 1)
+  not box.obstacles_at(leg, time).any(obstacle => already.has(obstacle))
+}
+
 // Whether the train was kept back for fear of a jam, at a moment when it could have gone. It
 // couldn't if a train that was planned afterwards turns out to have been in its way already.
 fn could_have_jammed(box: SignalBox, move: Move, before: Int) -> Bool {
-  move.deferrals.could_jam_at.any(time => {
-    already = box.obstacles_at(move.leg, time - 1)
-    time < before and not box.obstacles_at(move.leg, time).any(obstacle => already.has(obstacle))
-  })
+  move.deferrals.could_jam_at.any(time => time < before and had_the_chance(box, move.leg, time))
 }
 
 // The note under one caption, whose causes all name the same train.

@@ -267,7 +267,7 @@ test "a train that's held back says so, even if it's another train that gets by"
     train C: length 60, speed 26, priority 5
     run: Top 10:35, Foot
     train D: length 60, speed 25
-    run: Foot 09:15, Top
+    run: Foot 09:40, Top
     run: Top 11:05, Foot
     """
   expect explained(trains, line)

@@ -1,0 +1,85 @@
+// What's needed to plan a day again, once a train is to go sooner: the order in which to send the
+// trains, and the reasons for the waits that are left.
+import ./dispatch { Deferrals, Move, Plan }
+import ./day { Yield }
+import ./gridlock
+import ./needless { Sooner }
+import ./railway { Railway }
+import ./route { Leg }
+import ./waits
+
+// The trains, once for each leg, in the order of time in which they reserve them. Each finds room
+// when its turn comes, as it had room at that time.
+pub fn running_order(plan: Plan, sooner: Sooner? = none) -> List<Size> {
+  var steps = List<(Int, Size)>()
+  for train, moves in plan.moves {
+    var times = moves.map(move => move.start.reserved)
+    if sooner is some(change) and change.train == train {
+      for index, start in change.starts { times[change.first + index] = start.reserved }
+    }
+
+    steps.append(times.map(time => (time, train)))
+  }
+
+  steps.sorted_by(((time, _)) => time).map(((_, train)) => train)
+}
+
+// Whether a train's move could jam the line, with the others where they are at a time. Those that
+// move in that very second may have gone before it or after.
+fn could_jam(
+  railway: Railway,
+  routes: [List<Leg>],
+  plan: Plan,
+  train: Size,
+  index: Size,
+  time: Int,
+) -> Bool {
+  [time - 1, time].any(until => {
+    var legs_done: List<Size> =
+      plan.moves.map(moves => moves.partition_point(it => it.start.reserved <= until))
+    legs_done[train] = index
+    gridlock.could_jam(railway, routes, legs_done, train)
+  })
+}
+
+// Why a train is passed over for one of its moves in `plan`, which was made from `first`. It keeps
+// the reasons that it had, if they still hold. Wherever else its way is clear, it's giving way.
+pub fn deferrals_of(
+  railway: Railway,
+  routes: [List<Leg>],
+  first: Plan,
+  plan: Plan,
+  train: Size,
+  index: Size,
+) -> Deferrals {
+  (was, move) = (first.moves[train][index], plan.moves[train][index])
+  could_jam_at = was.deferrals.could_jam_at.filter(time => {
+    move.wanted <= time <= move.start.reserved
+      and could_jam(railway, routes, plan, train, index, time)
+  })
+
+  explained = if could_jam_at == was.deferrals.could_jam_at {
+    waits.causes_of(first.box, was)
+  } else {
+    []
+  }
+
+  // It only gives way to a train that it could have gone ahead of.
+  causes = waits.causes_of(plan.box, move)
+  chance = causes.first_where(cause => waits.had_the_chance(plan.box, move.leg, cause.from))?.from
+  var yields = was.deferrals.yields.filter(order => {
+    chance is some(time) and time <= plan.moves[order.rival][order.leg].start.reserved
+  })
+
+  for cause in causes {
+    hold = cause.obstacle.hold
+    if cause.is_way_clear
+        and not explained.has(cause)
+        and not could_jam_at.any(time => cause.from <= time < hold.from) {
+      yields.push(Yield { rival: hold.train, leg: waits.move_behind(plan, cause.obstacle) })
+    }
+  }
+
+  gave_way_at = was.deferrals.gave_way_at.map(time => max(time, move.wanted))
+  Deferrals { yields, gave_way_at, could_jam_at }
+}
