@@ -1,7 +1,6 @@
 // What's needed to plan a day again, once a train is to go sooner: the order in which to send the
 // trains, and the reasons for the waits that are left.
 import ./dispatch { Deferrals, Move, Plan }
-import ./day { Yield }
 import ./gridlock
 import ./needless { Sooner }
 import ./railway { Railway }
@@ -43,7 +42,8 @@ fn could_jam(
 }
 
 // Why a train is passed over for one of its moves in `plan`, which was made from `first`. It keeps
-// the reasons that it had, if they still hold. Wherever else its way is clear, it's giving way.
+// the reasons that it had, if they still hold. If its wait has changed, it's also giving way from
+// the first time that its way is clear and no jam is feared.
 pub fn deferrals_of(
   railway: Railway,
   routes: [List<Leg>],
@@ -58,28 +58,22 @@ pub fn deferrals_of(
       and could_jam(railway, routes, plan, train, index, time)
   })
 
-  explained = if could_jam_at == was.deferrals.could_jam_at {
-    waits.causes_of(first.box, was)
-  } else {
-    []
-  }
-
   // It only gives way to a train that it could have gone ahead of.
   causes = waits.causes_of(plan.box, move)
   chance = causes.first_where(cause => waits.had_the_chance(plan.box, move.leg, cause.from))?.from
-  var yields = was.deferrals.yields.filter(order => {
+  yields = was.deferrals.yields.filter(order => {
     chance is some(time) and time <= plan.moves[order.rival][order.leg].start.reserved
   })
 
-  for cause in causes {
-    hold = cause.obstacle.hold
-    if cause.is_way_clear
-        and not explained.has(cause)
-        and not could_jam_at.any(time => cause.from <= time < hold.from) {
-      yields.push(Yield { rival: hold.train, leg: waits.move_behind(plan, cause.obstacle) })
-    }
-  }
-
   gave_way_at = was.deferrals.gave_way_at.map(time => max(time, move.wanted))
-  Deferrals { yields, gave_way_at, could_jam_at }
+  kept = Deferrals { yields, gave_way_at, could_jam_at }
+  told = waits.before(railway, plan, Move { ..move, deferrals: kept })
+  if move.wanted == was.wanted and told == waits.before(railway, first, was) { return kept }
+
+  held_back = causes.first_where(cause => {
+    cause.is_way_clear
+      and not could_jam_at.any(time => cause.from <= time < cause.obstacle.hold.from)
+  }) else return kept
+
+  Deferrals { ..kept, gave_way_at: min(held_back.from, gave_way_at else held_back.from) }
 }

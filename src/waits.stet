@@ -7,10 +7,10 @@ import ./signal_box { Obstacle, SignalBox }
 // The part of a wait that's down to one other train. It lasts until that train is out of the way.
 pub data Wait { until: Int, for_train: Size, text: Text, note: Text }
 
-// For which of its moves a train took this track. Its first platform is taken before any.
-pub fn move_behind(plan: Plan, obstacle: Obstacle) -> Size {
+// The move for which a train took the track in question. Its first platform is taken before any.
+fn move_behind(plan: Plan, obstacle: Obstacle) -> read Move {
   moves = plan.moves[obstacle.hold.train]
-  max(moves.partition_point(move => move.start.reserved <= obstacle.hold.from) - 1, 0)
+  moves[max(moves.partition_point(move => move.start.reserved <= obstacle.hold.from) - 1, 0)]
 }
 
 // What a train is waiting for, over part of its wait. If its way is clear, the obstacle is one that
@@ -61,7 +61,7 @@ pub fn before(railway: Railway, plan: Plan, move: Move) -> List<Wait> {
 
 fn headline(railway: Railway, plan: Plan, move: Move, cause: Cause) -> Text {
   obstacle = cause.obstacle
-  other = plan.moves[obstacle.hold.train][move_behind(plan, obstacle)]
+  other = move_behind(plan, obstacle)
   here = move.leg.from
   is_in_shed =
     move.leg.beginning is :from_shed and cause.until <= plan.brought_out_at(move.leg.train)

@@ -1,0 +1,127 @@
+// Checks the reasons for waits in days that have been planned again. That each caption names the
+// right train is checked for all days, in captions.tests.
+import ./dispatch
+import ./random_galas
+import ./reader
+import ./route
+import ./timetable
+
+// Whether a move's way was free at a moment, or was only taken in that very second.
+fn is_open(plan: Plan, leg: Leg, time: Int) -> Bool {
+  (low, high) = (min(leg.from, leg.to), max(leg.from, leg.to))
+  var pieces = plan.box.sections[low..high].map(section => copy [section][..])
+  for place in leg.places_needed() {
+    pieces.push(plan.box.places[place].map(track => track.ledger))
+  }
+
+  pieces.all(ledgers => ledgers.any(ledger => {
+    not ledger.holds.any(hold => hold.train != leg.train and hold.from < time < hold.until)
+  }))
+}
+
+// Whether the train could have set off on this move at any time up to `until`.
+fn could_have_gone(plan: Plan, move: Move, until: Int) -> Bool {
+  any time in move.wanted..=until { is_open(plan, move.leg, time) }
+}
+
+fn expect_true_reasons(railway: Railway) {
+  routes = List.filled_by(railway.trains.size, train => route.legs_of(railway, train))
+  (first, plan) = (dispatch.send_trains(railway, routes, order: none), dispatch.plan_day(railway))
+  if plan == first { return }
+  for train, moves in plan.moves {
+    for index, move in moves {
+      before = waits.before(railway, first, first.moves[train][index])
+      var from = move.wanted
+      for wait in waits.before(railway, plan, move) {
+        if wait.note.contains("gives way") {
+          expect could_have_gone(plan, move, move.start.reserved - 1)
+        }
+
+        if wait.note.contains("could jam") {
+          expect first.moves[train][index].deferrals.could_jam_at != []
+        }
+
+        // A train that's newly held for another to get by isn't just told of a promise.
+        if wait.note.contains("was promised") and not before.has(wait) {
+          expect plan.moves[wait.for_train].all(it => {
+            not (from <= it.start.reserved <= move.start.reserved)
+          })
+        }
+
+        from = wait.until
+      }
+    }
+  }
+}
+
+test "the reasons are true of any day that's planned again" (seed: u64) {
+  expect_true_reasons(random_galas.gala(seed))
+}
+
+test "the reasons are true of a fixed run of days that are planned again" {
+  set_time_limit(120s)
+  for seed in 0..2000 { expect_true_reasons(random_galas.gala(u64(seed))) }
+}
+
+fn printed(gala: Str) -> Text {
+  railway = reader.read_railway(gala)
+  timetable.write(railway, dispatch.plan_day(railway))
+}
+
+// T2 no longer waits at P1 to be overtaken, and so gets to P0 ahead of T1.
+test "a train gives way only once its line is clear, and another still fears a jam" {
+  day = printed("""
+    station P0: km 0.000, length 100
+    station P1: km 0.578, length 60
+    station P2: km 2.738, length 100
+    station P3: km 5.181, length 100, tracks 1
+    train T0: length 50, speed 12
+    run: P0 10:25, P1, P2, P3
+    run: P3 11:20, P1
+    train T1: length 50, speed 30, priority 10
+    run: P2 10:00, P1, P0
+    run: P0 10:15, P2, P3
+    run: P3 10:50, P0
+    train T2: length 50, speed 10, priority 2
+    run: P3 9:30, P2, P0
+    run: P0 10:05, P3
+    run: P3 10:50, P0
+    """)
+  expect day.contains("""
+      10:08:47  Waits at P0 for T1 to come down the single line.
+      10:09:01  Waits at P0 for T1 to go first.
+                It gives way, as T1 has priority.
+    """)
+  expect day.contains("""
+      10:35:35  Waits at P1 for T1 to use a track at P2 first.
+                Going sooner could jam the line.
+    """)
+}
+
+// T2's first run no longer waits for T0, which leaves its second just as it was.
+test "a wait that hasn't changed is still put down to a promise" {
+  day = printed("""
+    station P0: km 0.000, length 100, tracks 1
+    station P1: km 2.594, length 100
+    station P2: km 3.154, length 100
+    station P3: km 5.491, length 100
+    train T0: length 90, speed 10
+    run: P3 9:35, P1, P0
+    train T1: length 50, priority 10
+    run: P0 10:35, P3
+    run: P3 10:55, P0
+    run: P0 12:05, P1
+    train T2: length 90, speed 30, priority 5
+    run: P1 9:15, P3
+    run: P3 10:05, P1, P0
+    run: P0 10:50, P1
+    train T3: length 90
+    run: P1 9:20, P0
+    run: P0 10:00, P3
+    """)
+  expect day.contains("09:15:00  Runs up to P3, arriving at 09:21:39, on time.")
+  expect day.contains("""
+      10:26:53  Waits at P1 for T1 to use a track at P0 first.
+                T1 was promised the track first.
+    """)
+}
