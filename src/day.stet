@@ -140,6 +140,9 @@ pub fn Day.turn_of(self, railway: Railway, routes: [List<Leg>], train: Size) -> 
   Turn { offer, traffic: @traffic.after_settled_leg(routes, train), could_jam: [] }
 }
 
+// Brings a train out of the shed ahead of its first leg, so that no other can take its platform.
+pub fn Day.bring_out(edit self, railway: Railway, first: Leg) { @box.bring_out(railway, first) }
+
 // Sends a train on its leg, and returns the track that it uses at each place.
 pub fn Day.send(
   edit self,

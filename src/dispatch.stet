@@ -8,7 +8,7 @@ import ./needless
 import ./priority
 import ./protection
 import ./railway { Railway }
-import ./replan
+import ./replan { Step }
 import ./route { Leg }
 import ./rules
 import ./signal_box { Obstacle, SignalBox, Start }
@@ -84,7 +84,7 @@ pub fn plan_day(railway: Railway) -> Plan {
 
 // Sends the trains in an order. Some may then go sooner than those that they were sent after, which
 // can free a track for others, so it sends them again until that order is the order of time.
-fn settle(railway: Railway, routes: [List<Leg>], take order: List<Size>) -> Plan {
+fn settle(railway: Railway, routes: [List<Leg>], take order: List<Step>) -> Plan {
   loop {
     plan = send_trains(railway, routes, order)
     by_time = replan.running_order(plan)
@@ -103,9 +103,9 @@ fn give_reasons(railway: Railway, routes: [List<Leg>], first: Plan, edit plan: P
 }
 
 // Sends every train on all its legs. If there's no order to follow, it chooses one as it goes.
-pub fn send_trains(railway: Railway, routes: [List<Leg>], order: [Size]?) -> Plan {
+pub fn send_trains(railway: Railway, routes: [List<Leg>], order: [Step]?) -> Plan {
   var today = Day(railway), moves = railway.trains.map(_ => List<Move>())
-  var deferrals = List.filled(railway.trains.size, Deferrals {})
+  var deferrals = List.filled(railway.trains.size, Deferrals {}), steps_done = 0
   loop {
     invariant moves.size == routes.size
       and today.arrivals.size == routes.size
@@ -123,7 +123,15 @@ pub fn send_trains(railway: Railway, routes: [List<Leg>], order: [Size]?) -> Pla
     }
 
     turn = if order is some(settled) {
-      today.turn_of(railway, routes, settled.get(today.traffic.legs_done.sum()) else break)
+      step = settled.get(steps_done) else break
+      steps_done += 1
+      match step {
+        :send(train) => today.turn_of(railway, routes, train)
+        :bring_out(train) => {
+          today.bring_out(railway, routes[train][0])
+          continue
+        }
+      }
     } else {
       today.next_turn(railway, routes) else break
     }

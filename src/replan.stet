@@ -7,20 +7,24 @@ import ./railway { Railway }
 import ./route { Leg }
 import ./waits
 
-// The trains, once for each leg, in the order of time in which they reserve them. Each finds room
-// when its turn comes, as it had room at that time.
-pub fn running_order(plan: Plan, sooner: Sooner? = none) -> List<Size> {
-  var steps = List<(Int, Size)>()
+// A train comes out of the shed, or reserves its next leg.
+pub type Step = bring_out(Size) | send(Size)
+
+// The day's steps in order of time. Each finds room when its turn comes, as it had room then.
+pub fn running_order(plan: Plan, sooner: Sooner? = none) -> List<Step> {
+  var steps = List<(Int, Step)>()
   for train, moves in plan.moves {
+    if moves.is_empty() { continue }
     var times = moves.map(move => move.start.reserved)
     if sooner is some(change) and change.train == train {
       for index, start in change.starts { times[change.first + index] = start.reserved }
     }
 
-    steps.append(times.map(time => (time, train)))
+    steps.push((min(plan.brought_out_at(train), times[0]), :bring_out(train)))
+    for time in times { steps.push((time, :send(train))) }
   }
 
-  steps.sorted_by(((time, _)) => time).map(((_, train)) => train)
+  steps.sorted_by(((time, _)) => time).map(((_, step)) => step)
 }
 
 // Whether a train's move could jam the line, with the others where they are at a time. Those that

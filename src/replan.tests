@@ -1,5 +1,5 @@
-// Checks the reasons for waits in days that have been planned again. That each caption names the
-// right train is checked for all days, in captions.tests.
+// Checks days that have been planned again. That each caption names the right train is checked for
+// all days, in captions.tests.
 import ./dispatch
 import ./random_galas
 import ./reader
@@ -24,10 +24,7 @@ fn could_have_gone(plan: Plan, move: Move, until: Int) -> Bool {
   any time in move.wanted..=until { is_open(plan, move.leg, time) }
 }
 
-fn expect_true_reasons(railway: Railway) {
-  routes = List.filled_by(railway.trains.size, train => route.legs_of(railway, train))
-  (first, plan) = (dispatch.send_trains(railway, routes, order: none), dispatch.plan_day(railway))
-  if plan == first { return }
+fn expect_true_reasons(railway: Railway, first: Plan, plan: Plan) {
   for train, moves in plan.moves {
     for index, move in moves {
       before = waits.before(railway, first, first.moves[train][index])
@@ -54,13 +51,37 @@ fn expect_true_reasons(railway: Railway) {
   }
 }
 
-test "the reasons are true of any day that's planned again" (seed: u64) {
-  expect_true_reasons(random_galas.gala(seed))
+// A train can end up later if it goes sooner, and then has to stop where it had run through.
+// Nothing else may keep one in the shed for longer than before.
+fn expect_no_later_boarding(first: Plan, plan: Plan) {
+  for train, moves in plan.moves {
+    for index, move in moves {
+      if move.arrival.stops_at > first.moves[train][index].arrival.stops_at { return }
+    }
+  }
+
+  for train, moves in plan.moves {
+    if not moves.is_empty() {
+      expect plan.brought_out_at(train) <= first.brought_out_at(train)
+    }
+  }
 }
 
-test "the reasons are true of a fixed run of days that are planned again" {
+fn expect_well_replanned(railway: Railway) {
+  routes = List.filled_by(railway.trains.size, train => route.legs_of(railway, train))
+  (first, plan) = (dispatch.send_trains(railway, routes, order: none), dispatch.plan_day(railway))
+  if plan == first { return }
+  expect_true_reasons(railway, first, plan)
+  expect_no_later_boarding(first, plan)
+}
+
+test "any day that's planned again has true reasons, and keeps its platforms" (seed: u64) {
+  expect_well_replanned(random_galas.gala(seed))
+}
+
+test "a fixed run of days that are planned again have true reasons, and keep their platforms" {
   set_time_limit(120s)
-  for seed in 0..2000 { expect_true_reasons(random_galas.gala(u64(seed))) }
+  for seed in 0..2000 { expect_well_replanned(random_galas.gala(u64(seed))) }
 }
 
 fn printed(gala: Str) -> Text {
@@ -124,4 +145,27 @@ test "a wait that hasn't changed is still put down to a promise" {
       10:26:53  Waits at P1 for T1 to use a track at P0 first.
                 T1 was promised the track first.
     """)
+}
+
+test "a train that goes sooner doesn't keep another in the shed" {
+  day = printed("""
+    station P0: km 0.000, length 100
+    station P1: km 2.000, length 100
+    station P2: km 4.000, length 100
+    train T0: length 50, speed 30, priority 5
+    run: P1 10:30, P2
+    train T1: length 50, speed 10
+    run: P2 10:05, P1
+    train T2: length 50, speed 10, priority 5
+    run: P0 10:30, P2
+    train T3: length 50, priority 5
+    run: P2 9:40, P1
+    run: P1 10:20, P2
+    train T4: length 50, speed 10
+    run: P2 10:10, P0
+    run: P0 10:50, P1, P2
+    train T5: length 50, speed 30
+    run: P2 9:15, P1
+    """)
+  expect day.contains("10:05:00  Boards at P2, due out at 10:10.")
 }

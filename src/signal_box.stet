@@ -42,6 +42,11 @@ fn SignalBox.room_at(self, place: Size) -> Int? {
   @places[place].filter_map(track => track.free_at()).min()
 }
 
+// The track that a train has at the start of a leg. It has none while it's in the shed.
+fn SignalBox.track_before(self, leg: Leg) -> read Track? {
+  @places[leg.from].first_where(track => track.occupant?.train == leg.train)
+}
+
 // Whether every hold on the leg's sections has ended by `time`.
 pub spec fn is_line_clear(box: SignalBox, leg: Leg, time: Int) -> Bool {
   every section in min(leg.from, leg.to)..max(leg.from, leg.to) {
@@ -54,7 +59,11 @@ pub fn SignalBox.clear_at(self, leg: Leg) -> Int? {
   claim if result is some(clear) { is_line_clear(self, leg, clear) }
   claim if result is some(clear) and leg.beginning is :from_shed { has_room(self, leg.from, clear) }
 
-  var time = if leg.beginning is :from_shed { try @room_at(leg.from) } else { 0 }
+  var time = 0
+  if leg.beginning is :from_shed {
+    time = @track_before(leg)?.occupant?.since else try @room_at(leg.from)
+  }
+
   for section in leg.first_section()..leg.end_section() {
     time = max(time, @sections[section].free_at)
   }
@@ -78,8 +87,12 @@ pub fn SignalBox.last_obstacle(self, leg: Leg, wanted: Int) -> Obstacle? {
   }
 
   for place in leg.places_needed() {
-    first_free = @places[place].min_by(track => track.free_at() else Int.max_value())
-    if first_free?.ledger.holds.last() is some(hold) {
+    // That's the first track to be free, unless the train has its platform already.
+    needed = @places[place].min_by(track => {
+      (track.occupant?.train != leg.train, track.free_at() else Int.max_value())
+    })
+
+    if needed?.ledger.holds.last() is some(hold) {
       found.push(Obstacle { piece: :track_at(place), hold })
     }
   }
@@ -235,7 +248,7 @@ pub fn SignalBox.reserve(edit self, railway: Railway, leg: Leg, start: Start) ->
   claim keeps_holds(old self, self) and moves_only(old self, self, leg.train)
 
   @reserve_sections(railway, leg, start)
-  if leg.beginning is :from_shed { @bring_out(railway, leg) }
+  if leg.beginning is :from_shed and @track_before(leg) is none { @bring_out(railway, leg) }
   @reserve_tracks(railway, leg, start)
 }
 
@@ -313,7 +326,7 @@ fn SignalBox.reserve_tracks(edit self, railway: Railway, leg: Leg, start: Start)
 }
 
 // Puts a train on its first platform a turnaround before it's due to leave, or as soon as it can.
-fn SignalBox.bring_out(edit self, railway: Railway, leg: Leg) {
+pub fn SignalBox.bring_out(edit self, railway: Railway, leg: Leg) {
   claim every since: Int {
     if is_in_shed(old self, leg.train)
         and has_room(old self, leg.from, since)
