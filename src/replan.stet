@@ -1,11 +1,12 @@
 // What's needed to plan a day again, once a train is to go sooner: the order in which to send the
 // trains, and the reasons for the waits that are left.
+import ./day { Yield }
 import ./dispatch { Deferrals, Move, Plan }
 import ./gridlock
 import ./needless { Sooner }
 import ./railway { Railway }
 import ./route { Leg }
-import ./waits
+import ./waits { Cause }
 
 // A train comes out of the shed, or reserves its next leg.
 pub type Step = bring_out(Size) | send(Size)
@@ -74,10 +75,31 @@ pub fn deferrals_of(
   told = waits.before(railway, plan, Move { ..move, deferrals: kept })
   if move.wanted == was.wanted and told == waits.before(railway, first, was) { return kept }
 
-  held_back = causes.first_where(cause => {
-    cause.is_way_clear
-      and not could_jam_at.any(time => cause.from <= time < cause.obstacle.hold.from)
-  }) else return kept
+  var deferrals = kept
+  for at, cause in causes {
+    fears_a_jam = deferrals.could_jam_at.any(time => cause.from <= time < cause.obstacle.hold.from)
+    if not cause.is_way_clear or fears_a_jam { continue }
+    deferrals.gave_way_at = min(cause.from, deferrals.gave_way_at else cause.from)
 
-  Deferrals { ..kept, gave_way_at: min(held_back.from, gave_way_at else held_back.from) }
+    // The track may be for a train that only boards there, and then it's another that gets by.
+    if first_to_get_by(plan, move, causes[at..]) is some(order)
+        and order.rival != cause.obstacle.hold.train {
+      deferrals.yields.push(order)
+    }
+  }
+
+  deferrals
+}
+
+// The first train behind any of these causes to move between the first of them and the wait's end.
+fn first_to_get_by(plan: Plan, move: Move, causes: [Cause]) -> Yield? {
+  for cause in causes {
+    rival = cause.obstacle.hold.train
+    leg = plan.moves[rival].find_where(
+      it => causes[0].from <= it.start.reserved <= move.start.reserved
+    )
+    if leg is some(index) { return Yield { rival, leg: index } }
+  }
+
+  none
 }

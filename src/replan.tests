@@ -28,8 +28,9 @@ fn expect_true_reasons(railway: Railway, first: Plan, plan: Plan) {
   for train, moves in plan.moves {
     for index, move in moves {
       before = waits.before(railway, first, first.moves[train][index])
-      var from = move.wanted
-      for wait in waits.before(railway, plan, move) {
+      told = waits.before(railway, plan, move)
+      for number, wait in told {
+        from = told.get(number - 1)?.until else move.wanted
         if wait.note.contains("gives way") {
           expect could_have_gone(plan, move, move.start.reserved - 1)
         }
@@ -40,12 +41,10 @@ fn expect_true_reasons(railway: Railway, first: Plan, plan: Plan) {
 
         // A train that's newly held for another to get by isn't just told of a promise.
         if wait.note.contains("was promised") and not before.has(wait) {
-          expect plan.moves[wait.for_train].all(it => {
-            not (from <= it.start.reserved <= move.start.reserved)
-          })
+          expect told[number..]
+            .flat_map(later => plan.moves[later.for_train])
+            .all(it => { not (from <= it.start.reserved <= move.start.reserved) })
         }
-
-        from = wait.until
       }
     }
   }
@@ -168,4 +167,33 @@ test "a train that goes sooner doesn't keep another in the shed" {
     run: P2 9:15, P1
     """)
   expect day.contains("10:05:00  Boards at P2, due out at 10:10.")
+}
+
+test "a train that's held for another's platform gives way to the one that gets by" {
+  day = printed("""
+    station P0: km 0.000, length 100
+    station P1: km 1.000, length 100
+    station P2: km 4.000, length 100
+    station P3: km 7.000, length 100
+    train T0: length 50, speed 12, priority 10
+    run: P3 9:50, P2, P1, P0
+    run: P0 10:15, P3
+    train T1: length 50, priority 5
+    run: P3 9:30, P1, P0
+    run: P0 10:30, P1, P2, P3
+    run: P3 11:00, P0
+    train T2: length 50, speed 12, priority 2
+    run: P3 9:50, P2, P0
+    run: P0 10:25, P3
+    train T3: length 50, speed 10
+    run: P0 9:00, P1, P2, P3
+    train T4: length 50, speed 10, priority 5
+    run: P0 10:15, P3
+    run: P3 11:25, P2
+    run: P2 11:45, P3
+    """)
+  expect day.contains("""
+      09:40:02  Waits at P2 for T2 to use a track at P3 first.
+                It gives way to T0, as T0 has priority.
+    """)
 }
