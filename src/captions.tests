@@ -432,3 +432,8 @@ test "a train can be kept from running through for fear of a jam, and then go on
 test "a train doesn't give way to one that had already gone" {
   expect_true_timetable(random_galas.gala(each(1620, 2427)))
 }
+
+// T8 was refused for fear of a jam at a time when, in the day as it's planned again, it's braking.
+test "a jam is feared only at a time when the train could set off" {
+  expect_true_timetable(random_galas.gala(42_314))
+}

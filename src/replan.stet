@@ -6,6 +6,7 @@ import ./gridlock
 import ./needless { Sooner }
 import ./railway { Railway }
 import ./route { Leg }
+import ./timing
 import ./waits { Cause }
 
 // A train comes out of the shed, or reserves its next leg.
@@ -58,10 +59,12 @@ pub fn deferrals_of(
   index: Size,
 ) -> Deferrals {
   (was, move) = (first.moves[train][index], plan.moves[train][index])
-  could_jam_at = was.deferrals.could_jam_at.filter(time => {
-    move.wanted <= time <= move.start.reserved
-      and could_jam(railway, routes, plan, train, index, time)
-  })
+  previous = plan.moves[train].get(index - 1)?.arrival
+  could_jam_at = was.deferrals.could_jam_at
+    .map(time => timing.start_of(railway.timings, move.leg, previous, clear_at: time).reserved)
+    .filter(
+      time => time <= move.start.reserved and could_jam(railway, routes, plan, train, index, time)
+    )
 
   // It only gives way to a train that it could have gone ahead of.
   causes = waits.causes_of(plan.box, move)
