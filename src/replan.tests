@@ -50,12 +50,14 @@ fn expect_true_reasons(railway: Railway, first: Plan, plan: Plan) {
   }
 }
 
-// A train can end up later if it goes sooner, and then has to stop where it had run through.
-// Nothing else may keep one in the shed for longer than before.
+// A train that sets off sooner can meet a signal and have to start again, which takes time and can
+// hold up others. Nothing else may keep a train in the shed for longer than before.
 fn expect_no_later_boarding(first: Plan, plan: Plan) {
   for train, moves in plan.moves {
-    for index, move in moves {
-      if move.arrival.stops_at > first.moves[train][index].arrival.stops_at { return }
+    for index in 1..moves.size {
+      is_checked = moves[index].leg.beginning is :through and moves[index].start.is_from_rest
+      came_sooner = moves[index - 1].start.time < first.moves[train][index - 1].start.time
+      if is_checked and came_sooner { return }
     }
   }
 
@@ -81,6 +83,11 @@ test "any day that's planned again has true reasons, and keeps its platforms" (s
 test "a fixed run of days that are planned again have true reasons, and keep their platforms" {
   set_time_limit(120s)
   for seed in 0..2000 { expect_well_replanned(random_galas.gala(u64(seed))) }
+}
+
+// T2 sets off 30 seconds before it could run right through, and so has to start again at P2.
+test "a train that sets off sooner, and is then checked, can keep another in the shed" {
+  expect_well_replanned(random_galas.gala(3915))
 }
 
 fn printed(gala: Str) -> Text {
