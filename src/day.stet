@@ -43,7 +43,7 @@ pub fn Day.is_giving_way(self, train: Size) -> Bool {
 pub spec fn is_safe(box: SignalBox, offer: Offer) -> Bool {
   signal_box.is_line_clear(box, offer.leg, offer.start.reserved)
     and (if offer.leg.beginning is :from_shed {
-      protection.has_room(box, offer.leg.from, offer.start.time)
+      protection.has_platform(box, offer.leg.train, offer.leg.from, offer.start.time)
     })
     and offer.start.reserved <= offer.start.time
     and (offer.leg.wished else 0) <= offer.start.time
@@ -141,7 +141,11 @@ pub fn Day.turn_of(self, railway: Railway, routes: [List<Leg>], train: Size) -> 
 }
 
 // Brings a train out of the shed ahead of its first leg, so that no other can take its platform.
-pub fn Day.bring_out(edit self, railway: Railway, first: Leg) { @box.bring_out(railway, first) }
+pub fn Day.bring_out(edit self, railway: Railway, first: Leg) {
+  require @traffic.legs_done[first.train] == 0
+
+  @box.bring_out(railway, first)
+}
 
 // Sends a train on its leg, and returns the track that it uses at each place.
 pub fn Day.send(

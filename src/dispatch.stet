@@ -69,41 +69,53 @@ pub fn plan_day(railway: Railway) -> Plan {
   // The harm that all this is for: two trains are never on one section of single line together.
   claim rules.no_trains_meet(railway, result.moves)
 
-  routes = List.filled_by(railway.trains.size, train => route.legs_of(railway, train))
-  first = send_trains(railway, routes, order: none)
+  first = send_trains(railway, order: [])
 
   // Each round moves something earlier, and nothing before it any later, so the rounds end.
   var plan = copy first
   while needless.find(railway, plan) is some(sooner) {
-    plan = settle(railway, routes, replan.running_order(plan, sooner))
+    invariant rules.is_safe_plan(railway, plan)
+
+    plan = settle(railway, replan.running_order(plan, sooner))
   }
 
-  if plan != first { give_reasons(railway, routes, first, edit plan) }
-  plan
+  if plan == first { plan } else { with_reasons(railway, first, plan) }
 }
 
 // Sends the trains in an order. Some may then go sooner than those that they were sent after, which
 // can free a track for others, so it sends them again until that order is the order of time.
-fn settle(railway: Railway, routes: [List<Leg>], take order: List<Step>) -> Plan {
+fn settle(railway: Railway, take order: List<Step>) -> Plan {
+  claim rules.is_safe_plan(railway, result)
+
   loop {
-    plan = send_trains(railway, routes, order)
+    plan = send_trains(railway, order)
     by_time = replan.running_order(plan)
     if by_time == order { return plan }
     order = by_time
   }
 }
 
-fn give_reasons(railway: Railway, routes: [List<Leg>], first: Plan, edit plan: Plan) {
-  for train in 0..routes.size {
-    for index in 0..routes[train].size {
-      deferrals = replan.deferrals_of(railway, routes, first, plan, train, index)
-      plan.moves[train][index].deferrals = deferrals
-    }
-  }
+// Says why trains are passed over in a plan that was made from `first`.
+fn with_reasons(railway: Railway, first: Plan, plan: Plan) -> Plan {
+  claim if rules.is_safe_plan(railway, plan) { rules.is_safe_plan(railway, result) }
+
+  routes = plan.moves.map(made => made.map(move => move.leg))
+  moves = List.filled_by(plan.moves.size, train => {
+    List.filled_by(plan.moves[train].size, index => Move {
+      ..plan.moves[train][index],
+      deferrals: replan.deferrals_of(railway, routes, first, plan, train, index),
+    })
+  })
+
+  proof rules.reasons_change_nothing(railway, plan, Plan { moves, box: plan.box })
+  Plan { moves, box: plan.box }
 }
 
-// Sends every train on all its legs. If there's no order to follow, it chooses one as it goes.
-pub fn send_trains(railway: Railway, routes: [List<Leg>], order: [Step]?) -> Plan {
+// Sends every train on all its legs. If the order is empty, it chooses one as it goes.
+pub fn send_trains(railway: Railway, order: [Step]) -> Plan {
+  claim rules.is_safe_plan(railway, result)
+
+  routes = List.filled_by(railway.trains.size, train => route.legs_of(railway, train))
   var today = Day(railway), moves = railway.trains.map(_ => List<Move>())
   var deferrals = List.filled(railway.trains.size, Deferrals {}), steps_done = 0
   loop {
@@ -117,23 +129,37 @@ pub fn send_trains(railway: Railway, routes: [List<Leg>], order: [Step]?) -> Pla
     invariant protection.is_box_of(today.box, railway)
     invariant every train, made in moves { rules.begins_route(made, routes[train]) }
     invariant every made in moves { rules.keeps_time(railway, made) }
-    invariant every made in moves { rules.is_protected(railway, today.box, made) }
-    invariant every train, made in moves {
-      rules.is_in_place(railway, today.box, train, made.last(), made.size == routes[train].size)
+    invariant every made in moves {
+      every move in made {
+        (move.leg.wished else 0) <= move.start.time and move.start.reserved <= move.start.time
+      }
     }
 
-    turn = if order is some(settled) {
-      step = settled.get(steps_done) else break
-      steps_done += 1
-      match step {
-        :send(train) => today.turn_of(railway, routes, train)
-        :bring_out(train) => {
-          today.bring_out(railway, routes[train][0])
-          continue
+    invariant every made in moves { rules.is_protected(railway, today.box, made) }
+    invariant every train, made in moves {
+      rules.is_in_place(railway, today.box, train, routes[train], made)
+    }
+
+    step = order.get(steps_done)
+    if step is not none { steps_done += 1 }
+    turn = match step {
+      some(:bring_out(train)) => {
+        spec before = today.box
+        today.bring_out(railway, routes[train][0])
+        prove every made in moves { rules.is_protected(railway, today.box, made) } by {
+          rules.stays_protected(railway, before, today.box, made)
         }
+
+        prove every other, made in moves {
+          if other != train {
+            rules.is_in_place(railway, today.box, other, routes[other], made)
+          }
+        }
+
+        continue
       }
-    } else {
-      today.next_turn(railway, routes) else break
+      some(:send(train)) => today.turn_of(railway, routes, train)
+      none => today.next_turn(railway, routes) else break
     }
 
     Offer { leg, start, wanted } = turn.offer
@@ -141,7 +167,7 @@ pub fn send_trains(railway: Railway, routes: [List<Leg>], order: [Step]?) -> Pla
       deferrals[refused.leg.train].could_jam_at.push_unique(refused.start.reserved)
     }
 
-    if order is none
+    if step is none
         and not today.is_giving_way(leg.train)
         and priority.best_yield(railway, routes, today, turn) is some(yield) {
       today.give_way(leg.train, yield)
@@ -178,7 +204,7 @@ pub fn send_trains(railway: Railway, routes: [List<Leg>], order: [Step]?) -> Pla
 
     prove every train, made in moves {
       if train != leg.train {
-        rules.is_in_place(railway, today.box, train, made.last(), made.size == routes[train].size)
+        rules.is_in_place(railway, today.box, train, routes[train], made)
       }
     }
 

@@ -3,7 +3,6 @@
 import ./dispatch
 import ./ledger { Hold, Ledger }
 import ./random_galas
-import ./route
 import ./story
 
 // A section, or all the tracks of a place, with the holds that other trains have there.
@@ -152,10 +151,7 @@ fn needless_waits(railway: Railway, plan: Plan) -> List<Needless> {
 }
 
 // The day as it's first planned, before any needless wait is looked for.
-fn first_plan(railway: Railway) -> Plan {
-  routes = List.filled_by(railway.trains.size, train => route.legs_of(railway, train))
-  dispatch.send_trains(railway, routes, order: none)
-}
+fn first_plan(railway: Railway) -> Plan { dispatch.send_trains(railway, order: []) }
 
 test "the planner's search finds what the slow one does" {
   set_time_limit(120s)

@@ -199,11 +199,31 @@ pub spec fn moves_only(before: SignalBox, after: SignalBox, train: Int) -> Bool 
   }
 }
 
-// Whether a train that's at the start of a leg is on this track there. If it's in the shed, any
-// will do, so long as one is free by `since`.
+// Whether a train is in the shed, or else on one of this place's tracks and no other.
+pub spec fn is_yet_to_start(box: SignalBox, train: Int, place: Int) -> Bool {
+  is_on_one_track(box, train) and every other: Int, track: Int {
+    if occupant(box, other, track) is some(it) and it.train == train { other == place }
+  }
+}
+
+// Whether a train has taken a track at a place by this time, or has none there and could take one.
+pub spec fn has_platform(box: SignalBox, train: Int, place: Int, time: Int) -> Bool {
+  if any track: Int { occupant(box, place, track)?.train == train } {
+    any track: Int {
+      occupant(box, place, track) is some(it) and it.train == train and it.since <= time
+    }
+  } else {
+    has_room(box, place, time)
+  }
+}
+
+// Whether a train that's at the start of a leg is on this track there. For its first leg, any will
+// do, so long as it can have one by `since`.
 pub spec fn is_ready(box: SignalBox, railway: Railway, leg: Leg, track: Int, since: Int) -> Bool {
   if leg.beginning is :from_shed {
-    is_in_shed(box, leg.train) and has_room(box, leg.from, since) and is_due(railway, leg, since)
+    is_yet_to_start(box, leg.train, leg.from)
+      and has_platform(box, leg.train, leg.from, since)
+      and is_due(railway, leg, since)
   } else {
     stands_on(box, leg.train, leg.from, track, since)
   }

@@ -3,7 +3,6 @@
 import ./dispatch
 import ./random_galas
 import ./reader
-import ./route
 import ./timetable
 
 // Whether a move's way was free at a moment, or was only taken in that very second.
@@ -69,8 +68,7 @@ fn expect_no_later_boarding(first: Plan, plan: Plan) {
 }
 
 fn expect_well_replanned(railway: Railway) {
-  routes = List.filled_by(railway.trains.size, train => route.legs_of(railway, train))
-  (first, plan) = (dispatch.send_trains(railway, routes, order: none), dispatch.plan_day(railway))
+  (first, plan) = (dispatch.send_trains(railway, order: []), dispatch.plan_day(railway))
   if plan == first { return }
   expect_true_reasons(railway, first, plan)
   expect_no_later_boarding(first, plan)

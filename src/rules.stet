@@ -1,5 +1,5 @@
 // What's proved of each train's moves. These are terms and lemmas for claims, and never run.
-import ./dispatch { Move }
+import ./dispatch { Move, Plan }
 import ./protection
 import ./railway { Railway }
 import ./route { Leg }
@@ -45,11 +45,12 @@ pub spec fn is_in_place(
   railway: Railway,
   box: SignalBox,
   train: Int,
-  latest: Move?,
-  is_done: Bool,
+  legs: [Leg],
+  made: [Move],
 ) -> Bool {
-  last = latest else return protection.is_in_shed(box, train)
-  if is_done { return is_put_away(railway, box, last) }
+  last =
+    made.last() else return legs.size == 0 or protection.is_yet_to_start(box, train, legs[0].from)
+  if made.size == legs.size { return is_put_away(railway, box, last) }
   track = last.tracks.last() else return false
   protection.stands_on(box, train, last.leg.to, track, last.start.reserved)
 }
@@ -70,6 +71,72 @@ pub spec fn no_trains_meet(railway: Railway, moves: [List<Move>]) -> Bool {
     every a in one, b in other {
       if a.leg.train != b.leg.train { are_apart(railway, a, b) }
     }
+  }
+}
+
+// All that's claimed of a finished day. `plan_day` says what each part means.
+pub spec fn is_safe_plan(railway: Railway, plan: Plan) -> Bool {
+  plan.moves.size == railway.trains.size
+    and protection.is_box_of(plan.box, railway)
+    and no_trains_meet(railway, plan.moves)
+    and every train, moves in plan.moves { is_safe_day(railway, plan.box, train, moves) }
+}
+
+spec fn is_safe_day(railway: Railway, box: SignalBox, train: Int, moves: [Move]) -> Bool {
+  route.is_route_of(railway, train, moves.map(move => move.leg))
+    and keeps_time(railway, moves)
+    and is_protected(railway, box, moves)
+    and (if moves.last() is some(last) { is_put_away(railway, box, last) })
+    and every move in moves {
+      route.is_not_early(railway, move.leg, move.start.time)
+        and route.ends_where_it_fits(railway, move.leg)
+        and move.start.reserved <= move.start.time
+    }
+}
+
+// Whether two lists of moves differ only in why the train was passed over.
+spec fn run_alike(a: [Move], b: [Move]) -> Bool {
+  a.size == b.size and every index, move in a {
+    identical(b[index], Move { ..move, deferrals: b[index].deferrals })
+  }
+}
+
+pub proof fn reasons_change_nothing(railway: Railway, before: Plan, after: Plan) {
+  require identical(before.box, after.box), before.moves.size == after.moves.size
+  require every train, moves in before.moves { run_alike(moves, after.moves[train]) }
+
+  claim if is_safe_plan(railway, before) { is_safe_plan(railway, after) }
+
+  if is_safe_plan(railway, before) {
+    prove every train, moves in after.moves { is_safe_day(railway, after.box, train, moves) } by {
+      is_as_safe(railway, before.box, train, before.moves[train], moves)
+    }
+
+    protection_keeps_apart(railway, after.box, after.moves)
+  }
+}
+
+proof fn is_as_safe(railway: Railway, box: SignalBox, train: Int, a: [Move], b: [Move]) {
+  require run_alike(a, b), is_safe_day(railway, box, train, a)
+
+  claim is_safe_day(railway, box, train, b)
+
+  prove b.map(move => move.leg) == a.map(move => move.leg)
+  prove keeps_time(railway, b)
+
+  is_as_protected(railway, box, a, b)
+}
+
+proof fn is_as_protected(railway: Railway, box: SignalBox, a: [Move], b: [Move]) {
+  require run_alike(a, b), is_protected(railway, box, a)
+
+  claim is_protected(railway, box, b)
+
+  prove every index, move in b { is_covered(railway, box, b.get(index - 1), move) } by {
+    prove is_covered(railway, box, a.get(index - 1), a[index])
+    prove identical(move.leg, a[index].leg)
+      and identical(move.start, a[index].start)
+      and identical(move.tracks, a[index].tracks)
   }
 }
 

@@ -42,9 +42,20 @@ fn SignalBox.room_at(self, place: Size) -> Int? {
   @places[place].filter_map(track => track.free_at()).min()
 }
 
-// The track that a train has at the start of a leg. It has none while it's in the shed.
-fn SignalBox.track_before(self, leg: Leg) -> read Track? {
-  @places[leg.from].first_where(track => track.occupant?.train == leg.train)
+// When a train took its track at the start of a leg. It's none while it's in the shed.
+fn SignalBox.standing_since(self, leg: Leg) -> Int? {
+  claim match result {
+    some(since) => any track: Int {
+      protection.occupant(self, leg.from, track) is some(it)
+        and it.train == leg.train
+        and it.since == since
+    }
+    none => every track: Int {
+      protection.occupant(self, leg.from, track)?.train != leg.train
+    }
+  }
+
+  @places[leg.from].first_where(track => track.occupant?.train == leg.train)?.occupant?.since
 }
 
 // Whether every hold on the leg's sections has ended by `time`.
@@ -57,12 +68,12 @@ pub spec fn is_line_clear(box: SignalBox, leg: Leg, time: Int) -> Bool {
 // When all that a leg needs is free: each of its sections, and a track at each of its places.
 pub fn SignalBox.clear_at(self, leg: Leg) -> Int? {
   claim if result is some(clear) { is_line_clear(self, leg, clear) }
-  claim if result is some(clear) and leg.beginning is :from_shed { has_room(self, leg.from, clear) }
+  claim if result is some(clear) and leg.beginning is :from_shed {
+    protection.has_platform(self, leg.train, leg.from, clear)
+  }
 
   var time = 0
-  if leg.beginning is :from_shed {
-    time = @track_before(leg)?.occupant?.since else try @room_at(leg.from)
-  }
+  if leg.beginning is :from_shed { time = @standing_since(leg) else try @room_at(leg.from) }
 
   for section in leg.first_section()..leg.end_section() {
     time = max(time, @sections[section].free_at)
@@ -248,7 +259,7 @@ pub fn SignalBox.reserve(edit self, railway: Railway, leg: Leg, start: Start) ->
   claim keeps_holds(old self, self) and moves_only(old self, self, leg.train)
 
   @reserve_sections(railway, leg, start)
-  if leg.beginning is :from_shed and @track_before(leg) is none { @bring_out(railway, leg) }
+  if leg.beginning is :from_shed { @bring_out(railway, leg) }
   @reserve_tracks(railway, leg, start)
 }
 
@@ -325,11 +336,14 @@ fn SignalBox.reserve_tracks(edit self, railway: Railway, leg: Leg, start: Start)
   tracks
 }
 
-// Puts a train on its first platform a turnaround before it's due to leave, or as soon as it can.
+// Puts a train on its first platform a turnaround before it's due to leave, or as soon as it can,
+// unless it's there already.
 pub fn SignalBox.bring_out(edit self, railway: Railway, leg: Leg) {
+  spec is_unstarted = protection.is_yet_to_start(old self, leg.train, leg.from)
+  claim if is_unstarted { protection.is_yet_to_start(self, leg.train, leg.from) }
   claim every since: Int {
-    if is_in_shed(old self, leg.train)
-        and has_room(old self, leg.from, since)
+    if is_unstarted
+        and protection.has_platform(old self, leg.train, leg.from, since)
         and protection.is_due(railway, leg, since) {
       any track: Int { stands_on(self, leg.train, leg.from, track, since) }
     }
@@ -337,6 +351,7 @@ pub fn SignalBox.bring_out(edit self, railway: Railway, leg: Leg) {
 
   claim keeps_holds(old self, self) and moves_only(old self, self, leg.train)
 
+  if @standing_since(leg) is not none { return }
   wished = railway.trains[leg.train].runs[leg.run].wished()
   free_at = @room_at(leg.from) else panic("a track was free")
   _ = @take_track(leg.from, leg, max(wished - railway.timings.turnaround, free_at))
