@@ -132,12 +132,7 @@ proof fn is_as_protected(railway: Railway, box: SignalBox, a: [Move], b: [Move])
 
   claim is_protected(railway, box, b)
 
-  prove every index, move in b { is_covered(railway, box, b.get(index - 1), move) } by {
-    prove is_covered(railway, box, a.get(index - 1), a[index])
-    prove identical(move.leg, a[index].leg)
-      and identical(move.start, a[index].start)
-      and identical(move.tracks, a[index].tracks)
-  }
+  prove every index, move in b { is_covered(railway, box, b.get(index - 1), move) }
 }
 
 pub proof fn protection_keeps_apart(railway: Railway, box: SignalBox, moves: [List<Move>]) {
