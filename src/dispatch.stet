@@ -71,28 +71,21 @@ pub fn plan_day(railway: Railway) -> Plan {
 
   first = send_trains(railway, order: [])
 
-  // Each round moves something earlier, and nothing before it any later, so the rounds end.
-  var plan = copy first
-  while needless.find(railway, plan) is some(sooner) {
+  // Trains that are sent again may go sooner than those they were sent after, which can free a
+  // track for others. So this goes on until the order is that of time, and no wait is needless. It
+  // ends, since each round moves something earlier, and nothing before that any later.
+  var plan = copy first, order = replan.running_order(first, sooner: [])
+  loop {
     invariant rules.is_safe_plan(railway, plan)
 
-    plan = settle(railway, replan.running_order(plan, sooner))
+    sooner = needless.find(railway, plan)
+    next = replan.running_order(plan, sooner)
+    if sooner.is_empty() and next == order { break }
+    order = next
+    plan = send_trains(railway, order)
   }
 
   if plan == first { plan } else { with_reasons(railway, first, plan) }
-}
-
-// Sends the trains in an order. Some may then go sooner than those that they were sent after, which
-// can free a track for others, so it sends them again until that order is the order of time.
-fn settle(railway: Railway, take order: List<Step>) -> Plan {
-  claim rules.is_safe_plan(railway, result)
-
-  loop {
-    plan = send_trains(railway, order)
-    by_time = replan.running_order(plan)
-    if by_time == order { return plan }
-    order = by_time
-  }
 }
 
 // Says why trains are passed over in a plan that was made from `first`.

@@ -85,9 +85,10 @@ fn soonest(railway: Railway, plan: Plan, train: Size, first: Size) -> Sooner? {
   none
 }
 
-// Finds the needless wait that can end first. A tie goes to the higher priority, and then to the
-// train that's listed first.
-pub fn find(railway: Railway, plan: Plan) -> Sooner? {
+// Finds needless waits that can all be ended together, at most one for each train. Where two would
+// want the same track, the one that can end first has it, or else the higher priority, or else the
+// train that's listed first. There are none only if the day has none.
+pub fn find(railway: Railway, plan: Plan) -> List<Sooner> {
   var found = List<Sooner>()
   for train, moves in plan.moves {
     for first in 0..moves.size {
@@ -98,5 +99,18 @@ pub fn find(railway: Railway, plan: Plan) -> Sooner? {
     }
   }
 
-  found.min_by(sooner => (sooner.starts[0].reserved, -railway.trains[sooner.train].priority))
+  found.sort_by(sooner => (sooner.starts[0].reserved, -railway.trains[sooner.train].priority))
+  var chosen = List<Sooner>(), taken = List<Need>()
+  for sooner in found {
+    needs = needs_of(railway, plan.moves[sooner.train][sooner.first..], sooner.starts)
+    if needs.any(need => taken.any(other => overlap(need, other))) { continue }
+    chosen.push(sooner)
+    taken.append(needs)
+  }
+
+  chosen
+}
+
+fn overlap(a: Need, b: Need) -> Bool {
+  a.piece == b.piece and a.from < b.until and b.from < a.until
 }

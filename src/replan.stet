@@ -13,12 +13,12 @@ import ./waits { Cause }
 pub type Step = bring_out(Size) | send(Size)
 
 // The day's steps in order of time. Each finds room when its turn comes, as it had room then.
-pub fn running_order(plan: Plan, sooner: Sooner? = none) -> List<Step> {
+pub fn running_order(plan: Plan, sooner: [Sooner]) -> List<Step> {
   var steps = List<(Int, Step)>()
   for train, moves in plan.moves {
     if moves.is_empty() { continue }
     var times = moves.map(move => move.start.reserved)
-    if sooner is some(change) and change.train == train {
+    if sooner.first_where(change => change.train == train) is some(change) {
       for index, start in change.starts { times[change.first + index] = start.reserved }
     }
 

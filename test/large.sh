@@ -1,5 +1,5 @@
 #!/bin/sh
-# Runs a gala far busier than a real one, and one with every number at the end of its range.
+# Runs two galas far busier than a real one, and one with every number at the end of its range.
 set -e
 
 awk 'BEGIN {
@@ -15,6 +15,24 @@ awk 'BEGIN {
 }' > busy.txt
 "$PROGRAM" busy.txt --out busy.svg
 test "$(grep -c "class='train'" busy.svg)" = 120
+
+# Twelve trains that call everywhere have a great many needless waits, each of which ends a stop at
+# a time. This takes about a second, and the limit leaves room for a slow machine.
+awk 'BEGIN {
+  print "timings: dwell 0, margin 1"
+  for (p = 0; p < 30; p++) printf "station P%d: km %.1f, length 100, tracks 12\n", p, p * 2 + p % 3 * 0.7
+  for (t = 0; t < 12; t++) {
+    printf "train T%d: length 40, speed %d, priority %d\n", t, t % 3 ? 60 : 7, 10 ^ (t % 5)
+    for (r = 0; r < 10; r++) {
+      minutes = t * 17 + r * 60
+      printf "run: P%d %d:%02d", (t + r) % 2 * 29, minutes / 60, minutes % 60
+      for (p = 1; p < 30; p++) printf ", P%d", (t + r) % 2 ? 29 - p : p
+      print ""
+    }
+  }
+}' > calling.txt
+timeout 20 "$PROGRAM" calling.txt --timetable > calling.out
+test "$(grep -c 'Ends its day' calling.out)" = 12
 
 cat > extreme.txt <<'END'
 timings: dwell 86400, turnaround 86400, margin 86400
