@@ -47,9 +47,37 @@ fn could_jam(
   })
 }
 
+// Those of the reasons that a move had which the new plan bears out.
+fn still_true(
+  railway: Railway,
+  routes: [List<Leg>],
+  plan: Plan,
+  train: Size,
+  index: Size,
+  had: Deferrals,
+) -> Deferrals {
+  move = plan.moves[train][index]
+  previous = plan.moves[train].get(index - 1)?.arrival
+  could_jam_at = had.could_jam_at
+    .map(time => timing.start_of(railway.timings, move.leg, previous, clear_at: time).reserved)
+    .filter(
+      time => time <= move.start.reserved and could_jam(railway, routes, plan, train, index, time)
+    )
+
+  // It only gives way to a train that it could have gone ahead of.
+  causes = waits.causes_of(plan.box, move)
+  chance = causes.first_where(cause => waits.had_the_chance(plan.box, move.leg, cause.from))?.from
+  yields = had.yields.filter(order => {
+    chance is some(time) and time <= plan.moves[order.rival][order.leg].start.reserved
+  })
+
+  gave_way_at = had.gave_way_at.map(time => max(time, move.wanted))
+  Deferrals { yields, gave_way_at, could_jam_at }
+}
+
 // Why a train is passed over for one of its moves in `plan`, which was made from `first`. It keeps
-// the reasons that it had, if they still hold. If its wait has changed, it's also giving way from
-// the first time that its way is clear and no jam is feared.
+// the reasons that still hold. If its wait has changed, it's also giving way from the first time
+// that its way is clear and no jam is feared.
 pub fn deferrals_of(
   railway: Railway,
   routes: [List<Leg>],
@@ -59,26 +87,11 @@ pub fn deferrals_of(
   index: Size,
 ) -> Deferrals {
   (was, move) = (first.moves[train][index], plan.moves[train][index])
-  previous = plan.moves[train].get(index - 1)?.arrival
-  could_jam_at = was.deferrals.could_jam_at
-    .map(time => timing.start_of(railway.timings, move.leg, previous, clear_at: time).reserved)
-    .filter(
-      time => time <= move.start.reserved and could_jam(railway, routes, plan, train, index, time)
-    )
+  var deferrals = still_true(railway, routes, plan, train, index, had: was.deferrals)
+  told = waits.before(railway, plan, Move { ..move, deferrals })
+  if move.wanted == was.wanted and told == waits.before(railway, first, was) { return deferrals }
 
-  // It only gives way to a train that it could have gone ahead of.
   causes = waits.causes_of(plan.box, move)
-  chance = causes.first_where(cause => waits.had_the_chance(plan.box, move.leg, cause.from))?.from
-  yields = was.deferrals.yields.filter(order => {
-    chance is some(time) and time <= plan.moves[order.rival][order.leg].start.reserved
-  })
-
-  gave_way_at = was.deferrals.gave_way_at.map(time => max(time, move.wanted))
-  kept = Deferrals { yields, gave_way_at, could_jam_at }
-  told = waits.before(railway, plan, Move { ..move, deferrals: kept })
-  if move.wanted == was.wanted and told == waits.before(railway, first, was) { return kept }
-
-  var deferrals = kept
   for at, cause in causes {
     fears_a_jam = deferrals.could_jam_at.any(time => cause.from <= time < cause.obstacle.hold.from)
     if not cause.is_way_clear or fears_a_jam { continue }

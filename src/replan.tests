@@ -202,3 +202,29 @@ test "a train that's held for another's platform gives way to the one that gets 
                 It gives way to T0, as T0 has priority.
     """)
 }
+
+// T2 was refused with T1 planned on past P1. At that time of day, the two could still have met
+// there.
+test "a jam isn't given as a reason if the new day doesn't bear it out" {
+  day = printed("""
+    station P0: km 0.000, length 100, tracks 1
+    station P1: km 2.377, length 100
+    station P2: km 3.789, length 60, tracks 1
+    station P3: km 5.576, length 100, tracks 1
+    station P4: km 6.140, length 100
+    train T0: length 90, speed 30, priority 2
+    run: P3 9:30, P4
+    run: P4 10:20, P2, P0
+    train T1: length 40, speed 10, priority 10
+    run: P0 9:50, P3, P4
+    train T2: length 50, speed 10, priority 2
+    run: P4 9:30, P2, P0
+    train T3: length 50, speed 30, priority 10
+    run: P0 9:30, P2, P4
+    run: P4 9:55, P1, P0
+    """)
+  expect not day.contains("jam") and day.contains("""
+      09:57:18  Waits at P4 for T1 to use a track at P3 first.
+                It gives way, as T1 has priority.
+    """)
+}
