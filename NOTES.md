@@ -1,10 +1,7 @@
 # Notes
 
 ## Open questions
-Mending any of these would change some plans. The rates are from 8,000 generated galas of 2 to 6 trains.
-- Should track ever be promised to a train ahead of its turn? While one train is passed over, the others are planned on, perhaps hours ahead, and what they're given is never taken back. So a train can stand at an empty line for one that isn't yet due, and is told that the other "was promised the track first". About 1 gala in 35 has such a wait of over 5 minutes, and 1 in 1,000 of over an hour. It can save time overall, as when it keeps the line clear for a higher priority. The alternative is to plan strictly in order of time.
-- Should a train ever wait for a track while another at that place stands empty? It can, because a track is chosen when a move is planned and never changed. The empty one may be promised to another train for later. Far more rarely, it's left by a train that was planned afterwards. The caption then says that it waits for a train "to use a track first". The alternative is to choose tracks once the times are settled.
-- Should the test for a jam be exact? It's cautious, and misses a way out that needs several trains to take turns. In about 1 gala in 15 it refuses a move that couldn't have jammed the line, even with only four trains out, and the caption still says that going sooner could. An exact search could take very long on a large gala.
+- Should a train that's sent sooner ever hang back, so as to run through the next place? Like any train, it sets off as soon as its next leg is clear. It may then have to stop at a signal and start again, which can make it, or a train behind it, later than if its needless wait had been left. Of 2,091 generated galas that had a needless wait, 30 had a run that ended later, 4 of them by over a minute, and 9 lost time overall. Hanging back would need a new caption, for a train that waits at a clear line with nothing to let by.
 
 ## Rules that must always hold
 1. Two trains never hold the same single-track section in the same second.
@@ -17,6 +14,7 @@ Mending any of these would change some plans. The rates are from 8,000 generated
 8. A train that leaves a stop after its wished-for time is shown as at least that late at every arrival until its next wished-for departure.
 9. The table and the captions agree on how late a run ends.
 10. In a gala of up to twelve trains, no two share a colour.
+11. No wait is needless, whatever its reason: no train is held when it could have gone on to its next booked stop without changing any other train's times. README.md has the full rule.
 
 ## Other rules that a user would notice
 - A train that's too long for one of a run's stops is held back from that run and all its later ones. The picture and the timetable say why, and the command still succeeds.
@@ -26,6 +24,10 @@ Mending any of these would change some plans. The rates are from 8,000 generated
 - To run through a place, a train needs the track beyond it before it would have to brake. Otherwise it stops there, if only for a moment.
 - Track is released as if the train were going to stop at the next place, even if it then runs through.
 - Of two trains that could go at the same moment, the higher priority is tried first, then the one that has waited longer, then the one listed first.
+- Track may be promised to a train ahead of its turn, a train may wait for a track while another there is empty, and the test for a jam may be cautious, so long as no wait is needless.
+- A stop at a signal is a wait too, however brief, and is needless if the train could have run through. The time at which another train comes onto its first platform counts as one of its times.
+- Of two needless waits that can't both be ended, the one that can end first is, then the higher priority's, then that of the train listed first.
+- Once needless waits are ended, a wait keeps its old reasons only if they're still true. One that has changed is said to give way while its line is clear, unless a jam is still feared or no train gets by.
 - A wait has a new caption whenever what's in the way changes. At a full place, it names the train that leaves first.
 - A train is said to overtake only if it came into the place after the one that waits.
 - Giving way is a reason only if the other train does move first, and a jam only if the train could otherwise have gone.

@@ -42,9 +42,11 @@ A run lists its stops, each with an optional wished-for departure. The first nee
 
 ## How the day is planned
 
-A train moves only when it has reserved all the track as far as the next place that it fits, and a track there. So a long train can run through a short loop, but never waits in one. Trains go first come first served, unless that could jam the line, or playing the day on shows that giving way loses less time, weighted by priority. So a priority is a weight, and a higher one doesn't always go first. The plan is usually good, but it isn't always the best possible. Track that has been promised is never taken back, so a train can stand at an empty line for one that's due later. The test for a jam is cautious, and can hold a train that would have got through.
+A train moves only when it has reserved all the track as far as the next place that it fits, and a track there. So a long train can run through a short loop, but never waits in one. Trains go first come first served, unless that could jam the line, or playing the day on shows that giving way loses less time, weighted by priority. So a priority is a weight, and a higher one doesn't always go first. The plan is usually good, but it isn't always the best possible. Track can be promised ahead, and the test for a jam is cautious, so a train can stand at an empty line for one that's due later.
 
-A gala of 12 trains and 120 runs takes under a second. One of 100 trains and 400 runs, over 30 places, takes about a minute.
+But no wait is needless. A wait is needless if, in the finished day, the train could have left sooner, run without stopping to its next booked stop, and stayed there until it really leaves or is put away, with no other train's times changed. All the usual reservations and margins apply, and any free track at a place will do. Such a train is sent on, even if its run ends no sooner, and others may then go sooner too. Now and then a run ends a little later for it, as a train that sets off sooner can meet a signal and have to start again.
+
+A gala of 12 trains and 120 runs usually takes under a second, and up to two or three on a crowded line of 30 places. One of 100 trains and 400 runs, over 30 places, takes one to three minutes.
 
 ## What's proved, and what's tested
 
@@ -61,10 +63,11 @@ Where the proofs stop:
 - They begin with the gala as it was read, and end with the plan. Reading the file, the timetable's words and the picture are only tested.
 - The moment that a tail passes a point comes from the curve in src/motion.stet, which the claims share with the code. To within a millisecond, that curve is proved never to beat the train's speed, to lose all of the starting time by half way, and to be no slower for a train that runs through. Its exact shape is only tested, and so is the point at which a train would have to brake.
 - They say nothing of a run of the program that stops with an error or never ends. That the line never jams is checked at each step of planning, and the program would stop if it did.
-- They don't say that a train leaves as soon as it could, or that track is given up as soon as it could be.
+- They don't say that a train leaves as soon as it could, that no wait is needless, or that track is given up as soon as it could be.
 
 Only tested, on examples and on random crowded galas:
 - The line never jams, in the planner's order or in any other that it allows.
+- No wait is needless, by a separate search that tries every second of every wait. A day that had none as first planned is unchanged, and over many galas, ending them lowers the lateness weighted by priority.
 - A train is late away only if another holds track that it needs, or has been promised it. Every wait has a caption, and the trains, places, directions and lengths that it names are the right ones for as long as it's shown.
 - A train that stands at a clear line is given a reason. One that gives way lets the other move first, and one that's kept back for fear of a jam could otherwise have gone. That it really would have jammed the line isn't checked.
 - The table has the plan's times, and says truly how late each arrival is. A train that leaves late is shown as at least that late until its next wished-for departure, and the table agrees with the captions.
