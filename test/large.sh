@@ -32,7 +32,7 @@ awk 'BEGIN {
   }
 }' > calling.txt
 timeout 20 "$PROGRAM" calling.txt --timetable > calling.out
-test "$(grep -c 'Ends its day' calling.out)" = 12
+test "$(grep -cE '^[0-9:]+  T.*(on time|late)$' calling.out)" = 120
 
 cat > extreme.txt <<'END'
 timings: dwell 86400, turnaround 86400, margin 86400
