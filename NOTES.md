@@ -1,7 +1,7 @@
 # Notes
 
 ## Open questions
-- Should a train that's sent sooner ever hang back, so as to run through the next place? Like any train, it sets off as soon as its next leg is clear. It may then have to stop at a signal and start again, which can make it, or a train behind it, later than if its needless wait had been left. Of 2,091 generated galas that had a needless wait, 30 had a run that ended later, 4 of them by over a minute, and 9 lost time overall. Hanging back would need a new caption, for a train that waits at a clear line with nothing to let by.
+None.
 
 ## Rules that must always hold
 1. Two trains never hold the same single-track section in the same second.
@@ -15,6 +15,9 @@
 9. The table and the captions agree on how late a run ends.
 10. In a gala of up to twelve trains, no two share a colour.
 11. No wait is needless, whatever its reason: no train is held when it could have gone on to its next booked stop without changing any other train's times. README.md has the full rule.
+12. No train ever goes faster than its own speed that way, or than a limit that any part of it is in.
+13. However a train is slowed, it keeps its track until its tail is clear.
+14. A gala with no `limit`, `up` or `down` gets the same text and picture as it did before there were those words.
 
 ## Other rules that a user would notice
 - A train that's too long for one of a run's stops is held back from that run and all its later ones. The picture and the timetable say why, and the command still succeeds.
@@ -25,6 +28,7 @@
 - Track is released as if the train were going to stop at the next place, even if it then runs through.
 - Of two trains that could go at the same moment, the higher priority is tried first, then the one that has waited longer, then the one listed first.
 - Track may be promised to a train ahead of its turn, a train may wait for a track while another there is empty, and the test for a jam may be cautious, so long as no wait is needless.
+- A train that's sent sooner doesn't hang back so as to run through the next place. It sets off as soon as its next leg is clear.
 - A stop at a signal is a wait too, however brief, and is needless if the train could have run through. The time at which another train comes onto its first platform counts as one of its times.
 - Of two needless waits that can't both be ended, the one that can end first is, then the higher priority's, then that of the train listed first.
 - Once needless waits are ended, a wait keeps its old reasons only if they're still true. One that has changed is said to give way while its line is clear, unless a jam is still feared or no train gets by.
@@ -34,8 +38,12 @@
 - An arrival's lateness is measured from the last wished-for departure before it on the same run, whether or not the train could have met that wish. It's compared with the same train leaving there exactly as wished, having the line to itself, and standing only the dwell at any later stop without a time. So a later wished-for time starts the count afresh.
 - Wished-for times lie within one day. A delay can run past midnight, and is then shown as 24:10 and so on.
 - "Up" is toward the higher end of the line, or away from the first place if there are no heights.
+- Starting time is lost over the ground that the train would cover in that time at the speeds that it's allowed, and so is braking time. Neither takes more than half of the distance or of the time from one place that the train fits to the next.
+- A train that's only slowed by limits is on time, as its lateness is measured with the limits in force.
+- The timetable orders a move's limits by their near ends, even those that are behind the train as it sets off.
+- The board names a limit only while the train is moving. Where limits overlap it names the lowest, or all that are equally low.
 - A train has a red signal beside its name for as long as it's out of the shed, ready to go and held.
 - Trains and places are drawn larger than life, so a train can seem to linger on track that it has given up.
 - `--out` is refused if it's the gala file, even by a link or by `< file`. A file that comes through a pipe can't be recognized.
-- Names are matched without regard to case. They can't have a colon, and a place's can't have a comma.
+- Names are matched without regard to case. They can't have a colon, and a place's can't have a comma. A limit may share its name with a place or a train.
 - Numbers have wide ranges, such as 10,000 km of line and 100 tracks at a place, and one outside its range is refused with its line number.
