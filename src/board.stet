@@ -102,12 +102,22 @@ fn captions_of(told: Story, width: F64, timeline: Timeline) -> List<Html> {
   captions
 }
 
+// Two speeds need a line of their own.
 fn train_heading(train: Train, colour: Str) -> Html {
-  facts = "{train.length} m, {train.speed} km/h, priority {train.priority}"
+  (name_y, facts) = if train.up == train.down {
+    all = "{train.length} m, {train.up} km/h, priority {train.priority}"
+    (20.0, label(all, 66.0, 36.0, 12.0, 190.0))
+  } else {
+    first = label("{train.length} m, priority {train.priority}", 66.0, 28.0, 11.0, 190.0)
+    second = label("{train.up} km/h up, {train.down} km/h down", 66.0, 39.5, 11.0, 190.0)
+    both: Html = "{first}{second}"
+    (15.5, both)
+  }
+
   """
     <use href='#engine' transform='translate(40 34) scale(1.3)' fill='{colour}'/>
-    <g fill='{colour}' font-weight='bold'>{label(train.name, 66.0, 20.0, 17.0, 180.0)}</g>
-    <g fill='{drawing.faint_ink}'>{label(facts, 66.0, 36.0, 12.0, 190.0)}</g>
+    <g fill='{colour}' font-weight='bold'>{label(train.name, 66.0, name_y, 17.0, 180.0)}</g>
+    <g fill='{drawing.faint_ink}'>{facts}</g>
     """
 }
 

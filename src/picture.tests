@@ -54,6 +54,19 @@ test "the board shows a train as late once it has missed its time at a stop" {
   expect svg.contains(">Runs up to Summit, arriving at 10:17:40, 2 min 50 s late.</text>")
 }
 
+test "the board gives both of a train's speeds only if they differ" {
+  svg = drawn(reader.read_railway("""
+    station Foot: km 0, length 100
+    station Summit: km 5, length 100
+    train Wren: length 50, up 14, down 22
+    run: Foot 10:00, Summit
+    train Heather: length 60, up 18, down 18
+    """))
+  expect svg.contains(">50 m, priority 1</text>")
+  expect svg.contains(">14 km/h up, 22 km/h down</text>")
+  expect svg.contains(">60 m, 18 km/h, priority 1</text>")
+}
+
 test "names can't add markup" {
   svg = drawn(reader.read_railway("""
     title: <script>

@@ -11,6 +11,9 @@ pub type TrackCount = Int where 1 <= it <= 100
 pub type Allowance = Int where 0 <= it <= 86_400  // seconds
 pub type Margin = Int where 1 <= it <= 86_400     // seconds
 
+// Up or down the hill, as people would say it.
+pub type Way = up | down
+
 pub type PlaceKind = station | passing_loop
 
 // A station or a loop. Its tracks lie side by side, and each is `length` long.
@@ -41,7 +44,8 @@ pub data Run { calls: List<Call> }
 pub data Train {
   name: Text,
   length: Length,
-  speed: Speed,
+  up: Speed,
+  down: Speed,
   priority: Priority,
   starting: Allowance,  // the time lost in getting up to speed
   braking: Allowance,   // the time lost in coming to a stop
@@ -61,6 +65,15 @@ pub data Railway { title: Text, timings: Timings, places: List<Place>, trains: L
 // A line climbs from its first place, unless its heights say otherwise.
 pub fn Railway.is_listed_uphill(self) -> Bool {
   (@places[0].height else 0) <= (@places[@places.size - 1].height else 0)
+}
+
+// The way from one place to another.
+pub fn Railway.way(self, from: Size, to: Size) -> Way {
+  if (to > from) == @is_listed_uphill() { :up } else { :down }
+}
+
+pub fn Train.speed(self, way: Way) -> Speed {
+  if way is :up { @up } else { @down }
 }
 
 pub fn Place.fits(self, train: Train) -> Bool { train.length <= @length }

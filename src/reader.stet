@@ -3,7 +3,7 @@ import unicode
 import ./clock
 import ./railway {
   Allowance, Call, Height, Length, Margin, Place, PlaceKind, Position, Priority, Railway, Run,
-  Speed, Timings, TrackCount, Train,
+  Speed, Timings, TrackCount, Train, Way,
 }
 
 // The line is none if the mistake is in the file as a whole.
@@ -80,6 +80,12 @@ fn Fields.number(self, key: Str, low: Int, high: Int) -> Int? {
 
 fn Fields.allowance(self, key: Str) -> Allowance? { try @number(key, 0, 86_400) }
 
+// `up` and `down` replace `speed` for their own way.
+fn Fields.speed(self, way: Way) -> Speed? {
+  both_ways = @number("speed", 1, 1000)
+  @number(way.name, 1, 1000) else try both_ways
+}
+
 fn Fields.length(self) -> Length {
   @number("length", 1, 10_000) else fail bad("length is missing")
 }
@@ -136,11 +142,12 @@ fn add_place(edit places: List<Place>, take place: Place) {
 }
 
 fn read_train(name: Str, text: Str) -> Train {
-  fields = Fields(text, ["length", "speed", "priority", "starting", "braking"])
+  fields = Fields(text, ["length", "speed", "up", "down", "priority", "starting", "braking"])
   Train {
     name,
     length: fields.length(),
-    speed: fields.number("speed", 1, 1000) else 20,
+    up: fields.speed(:up) else 20,
+    down: fields.speed(:down) else 20,
     priority: fields.number("priority", 1, 1_000_000) else 1,
     starting: fields.allowance("starting") else 30,
     braking: fields.allowance("braking") else 20,

@@ -32,7 +32,8 @@ test "a file is read, with defaults for what it leaves out" {
     Train {
       name: "No. 2",
       length: 60,
-      speed: 20,
+      up: 20,
+      down: 20,
       priority: 4,
       starting: 30,
       braking: 20,
@@ -107,6 +108,26 @@ test "each number goes to its own field, and a later timings line changes only w
     """)
   expect railway.timings == Timings { dwell: 1, turnaround: 2, margin: 3 }
   train = railway.trains[0]
-  expect (train.length, train.speed, train.priority, train.starting, train.braking)
-    == (4, 5, 6, 7, 8)
+  expect (train.length, train.up, train.down, train.priority, train.starting, train.braking)
+    == (4, 5, 5, 6, 7, 8)
+}
+
+fn speeds_of_train(fields: Str) -> (Int, Int) {
+  train = read_railway("{two_stations}train A: length 50, {fields}\nrun: Foot 9:00, Top").trains[0]
+  (train.up, train.down)
+}
+
+test "up and down replace a train's speed, and it does 20 where it has none" {
+  expect speeds_of_train("up 14, down 22") == (14, 22)
+  expect speeds_of_train("up 1, speed 18") == (1, 18)
+  expect speeds_of_train("speed 18, down 1000") == (18, 1000)
+  expect speeds_of_train("up 14") == (14, 20) and speeds_of_train("down 22") == (20, 22)
+}
+
+test "a speed that's out of range is refused, even if it's replaced" {
+  word = each("speed", "up", "down")
+  expect complaint("train A: length 9, {word} {each("0", "1001", "1.5")}")
+    == "3: {word} must be a whole number from 1 to 1000"
+  expect complaint("train A: length 9, speed 0, up 5, down 5")
+    == "3: speed must be a whole number from 1 to 1000"
 }

@@ -2,7 +2,7 @@
 // any that are too short for it, and is reserved as a whole.
 import ./clock { TimeOfDay }
 import ./motion { Motion }
-import ./railway { Railway, Run, Train }
+import ./railway { Railway, Run, Train, Way }
 
 // Why a train is at the start of a leg. It only stops at a `through` place if it's held there.
 pub type Beginning = from_shed | turnaround | call | through
@@ -21,9 +21,7 @@ pub fn Leg.is_up(self) -> Bool { @to > @from }
 
 // "up" or "down" as people would say it, which is the other way round if the summit is listed
 // first.
-pub fn Leg.way(self, railway: Railway) -> Str {
-  if @is_up() == railway.is_listed_uphill() { "up" } else { "down" }
-}
+pub fn Leg.way(self, railway: Railway) -> Way { railway.way(@from, @to) }
 
 // The leg's sections are first_section()..end_section().
 pub fn Leg.first_section(self) -> Int { min(@from, @to) }
@@ -237,7 +235,7 @@ pub fn Leg.motion(self, railway: Railway, starts: Bool, stops: Bool) -> Motion {
   metres = @metres_to(railway, @to)
   Motion {
     metres,
-    cruising: motion.cruising_seconds(metres, train.speed),
+    cruising: motion.cruising_seconds(metres, train.speed(@way(railway))),
     starting: if starts { train.starting } else { 0 },
     braking: if stops { train.braking } else { 0 },
   }

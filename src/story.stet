@@ -140,7 +140,7 @@ fn tell_booked_stop(railway: Railway, move: Move, from: Int, until: Int) -> Capt
 
 // The note recalls what kept the train at its last stop, since a short wait is gone in a blink.
 fn tell_running(railway: Railway, first: Move, last: Move, late: Int, stop: [Caption]) -> Caption {
-  way = first.leg.way(railway)
+  way = first.leg.way(railway).name
   arrives = last.arrival.stops_at
   cause = stop.last_where(caption => caption.mood is :held | :late)
   Caption {

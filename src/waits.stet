@@ -74,7 +74,7 @@ fn headline(railway: Railway, plan: Plan, move: Move, cause: Cause) -> Text {
     :track_at(place) if place == here => "{start} free a platform."
     :track_at(place) => "{start} free a track at {railway.places[place].name}."
     :section(_) if other.leg.is_up() != move.leg.is_up() => {
-      "{start} come {other.leg.way(railway)} the single line."
+      "{start} come {other.leg.way(railway).name} the single line."
     }
     :section(_) if obstacle.hold.from < move.wanted or is_ahead(other.leg, move.leg) => {
       "{start} clear the single line ahead."
