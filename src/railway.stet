@@ -52,6 +52,10 @@ pub data Train {
   runs: List<Run>,
 } where every i in 1..runs.size { runs[i - 1].destination() == runs[i].origin() }
 
+// A speed limit, on every track between two points. It applies only the ways that it has a speed.
+pub data Limit { name: Text, from: Position, to: Position, up: Speed?, down: Speed? }
+  where from < to
+
 pub data Timings {
   dwell: Allowance = 60,        // the shortest booked stop
   turnaround: Allowance = 300,  // the shortest stop between two runs
@@ -60,7 +64,13 @@ pub data Timings {
 
 // The places are in order along the line. Section n is the single track from place n to place
 // n + 1.
-pub data Railway { title: Text, timings: Timings, places: List<Place>, trains: List<Train> }
+pub data Railway {
+  title: Text,
+  timings: Timings,
+  places: List<Place>,
+  limits: List<Limit>,
+  trains: List<Train>,
+}
 
 // A line climbs from its first place, unless its heights say otherwise.
 pub fn Railway.is_listed_uphill(self) -> Bool {
@@ -73,6 +83,10 @@ pub fn Railway.way(self, from: Size, to: Size) -> Way {
 }
 
 pub fn Train.speed(self, way: Way) -> Speed {
+  if way is :up { @up } else { @down }
+}
+
+pub fn Limit.speed(self, way: Way) -> Speed? {
   if way is :up { @up } else { @down }
 }
 

@@ -2,8 +2,8 @@
 import unicode
 import ./clock
 import ./railway {
-  Allowance, Call, Height, Length, Margin, Place, PlaceKind, Position, Priority, Railway, Run,
-  Speed, Timings, TrackCount, Train, Way,
+  Allowance, Call, Height, Length, Limit, Margin, Place, PlaceKind, Position, Priority, Railway,
+  Run, Speed, Timings, TrackCount, Train, Way,
 }
 
 // The line is none if the mistake is in the file as a whole.
@@ -14,17 +14,36 @@ type BadLine { message: Text }
 fn bad(message: Str) -> BadLine { BadLine { message } }
 
 pub fn read_railway(text: Str) -> Railway {
-  var railway = Railway { title: "Gala day", timings: Timings {}, places: [], trains: [] }
+  var railway = Railway {
+    title: "Gala day",
+    timings: Timings {},
+    places: [],
+    limits: [],
+    trains: [],
+  }
+
+  var limit_lines = List<Int>()
   for index, line in text.trim_prefix("\u{feff}").lines() {
     content = line.trim()
     if content.is_empty() or content.starts_with("#") { continue }
     read_line(edit railway, content) catch e {
       fail Mistake { line: index + 1, message: e.message }
     }
+
+    if railway.limits.size > limit_lines.size { limit_lines.push(index + 1) }
   }
 
   if railway.places.size < 2 {
     fail Mistake { line: none, message: "the line needs at least two stations" }
+  }
+
+  // A limit may come before the places, so this has to wait for them all.
+  (first, last) = (railway.places[0], railway.places[railway.places.size - 1])
+  for index, limit in railway.limits {
+    if limit.to <= first.middle or limit.from >= last.middle {
+      message = "{limit.name} covers nothing between {first.name} and {last.name}"
+      fail Mistake { line: limit_lines[index], message }
+    }
   }
 
   if railway.trains.all(train => train.runs.is_empty()) {
@@ -48,8 +67,10 @@ fn read_line(edit railway: Railway, line: Str) {
     ["run"] => add_run(edit railway, rest)
     ["station", _, ..] => add_place(edit railway.places, read_place(:station, name, rest))
     ["loop", _, ..] => add_place(edit railway.places, read_place(:passing_loop, name, rest))
+    ["limit", _, ..] => add_limit(edit railway.limits, read_limit(name, rest))
     ["train", _, ..] => add_train(edit railway.trains, read_train(name, rest))
-    else => fail bad("expected title, timings, station NAME, loop NAME, train NAME or run")
+    else =>
+      fail bad("expected title, timings, station NAME, loop NAME, limit NAME, train NAME or run")
   }
 }
 
@@ -90,10 +111,10 @@ fn Fields.length(self) -> Length {
   @number("length", 1, 10_000) else fail bad("length is missing")
 }
 
-fn Fields.position(self) -> Position {
-  text = @values.get("km") else fail bad("km is missing")
+fn Fields.position(self, key: Str) -> Position {
+  text = @values.get(key) else fail bad("{key} is missing")
   if Kilometres.read(text) is some(km) and Position.of(km.units) is some(metres) { return metres }
-  fail bad("km must be from 0 to 10000, with at most three decimals")
+  fail bad("{key} must be from 0 to 10000, with at most three decimals")
 }
 
 type Kilometres = Decimal(3)
@@ -113,7 +134,7 @@ fn read_place(kind: PlaceKind, name: Str, text: Str) -> Place {
   Place {
     name,
     kind,
-    middle: fields.position(),
+    middle: fields.position("km"),
     length: fields.length(),
     tracks: fields.number("tracks", 1, 100) else 2,
     height: fields.number("height", -10_000, 10_000),
@@ -139,6 +160,23 @@ fn add_place(edit places: List<Place>, take place: Place) {
   }
 
   places.push(place)
+}
+
+fn read_limit(name: Str, text: Str) -> Limit {
+  fields = Fields(text, ["from", "to", "speed", "up", "down"])
+  (from, to) = (fields.position("from"), fields.position("to"))
+  if from >= to { fail bad("`from` must be below `to`") }
+  (up, down) = (fields.speed(:up), fields.speed(:down))
+  if up is none and down is none { fail bad("a limit needs speed, up or down") }
+  Limit { name, from, to, up, down }
+}
+
+fn add_limit(edit limits: List<Limit>, take limit: Limit) {
+  if limits.any(other => is_same_name(other.name, limit.name)) {
+    fail bad("there's already a limit called {limit.name}")
+  }
+
+  limits.push(limit)
 }
 
 fn read_train(name: Str, text: Str) -> Train {

@@ -52,7 +52,7 @@ test "a mistake in a place or a train is named, with its line" {
   expect complaint("") == "0: no train has a run"
   expect complaint("hello") == "3: expected a colon, as in `title: Gala day`"
   expect complaint("loop: km 3")
-    == "3: expected title, timings, station NAME, loop NAME, train NAME or run"
+    == "3: expected title, timings, station NAME, loop NAME, limit NAME, train NAME or run"
   expect complaint("loop A: km 3") == "3: length is missing"
   expect complaint("loop A: km 3, km 4") == "3: km is given twice"
   expect complaint("loop A: km 3 length 50")
@@ -130,4 +130,47 @@ test "a speed that's out of range is refused, even if it's replaced" {
     == "3: {word} must be a whole number from 1 to 1000"
   expect complaint("train A: length 9, speed 0, up 5, down 5")
     == "3: speed must be a whole number from 1 to 1000"
+}
+
+test "limits may come anywhere, overlap, share a place's name and run past the line's ends" {
+  railway = read_railway("""
+    limit Long  Bank: from 0, to 1.25, down 12
+    station Foot: km 1, length 100
+    limit Top: from 1.2, to 9, speed 10
+    station Top: km 2, length 100
+    train A: length 50
+    limit Tunnel: to 1.501, from 1.5, speed 18, up 9
+    run: Foot 9:00, Top
+    """)
+  expect railway.limits == [
+    Limit { name: "Long Bank", from: 0, to: 1250, up: none, down: 12 },
+    Limit { name: "Top", from: 1200, to: 9000, up: 10, down: 10 },
+    Limit { name: "Tunnel", from: 1500, to: 1501, up: 9, down: 18 },
+  ]
+}
+
+test "a mistake in a limit is named, with its line" {
+  expect complaint("limit A: from 1, to 2") == "3: a limit needs speed, up or down"
+  expect complaint("limit A: to 2, speed 5") == "3: from is missing"
+  expect complaint("limit A: from 1, speed 5") == "3: to is missing"
+  expect complaint("limit A: from {each("2.1", "2.4")}, to 2.1, speed 15")
+    == "3: `from` must be below `to`"
+  expect complaint("limit A: from 1, to 1.0001, speed 5")
+    == "3: to must be from 0 to 10000, with at most three decimals"
+  expect complaint("limit A: from 1, to 2, down 0")
+    == "3: down must be a whole number from 1 to 1000"
+  expect complaint("limit A: from 1, to 2, up 5\nlimit a: from 0, to 1, down 5")
+    == "4: there's already a limit called a"
+}
+
+test "a limit that only touches an end of the line, or lies beyond it, is refused" {
+  span = each("from 3, to 3.5", "from 4, to 5", "from 0.5, to 1", "from 0, to 0.5")
+  expect read_railway("""
+    limit Yard: from 2.9, to 3.5, speed 5
+    limit Quarry Spur: {span}, speed 5
+    station Foot: km 1, length 100
+    station Summit: km 3, length 100
+    train Wren: length 50
+      run: Foot 10:00, Summit
+    """) fails Mistake { line: 2, message: "Quarry Spur covers nothing between Foot and Summit" }
 }
