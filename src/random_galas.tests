@@ -1,7 +1,7 @@
 // Makes small, crowded galas for other tests, with many ties, short loops and one-track halts.
 import random
 import ./clock
-import ./railway { Railway }
+import ./railway { Limit, Railway }
 import ./reader
 
 fn pick(edit rng: random.Rng, choices: [Int]) -> Int { choices[rng.below(choices.size)] }
@@ -59,6 +59,34 @@ pub fn gala(seed: u64) -> Railway {
   // With heights, the line may rise and fall, and may be listed from its summit.
   if rng.chance(0.5) {
     for edit place in railway.places { place.height = pick(edit rng, [0, 100, 900]) }
+  }
+
+  railway
+}
+
+// A point that's often at the end of a place, of a train that stands there or of another limit.
+fn limit_end(edit rng: random.Rng, railway: Railway) -> Int {
+  near = railway.places.map(place => Int(place.middle)) + railway.limits.map(limit => Int(limit.to))
+  offset = pick(edit rng, [0, 1, 20, 30, 40, 50, 100, rng.below(800)])
+  (pick(edit rng, near) + pick(edit rng, [-1, 1]) * offset).abs()
+}
+
+// The same gala, with speeds up and down the hill, and with limits.
+pub fn with_limits(seed: u64) -> Railway {
+  var railway = gala(seed), rng = random.new(~seed)
+  for edit train in railway.trains { train.down = pick(edit rng, [7, 20, 33, 60]) }
+  for number in 0..rng.between(1, 8) {
+    (a, b) = (limit_end(edit rng, railway), limit_end(edit rng, railway))
+    if a == b or min(a, b) >= railway.places[railway.places.size - 1].middle { continue }
+    (up, down) = (pick(edit rng, [2, 7, 12, 12, 40]), pick(edit rng, [2, 7, 12, 12, 40]))
+    ways = rng.below(4)
+    railway.limits.push(Limit {
+      name: "L{number}",
+      from: min(a, b),
+      to: max(a, b),
+      up: if ways == 0 { none } else { up },
+      down: if ways == 1 { none } else { down },
+    })
   }
 
   railway
