@@ -123,3 +123,14 @@ test "a long express isn't kept waiting by a stream of short trains" {
 
   expect times(trains)[0] == "leaves 10:01, arrives 10:05:10"
 }
+
+test "a limit slows a train from its front to its tail, and only the way that it applies" {
+  // The train is bound for 250 m, which takes 100 seconds. The 375 m on each side take 38.
+  expect times("""
+    limit Viaduct: from 0.4, to 0.6, up 9
+    train A: length 50, speed 36
+    run: Foot 10:00, Top
+    run: Top 11:00, Foot
+    """)
+    == ["leaves 10:00, passes 10:03:26, leaves 11:00, passes 11:02:10, arrives 11:04:10"]
+}

@@ -18,7 +18,7 @@ pub fn positions(railway: Railway, moves: [Move]) -> List<Key<F64>> {
     // Steady acceleration covers these shares of its distance in equal times.
     for share in [0.0, 1.0 / 9.0, 4.0 / 9.0, 1.0] {
       marks.push(motion.starting_metres() * share)
-      marks.push(F64(motion.metres) - motion.braking_metres() * share)
+      marks.push(F64(motion.pace.metres) - motion.braking_metres() * share)
     }
 
     marks.sort_by(metres => metres)

@@ -46,6 +46,8 @@ pub data Stretch { from: Point, until: Point, speed: Speed } where from < until
 // A part of a second counts as a whole one. At 1 km/h, half a metre takes 1.8 seconds.
 pub fn Stretch.seconds(self) -> Int { ((@until - @from) * 18).ceil_div(@speed * 10) }
 
+fn Stretch.metres(self) -> F64 { F64(@until - @from) / 2.0 }
+
 // The stretch from a point to where the train next enters or leaves a zone, or else to `end`.
 pub fn stretch_from(point: Point, end: Point, own_speed: Speed, zones: [Zone]) -> Stretch {
   var until = end, speed = own_speed
@@ -86,4 +88,41 @@ pub fn Pace.new(metres: Distance, own_speed: Speed, zones: [Zone]) -> Pace {
 pub fn between(railway: Railway, train: Train, from: Size, to: Size) -> Pace {
   own_speed = train.speed(railway.way(from, to))
   Pace(metres_between(railway, from, to), own_speed, zones(railway, train, from, to))
+}
+
+// How long the first `metres` take. The train keeps a steady speed over each stretch.
+pub fn Pace.seconds_to(self, metres: F64) -> F64 {
+  require 0.0 <= metres <= F64(@metres)
+
+  var before = 0
+  for stretch in @stretches {
+    if metres <= F64(stretch.until) / 2.0 {
+      within = metres - F64(stretch.from) / 2.0
+      return F64(before) + F64(stretch.seconds()) * within / stretch.metres()
+    }
+
+    before += stretch.seconds()
+  }
+
+  panic("the stretches cover the whole way")
+}
+
+pub type End = start | finish
+
+// How much ground is covered in the first or the last few half seconds.
+pub fn Pace.metres_in(self, half_seconds: Int, end: End) -> F64 {
+  require 0 <= half_seconds <= 2 * @seconds
+
+  var left = half_seconds
+  for index in 0..@stretches.size {
+    stretch = @stretches[if end is :start { index } else { @stretches.size - 1 - index }]
+    if left <= 2 * stretch.seconds() {
+      covered = if end is :start { stretch.from } else { 2 * @metres - stretch.until }
+      return F64(covered) / 2.0 + stretch.metres() * (F64(left) / F64(2 * stretch.seconds()))
+    }
+
+    left -= 2 * stretch.seconds()
+  }
+
+  panic("the stretches take the whole time")
 }

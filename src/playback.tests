@@ -184,11 +184,11 @@ fn Showing.expect_move(self, drawings: [Size], move: Move, stops: Bool) {
   // Between places it's drawn less exactly. A start or a stop is three steps at steady speeds. They
   // stray by a 36th of its length, or up to a 6th if it's squeezed into half of a short leg. A
   // slope or a turnout also makes the rails up to 40 pixels longer.
-  is_squeezed = 2 * max(motion.starting, motion.braking) > motion.cruising
+  is_squeezed = 2 * max(motion.starting, motion.braking) > motion.pace.seconds
   stray = max(motion.starting_metres(), motion.braking_metres())
     / if is_squeezed { 6.0 } else { 36.0 }
   for eighth in 1..8 {
-    metres = F64(motion.metres * eighth) / 8.0
+    metres = F64(motion.pace.metres * eighth) / 8.0
     time = F64(move.start.time) + motion.seconds_to(metres)
     expect @shown(drawings, time) == [drawing]
     vehicles = @vehicles(drawing, time)

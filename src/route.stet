@@ -2,6 +2,7 @@
 // any that are too short for it, and is reserved as a whole.
 import ./clock { TimeOfDay }
 import ./motion { Motion }
+import ./pace { Pace }
 import ./railway { Railway, Run, Train, Way }
 
 // Why a train is at the start of a leg. It only stops at a `through` place if it's held there.
@@ -14,6 +15,7 @@ pub data Leg {
   to: Size,
   beginning: Beginning,
   wished: TimeOfDay?,
+  pace: Frozen<Pace>,  // worked out once, since the planner tries each leg many times
 }
 
 // "Up" is away from the first place in the file.
@@ -216,7 +218,16 @@ fn legs_of_run(railway: Railway, train_index: Size, run_index: Size) -> List<Leg
       :through
     }
 
-    legs.push(Leg { train: train_index, run: run_index, from, to, beginning, wished: call?.wished })
+    legs.push(Leg {
+      train: train_index,
+      run: run_index,
+      from,
+      to,
+      beginning,
+      wished: call?.wished,
+      pace: Frozen.of(pace.between(railway, train, from, to)),
+    })
+
     from = to
   }
 
@@ -229,13 +240,9 @@ pub fn Leg.metres_to(self, railway: Railway, place: Size) -> Int {
 }
 
 pub fn Leg.motion(self, railway: Railway, starts: Bool, stops: Bool) -> Motion {
-  claim result.metres == (railway.places[@to].middle - railway.places[@from].middle).abs()
-
   train = railway.trains[@train]
-  metres = @metres_to(railway, @to)
   Motion {
-    metres,
-    cruising: motion.cruising_seconds(metres, train.speed(@way(railway))),
+    pace: @pace.value,
     starting: if starts { train.starting } else { 0 },
     braking: if stops { train.braking } else { 0 },
   }

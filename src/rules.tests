@@ -50,7 +50,7 @@ fn expect_safe_move(railway: Railway, plan: Plan, move: Move, next: Move?) {
   motion = leg.motion(railway, starts: move.start.is_from_rest, stops)
   origin = F64(railway.places[leg.from].middle)
   for step in 0..=100 {
-    metres = F64(motion.metres * step) / 100.0
+    metres = F64(motion.pace.metres * step) / 100.0
     at = if leg.to > leg.from { origin + metres } else { origin - metres }
     expect_protected(railway, plan, move, at, F64(move.start.time) + motion.seconds_to(metres))
   }
@@ -68,9 +68,9 @@ fn expect_safe_move(railway: Railway, plan: Plan, move: Move, next: Move?) {
     if not stops {
       expect onward.start.reserved
         <= move.start.time
-          + motion.cruising
+          + motion.pace.seconds
           + motion.starting
-          - min(railway.trains[leg.train].braking, motion.cruising / 2)
+          - min(railway.trains[leg.train].braking, motion.pace.seconds / 2)
     }
   }
 }

@@ -1,3 +1,4 @@
+import ./railway { Limit }
 import ./reader
 import ./route
 
@@ -47,4 +48,17 @@ test "up and down trains keep to their own sides of a loop" {
   var box = SignalBox(railway)
   expect box.reserve(railway, route.legs_of(railway, 2)[0], at(300)) == [0, 1]
   expect box.reserve(railway, route.legs_of(railway, 1)[0], at(300)) == [0, 0]
+}
+
+test "a slowed train keeps each piece until a margin after its tail really clears it" {
+  var railway = three_trains()
+
+  // The train's middle does 2.5 m/s from 450 m to 1,150 m.
+  railway.limits.push(Limit { name: "Cutting", from: 500, to: 1100, up: 9, down: none })
+  var box = SignalBox(railway)
+  _ = box.reserve(railway, route.legs_of(railway, 0)[0], at(300))
+  expect box.places[0][0].ledger.holds == [Hold { train: 0, from: 200, until: 315 }]
+  expect box.sections[0].holds == [Hold { train: 0, from: 300, until: 578 }]
+  expect box.places[1][0].ledger.holds == [Hold { train: 0, from: 300, until: 602 }]
+  expect box.sections[1].holds == [Hold { train: 0, from: 300, until: 715 }]
 }

@@ -56,17 +56,12 @@ pub fn unhindered_start(timings: Timings, leg: Leg, previous: Arrival?) -> Start
   start_of(timings, leg, previous, clear_at: 0)
 }
 
-// Whether the leg takes as long as its distance does at the train's speed that way, to the next
-// whole second, plus the time that's lost in starting and in braking.
+// Whether the leg takes as long as its stretches do, plus the time that's lost in starting and in
+// braking.
 pub spec fn takes_its_time(railway: Railway, leg: Leg, start: Start, arrival: Arrival) -> Bool {
   train = railway.trains.get(leg.train) else return false
-  from = railway.places.get(leg.from) else return false
-  to = railway.places.get(leg.to) else return false
-  metres = (to.middle - from.middle).abs()
   cruising = arrival.passes_at - start.time - if start.is_from_rest { train.starting } else { 0 }
-  speed = train.speed(leg.way(railway))
-  (cruising - 1) * speed * 1000 < metres * 3600 <= cruising * speed * 1000
-    and arrival.stops_at == arrival.passes_at + train.braking
+  cruising == leg.pace.seconds and arrival.stops_at == arrival.passes_at + train.braking
 }
 
 pub fn arrival_of(railway: Railway, leg: Leg, start: Start) -> Arrival {
