@@ -44,6 +44,32 @@ test "a mistake in the file exits with 1, and a missing file with 2" with scenar
   })
 }
 
+test "a limit that's the wrong way round, or off the line, exits with 1" with scenarios {
+  with_tool(() => {
+    expect run_command("--timetable", input: """
+      station Foot: km 0, length 100
+      station Summit: km 3, length 100
+      limit Viaduct: from 1.2, to 1.5, speed 10
+      limit Tunnel: from 2.4, to 2.1, speed 15
+      train Wren: length 50
+        run: Foot 10:00, Summit
+      """)
+      == CommandResult { exit_code: 1, stderr: "passing-loop: line 4: `from` must be below `to`\n" }
+    expect run_command("--timetable", input: """
+      limit Yard: from 2.9, to 3.5, speed 5
+      limit Quarry Spur: from 3, to 3.5, speed 5
+      station Foot: km 0, length 100
+      station Summit: km 3, length 100
+      train Wren: length 50
+        run: Foot 10:00, Summit
+      """)
+      == CommandResult {
+        exit_code: 1,
+        stderr: "passing-loop: line 2: Quarry Spur covers nothing between Foot and Summit\n",
+      }
+  })
+}
+
 test "a run that can't be made is listed as held back" with scenarios {
   with_tool(() => {
     printed = run_command("--timetable", input: meeting.replace("length 45", "length 101")).stdout

@@ -1,6 +1,7 @@
 // Tells each train's day as a series of captions, with no gaps between them.
 import ./clock
 import ./dispatch { Move, Plan }
+import ./pace
 import ./railway { Railway }
 import ./route
 import ./timing { Arrival }
@@ -10,7 +11,14 @@ import ./waits
 // train.
 pub type Mood = running | standing | late | held
 
-pub data Caption { from: Int, until: Int, mood: Mood, text: Text, note: Text = "" }
+pub data Caption {
+  from: Int,
+  until: Int,
+  mood: Mood,
+  text: Text,
+  note: Text = "",
+  limits: List<Text> = [],  // a line for each limit that binds a running train
+}
 
 pub data Story {
   beforehand: Text,
@@ -138,10 +146,13 @@ fn tell_booked_stop(railway: Railway, move: Move, from: Int, until: Int) -> Capt
   }
 }
 
+fn limited_to(speed: Int, name: Str) -> Text { "Limited to {speed} km/h at {name}." }
+
 // The note recalls what kept the train at its last stop, since a short wait is gone in a blink.
 fn tell_running(railway: Railway, first: Move, last: Move, late: Int, stop: [Caption]) -> Caption {
   way = first.leg.way(railway).name
   arrives = last.arrival.stops_at
+  zones = pace.zones(railway, railway.trains[first.leg.train], first.leg.from, last.leg.to)
   cause = stop.last_where(caption => caption.mood is :held | :late)
   Caption {
     from: first.start.time,
@@ -155,5 +166,6 @@ fn tell_running(railway: Railway, first: Move, last: Move, late: Int, stop: [Cap
       some(caption) => caption.note
       none => ""
     },
+    limits: zones.map(zone => limited_to(zone.speed, railway.limits[zone.limit].name)),
   }
 }

@@ -17,6 +17,8 @@ pub fn write(railway: Railway, plan: Plan) -> Text {
       if caption.note != "" and caption.mood is not :running {
         text.add("            {caption.note}\n")
       }
+
+      for line in caption.limits { text.add("            {line}\n") }
     }
 
     if told.is_held_back or told.captions.is_empty() { text.add("  {told.afterwards}\n") }
