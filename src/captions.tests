@@ -7,7 +7,7 @@ import ./railway { Railway }
 import ./random_galas
 import ./timetable
 
-data Line { time: Int, text: Text, note: Text = "" }
+data Line { time: Int, text: Text, note: Text = "", limits: List<Text> = [] }
 
 // Reads a time such as 24:10:00, which may be past midnight.
 fn seconds(text: Str) -> Int {
@@ -24,7 +24,9 @@ fn lines_of(printed: Str, train: Size) -> List<Line> {
   block = printed.cut_text("\nT{train}, ").1 else panic("each train has captions")
   var lines = List<Line>()
   for line in block.cut_text("\n\n").0.lines()[1..] {
-    if line.starts_with("   ") {
+    if line.starts_with("            Limited ") {
+      lines[lines.size - 1].limits.push(line.trim())
+    } else if line.starts_with("   ") {
       lines[lines.size - 1].note = line.trim()
     } else if line.trim().cut_text("  ") is (time, some(text)) {
       lines.push(Line { time: seconds(time), text })
@@ -44,6 +46,23 @@ fn way(railway: Railway, move: Move) -> Str {
   (first, last) = (railway.places[0], railway.places[railway.places.size - 1])
   is_from_summit = (first.height else 0) > (last.height else 0)
   if (move.leg.to > move.leg.from) != is_from_summit { "up" } else { "down" }
+}
+
+// The lines for the limits that any part of a train is in, between two stops.
+fn true_limits(railway: Railway, first: Move, last: Move) -> List<Text> {
+  train = railway.trains[first.leg.train]
+  (origin, end) = (railway.places[first.leg.from].middle, railway.places[last.leg.to].middle)
+  half = F64(train.length) / 2.0
+  (low, high) = (F64(min(origin, end)) - half, F64(max(origin, end)) + half)
+  is_up = way(railway, first) == "up"
+  railway.limits
+    .filter(limit => F64(limit.from) < high and low < F64(limit.to))
+    .sorted_by(limit => if origin < end { Int(limit.from) } else { -limit.to })
+    .filter_map(limit => {
+      speed = try if is_up { limit.up } else { limit.down }
+      is_lower = speed < if is_up { train.up } else { train.down }
+      if is_lower { "Limited to {speed} km/h at {limit.name}." } else { none }
+    })
 }
 
 // A printed wait before a move. The train was ready to reserve its way at `ready`.
@@ -315,6 +334,7 @@ fn expect_true_captions(railway: Railway, plan: Plan, train: Size, lines: [Line]
   for index, line in lines {
     until = lines.get(index + 1)?.time else line.time
     previous = moves.get(next - 1)
+    expect line.limits.is_empty() or line.text.starts_with("Runs ")
     move = moves.get(next) else {
       expect index == lines.size - 1 and line.time == previous?.arrival.stops_at
       expect line.text == "Ends its day at P{moves[next - 1].leg.to}."
@@ -325,7 +345,7 @@ fn expect_true_captions(railway: Railway, plan: Plan, train: Size, lines: [Line]
       next += 1
       while next < moves.size and not moves[next].start.is_from_rest { next += 1 }
       last = moves[next - 1]
-      expect line.time == move.start.time
+      expect line.time == move.start.time and line.limits == true_limits(railway, move, last)
       expect line.text.starts_with(
         "Runs {way(railway, move)} to P{last.leg.to}, arriving at {clock.brief(last.arrival.stops_at)}, "
       )
@@ -408,6 +428,15 @@ test "all that's printed of any gala is true" (seed: u64) {
 test "all that's printed of a fixed run of galas is true" {
   set_time_limit(120s)
   for seed in 0..500 { expect_true_timetable(random_galas.gala(u64(seed))) }
+}
+
+test "all that's printed of any gala with limits is true" (seed: u64) {
+  expect_true_timetable(random_galas.with_limits(seed))
+}
+
+test "all that's printed of a fixed run of galas with limits is true" {
+  set_time_limit(120s)
+  for seed in 0..500 { expect_true_timetable(random_galas.with_limits(u64(seed))) }
 }
 
 // T2 waits for T1's track at P1, although T5, which is planned later, leaves the other one sooner.

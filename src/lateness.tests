@@ -93,3 +93,8 @@ test "lateness is shown truly on a fixed run of galas" {
   set_time_limit(120s)
   for seed in 0..200 { expect_true_lateness(random_galas.gala(u64(seed))) }
 }
+
+test "lateness is shown truly on a fixed run of galas with limits" {
+  set_time_limit(120s)
+  for seed in 0..200 { expect_true_lateness(random_galas.with_limits(u64(seed))) }
+}

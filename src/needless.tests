@@ -171,16 +171,22 @@ test "the planner's search finds what the slow one does" {
   }
 }
 
-fn expect_no_needless_wait(seed: u64) {
-  railway = random_galas.gala(seed)
+fn expect_no_needless_wait(railway: Railway) {
   expect needless_waits(railway, dispatch.plan_day(railway)) == []
 }
 
-test "no train is held for no gain, in any gala" (seed: u64) { expect_no_needless_wait(seed) }
+test "no train is held for no gain, in any gala" (seed: u64) {
+  expect_no_needless_wait(random_galas.gala(seed))
+}
 
 test "no train is held for no gain, in a fixed run of galas" {
   set_time_limit(120s)
-  for seed in 0..1000 { expect_no_needless_wait(u64(seed)) }
+  for seed in 0..1000 { expect_no_needless_wait(random_galas.gala(u64(seed))) }
+}
+
+test "no train is held for no gain, in a fixed run of galas with limits" {
+  set_time_limit(120s)
+  for seed in 0..500 { expect_no_needless_wait(random_galas.with_limits(u64(seed))) }
 }
 
 // The seconds by which runs end late, each counted `priority` times.

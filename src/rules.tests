@@ -2,8 +2,10 @@
 // none of the signal box's own reckoning of what a train needs.
 import ./dispatch { Move, Plan }
 import ./ledger { Ledger }
+import ./motion { Motion }
 import ./railway { Place, Railway }
 import ./random_galas
+import ./route { Leg }
 
 fn expect_no_shared_second(ledger: Ledger) {
   for i, a in ledger.holds {
@@ -43,11 +45,36 @@ fn expect_protected(railway: Railway, plan: Plan, move: Move, at: F64, time: F64
   }
 }
 
+// Expects each hundredth of a move to be no faster than the train may go anywhere along it. A step
+// in which the train enters or leaves a limit may average more than that limit.
+fn expect_no_speeding(railway: Railway, leg: Leg, motion: Motion) {
+  train = railway.trains[leg.train]
+  is_up = (leg.to > leg.from) == railway.is_listed_uphill()
+  (origin, step) = (F64(railway.places[leg.from].middle), F64(motion.pace.metres) / 100.0)
+  for count in 0..100 {
+    (a, b) =
+      (F64(motion.pace.metres * count) / 100.0, F64(motion.pace.metres * (count + 1)) / 100.0)
+    km_per_hour = 3.6 * step / (motion.seconds_to(b) - motion.seconds_to(a)) - 1e-6
+    expect 0.0 < km_per_hour <= F64(if is_up { train.up } else { train.down })
+    for limit in railway.limits {
+      allowed = (if is_up { limit.up } else { limit.down }) else continue
+      is_inside = [a, b].all(metres => {
+        middle = if leg.to > leg.from { origin + metres } else { origin - metres }
+        half = F64(train.length) / 2.0
+        F64(limit.from) <= middle + half and middle - half <= F64(limit.to)
+      })
+
+      if is_inside { expect km_per_hour <= F64(allowed) }
+    }
+  }
+}
+
 fn expect_safe_move(railway: Railway, plan: Plan, move: Move, next: Move?) {
   leg = move.leg
   expect railway.places[leg.to].length >= railway.trains[leg.train].length
   stops = next?.start.is_from_rest else true
   motion = leg.motion(railway, starts: move.start.is_from_rest, stops)
+  expect_no_speeding(railway, leg, motion)
   origin = F64(railway.places[leg.from].middle)
   for step in 0..=100 {
     metres = F64(motion.pace.metres * step) / 100.0
@@ -119,4 +146,13 @@ test "the rules hold on any gala" (seed: u64) { expect_rules(random_galas.gala(s
 test "the rules hold on a fixed run of galas" {
   set_time_limit(120s)
   for seed in 0..500 { expect_rules(random_galas.gala(u64(seed))) }
+}
+
+test "the rules hold on any gala with limits" (seed: u64) {
+  expect_rules(random_galas.with_limits(seed))
+}
+
+test "the rules hold on a fixed run of galas with limits" {
+  set_time_limit(120s)
+  for seed in 0..500 { expect_rules(random_galas.with_limits(u64(seed))) }
 }
