@@ -14,6 +14,7 @@ pub fn positions(railway: Railway, moves: [Move]) -> List<Key<F64>> {
     stops = moves.get(index + 1)?.start.is_from_rest else true
     motion = leg.motion(railway, starts: move.start.is_from_rest, stops)
     var marks = leg.places_ahead().map(place => F64(leg.metres_to(railway, place)))
+    marks.append(motion.pace.stretches.map(stretch => F64(stretch.from) / 2.0))
 
     // Steady acceleration covers these shares of its distance in equal times.
     for share in [0.0, 1.0 / 9.0, 4.0 / 9.0, 1.0] {

@@ -11,7 +11,7 @@ fn lists_of(svg: Str, attribute: Str) -> List<List<Text>> {
 
 // A browser silently ignores an animation whose times are out of order.
 test "every animation's times run in order from 0 to 1" (seed: u64) {
-  svg = drawn(random_galas.gala(seed))
+  svg = drawn(random_galas.gala(seed)) + drawn(random_galas.with_limits(seed))
   expect not svg.contains("NaN")
   for texts in lists_of(svg, "keyTimes") {
     times = texts.map(text => text.to_float() else panic("a time is a number"))

@@ -181,6 +181,13 @@ fn Showing.expect_move(self, drawings: [Size], move: Move, stops: Bool) {
     @expect_at(drawing, time, place, move.tracks[step])
   }
 
+  // It's just where the plan has it whenever its speed changes.
+  for stretch in motion.pace.stretches {
+    metres = F64(stretch.until) / 2.0
+    vehicles = @vehicles(drawing, F64(move.start.time) + motion.seconds_to(metres))
+    expect (vehicles[vehicles.size - 1].x - @across(move, metres)).abs() < 1.0
+  }
+
   // Between places it's drawn less exactly. A start or a stop is three steps at steady speeds. They
   // stray by a 36th of its length, or up to a 6th if it's squeezed into half of a short leg. A
   // slope or a turnout also makes the rails up to 40 pixels longer.
@@ -302,6 +309,12 @@ fn Showing.expect_signs(self, train: Size) {
   }
 }
 
+// The height on the graph of a point that's this far across the scene, given each place's.
+fn Showing.level(self, levels: [F64], x: F64) -> F64 {
+  (first, last) = (@layout.sites[0].x, @layout.sites[levels.size - 1].x)
+  levels[0] + (levels[levels.size - 1] - levels[0]) * (x - first) / (last - first)
+}
+
 // On the graph, time runs across and each place has a level line beside its name.
 fn Showing.expect_graph(self, train: Size) {
   [cursor] = @svg.having("path", "stroke-width", "1.5")
@@ -332,6 +345,15 @@ fn Showing.expect_graph(self, train: Size) {
       x = @svg.value(cursor, "transform", @played(F64(time)))
       expect line.any(at => (at.x - x).hypot(at.y - levels[place]) < 0.2)
     }
+
+    // The line bends wherever the train's speed changes.
+    motion = move.leg.motion(@railway, starts: move.start.is_from_rest, stops)
+    for stretch in motion.pace.stretches {
+      metres = F64(stretch.until) / 2.0
+      x = @svg.value(cursor, "transform", @played(F64(move.start.time) + motion.seconds_to(metres)))
+      y = @level(levels, @across(move, metres))
+      expect line.any(at => (at.x - x).hypot(at.y - y) < 0.2)
+    }
   }
 
   wishes =
@@ -361,8 +383,8 @@ fn Showing.expect_graph(self, train: Size) {
   }
 }
 
-fn expect_plan_shown(seed: u64) {
-  showing = Showing(random_galas.gala(seed), speed: [60, 7, 1][Int(seed % 3)])
+fn expect_plan_shown(railway: Railway, seed: u64) {
+  showing = Showing(railway, speed: [60, 7, 1][Int(seed % 3)])
   showing.expect_clock()
   showing.expect_reservations()
   for train in 0..showing.railway.trains.size {
@@ -372,11 +394,24 @@ fn expect_plan_shown(seed: u64) {
   }
 }
 
-test "the picture shows the plan of any gala" (seed: u64) { expect_plan_shown(seed) }
+test "the picture shows the plan of any gala" (seed: u64) {
+  expect_plan_shown(random_galas.gala(seed), seed)
+}
 
 test "the picture shows the plan of a fixed run of galas" {
   set_time_limit(120s)
-  for seed in 0..200 { expect_plan_shown(u64(seed)) }
+  for seed in 0..200 { expect_plan_shown(random_galas.gala(u64(seed)), u64(seed)) }
+}
+
+test "the picture shows the plan of any gala with limits" (seed: u64) {
+  expect_plan_shown(random_galas.with_limits(seed), seed)
+}
+
+test "the picture shows the plan of a fixed run of galas with limits" {
+  set_time_limit(120s)
+  for seed in 0..200 {
+    expect_plan_shown(random_galas.with_limits(u64(seed)), u64(seed))
+  }
 }
 
 test "a train that comes out of the shed partway through a wait has its red signal" {
