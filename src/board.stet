@@ -64,7 +64,17 @@ table badge_for(mood: Mood) -> Badge {
   :held     => :waiting
 }
 
-fn caption(badge: Badge, text: Str, note: Str, width: F64, shown: Html) -> Html {
+// Words that follow a caption's first line for part of its time.
+data Aside { text: Text, shown: Html }
+
+fn caption(
+  badge: Badge,
+  text: Str,
+  note: Str,
+  width: F64,
+  shown: Html,
+  asides: [Aside] = [],
+) -> Html {
   room = width - 390.0
   glow: Html = if badge is :waiting | :held_back {
     "<rect x='250' width='{px(width - 250.0)}' height='{px(row_height - 1.0)}' fill='#fbe0d6'/>"
@@ -72,15 +82,23 @@ fn caption(badge: Badge, text: Str, note: Str, width: F64, shown: Html) -> Html 
     ""
   }
 
+  y = if note.is_empty() { 27.5 } else { 19.5 }
+  text_room = if asides.is_empty() { room } else { 0.6 * room }
   lines: Html = if note.is_empty() {
-    label(text, 366.0, 27.5, 17.0, room)
+    label(text, 366.0, y, 17.0, text_room)
   } else {
-    "{label(text, 366.0, 19.5, 17.0, room)}<g fill='{drawing.faint_ink}'>{label(note, 366.0, 36.5, 14.0, room)}</g>"
+    "{label(text, 366.0, y, 17.0, text_room)}<g fill='{drawing.faint_ink}'>{label(note, 366.0, 36.5, 14.0, room)}</g>"
   }
+
+  used = min(drawing.text_width(text, 17.0), text_room) + 10.0
+  after: List<Html> = asides.map(aside => {
+    words = label(aside.text, 366.0 + used, y, 17.0, room - used)
+    "<g display='none' fill='{drawing.limit_ink}'>{aside.shown}{words}</g>"
+  })
 
   """
     <g class='caption' display='none'>{shown}{glow}<rect x='262' y='11' width='90' height='22' rx='4' fill='{badge.colour}'/>
-    <text x='307' y='26.5' font-size='12' font-weight='bold' text-anchor='middle' fill='#fff'>{badge.word}</text>{lines}</g>
+    <text x='307' y='26.5' font-size='12' font-weight='bold' text-anchor='middle' fill='#fff'>{badge.word}</text>{lines}{after}</g>
 
     """
 }
@@ -92,7 +110,12 @@ fn captions_of(told: Story, width: F64, timeline: Timeline) -> List<Html> {
   var captions: List<Html> = [caption(:shed, told.beforehand, "", width, before)]
   for each in told.captions {
     shown = timeline.shown_during([Span { from: each.from, until: each.until }])
-    captions.push(caption(badge_for(each.mood), each.text, each.note, width, shown))
+    asides = each.slowings.map(slowing => Aside {
+      text: slowing.text,
+      shown: timeline.shown_during([Span { from: slowing.from, until: slowing.until }]),
+    })
+
+    captions.push(caption(badge_for(each.mood), each.text, each.note, width, shown, asides))
   }
 
   after = timeline.shown_during([Span { from: last, until: timeline.until }])

@@ -274,6 +274,50 @@ fn is_in(spans: [Span], time: F64) -> Bool {
   spans.any(span => is_during(time, span.from, span.until))
 }
 
+fn Showing.words_shown(self, element: Size, time: F64) -> List<Text> {
+  @shown(@svg.named("text", element), time).map(label => copy @svg.text(label))
+}
+
+fn Showing.row(self, train: Size) -> Size {
+  @svg.parent(@svg.parent(@label(@railway.trains[train].name, 0)))
+}
+
+// What the board says of limits, in a train's row.
+fn Showing.limits_shown(self, train: Size, time: F64) -> List<Text> {
+  @words_shown(@row(train), time).filter(line => line.starts_with("Limited "))
+}
+
+// What it should say while the train's middle is this far into a move.
+fn Showing.limits_slowing(self, move: Move, metres: F64) -> List<Text> {
+  (leg, train) = (move.leg, @railway.trains[move.leg.train])
+  is_up = (leg.to > leg.from) == @railway.is_listed_uphill()
+  middle = F64(@railway.places[leg.from].middle) + F64((leg.to - leg.from).sign()) * metres
+  half = F64(train.length) / 2.0
+  under = @railway.limits
+    .filter(limit => F64(limit.from) < middle + half and middle - half < F64(limit.to))
+    .sorted_by(limit => if leg.to > leg.from { Int(limit.from) } else { -limit.to })
+    .filter_map(limit => (try if is_up { limit.up } else { limit.down }, limit.name))
+  lowest = under.map(((speed, _)) => speed).min() else return []
+  if lowest >= if is_up { train.up } else { train.down } { return [] }
+  names = under.filter(((speed, _)) => speed == lowest).map(((_, name)) => name)
+  ["Limited to {lowest} km/h at {names.join(" and ")}."]
+}
+
+// The board changes on whole seconds, so this looks at where the train was on the last of those.
+fn Showing.expect_limits_named(self, train: Size) {
+  moves = @plan.moves[train]
+  for index, move in moves {
+    stops = moves.get(index + 1)?.start.is_from_rest else true
+    motion = move.leg.motion(@railway, starts: move.start.is_from_rest, stops)
+    steps = List.filled_by(2 * motion.pace.metres, step => F64(step) / 2.0)
+    for second in 0..motion.seconds() by motion.seconds().ceil_div(12) {
+      next = steps.partition_point(metres => motion.seconds_to(metres) <= F64(second))
+      expect @limits_shown(train, F64(move.start.time + second) + 0.5)
+        == @limits_slowing(move, steps[next - 1] + 0.25)
+    }
+  }
+}
+
 // The red signal, the steam and the board all have to say what the train is doing.
 fn Showing.expect_signs(self, train: Size) {
   Doings { running, held } = @doings(train)
@@ -283,8 +327,7 @@ fn Showing.expect_signs(self, train: Size) {
   steam = drawings.flat_map(drawing => @svg.having("use", "href", "#steam", drawing))
   has_engine =
     drawings.any(drawing => not @svg.having("use", "href", "#engine", drawing).is_empty())
-  row = @svg.parent(@svg.parent(@label(@railway.trains[train].name, 0)))
-  captions = @svg.having("g", "class", "caption", row)
+  captions = @svg.having("g", "class", "caption", @row(train))
   var changes = (running + held).flat_map(span => [span.from, span.until])
   changes.append(told.captions.flat_map(caption => [caption.from, caption.until]))
   if not drawings.is_empty() { changes.push(@plan.brought_out_at(train)) }
@@ -295,7 +338,8 @@ fn Showing.expect_signs(self, train: Size) {
     expect @shown(steam, time).size == if is_running and has_engine { 1 } else { 0 }
 
     [caption] = @shown(captions, time) else panic("a row has one caption at a time")
-    lines = @svg.texts(caption)
+    lines = @words_shown(caption, time).filter(line => not line.starts_with("Limited "))
+    expect is_running or @words_shown(caption, time) == lines
     expect (lines[0] == "RUNNING") == is_running and (lines[0] == "WAITING") == is_held
     if told.captions.first_where(it => is_during(time, it.from, it.until)) is some(current) {
       expect lines[1] == current.text and (lines.get(2) else "") == current.note
@@ -390,6 +434,7 @@ fn expect_plan_shown(railway: Railway, seed: u64) {
   for train in 0..showing.railway.trains.size {
     showing.expect_train(train)
     showing.expect_signs(train)
+    showing.expect_limits_named(train)
     showing.expect_graph(train)
   }
 }
@@ -424,6 +469,26 @@ test "a train that comes out of the shed partway through a wait has its red sign
     run: Foot 10:00, Top
     """)
   Showing(railway, speed: 60).expect_signs(1)
+}
+
+test "the board names a limit only while it slows the train, and not while the train stands in it" {
+  showing = Showing(
+    reader.read_railway("""
+      station Foot: km 0, length 100
+      station Halfway: km 1, length 100
+      station Top: km 2, length 100
+      limit Long Bank: from 0.55, to 1.45, speed 18
+      limit Tunnel: from 1.15, to 1.25, speed 9
+      train A: length 100, speed 36, starting 0, braking 0
+      run: Foot 10:00, Halfway, Top
+      """),
+    speed: 60,
+  )
+  said = [49, 50, 149, 150, 209, 210, 229, 230, 309, 310, 349, 350].map(
+    second => showing.limits_shown(0, F64(36_000 + second) + 0.5).join("")
+  )
+  (bank, tunnel) = ("Limited to 18 km/h at Long Bank.", "Limited to 9 km/h at Tunnel.")
+  expect said == ["", bank, bank, "", "", bank, bank, tunnel, tunnel, bank, bank, ""]
 }
 
 // A gala in which this many trains follow each other up the line.

@@ -11,6 +11,9 @@ import ./waits
 // train.
 pub type Mood = running | standing | late | held
 
+// A time for which a running train is kept to one speed by the same limits.
+pub data Slowing { from: Int, until: Int, text: Text }
+
 pub data Caption {
   from: Int,
   until: Int,
@@ -18,6 +21,7 @@ pub data Caption {
   text: Text,
   note: Text = "",
   limits: List<Text> = [],  // a line for each limit that binds a running train
+  slowings: List<Slowing> = [],
 }
 
 pub data Story {
@@ -75,7 +79,7 @@ pub fn tell(railway: Railway, plan: Plan, train: Size) -> Story {
     // The train runs on until the next move that it makes from rest.
     last = index
       + (moves[index + 1..].find_where(next => next.start.is_from_rest) else moves.size - index - 1)
-    running = tell_running(railway, move, moves[last], late[last], stop)
+    running = tell_running(railway, moves[index..=last], late[last], stop)
     now = running.until
     captions.append(stop)
     captions.push(running)
@@ -148,8 +152,38 @@ fn tell_booked_stop(railway: Railway, move: Move, from: Int, until: Int) -> Capt
 
 fn limited_to(speed: Int, name: Str) -> Text { "Limited to {speed} km/h at {name}." }
 
+// What slows a train from one stop to the next. Where limits overlap, only the lowest do.
+fn slowings(railway: Railway, moves: [Move]) -> List<Slowing> {
+  var found = List<Slowing>()
+  for index, move in moves {
+    (leg, train) = (move.leg, railway.trains[move.leg.train])
+    motion = leg.motion(railway, starts: index == 0, stops: index == moves.size - 1)
+    zones = pace.zones(railway, train, leg.from, leg.to)
+    var point = 0
+    while point < 2 * leg.pace.metres {
+      part = pace.stretch_from(point, 2 * leg.pace.metres, train.speed(leg.way(railway)), zones)
+      point = part.until
+      names = zones
+        .filter(zone => zone.speed == part.speed and zone.from <= part.from < zone.until)
+        .map(zone => railway.limits[zone.limit].name)
+      if names.is_empty() { continue }
+      text = limited_to(part.speed, names.join(" and "))
+      from = move.start.time + motion.whole_seconds_to(part.from)
+      until = move.start.time + motion.whole_seconds_to(part.until)
+      if edit found.last() is some(last) and last.until == from and last.text == text {
+        last.until = until
+      } else {
+        found.push(Slowing { from, until, text })
+      }
+    }
+  }
+
+  found
+}
+
 // The note recalls what kept the train at its last stop, since a short wait is gone in a blink.
-fn tell_running(railway: Railway, first: Move, last: Move, late: Int, stop: [Caption]) -> Caption {
+fn tell_running(railway: Railway, moves: [Move], late: Int, stop: [Caption]) -> Caption {
+  (first, last) = (moves[0], moves[moves.size - 1])
   way = first.leg.way(railway).name
   arrives = last.arrival.stops_at
   zones = pace.zones(railway, railway.trains[first.leg.train], first.leg.from, last.leg.to)
@@ -167,5 +201,6 @@ fn tell_running(railway: Railway, first: Move, last: Move, late: Int, stop: [Cap
       none => ""
     },
     limits: zones.map(zone => limited_to(zone.speed, railway.limits[zone.limit].name)),
+    slowings: slowings(railway, moves),
   }
 }
