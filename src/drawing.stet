@@ -7,6 +7,7 @@ pub data Point { x: F64, y: F64 }
 pub const ink = "#22303a"
 pub const faint_ink = "#5d6b74"
 pub const limit_ink = "#8a5a00"
+pub const limit_paint = "#ffc61a"
 pub const paper = "#f7f3e8"
 
 // Each is dark enough to read on the paper, and to carry a white name.

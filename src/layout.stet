@@ -9,8 +9,8 @@ import ./route
 
 const least_width = 1600.0
 const side_margin = 70.0
-const least_gap = 164.0  // between two places
-const turnout = 68.0     // the width in which a track rejoins the single line
+const least_gap = 164.0   // between two places
+pub const turnout = 68.0  // the width in which a track rejoins the single line
 const longest_train = 96.0
 const longest_place = 150.0
 const sky_above = 150.0

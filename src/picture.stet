@@ -10,6 +10,7 @@ import ./graph
 import ./layout { Layout }
 import ./railway { Railway }
 import ./scenery
+import ./signs
 import ./story
 import ./trains
 
@@ -29,7 +30,9 @@ pub fn busy_hours(railway: Railway, plan: Plan) -> Span {
 }
 
 pub fn draw(railway: Railway, plan: Plan, timeline: Timeline) -> Text {
-  layout = Layout(railway)
+  bare = Layout(railway)
+  limit_signs = signs.arrange(railway, bare)
+  layout = signs.with_room(bare, limit_signs)
   stories = List.filled_by(railway.trains.size, train => story.tell(railway, plan, train))
   board_y = board.header_height + layout.height
   graph_y = board_y + board.rows_height(railway)
@@ -44,7 +47,7 @@ pub fn draw(railway: Railway, plan: Plan, timeline: Timeline) -> Text {
     <g transform='translate(0 {px(board.header_height)})' clip-path='url(#scene)'>
     {scenery.sky(layout)}{daylight.sun(layout, timeline)}
     {scenery.landscape(railway, layout)}{daylight.dusk(layout, timeline)}
-    {scenery.line(railway, layout)}
+    {signs.draw(railway, layout, limit_signs)}{scenery.line(railway, layout)}
     {trains.reservations(plan, layout, timeline)}
     {trains.all_runs(railway, plan, stories, layout, timeline)}
     </g>

@@ -86,6 +86,8 @@ pub fn landscape(railway: Railway, layout: Layout) -> Html {
 
 fn name_y(place: Place, site: Site) -> F64 { site.y + F64(place.tracks - 1) * track_spacing + 28.0 }
 
+pub fn nameplate_bottom(place: Place, site: Site) -> F64 { name_y(place, site) + 21.0 }
+
 fn station_house(site: Site) -> Html {
   """
     <g transform='translate({px(site.x)} {px(site.y - 34.0)})'>
