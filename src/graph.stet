@@ -8,6 +8,7 @@ import ./drawing { Point, label, px }
 import ./journey
 import ./layout { Layout }
 import ./railway { Railway }
+import ./signs
 import ./story { Story }
 
 const left = 170.0
@@ -66,6 +67,20 @@ fn Axes.grid(self) -> List<Html> {
   lines
 }
 
+// A band ends where the graph does, and is tall enough to see however short its limit is.
+fn Axes.bands(self) -> List<Html> {
+  places = @railway.places
+  @railway.limits.map(limit => {
+    a = @y(F64(max(limit.from, places[0].middle)))
+    b = @y(F64(min(limit.to, places[places.size - 1].middle)))
+    tall = max((a - b).abs(), 2.0)
+    """
+      <rect class='band' x='{px(left)}' y='{px((a + b - tall) / 2.0)}' width='{px(@right() - left)}' height='{px(tall)}' fill='{drawing.limit_paint}' opacity='0.25'>
+      <title>{limit.name}: {signs.speeds_text(limit)}</title></rect>
+      """
+  })
+}
+
 fn Axes.train_line(self, train: Size, moves: [Move], told: Story) -> Html {
   points =
     journey.positions(@railway, moves).map(key => Point { x: @x(key.time), y: @y(key.value) })
@@ -105,9 +120,10 @@ pub fn draw(
     value: Point { x: axes.x(F64(time)), y: 0.0 },
   })
 
+  band_key = if railway.limits.is_empty() { "" } else { " A yellow band is a speed limit." }
   """
-    <g fill='{drawing.faint_ink}'>{axes.grid()}
-    <text x='{px(left)}' y='21' font-size='13'>The whole day. A ring is a wished-for departure, and a thick bar is a wait.</text></g>
+    {axes.bands()}<g fill='{drawing.faint_ink}'>{axes.grid()}
+    <text x='{px(left)}' y='21' font-size='13'>The whole day. A ring is a wished-for departure, and a thick bar is a wait.{band_key}</text></g>
     <g fill='none' stroke-width='2' stroke-linecap='round' stroke-linejoin='round'>{lines}</g>
     <path d='M0 {px(top - 8.0)}v{px(plot_height(railway) + 14.0)}' stroke='{drawing.ink}' stroke-width='1.5'>{timeline.sliding(ends)}</path>
     """

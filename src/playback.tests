@@ -427,10 +427,39 @@ fn Showing.expect_graph(self, train: Size) {
   }
 }
 
+// Each limit is a band across the graph, between the heights of its two ends.
+fn Showing.expect_bands(self) {
+  bands = @svg.having("rect", "class", "band")
+  expect bands.size == @railway.limits.size
+  places = @railway.places
+  for index, limit in @railway.limits {
+    band = bands[index]
+    expect @svg.text(@svg.named("title", band)[0]).starts_with("{limit.name}: ")
+    levels = places.map(place => {
+      number(@svg.attribute(@label(place.name, @svg.parent(band)), "y")) - 4.5
+    })
+
+    (a, b) = (@level_of(levels, limit.from), @level_of(levels, limit.to))
+    (y, height) = (number(@svg.attribute(band, "y")), number(@svg.attribute(band, "height")))
+    expect (y + height / 2.0 - (a + b) / 2.0).abs() < 0.2
+    expect (height - max((a - b).abs(), 2.0)).abs() < 0.2
+  }
+}
+
+// The height on the graph of a point on the line, or of the line's end if the point is beyond it.
+fn Showing.level_of(self, levels: [F64], metres: Int) -> F64 {
+  places = @railway.places
+  next = places.find_where(place => metres <= place.middle) else return levels[levels.size - 1]
+  if next == 0 { return levels[0] }
+  share = F64(places[next].middle - metres) / F64(places[next].middle - places[next - 1].middle)
+  levels[next] + (levels[next - 1] - levels[next]) * share
+}
+
 fn expect_plan_shown(railway: Railway, seed: u64) {
   showing = Showing(railway, speed: [60, 7, 1][Int(seed % 3)])
   showing.expect_clock()
   showing.expect_reservations()
+  showing.expect_bands()
   for train in 0..showing.railway.trains.size {
     showing.expect_train(train)
     showing.expect_signs(train)
