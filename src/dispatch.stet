@@ -5,6 +5,7 @@
 // If the finished day has a needless wait, that train moves up the order and all are sent again.
 import ./day { Day, Offer, Yield }
 import ./needless
+import ./pace
 import ./priority
 import ./protection
 import ./railway { Railway }
@@ -48,6 +49,19 @@ pub fn plan_day(railway: Railway) -> Plan {
   claim every train, moves in result.moves {
     route.is_route_of(railway, train, moves.map(move => move.leg))
       and rules.keeps_time(railway, moves)
+  }
+
+  // Each move is timed at the lowest of its train's speed that way and the limits that it's in.
+  claim every train, moves in result.moves {
+    every move in moves {
+      pace.is_pace_of(
+        railway,
+        railway.trains[train],
+        move.leg.from,
+        move.leg.to,
+        move.leg.pace.value,
+      )
+    }
   }
 
   // No train leaves early, or before it has reserved its way to a place that's long enough for it.

@@ -17,7 +17,7 @@ pub fn Motion.seconds_to_braking(self) -> Int {
 // as it would in n seconds at its pace. On a short leg, neither of the two gets more than half of
 // the time or of the distance.
 fn Motion.ramp_metres(self, lost: Allowance, end: End) -> F64 {
-  claim result == 0.0 or 1e-9 <= result <= F64(@pace.metres) * 0.5
+  claim 0.0 <= result <= F64(@pace.metres) * 0.5
 
   min(@pace.metres_in(min(2 * lost, @pace.seconds), end), F64(@pace.metres) * 0.5)
 }
@@ -28,9 +28,7 @@ pub fn Motion.braking_metres(self) -> F64 { @ramp_metres(@braking, :finish) }
 
 // The share of a ramp's lost time that falls within `metres` of its standing end.
 fn share_lost(metres: F64, ramp: F64) -> F64 {
-  claim if 0.0 <= metres <= 1e7 and (ramp == 0.0 or 1e-9 <= ramp <= 1e7) {
-    -1e-9 <= result <= 1.0 + 1e-9
-  }
+  claim if 0.0 <= metres <= 1e7 and 0.0 <= ramp <= 1e7 { -1e-9 <= result <= 1.0 + 1e-9 }
 
   if metres >= ramp { 1.0 } else { 2.0 * (metres / ramp).sqrt() - metres / ramp }
 }
@@ -49,9 +47,10 @@ pub fn Motion.seconds_to(self, metres: F64) -> F64 {
   claim result + 0.001 >= without_braking and (if @braking == 0 { result == without_braking })
 
   cruising = @pace.seconds_to(metres)
+  prove 0.0 <= metres <= 1e7 and 0.0 <= @starting_metres() <= 1e7
   started = share_lost(metres, @starting_metres())
   unbraked = share_lost(F64(@pace.metres) - metres, @braking_metres())
-  prove 0.0 <= cruising <= 4e7
+  prove 0.0 <= cruising <= 1e8
   prove -1e-9 <= started <= 1.0 + 1e-9
   prove 0.0 <= F64(@pace.metres) - metres <= 1e7
   prove -1e-9 <= unbraked <= 1.0 + 1e-9
@@ -79,7 +78,7 @@ pub proof fn running_through_is_no_slower(stopping: Motion, metres: F64) {
 
 // Rounding takes next to nothing from a sum of three times.
 proof fn adds_up(cruising: F64, starting: F64, braking: F64) {
-  require 0.0 <= cruising <= 4e7, -0.0002 <= starting <= 90000.0, -0.0002 <= braking <= 90000.0
+  require 0.0 <= cruising <= 1e8, -0.0002 <= starting <= 90000.0, -0.0002 <= braking <= 90000.0
 
   claim cruising + starting + braking >= cruising - 0.001
   claim cruising + starting + braking + 0.001 >= cruising + starting

@@ -106,6 +106,7 @@ pub spec fn is_sound(railway: Railway, leg: Leg) -> Bool {
     and can_make(railway, railway.trains[leg.train], leg.run)
     and is_part_of(leg, railway.trains[leg.train].runs[leg.run])
     and begins_as_booked(leg, railway.trains[leg.train].runs[leg.run])
+    and pace.is_pace_of(railway, railway.trains[leg.train], leg.from, leg.to, leg.pace.value)
 }
 
 // Whether `next` sets off where `leg` ends, on the same run or at the start of the one after.
