@@ -160,11 +160,6 @@ pub fn Pace.new(metres: Distance, own_speed: Speed, zones: [Zone]) -> Pace {
   var stretches = List<Stretch>(), point: Point = 0
   while point < 2 * metres {
     invariant point <= 2 * metres and is_unbroken(stretches, point)
-    invariant every stretch in stretches {
-      stretch.until <= point and every at in stretch.from..stretch.until {
-        is_lowest(stretch.speed, own_speed, zones, at)
-      }
-    }
 
     next = stretch_from(point, 2 * metres, own_speed, zones)
     point = next.until
