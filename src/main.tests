@@ -1,7 +1,10 @@
 // These tests run the real main on a simulated machine.
+import codec
+import sha256
 import server/scenarios { CommandResult, read_file, run_command, write_file }
 
 const meeting: Str = embed "../examples/meeting.txt"
+const autumn: Str = embed "../examples/gala.txt"
 
 const meeting_timetable = """
   Meeting at the passing loop
@@ -88,6 +91,17 @@ test "the picture is printed, or saved anywhere but over the gala file" with sce
       == CommandResult { exit_code: 2, stderr: "passing-loop: --out is the gala file\n" }
     expect read_file("meeting.txt") == meeting
     expect run_command("meeting.txt -o nowhere/day.svg").exit_code == 3
+  })
+}
+
+// These digests are of what the program wrote before it had limits.
+test "a gala with no limits, and one speed for each train, keeps its text and its picture"
+    with scenarios {
+  with_tool(() => {
+    expect codec.hex(sha256.sha256(run_command("--timetable", input: autumn).stdout))
+      == "da1ea860e282e68b63dd929d05679fea107049eb73cd85a3ace3f41e22fbe86b"
+    expect codec.hex(sha256.sha256(run_command("", input: autumn).stdout))
+      == "a3b5c9f285b967d6ae097b022d17363d1517db75460f632648aaa072f413f558"
   })
 }
 

@@ -1,5 +1,6 @@
 #!/bin/sh
 # Runs two galas far busier than a real one, and one with every number at the end of its range.
+# Then it runs them with limits.
 set -e
 
 awk 'BEGIN {
@@ -47,3 +48,19 @@ run: C 0:00, A
 END
 "$PROGRAM" extreme.txt --speed 86400 --out extreme.svg
 test "$(grep -c "class='train'" extreme.svg)" = 3
+
+awk 'BEGIN {
+  for (n = 0; n < 20; n++)
+    printf "limit L%d: from %.1f, to %.1f, up %d, down %d\n", n, n * 2.9, n * 2.9 + 0.3 + n % 4 * 2, 5 + n, 30 - n
+}' | cat - calling.txt > limited.txt
+timeout 20 "$PROGRAM" limited.txt --out limited.svg
+test "$(grep -c "class='train'" limited.svg)" = 120
+test "$(grep -c "class='limit'" limited.svg)" = 20
+
+# Tiny's way is cut into a thousand stretches, and nearly all of it is at 1 km/h.
+awk 'BEGIN {
+  for (n = 0; n < 500; n++) printf "limit L%d: from %d, to %d.998, speed 1\n", n, n, n
+  print "limit Rest: from 500, to 10000, speed 1"
+}' | cat extreme.txt - > crawling.txt
+"$PROGRAM" crawling.txt --speed 86400 --out crawling.svg
+test "$(grep -c "class='train'" crawling.svg)" = 3
