@@ -177,7 +177,16 @@ fn Wait.expect_promised(self, place: Size, other: Size) {
   }))
 
   own = tracks[@move.tracks[(place - @move.leg.from).abs()]]
-  expect fills or not @holds_in(own.ledger, other).is_empty()
+
+  // If that's given up while the train is braking, one on its own side may come free before it
+  // stops.
+  has_changed_track = was_braking
+    and tracks.any(track => @holds_in(track.ledger, other).any(freed => {
+      track.ledger.during(freed.until, @until).is_empty()
+        and own.ledger.holds.any(hold => freed.until < hold.until <= @until)
+    }))
+
+  expect fills or has_changed_track or not @holds_in(own.ledger, other).is_empty()
 }
 
 // Whether the other train's run brought it here after this one, by the record of the place's
@@ -465,4 +474,9 @@ test "a train doesn't give way to one that had already gone" {
 // T8 was refused for fear of a jam at a time when, in the day as it's planned again, it's braking.
 test "a jam is feared only at a time when the train could set off" {
   expect_true_timetable(random_galas.gala(42_314))
+}
+
+// T0 brakes for T1's track at P2, and by the time that it has stopped, T6 has left another.
+test "a train that's checked for one track may go on to another" {
+  expect_true_timetable(random_galas.with_limits(1565))
 }
