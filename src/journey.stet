@@ -3,7 +3,18 @@ import ./animation { Key }
 import ./dispatch { Move }
 import ./drawing { Point }
 import ./layout { Layout, trace_curve }
+import ./pace { End, Pace }
 import ./railway { Railway }
+
+// Points on a start or a stop, in metres from its standing end. Steady acceleration reaches them at
+// equal times. If a limit makes it unsteady or cuts it short, it takes more of them to draw.
+fn ramp_marks(whole: Pace, ramp: F64, end: End) -> List<F64> {
+  outer = whole.stretches[if end is :start { 0 } else { whole.stretches.size - 1 }]
+  is_steady =
+    whole.stretches.size == 1 or 2.0 * ramp < F64(min(outer.until - outer.from, whole.metres))
+  steps = if is_steady { 3 } else { 18 }
+  List.filled_by(steps + 1, step => ramp * (F64(step * step) / F64(steps * steps)))
+}
 
 // Where the middle of a train is, in metres along the line, at enough times to draw straight
 // between. `moves` are consecutive, and the last one ends in a stop.
@@ -15,11 +26,9 @@ pub fn positions(railway: Railway, moves: [Move]) -> List<Key<F64>> {
     motion = leg.motion(railway, starts: move.start.is_from_rest, stops)
     var marks = leg.places_ahead().map(place => F64(leg.metres_to(railway, place)))
     marks.append(motion.pace.stretches.map(stretch => F64(stretch.from) / 2.0))
-
-    // Steady acceleration covers these shares of its distance in equal times.
-    for share in [0.0, 1.0 / 9.0, 4.0 / 9.0, 1.0] {
-      marks.push(motion.starting_metres() * share)
-      marks.push(F64(motion.pace.metres) - motion.braking_metres() * share)
+    marks.append(ramp_marks(motion.pace, motion.starting_metres(), :start))
+    for back in ramp_marks(motion.pace, motion.braking_metres(), :finish) {
+      marks.push(F64(motion.pace.metres) - back)
     }
 
     marks.sort_by(metres => metres)

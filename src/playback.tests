@@ -488,6 +488,11 @@ test "the picture shows the plan of a fixed run of galas with limits" {
   }
 }
 
+test "a train is drawn where it is when its speed changes as it starts or brakes" {
+  seed = each(u64(1652), 5079, 8409, 12_798)
+  expect_plan_shown(random_galas.with_limits(seed), seed)
+}
+
 test "a train that comes out of the shed partway through a wait has its red signal" {
   railway = reader.read_railway("""
     station Foot: km 0, length 100, tracks 1
