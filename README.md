@@ -6,6 +6,7 @@ Shows how a gala timetable will play out on a single-track mountain railway. It 
     tmp/main examples/gala.txt --out gala.svg
     tmp/main examples/gala.txt --out gala.svg --start 10:45 --speed 20
     tmp/main examples/gala.txt --timetable
+    tmp/main examples/limits.txt --out limits.svg
 
 The animation loops, at a minute a second unless you give `--speed`. `--timetable` writes the same times and captions as text. With no file it reads standard input, and with no `--out` it prints. It exits with 1 for a mistake in the gala file, 2 for a bad option or an unreadable file, and 3 if it can't write.
 
@@ -19,10 +20,13 @@ The animation loops, at a minute a second unless you give `--speed`. `--timetabl
     loop Birch Loop: km 1.7, length 70,            height 190
     station Summit:  km 4,   length 120,           height 480
 
+    limit Viaduct: from 1.2, to 1.5, speed 10
+    limit Long Bank: from 2, to 3.4, down 12
+
     train Duchess: length 110, speed 22, priority 5, starting 45, braking 30
       run: Foot 10:00, Summit
       run: Summit 10:20, Foot
-    train Wren: length 30
+    train Wren: length 30, up 14, down 22
       run: Summit 09:55, Birch Loop 10:05, Foot
 
 | Word | Meaning | If left out |
@@ -30,8 +34,10 @@ The animation loops, at a minute a second unless you give `--speed`. `--timetabl
 | `km` | where the middle of a place is | required |
 | `length` | metres, of a train or of each track at a place | required |
 | `tracks` | how many trains a place holds | 2 |
-| `height` | metres, for the drawing only. Give all or none | a steady climb |
-| `speed` | km/h | 20 |
+| `height` | metres, for the drawing and to tell up from down. Give all or none | a steady climb |
+| `speed` | whole km/h from 1 to 1000, of a train or a limit | a train does 20, and a limit doesn't apply |
+| `up`, `down` | the same, for one direction as the captions name it | `speed` |
+| `from`, `to` | where a limit begins and ends, written like `km`, with `from` the lower | required |
 | `priority` | how many times a minute's lateness counts. Higher matters more | 1 |
 | `starting`, `braking` | seconds lost at each start and each stop | 30 and 20 |
 | `dwell` | seconds, the shortest booked stop | 60 |
@@ -40,13 +46,21 @@ The animation loops, at a minute a second unless you give `--speed`. `--timetabl
 
 A run lists its stops, each with an optional wished-for departure. The first needs one, and the last has none. A train's next run starts where its last one ended.
 
+## Speed limits
+
+A limit needs a name of its own and at least one speed, and has to cover some of the line between the first place's km and the last's. Limits may come anywhere in the file, overlap, run past the line's ends, and cover places, where they apply on every track.
+
+A limit binds from when a train's front enters it until its tail has left it, so a long train is slowed for longer. Just touching an end doesn't count. A train goes at the lowest of its own speed and the limits that bind it. Speed changes at once, and starting and braking time are lost on top. Between one place that the train fits and the next, each unbroken stretch at one speed takes a whole number of seconds, rounded up. A train that's only slowed by limits is on time, unless they make it miss a wished-for departure.
+
+The timetable lists, under each move, the limits that bind the train and are below its own speed. The picture has a yellow band and a sign for each limit along the line, and a band on the graph. The board names a limit while it's slowing a train.
+
 ## How the day is planned
 
 A train moves only when it has reserved all the track as far as the next place that it fits, and a track there. So a long train can run through a short loop, but never waits in one. Trains go first come first served, unless that could jam the line, or playing the day on shows that giving way loses less time, weighted by priority. So a priority is a weight, and a higher one doesn't always go first. The plan is usually good, but it isn't always the best possible. Track can be promised ahead, and the test for a jam is cautious, so a train can stand at an empty line for one that's due later.
 
 But no wait is needless. A wait is needless if, in the finished day, the train could have left sooner, run without stopping to its next booked stop, and stayed there until it really leaves or is put away, with no other train's times changed. All the usual reservations and margins apply, and any free track at a place will do. Such a train is sent on, even if its run ends no sooner, and others may then go sooner too. Now and then a run ends a little later for it, as a train that sets off sooner can meet a signal and have to start again.
 
-A gala of 12 trains and 120 runs usually takes under a second, and up to two or three on a crowded line of 30 places. One of 100 trains and 400 runs, over 30 places, takes one to three minutes.
+A gala of 12 trains and 120 runs usually takes under a second, and up to two or three on a crowded line of 30 places, with or without 20 limits. One of 100 trains and 400 runs, over 30 places, takes one to three minutes.
 
 ## What's proved, and what's tested
 
@@ -57,21 +71,24 @@ Proved, for every plan that the program makes. The claims are on `plan_day`, in 
 - It keeps each of those until a margin after its tail has left it. It leaves a place from the track that it came in on, and keeps its last one until it's put away.
 - A train makes each of its runs, up to the first with a stop that's too short for it, and none from there on. It stops at every booked stop, and stands for at least the dwell or the turnaround before it goes on.
 - No train leaves a stop before the time that's wished there.
-- The time between two stops allows for the distance at the train's speed, and for starting and braking.
+- At every point of every move, the train is timed at the lowest of its own speed that way and the limits that any part of it is in.
+- The time between two stops is that of each unbroken stretch at one speed, rounded up, plus starting and braking.
 
 Where the proofs stop:
-- They begin with the gala as it was read, and end with the plan. Reading the file, the timetable's words and the picture are only tested.
-- The moment that a tail passes a point comes from the curve in src/motion.stet, which the claims share with the code. To within a millisecond, that curve is proved never to beat the train's speed, to lose all of the starting time by half way, and to be no slower for a train that runs through. Its exact shape is only tested, and so is the point at which a train would have to brake.
+- They begin with the gala as it was read, and end with the plan. Reading the file, telling which way is up and picking the speeds for that way, the timetable's words and the picture are only tested.
+- The moment that a tail passes a point comes from the curve in src/motion.stet and src/pace.stet, which the claims share with the code. To within a millisecond, that curve is proved never to reach a point sooner than those stretches' times allow, to lose all of the starting time by half way, and to be no slower for a train that runs through. Its exact shape is only tested, as are its speed from moment to moment and the point at which a train would have to brake.
 - They say nothing of a run of the program that stops with an error or never ends. That the line never jams is checked at each step of planning, and the program would stop if it did.
 - They don't say that a train leaves as soon as it could, that no wait is needless, or that track is given up as soon as it could be.
 
-Only tested, on examples and on random crowded galas:
+Only tested, on examples and on random crowded galas, most of it both with limits and without:
 - The line never jams, in the planner's order or in any other that it allows.
 - No wait is needless, by a separate search that tries every second of every wait. A day that had none as first planned is unchanged, and over many galas, ending them lowers the lateness weighted by priority.
 - A train is late away only if another holds track that it needs, or has been promised it. Every wait has a caption, and the trains, places, directions and lengths that it names are the right ones for as long as it's shown.
 - A train that stands at a clear line is given a reason. One that gives way lets the other move first, and one that's kept back for fear of a jam could otherwise have gone. That it really would have jammed the line isn't checked.
 - The table has the plan's times, and says truly how late each arrival is. A train that leaves late is shown as at least that late until its next wished-for departure, and the table agrees with the captions.
-- The picture shows the plan at the time on its clock: the lit track and its colour, each train on its own rails, the red signal, the steam, the board and the graph. A train is checked to a pixel at each place, and more loosely between places. These tests play the SVG with a small player of their own. One gala is also played in Chromium, and no other browser has been tried.
+- Each move lists the right limits in the right order, and the board names those that are slowing the train.
+- Each limit has its bands, and a sign that's clear of trains, places' names and other signs.
+- The picture shows the plan at the time on its clock: the lit track and its colour, each train on its own rails, the red signal, the steam, the board and the graph. A train is checked to a pixel at each place and wherever its speed changes, and more loosely in between. These tests play the SVG with a small player of their own. One gala is also played in Chromium, and no other browser has been tried.
 - Twelve trains have colours that are well apart, to ordinary colour vision.
 
-Reading the file, not saving over it, breaking ties and choosing who gives way are tested on examples.
+Reading the file, not saving over it, keeping the output of a gala from before there were limits, breaking ties and choosing who gives way are tested on examples.
