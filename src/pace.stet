@@ -90,6 +90,12 @@ spec fn has_point(stretch: Stretch, metres: F64) -> Bool {
 fn Stretch.seconds_to(self, metres: F64) -> F64 {
   claim if has_point(self, metres) { 0.0 <= result <= 5e7 }
 
+  // Each part of the stretch takes its share of the time.
+  claim identical(
+    result,
+    F64(@seconds()) * (metres - F64(@from) / 2.0) / (F64(@until - @from) / 2.0),
+  )
+
   F64(@seconds()) * (metres - F64(@from) / 2.0) / @metres()
 }
 
