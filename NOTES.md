@@ -1,7 +1,7 @@
 # Notes
 
 ## Open questions
-None.
+- What should happen to a run that can't be made in the time that it asks for? The ticket takes the lowest speed "from 1 up", which could be above the train's own, against rule 12, and with limits or long dwells there may be no such speed. For now rules 5 and 12 win: the run is made at the train's own speed, and its captions say how long it needs. It isn't counted as late for that. The owner may prefer the file to be refused.
 
 ## Rules that must always hold
 1. Two trains never hold the same single-track section in the same second.
@@ -17,7 +17,9 @@ None.
 11. No wait is needless, whatever its reason: no train is held when it could have gone on to its next booked stop without changing any other train's times. README.md has the full rule.
 12. No train ever goes faster than its own speed that way, or than a limit that any part of it is in.
 13. However a train is slowed, it keeps its track until its tail is clear.
-14. A gala with no `limit`, `up` or `down` gets the same text and picture as it did before there were those words.
+14. A gala with no `limit`, `up`, `down` or `run in` gets the same text and picture as it did before there were those words, and one with no `run in` the same as before there was that.
+15. A timed run is no faster than it needs to be: at any lower whole speed, it would take too long.
+16. Timing a run changes the speed of none of the train's other runs.
 
 ## Other rules that a user would notice
 - A train that's too long for one of a run's stops is held back from that run and all its later ones. The picture and the timetable say why, and the command still succeeds.
@@ -39,7 +41,8 @@ None.
 - Wished-for times lie within one day. A delay can run past midnight, and is then shown as 24:10 and so on.
 - "Up" is toward the higher end of the line, or away from the first place if there are no heights.
 - Starting time is lost over the ground that the train would cover in that time at the speeds that it's allowed, and so is braking time. Neither takes more than half of the distance or of the time from one place that the train fits to the next.
-- A train that's only slowed by limits is on time, as its lateness is measured with the limits in force.
+- A train that's only slowed by limits, or by its run's timing, is on time, as its lateness is measured at those speeds.
+- A run's minutes are plain digits, with no sign, and are followed by a space and `min`.
 - The timetable orders a move's limits by their near ends, even those that are behind the train as it sets off.
 - The board names a limit only while the train is moving. Where limits overlap it names the lowest, or all that are equally low.
 - A train has a red signal beside its name for as long as it's out of the shed, ready to go and held.
