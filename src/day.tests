@@ -8,7 +8,7 @@ fn order_of(trains: Str) -> List<Text> {
     station Top: km 2, length 100, tracks 4
     {trains}
     """)
-  routes = List.filled_by(railway.trains.size, train => route.legs_of(railway, train))
+  routes = route.routes_of(railway)
   var today = Day(railway), order = List<Text>()
   loop {
     turn = today.next_turn(railway, routes) else return order

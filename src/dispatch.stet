@@ -83,7 +83,8 @@ pub fn plan_day(railway: Railway) -> Plan {
   // The harm that all this is for: two trains are never on one section of single line together.
   claim rules.no_trains_meet(railway, result.moves)
 
-  first = send_trains(railway, order: [])
+  routes = route.routes_of(railway)
+  first = send_trains(railway, routes, order: [])
 
   // Trains that are sent again may go sooner than those they were sent after, which can free a
   // track for others. So this goes on until the order is that of time, and no wait is needless. It
@@ -96,7 +97,7 @@ pub fn plan_day(railway: Railway) -> Plan {
     next = replan.running_order(plan, sooner)
     if sooner.is_empty() and next == order { break }
     order = next
-    plan = send_trains(railway, order)
+    plan = send_trains(railway, routes, order)
   }
 
   if plan == first { plan } else { with_reasons(railway, first, plan) }
@@ -119,10 +120,11 @@ fn with_reasons(railway: Railway, first: Plan, plan: Plan) -> Plan {
 }
 
 // Sends every train on all its legs. If the order is empty, it chooses one as it goes.
-pub fn send_trains(railway: Railway, order: [Step]) -> Plan {
+pub fn send_trains(railway: Railway, routes: [List<Leg>], order: [Step]) -> Plan {
+  proved require route.are_routes_of(railway, routes)
+
   claim rules.is_safe_plan(railway, result)
 
-  routes = List.filled_by(railway.trains.size, train => route.legs_of(railway, train))
   var today = Day(railway), moves = railway.trains.map(_ => List<Move>())
   var deferrals = List.filled(railway.trains.size, Deferrals {}), steps_done = 0
   loop {

@@ -6,7 +6,7 @@ import ./route
 // Moves the trains a leg at a time, in this order, and says whether the last move is allowed.
 fn allows(file: Str, order: [Size]) -> Bool {
   railway = reader.read_railway(file)
-  routes = List.filled_by(railway.trains.size, train => route.legs_of(railway, train))
+  routes = route.routes_of(railway)
   var traffic = Traffic(railway)
   for train in order[..order.size - 1] {
     traffic = traffic.after_leg(routes, train) else panic("only the last move is in doubt")
@@ -89,7 +89,7 @@ fn has_room(railway: Railway, routes: [List<Leg>], done: [Size], train: Size) ->
 // can, by choosing among the trains that have done least.
 fn expect_no_jam(seed: u64) {
   railway = random_galas.gala(seed)
-  routes = List.filled_by(railway.trains.size, train => route.legs_of(railway, train))
+  routes = route.routes_of(railway)
   var rng = random.new(seed), traffic = Traffic(railway)
   for _ in 0..routes.sum(legs => legs.size) {
     var allowed = List<(Size, Traffic)>()

@@ -5,6 +5,7 @@ import server/scenarios { CommandResult, read_file, run_command, write_file }
 
 const meeting: Str = embed "../examples/meeting.txt"
 const autumn: Str = embed "../examples/gala.txt"
+const limited: Str = embed "../examples/limits.txt"
 
 const meeting_timetable = """
   Meeting at the passing loop
@@ -102,6 +103,16 @@ test "a gala with no limits, and one speed for each train, keeps its text and it
       == "da1ea860e282e68b63dd929d05679fea107049eb73cd85a3ace3f41e22fbe86b"
     expect codec.hex(sha256.sha256(run_command("", input: autumn).stdout))
       == "a3b5c9f285b967d6ae097b022d17363d1517db75460f632648aaa072f413f558"
+  })
+}
+
+// These are of what it wrote before a run could be timed.
+test "a gala with limits, and no timed run, keeps its text and its picture" with scenarios {
+  with_tool(() => {
+    expect codec.hex(sha256.sha256(run_command("--timetable", input: limited).stdout))
+      == "13b65b4784f2986ff82a0256294c9af1a756909faa54afbe2964295ff3e3b603"
+    expect codec.hex(sha256.sha256(run_command("", input: limited).stdout))
+      == "7a8ab13d46191cac718a52b1ecd94c1cebee81fd8c2a6b067ebc9bbaab7d5f38"
   })
 }
 

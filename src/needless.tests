@@ -4,6 +4,7 @@ import ./dispatch
 import ./ledger { Hold, Ledger }
 import ./random_galas
 import ./story
+import ./route
 
 // A section, or all the tracks of a place, with the holds that other trains have there.
 data Berths { count: Int, holds: List<Hold> }
@@ -151,7 +152,9 @@ fn needless_waits(railway: Railway, plan: Plan) -> List<Needless> {
 }
 
 // The day as it's first planned, before any needless wait is looked for.
-fn first_plan(railway: Railway) -> Plan { dispatch.send_trains(railway, order: []) }
+fn first_plan(railway: Railway) -> Plan {
+  dispatch.send_trains(railway, route.routes_of(railway), order: [])
+}
 
 test "the planner's search finds what the slow one does" {
   set_time_limit(120s)

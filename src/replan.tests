@@ -68,7 +68,8 @@ fn expect_no_later_boarding(first: Plan, plan: Plan) {
 }
 
 fn expect_well_replanned(railway: Railway) {
-  (first, plan) = (dispatch.send_trains(railway, order: []), dispatch.plan_day(railway))
+  (first, plan) =
+    (dispatch.send_trains(railway, route.routes_of(railway), order: []), dispatch.plan_day(railway))
   if plan == first { return }
   expect_true_reasons(railway, first, plan)
   expect_no_later_boarding(first, plan)

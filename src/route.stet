@@ -143,6 +143,18 @@ pub spec fn is_route_of(railway: Railway, train: Int, legs: [Leg]) -> Bool {
     and reaches_every_stop(railway, railway.trains[train], legs)
 }
 
+pub spec fn are_routes_of(railway: Railway, routes: [List<Leg>]) -> Bool {
+  routes.size == railway.trains.size
+    and every train, legs in routes { is_route_of(railway, train, legs) }
+}
+
+// Each train's legs.
+pub fn routes_of(railway: Railway) -> List<List<Leg>> {
+  claim are_routes_of(railway, result)
+
+  List.filled_by(railway.trains.size, train => legs_of(railway, train))
+}
+
 pub fn legs_of(railway: Railway, train_index: Size) -> List<Leg> {
   claim is_route_of(railway, train_index, result)
 
