@@ -57,6 +57,7 @@ pub fn plan_day(railway: Railway) -> Plan {
       pace.is_pace_of(
         railway,
         railway.trains[train],
+        railway.trains[train].speed(move.leg.way(railway)),
         move.leg.from,
         move.leg.to,
         move.leg.pace.value,

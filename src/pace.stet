@@ -1,4 +1,5 @@
-// How fast a train may go on its way from one place to another, given its own speed and the limits.
+// How fast a train may go on its way from one place to another, given its run's speed and the
+// limits.
 //
 // Points are those that the train's middle passes. They're counted from where it sets off, in half
 // metres, since that's what the ends of a train fall on.
@@ -23,9 +24,9 @@ spec fn is_in(limit: Limit, train: Train, origin: Place, is_outward: Bool, point
   2 * limit.from < low + 1 + train.length and low - train.length < 2 * limit.to
 }
 
-// The limits that bind a train on its way and are below its own speed, in the order that it comes
+// The limits that bind a train on its way and are below its run's speed, in the order that it comes
 // to their near ends, and then as listed.
-pub fn zones(railway: Railway, train: Train, from: Size, to: Size) -> List<Zone> {
+pub fn zones(railway: Railway, train: Train, run_speed: Speed, from: Size, to: Size) -> List<Zone> {
   claim every point in 0..2 * metres_between(railway, from, to) {
     every zone in result {
       if zone.from <= point < zone.until {
@@ -40,7 +41,7 @@ pub fn zones(railway: Railway, train: Train, from: Size, to: Size) -> List<Zone>
   claim every point in 0..2 * metres_between(railway, from, to) {
     every limit in railway.limits {
       if limit.speed(railway.way(from, to)) is some(speed)
-          and speed < train.speed(railway.way(from, to))
+          and speed < run_speed
           and is_in(limit, train, railway.places[from], to > from, point) {
         any zone in result { zone.speed == speed and zone.from <= point < zone.until }
       }
@@ -61,7 +62,7 @@ pub fn zones(railway: Railway, train: Train, from: Size, to: Size) -> List<Zone>
       until: 2 * far + train.length,
     }
 
-    if speed < train.speed(way) and zone.from < end and zone.until > 0 { found.push(zone) }
+    if speed < run_speed and zone.from < end and zone.until > 0 { found.push(zone) }
   }
 
   found.sort_by(zone => zone.from)
@@ -105,24 +106,24 @@ fn Stretch.metres_in(self, half_seconds: Int) -> F64 {
   @metres() * (F64(half_seconds) / F64(2 * @seconds()))
 }
 
-// Whether this is the lowest of a train's own speed and the zones that it's in, just after a point.
-spec fn is_lowest(speed: Int, own_speed: Int, zones: [Zone], point: Int) -> Bool {
-  speed <= own_speed
+// Whether this is the lowest of a run's speed and the zones that it's in, just after a point.
+spec fn is_lowest(speed: Int, run_speed: Int, zones: [Zone], point: Int) -> Bool {
+  speed <= run_speed
     and (every zone in zones {
       if zone.from <= point < zone.until { speed <= zone.speed }
     })
-    and (speed == own_speed
+    and (speed == run_speed
       or any zone in zones { zone.from <= point < zone.until and speed == zone.speed })
 }
 
 // The stretch from a point to where the train next enters or leaves a zone, or else to `end`.
-pub fn stretch_from(point: Point, end: Point, own_speed: Speed, zones: [Zone]) -> Stretch {
+pub fn stretch_from(point: Point, end: Point, run_speed: Speed, zones: [Zone]) -> Stretch {
   require point < end
 
   claim result.from == point and result.until <= end
-  claim every at in point..result.until { is_lowest(result.speed, own_speed, zones, at) }
+  claim every at in point..result.until { is_lowest(result.speed, run_speed, zones, at) }
 
-  var until = end, speed = own_speed
+  var until = end, speed = run_speed
   for zone in zones {
     if point < zone.from {
       until = min(until, zone.from)
@@ -157,17 +158,17 @@ spec fn is_unbroken(stretches: [Stretch], end: Int) -> Bool {
     }
 }
 
-pub fn Pace.new(metres: Distance, own_speed: Speed, zones: [Zone]) -> Pace {
+pub fn Pace.new(metres: Distance, run_speed: Speed, zones: [Zone]) -> Pace {
   claim result.metres == metres
   claim every stretch in result.stretches {
-    every at in stretch.from..stretch.until { is_lowest(stretch.speed, own_speed, zones, at) }
+    every at in stretch.from..stretch.until { is_lowest(stretch.speed, run_speed, zones, at) }
   }
 
   var stretches = List<Stretch>(), point: Point = 0
   while point < 2 * metres {
     invariant point <= 2 * metres and is_unbroken(stretches, point)
 
-    next = stretch_from(point, 2 * metres, own_speed, zones)
+    next = stretch_from(point, 2 * metres, run_speed, zones)
     point = next.until
     if stretches.last() is some(last) and last.speed == next.speed {
       stretches[stretches.size - 1] = Stretch { ..last, until: point }
@@ -180,32 +181,38 @@ pub fn Pace.new(metres: Distance, own_speed: Speed, zones: [Zone]) -> Pace {
 }
 
 // Whether the pace covers the way between two places, and the train's speed at each point is the
-// lowest of its own that way and the limits that any part of it is in.
-pub spec fn is_pace_of(railway: Railway, train: Train, from: Size, to: Size, pace: Pace) -> Bool {
+// lowest of its run's and the limits that any part of it is in.
+pub spec fn is_pace_of(
+  railway: Railway,
+  train: Train,
+  run_speed: Speed,
+  from: Size,
+  to: Size,
+  pace: Pace,
+) -> Bool {
   opaque
   origin = railway.places.get(from) else return false
   destination = railway.places.get(to) else return false
   way = railway.way(from, to)
   pace.metres == (destination.middle - origin.middle).abs() and every stretch in pace.stretches {
     every point in stretch.from..stretch.until {
-      stretch.speed <= train.speed(way)
+      stretch.speed <= run_speed
         and (every limit in railway.limits {
           if limit.speed(way) is some(speed) and is_in(limit, train, origin, to > from, point) {
             stretch.speed <= speed
           }
         })
-        and (stretch.speed == train.speed(way) or any limit in railway.limits {
+        and (stretch.speed == run_speed or any limit in railway.limits {
           limit.speed(way) == stretch.speed and is_in(limit, train, origin, to > from, point)
         })
     }
   }
 }
 
-pub fn between(railway: Railway, train: Train, from: Size, to: Size) -> Pace {
-  claim is_pace_of(railway, train, from, to, result)
+pub fn between(railway: Railway, train: Train, run_speed: Speed, from: Size, to: Size) -> Pace {
+  claim is_pace_of(railway, train, run_speed, from, to, result)
 
-  own_speed = train.speed(railway.way(from, to))
-  Pace(metres_between(railway, from, to), own_speed, zones(railway, train, from, to))
+  Pace(metres_between(railway, from, to), run_speed, zones(railway, train, run_speed, from, to))
 }
 
 // How long the first `metres` take. The train keeps a steady speed over each stretch.

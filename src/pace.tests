@@ -11,7 +11,7 @@ fn stretches_with(limits: Str) -> List<(F64, Int, Int)> {
     run: Foot 10:00, Top
     {limits}
     """)
-  between(railway, railway.trains[0], 0, 1).stretches
+  between(railway, railway.trains[0], 36, 0, 1).stretches
     .map(stretch => (F64(stretch.until) / 2.0, Int(stretch.speed), stretch.seconds()))
 }
 
@@ -74,7 +74,8 @@ test "the stretches are those of a train that's moved half a metre at a time" (s
   railway = random_galas.with_limits(seed)
   for train in railway.trains {
     for run in train.runs {
-      pace = between(railway, train, run.origin(), run.destination())
+      speed = train.speed(railway.way(run.origin(), run.destination()))
+      pace = between(railway, train, speed, run.origin(), run.destination())
       expect pace.stretches == slow_stretches(railway, train, run.origin(), run.destination())
       expect pace.seconds
         == pace.stretches.sum(it => ((it.until - it.from) * 3600).ceil_div(it.speed * 2000))

@@ -3,7 +3,7 @@
 import ./clock { TimeOfDay }
 import ./motion { Motion }
 import ./pace { Pace }
-import ./railway { Railway, Run, Train, Way }
+import ./railway { Railway, Run, Speed, Train, Way }
 
 // Why a train is at the start of a leg. It only stops at a `through` place if it's held there.
 pub type Beginning = from_shed | turnaround | call | through
@@ -15,6 +15,7 @@ pub data Leg {
   to: Size,
   beginning: Beginning,
   wished: TimeOfDay?,
+  speed: Speed,        // that of its whole run, where no limit is lower
   pace: Frozen<Pace>,  // worked out once, since the planner tries each leg many times
 }
 
@@ -106,7 +107,14 @@ pub spec fn is_sound(railway: Railway, leg: Leg) -> Bool {
     and can_make(railway, railway.trains[leg.train], leg.run)
     and is_part_of(leg, railway.trains[leg.train].runs[leg.run])
     and begins_as_booked(leg, railway.trains[leg.train].runs[leg.run])
-    and pace.is_pace_of(railway, railway.trains[leg.train], leg.from, leg.to, leg.pace.value)
+    and pace.is_pace_of(
+      railway,
+      railway.trains[leg.train],
+      leg.speed,
+      leg.from,
+      leg.to,
+      leg.pace.value,
+    )
 }
 
 // Whether `next` sets off where `leg` ends, on the same run or at the start of the one after.
@@ -173,19 +181,24 @@ pub fn legs_of(railway: Railway, train_index: Size) -> List<Leg> {
       }
     }
 
-    legs.append(legs_of_run(railway, train_index, run_index))
+    run = train.runs[run_index]
+    speed = train.speed(railway.way(run.origin(), run.destination()))
+    legs.append(legs_of_run(railway, train_index, run_index, speed))
   }
 
   legs
 }
 
-fn legs_of_run(railway: Railway, train_index: Size, run_index: Size) -> List<Leg> {
+fn legs_of_run(railway: Railway, train_index: Size, run_index: Size, speed: Speed) -> List<Leg> {
   proved require train_index < railway.trains.size
   proved require can_make(railway, railway.trains[train_index], run_index)
 
   spec booked = railway.trains[train_index].runs[run_index]
   claim every leg in result {
-    leg.train == train_index and leg.run == run_index and is_sound(railway, leg)
+    leg.train == train_index
+      and leg.run == run_index
+      and leg.speed == speed
+      and is_sound(railway, leg)
   }
 
   claim result.size > 0
@@ -238,7 +251,8 @@ fn legs_of_run(railway: Railway, train_index: Size, run_index: Size) -> List<Leg
       to,
       beginning,
       wished: call?.wished,
-      pace: Frozen.of(pace.between(railway, train, from, to)),
+      speed,
+      pace: Frozen.of(pace.between(railway, train, speed, from, to)),
     })
 
     from = to

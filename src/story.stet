@@ -158,10 +158,10 @@ fn slowings(railway: Railway, moves: [Move]) -> List<Slowing> {
   for index, move in moves {
     (leg, train) = (move.leg, railway.trains[move.leg.train])
     motion = leg.motion(railway, starts: index == 0, stops: index == moves.size - 1)
-    zones = pace.zones(railway, train, leg.from, leg.to)
+    zones = pace.zones(railway, train, leg.speed, leg.from, leg.to)
     var point = 0
     while point < 2 * leg.pace.metres {
-      part = pace.stretch_from(point, 2 * leg.pace.metres, train.speed(leg.way(railway)), zones)
+      part = pace.stretch_from(point, 2 * leg.pace.metres, leg.speed, zones)
       point = part.until
       names = zones
         .filter(zone => zone.speed == part.speed and zone.from <= part.from < zone.until)
@@ -186,7 +186,8 @@ fn tell_running(railway: Railway, moves: [Move], late: Int, stop: [Caption]) -> 
   (first, last) = (moves[0], moves[moves.size - 1])
   way = first.leg.way(railway).name
   arrives = last.arrival.stops_at
-  zones = pace.zones(railway, railway.trains[first.leg.train], first.leg.from, last.leg.to)
+  train = railway.trains[first.leg.train]
+  zones = pace.zones(railway, train, first.leg.speed, first.leg.from, last.leg.to)
   cause = stop.last_where(caption => caption.mood is :held | :late)
   Caption {
     from: first.start.time,
