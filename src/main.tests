@@ -74,6 +74,33 @@ test "a limit that's the wrong way round, or off the line, exits with 1" with sc
   })
 }
 
+test "a run with a time of 0, or with no min, exits with 1" with scenarios {
+  with_tool(() => {
+    expect run_command("--timetable", input: """
+      station Foot: km 0, length 120
+      station Summit: km 4, length 120
+      train Wren: length 30
+        run in 0 min: Foot 10:00, Summit
+      """)
+      == CommandResult {
+        exit_code: 1,
+        stderr: "passing-loop: line 4: a run's time must be a whole number of minutes from 1 to 1440\n",
+      }
+
+    expect run_command("--timetable", input: """
+      station Foot: km 0, length 120
+      station Summit: km 4, length 120
+      train Wren: length 30
+        run in 40 min: Foot 10:00, Summit
+        run in 40: Summit 11:00, Foot
+      """)
+      == CommandResult {
+        exit_code: 1,
+        stderr: "passing-loop: line 5: expected a time in min, as in `run in 40 min:`\n",
+      }
+  })
+}
+
 test "a run that can't be made is listed as held back" with scenarios {
   with_tool(() => {
     printed = run_command("--timetable", input: meeting.replace("length 45", "length 101")).stdout

@@ -10,6 +10,7 @@ pub type Priority = Int where 1 <= it <= 1_000_000
 pub type TrackCount = Int where 1 <= it <= 100
 pub type Allowance = Int where 0 <= it <= 86_400  // seconds
 pub type Margin = Int where 1 <= it <= 86_400     // seconds
+pub type Minutes = Int where 1 <= it <= 1440
 
 // Up or down the hill, as people would say it.
 pub type Way = up | down
@@ -29,8 +30,9 @@ pub data Place {
 // A booked stop, and the time that the train is wished to leave it.
 pub data Call { place: Size, wished: TimeOfDay? }
 
-// A journey in one direction. The first call is its origin, and the last is its destination.
-pub data Run { calls: List<Call> }
+// A journey in one direction. The first call is its origin, and the last is its destination. A
+// timed run has the `minutes` that it's asked to take.
+pub data Run { calls: List<Call>, minutes: Minutes? = none }
   where calls.size >= 2 and calls[0].wished is not none and every j in 0..calls.size {
     every i in 0..j {
       if calls[0].place < calls[1].place {

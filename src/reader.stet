@@ -2,8 +2,8 @@
 import unicode
 import ./clock
 import ./railway {
-  Allowance, Call, Height, Length, Limit, Margin, Place, PlaceKind, Position, Priority, Railway,
-  Run, Speed, Timings, TrackCount, Train, Way,
+  Allowance, Call, Height, Length, Limit, Margin, Minutes, Place, PlaceKind, Position, Priority,
+  Railway, Run, Speed, Timings, TrackCount, Train, Way,
 }
 
 // The line is none if the mistake is in the file as a whole.
@@ -64,7 +64,8 @@ fn read_line(edit railway: Railway, line: Str) {
   match words {
     ["title"] => railway.title = rest.trim()
     ["timings"] => railway.timings = read_timings(rest, railway.timings)
-    ["run"] => add_run(edit railway, rest)
+    ["run"] => add_run(edit railway, rest, minutes: none)
+    ["run", "in", ..] => add_run(edit railway, rest, read_minutes(words[2..]))
     ["station", _, ..] => add_place(edit railway.places, read_place(:station, name, rest))
     ["loop", _, ..] => add_place(edit railway.places, read_place(:passing_loop, name, rest))
     ["limit", _, ..] => add_limit(edit railway.limits, read_limit(name, rest))
@@ -217,7 +218,17 @@ fn read_call(places: [Place], text: Str) -> Call {
   Call { place, wished }
 }
 
-fn read_run(places: [Place], text: Str) -> Run {
+// Reads the words after `run in`.
+fn read_minutes(words: [Str]) -> Minutes {
+  [digits, "min"] = words else fail bad("expected a time in min, as in `run in 40 min:`")
+  if digits.parse_digits(10) is some(number) and Minutes.of(number) is some(minutes) {
+    return minutes
+  }
+
+  fail bad("a run's time must be a whole number of minutes from 1 to 1440")
+}
+
+fn read_run(places: [Place], text: Str, minutes: Minutes?) -> Run {
   calls = text.split(',').map(call => read_call(places, call))
   if calls.size < 2 {
     fail bad("a run needs two places, as in `run: Foot 09:30, Summit`")
@@ -234,11 +245,11 @@ fn read_run(places: [Place], text: Str) -> Run {
     if step == 0 or (step > 0) != is_up { fail bad("a run must keep going one way") }
   }
 
-  Run { calls }
+  Run { calls, minutes }
 }
 
-fn add_run(edit railway: Railway, text: Str) {
-  run = read_run(railway.places, text)
+fn add_run(edit railway: Railway, text: Str, minutes: Minutes?) {
+  run = read_run(railway.places, text, minutes)
   edit train = railway.trains.last() else fail bad("a run must come after its train")
   var times = run.calls.filter_map(call => call.wished)
   if train.runs.last() is some(previous) {

@@ -93,6 +93,32 @@ test "a mistake in a run is named" {
     == "5: a train's departures must be in order of time"
 }
 
+test "a run may say how many minutes it takes" {
+  railway = read_railway("""
+    {two_stations}
+    train A: length 50
+    run in 1 min: Foot 9:00, Top
+    run: Top 10:00, Foot
+    run  in  1440  min : Foot 11:00, Top
+    """)
+  expect railway.trains[0].runs.map(run => run.minutes) == [1, none, 1440]
+}
+
+fn timing_complaint(time: Str) -> Text {
+  complaint("train A: length 50\nrun in {time}: Foot 9:00, Top")
+}
+
+test "a run's time is refused unless it's whole minutes from 1 to 1440" {
+  number = each("0", "1441", "-5", "+5", "1.5", "40.0", "forty", "99999999999999999999")
+  expect timing_complaint("{number} min")
+    == "4: a run's time must be a whole number of minutes from 1 to 1440"
+}
+
+test "a run's time is refused without its min" {
+  time = each("", "40", "min", "40min", "40 mins", "2 h", "1 h 30 min", "40 min sharp", "1:30 min")
+  expect timing_complaint(time) == "4: expected a time in min, as in `run in 40 min:`"
+}
+
 test "Windows line ends and a byte-order mark are accepted" {
   text = "\u{feff}{two_stations}train A: length 50\nrun: Foot 9:00, Top\n"
   expect read_railway(text.replace("\n", "\r\n")).places.size == 2
