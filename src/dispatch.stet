@@ -51,17 +51,19 @@ pub fn plan_day(railway: Railway) -> Plan {
       and rules.keeps_time(railway, moves)
   }
 
-  // Each move is timed at the lowest of its train's speed that way and the limits that it's in.
+  // Each move is timed at the lowest of its run's speed and the limits that it's in. That's never
+  // above its train's speed that way.
   claim every train, moves in result.moves {
     every move in moves {
-      pace.is_pace_of(
-        railway,
-        railway.trains[train],
-        railway.trains[train].speed(move.leg.way(railway)),
-        move.leg.from,
-        move.leg.to,
-        move.leg.pace.value,
-      )
+      move.leg.speed <= railway.trains[train].speed(move.leg.way(railway))
+        and pace.is_pace_of(
+          railway,
+          railway.trains[train],
+          move.leg.speed,
+          move.leg.from,
+          move.leg.to,
+          move.leg.pace.value,
+        )
     }
   }
 

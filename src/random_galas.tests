@@ -91,3 +91,19 @@ pub fn with_limits(seed: u64) -> Railway {
 
   railway
 }
+
+// The same gala, with or without its limits, in which about half of the runs are timed. Some ask
+// for less time than they need.
+pub fn with_timed_runs(seed: u64) -> Railway {
+  var rng = random.new(seed +% 1)
+  var railway = if rng.chance(0.7) { with_limits(seed) } else { gala(seed) }
+  for edit train in railway.trains {
+    for edit run in train.runs {
+      if rng.chance(0.5) {
+        run.minutes = pick(edit rng, [1, 5, 20, 1440, rng.between(1, 60), rng.between(1, 60)])
+      }
+    }
+  }
+
+  railway
+}

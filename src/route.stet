@@ -181,12 +181,45 @@ pub fn legs_of(railway: Railway, train_index: Size) -> List<Leg> {
       }
     }
 
-    run = train.runs[run_index]
-    speed = train.speed(railway.way(run.origin(), run.destination()))
+    speed = speed_of(railway, train_index, run_index)
     legs.append(legs_of_run(railway, train_index, run_index, speed))
   }
 
   legs
+}
+
+// How long one run's legs take with the line to itself, standing just the dwell at each stop on the
+// way. Wished-for times play no part.
+pub fn seconds_alone(railway: Railway, legs: [Leg]) -> Int {
+  legs.sum(leg => {
+    train = railway.trains[leg.train]
+    leg.pace.seconds + match leg.beginning {
+      :from_shed | :turnaround => train.starting + train.braking
+      :call => railway.timings.dwell + train.starting + train.braking
+      :through => 0
+    }
+  })
+}
+
+// A timed run goes at the lowest speed that gets it there in time. No train goes faster than its
+// own speed, so that's the answer if none does, as it is for any other run.
+pub fn speed_of(railway: Railway, train_index: Size, run_index: Size) -> Speed {
+  proved require train_index < railway.trains.size
+  proved require can_make(railway, railway.trains[train_index], run_index)
+
+  train = railway.trains[train_index]
+  run = train.runs[run_index]
+  own_speed = train.speed(railway.way(run.origin(), run.destination()))
+  minutes = run.minutes else return own_speed
+
+  // Each is tried in turn, as a higher speed can take longer: it may split a stretch at a limit,
+  // and each part is then rounded up.
+  for speed in 1..own_speed {
+    legs = legs_of_run(railway, train_index, run_index, speed)
+    if seconds_alone(railway, legs) <= minutes * clock.minute { return speed }
+  }
+
+  own_speed
 }
 
 fn legs_of_run(railway: Railway, train_index: Size, run_index: Size, speed: Speed) -> List<Leg> {
