@@ -3,7 +3,7 @@ import ./clock
 import ./dispatch { Move, Plan }
 import ./pace
 import ./railway { Railway }
-import ./route
+import ./route { Leg }
 import ./timing { Arrival }
 import ./waits
 
@@ -20,6 +20,7 @@ pub data Caption {
   mood: Mood,
   text: Text,
   note: Text = "",
+  timed: List<Text> = [],   // what's said of a running train's speed, if its run is timed
   limits: List<Text> = [],  // a line for each limit that binds a running train
   slowings: List<Slowing> = [],
 }
@@ -79,7 +80,8 @@ pub fn tell(railway: Railway, plan: Plan, train: Size) -> Story {
     // The train runs on until the next move that it makes from rest.
     last = index
       + (moves[index + 1..].find_where(next => next.start.is_from_rest) else moves.size - index - 1)
-    running = tell_running(railway, moves[index..=last], late[last], stop)
+    timed = tell_timed(railway, moves, move.leg)
+    running = tell_running(railway, moves[index..=last], late[last], stop, timed)
     now = running.until
     captions.append(stop)
     captions.push(running)
@@ -150,6 +152,17 @@ fn tell_booked_stop(railway: Railway, move: Move, from: Int, until: Int) -> Capt
   }
 }
 
+// The speed of the timed run that a leg is part of, and how long it needs if that's not enough.
+fn tell_timed(railway: Railway, moves: [Move], leg: Leg) -> List<Text> {
+  minutes = railway.trains[leg.train].runs[leg.run].minutes else return []
+  asked = minutes * clock.minute
+  timed = "Timed at {leg.speed} km/h, to take {clock.duration(asked)}."
+  legs = moves.filter_map(move => if move.leg.run == leg.run { move.leg } else { none })
+  needed = route.seconds_alone(railway, legs)
+  if needed <= asked { return [timed] }
+  [timed, "It can't go fast enough, and needs {clock.duration(needed)}."]
+}
+
 fn limited_to(speed: Int, name: Str) -> Text { "Limited to {speed} km/h at {name}." }
 
 // What slows a train from one stop to the next. Where limits overlap, only the lowest do.
@@ -182,7 +195,13 @@ fn slowings(railway: Railway, moves: [Move]) -> List<Slowing> {
 }
 
 // The note recalls what kept the train at its last stop, since a short wait is gone in a blink.
-fn tell_running(railway: Railway, moves: [Move], late: Int, stop: [Caption]) -> Caption {
+fn tell_running(
+  railway: Railway,
+  moves: [Move],
+  late: Int,
+  stop: [Caption],
+  take timed: List<Text>,
+) -> Caption {
   (first, last) = (moves[0], moves[moves.size - 1])
   way = first.leg.way(railway).name
   arrives = last.arrival.stops_at
@@ -201,6 +220,7 @@ fn tell_running(railway: Railway, moves: [Move], late: Int, stop: [Caption]) -> 
       some(caption) => caption.note
       none => ""
     },
+    timed,
     limits: zones.map(zone => limited_to(zone.speed, railway.limits[zone.limit].name)),
     slowings: slowings(railway, moves),
   }

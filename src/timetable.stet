@@ -18,7 +18,7 @@ pub fn write(railway: Railway, plan: Plan) -> Text {
         text.add("            {caption.note}\n")
       }
 
-      for line in caption.limits { text.add("            {line}\n") }
+      for line in caption.timed + caption.limits { text.add("            {line}\n") }
     }
 
     if told.is_held_back or told.captions.is_empty() { text.add("  {told.afterwards}\n") }
