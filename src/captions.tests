@@ -5,9 +5,16 @@ import ./dispatch { Deferrals, Move, Plan }
 import ./ledger { Hold, Ledger }
 import ./railway { Railway }
 import ./random_galas
+import ./route
 import ./timetable
 
-data Line { time: Int, text: Text, note: Text = "", limits: List<Text> = [] }
+data Line {
+  time: Int,
+  text: Text,
+  note: Text = "",
+  timed: List<Text> = [],
+  limits: List<Text> = [],
+}
 
 // Reads a time such as 24:10:00, which may be past midnight.
 fn seconds(text: Str) -> Int {
@@ -26,6 +33,9 @@ fn lines_of(printed: Str, train: Size) -> List<Line> {
   for line in block.cut_text("\n\n").0.lines()[1..] {
     if line.starts_with("            Limited ") {
       lines[lines.size - 1].limits.push(line.trim())
+    } else if line.trim().starts_with("Timed ") or line.trim().starts_with("It can't go fast ") {
+      expect lines[lines.size - 1].limits.is_empty()
+      lines[lines.size - 1].timed.push(line.trim())
     } else if line.starts_with("   ") {
       lines[lines.size - 1].note = line.trim()
     } else if line.trim().cut_text("  ") is (time, some(text)) {
@@ -55,14 +65,29 @@ fn true_limits(railway: Railway, first: Move, last: Move) -> List<Text> {
   half = F64(train.length) / 2.0
   (low, high) = (F64(min(origin, end)) - half, F64(max(origin, end)) + half)
   is_up = way(railway, first) == "up"
+  own_speed = if is_up { train.up } else { train.down }
+  run_speed = if train.runs[first.leg.run].minutes is none { own_speed } else { first.leg.speed }
   railway.limits
     .filter(limit => F64(limit.from) < high and low < F64(limit.to))
     .sorted_by(limit => if origin < end { Int(limit.from) } else { -limit.to })
     .filter_map(limit => {
       speed = try if is_up { limit.up } else { limit.down }
-      is_lower = speed < if is_up { train.up } else { train.down }
-      if is_lower { "Limited to {speed} km/h at {limit.name}." } else { none }
+      if speed < run_speed { "Limited to {speed} km/h at {limit.name}." } else { none }
     })
+}
+
+// The lines for a timed run. That its speed and its time alone are right is checked in route.tests.
+fn true_timing(railway: Railway, move: Move) -> List<Text> {
+  leg = move.leg
+  minutes = railway.trains[leg.train].runs[leg.run].minutes else return []
+  var lines: List<Text> = ["Timed at {leg.speed} km/h, to take {clock.duration(60 * minutes)}."]
+  needed =
+    route.seconds_alone(railway, route.legs_of(railway, leg.train).filter(it => it.run == leg.run))
+  if needed > 60 * minutes {
+    lines.push("It can't go fast enough, and needs {clock.duration(needed)}.")
+  }
+
+  lines
 }
 
 // A printed wait before a move. The train was ready to reserve its way at `ready`.
@@ -343,7 +368,7 @@ fn expect_true_captions(railway: Railway, plan: Plan, train: Size, lines: [Line]
   for index, line in lines {
     until = lines.get(index + 1)?.time else line.time
     previous = moves.get(next - 1)
-    expect line.limits.is_empty() or line.text.starts_with("Runs ")
+    expect (line.timed + line.limits).is_empty() or line.text.starts_with("Runs ")
     move = moves.get(next) else {
       expect index == lines.size - 1 and line.time == previous?.arrival.stops_at
       expect line.text == "Ends its day at P{moves[next - 1].leg.to}."
@@ -355,6 +380,7 @@ fn expect_true_captions(railway: Railway, plan: Plan, train: Size, lines: [Line]
       while next < moves.size and not moves[next].start.is_from_rest { next += 1 }
       last = moves[next - 1]
       expect line.time == move.start.time and line.limits == true_limits(railway, move, last)
+      expect line.timed == true_timing(railway, move)
       expect line.text.starts_with(
         "Runs {way(railway, move)} to P{last.leg.to}, arriving at {clock.brief(last.arrival.stops_at)}, "
       )
@@ -446,6 +472,13 @@ test "all that's printed of any gala with limits is true" (seed: u64) {
 test "all that's printed of a fixed run of galas with limits is true" {
   set_time_limit(120s)
   for seed in 0..500 { expect_true_timetable(random_galas.with_limits(u64(seed))) }
+}
+
+test "all that's printed of a fixed run of galas with timed runs is true" {
+  set_time_limit(120s)
+  for seed in 0..500 {
+    expect_true_timetable(random_galas.with_timed_runs(u64(seed)))
+  }
 }
 
 // T2 waits for T1's track at P1, although T5, which is planned later, leaves the other one sooner.

@@ -50,7 +50,7 @@ fn late_in_table(printed: Str, move: Move) -> Int {
 }
 
 // When a train would reach the end of the move, in a gala of its own that begins at its last
-// wished-for departure.
+// wished-for departure. A timed run keeps the speed that was chosen for the whole of it.
 fn arrival_alone(railway: Railway, move: Move) -> Int {
   leg = move.leg
   train = railway.trains[leg.train]
@@ -60,8 +60,12 @@ fn arrival_alone(railway: Railway, move: Move) -> Int {
 
   first = behind.find_last_where(call => call.wished is not none) else panic("a run has a time")
   run = Run { calls: behind[first..] + [Call { place: leg.to, wished: none }] }
-  moves =
-    dispatch.plan_day(Railway { ..railway, trains: [Train { ..train, runs: [run] }] }).moves[0]
+  var alone = Train { ..train, runs: [run] }
+  if train.runs[leg.run].minutes is not none {
+    alone = Train { ..alone, up: leg.speed, down: leg.speed }
+  }
+
+  moves = dispatch.plan_day(Railway { ..railway, trains: [alone] }).moves[0]
   moves[moves.size - 1].arrival.stops_at
 }
 
@@ -97,4 +101,11 @@ test "lateness is shown truly on a fixed run of galas" {
 test "lateness is shown truly on a fixed run of galas with limits" {
   set_time_limit(120s)
   for seed in 0..200 { expect_true_lateness(random_galas.with_limits(u64(seed))) }
+}
+
+test "lateness is shown truly on a fixed run of galas with timed runs" {
+  set_time_limit(120s)
+  for seed in 0..200 {
+    expect_true_lateness(random_galas.with_timed_runs(u64(seed)))
+  }
 }

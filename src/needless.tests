@@ -192,6 +192,13 @@ test "no train is held for no gain, in a fixed run of galas with limits" {
   for seed in 0..500 { expect_no_needless_wait(random_galas.with_limits(u64(seed))) }
 }
 
+test "no train is held for no gain, in a fixed run of galas with timed runs" {
+  set_time_limit(120s)
+  for seed in 0..200 {
+    expect_no_needless_wait(random_galas.with_timed_runs(u64(seed)))
+  }
+}
+
 // The seconds by which runs end late, each counted `priority` times.
 fn weighted_lateness(railway: Railway, plan: Plan) -> Int {
   var total = 0

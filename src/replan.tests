@@ -89,6 +89,13 @@ test "a fixed run of days with limits that are planned again have true reasons" 
   for seed in 0..1000 { expect_well_replanned(random_galas.with_limits(u64(seed))) }
 }
 
+test "a fixed run of days with timed runs that are planned again have true reasons" {
+  set_time_limit(120s)
+  for seed in 0..500 {
+    expect_well_replanned(random_galas.with_timed_runs(u64(seed)))
+  }
+}
+
 // T2 sets off 30 seconds before it could run right through, and so has to start again at P2.
 test "a train that sets off sooner, and is then checked, can keep another in the shed" {
   expect_well_replanned(random_galas.gala(3915))

@@ -56,6 +56,7 @@ fn expect_no_speeding(railway: Railway, leg: Leg, motion: Motion) {
       (F64(motion.pace.metres * count) / 100.0, F64(motion.pace.metres * (count + 1)) / 100.0)
     km_per_hour = 3.6 * step / (motion.seconds_to(b) - motion.seconds_to(a)) - 1e-6
     expect 0.0 < km_per_hour <= F64(if is_up { train.up } else { train.down })
+    expect km_per_hour <= F64(leg.speed)
     for limit in railway.limits {
       allowed = (if is_up { limit.up } else { limit.down }) else continue
       is_inside = [a, b].all(metres => {
@@ -155,4 +156,9 @@ test "the rules hold on any gala with limits" (seed: u64) {
 test "the rules hold on a fixed run of galas with limits" {
   set_time_limit(120s)
   for seed in 0..500 { expect_rules(random_galas.with_limits(u64(seed))) }
+}
+
+test "the rules hold on a fixed run of galas with timed runs" {
+  set_time_limit(120s)
+  for seed in 0..500 { expect_rules(random_galas.with_timed_runs(u64(seed))) }
 }
