@@ -67,6 +67,22 @@ table badge_for(mood: Mood) -> Badge {
 // Words that follow a caption's first line for part of its time.
 data Aside { text: Text, shown: Html }
 
+// A caption's second line. A timed run's words come before the note, and both shrink alike to fit.
+fn second_line(timed: Str, note: Str, room: F64) -> Html {
+  timed_width = if timed.is_empty() { 0.0 } else { drawing.text_width("{timed} ", 14.0) }
+  scale = min(room / (timed_width + drawing.text_width(note, 14.0)), 1.0)
+  used = scale * timed_width
+  var parts = List<Html>()
+  if not timed.is_empty() { parts.push(label(timed, 366.0, 36.5, 14.0 * scale, used)) }
+  if not note.is_empty() {
+    parts.push(
+      "<g fill='{drawing.faint_ink}'>{label(note, 366.0 + used, 36.5, 14.0, room - used)}</g>"
+    )
+  }
+
+  "{parts}"
+}
+
 fn caption(
   badge: Badge,
   text: Str,
@@ -74,6 +90,7 @@ fn caption(
   width: F64,
   shown: Html,
   asides: [Aside] = [],
+  timed: Str = "",
 ) -> Html {
   room = width - 390.0
   glow: Html = if badge is :waiting | :held_back {
@@ -82,12 +99,13 @@ fn caption(
     ""
   }
 
-  y = if note.is_empty() { 27.5 } else { 19.5 }
+  is_one_line = note.is_empty() and timed.is_empty()
+  y = if is_one_line { 27.5 } else { 19.5 }
   text_room = if asides.is_empty() { room } else { 0.6 * room }
-  lines: Html = if note.is_empty() {
+  lines: Html = if is_one_line {
     label(text, 366.0, y, 17.0, text_room)
   } else {
-    "{label(text, 366.0, y, 17.0, text_room)}<g fill='{drawing.faint_ink}'>{label(note, 366.0, 36.5, 14.0, room)}</g>"
+    "{label(text, 366.0, y, 17.0, text_room)}{second_line(timed, note, room)}"
   }
 
   used = min(drawing.text_width(text, 17.0), text_room) + 10.0
@@ -115,7 +133,8 @@ fn captions_of(told: Story, width: F64, timeline: Timeline) -> List<Html> {
       shown: timeline.shown_during([Span { from: slowing.from, until: slowing.until }]),
     })
 
-    captions.push(caption(badge_for(each.mood), each.text, each.note, width, shown, asides))
+    timed = each.timed.join(" ")
+    captions.push(caption(badge_for(each.mood), each.text, each.note, width, shown, asides, timed))
   }
 
   after = timeline.shown_during([Span { from: last, until: timeline.until }])

@@ -298,7 +298,8 @@ fn Showing.limits_slowing(self, move: Move, metres: F64) -> List<Text> {
     .sorted_by(limit => if leg.to > leg.from { Int(limit.from) } else { -limit.to })
     .filter_map(limit => (try if is_up { limit.up } else { limit.down }, limit.name))
   lowest = under.map(((speed, _)) => speed).min() else return []
-  if lowest >= if is_up { train.up } else { train.down } { return [] }
+  own_speed = if is_up { train.up } else { train.down }
+  if lowest >= if train.runs[leg.run].minutes is none { own_speed } else { leg.speed } { return [] }
   names = under.filter(((speed, _)) => speed == lowest).map(((_, name)) => name)
   ["Limited to {lowest} km/h at {names.join(" and ")}."]
 }
@@ -316,6 +317,15 @@ fn Showing.expect_limits_named(self, train: Size) {
         == @limits_slowing(move, steps[next - 1] + 0.25)
     }
   }
+}
+
+// What the board should say of a timed run, up to the end of its first sentence.
+fn Showing.timing(self, train: Size, time: F64) -> List<Text> {
+  index =
+    @doings(train).running.find_where(span => is_during(time, span.from, span.until)) else return []
+  leg = @plan.moves[train][index].leg
+  minutes = @railway.trains[train].runs[leg.run].minutes else return []
+  ["Timed at {leg.speed} km/h, to take {clock.duration(60 * minutes)}"]
 }
 
 // The red signal, the steam and the board all have to say what the train is doing.
@@ -338,11 +348,15 @@ fn Showing.expect_signs(self, train: Size) {
     expect @shown(steam, time).size == if is_running and has_engine { 1 } else { 0 }
 
     [caption] = @shown(captions, time) else panic("a row has one caption at a time")
-    lines = @words_shown(caption, time).filter(line => not line.starts_with("Limited "))
-    expect is_running or @words_shown(caption, time) == lines
+    words = @words_shown(caption, time)
+    timed = words.filter(line => line.starts_with("Timed "))
+    expect timed.map(line => copy line.cut('.').0) == @timing(train, time)
+    lines = words.filter(line => not line.starts_with("Limited ") and not timed.has(line))
+    expect is_running or words == lines
     expect (lines[0] == "RUNNING") == is_running and (lines[0] == "WAITING") == is_held
     if told.captions.first_where(it => is_during(time, it.from, it.until)) is some(current) {
       expect lines[1] == current.text and (lines.get(2) else "") == current.note
+      expect timed.join("") == current.timed.join(" ")
       expect (lines[0] == "LATE") == current.text.contains("can't be ready")
     } else if time < F64(told.captions.first()?.from else 0) {
       expect not is_out and lines == ["IN SHED", told.beforehand]
@@ -488,6 +502,13 @@ test "the picture shows the plan of a fixed run of galas with limits" {
   }
 }
 
+test "the picture shows the plan of a fixed run of galas with timed runs" {
+  set_time_limit(120s)
+  for seed in 0..100 {
+    expect_plan_shown(random_galas.with_timed_runs(u64(seed)), u64(seed))
+  }
+}
+
 test "a train is drawn where it is when its speed changes as it starts or brakes" {
   seed = each(u64(1652), 5079, 8409, 12_798)
   expect_plan_shown(random_galas.with_limits(seed), seed)
@@ -523,6 +544,45 @@ test "the board names a limit only while it slows the train, and not while the t
   )
   (bank, tunnel) = ("Limited to 18 km/h at Long Bank.", "Limited to 9 km/h at Tunnel.")
   expect said == ["", bank, bank, "", "", bank, bank, tunnel, tunnel, bank, bank, ""]
+}
+
+test "a timed run's words are on the board beside a limit and a wait's note, and cover neither" {
+  other = each("Wren", "Wren{" of the Glen".repeat(12)}")
+  showing = Showing(
+    reader.read_railway("""
+      station Foot: km 0, length 100
+      station Top: km 2, length 100
+      limit Bank: from 0, to 1, up 5
+      train {other}: length 50
+      run: Top 09:55, Foot
+      train A: length 50
+      run in 20 min: Foot 10:00, Top
+      """),
+    speed: 60,
+  )
+  (svg, time) = (showing.svg, 36_300.0)
+  [caption] = showing.shown(svg.having("g", "class", "caption", showing.row(1)), time)
+    else panic("a row has one caption")
+  expect showing.words_shown(caption, time) == [
+    "RUNNING",
+    "Runs up to Top, arriving at 10:21:40, 2 min 2 s late.",
+    "Timed at 9 km/h, to take 20 min.",
+    "Waited at Foot for {other} to come down the single line.",
+    "Limited to 5 km/h at Bank.",
+  ]
+
+  boxes = showing.shown(svg.named("text", caption), time)[1..].map(label => {
+    [x, y, size] = ["x", "y", "font-size"].map(name => number(svg.attribute(label, name)))
+      else panic("there are three")
+    (Point { x, y: y - size }, Point { x: x + drawing.text_width(svg.text(label), size), y })
+  })
+
+  for index, (top_left, bottom_right) in boxes {
+    expect bottom_right.x <= showing.layout.width
+    for (_, earlier) in boxes[..index].filter(((corner, _)) => corner.y < bottom_right.y) {
+      expect earlier.x <= top_left.x or earlier.y <= top_left.y
+    }
+  }
 }
 
 // A gala in which this many trains follow each other up the line.
