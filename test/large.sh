@@ -1,6 +1,6 @@
 #!/bin/sh
 # Runs two galas far busier than a real one, and one with every number at the end of its range.
-# Then it runs them with limits.
+# Then it runs them with limits, and with timed runs.
 set -e
 
 awk 'BEGIN {
@@ -64,3 +64,15 @@ awk 'BEGIN {
 }' | cat extreme.txt - > crawling.txt
 "$PROGRAM" crawling.txt --speed 86400 --out crawling.svg
 test "$(grep -c "class='train'" crawling.svg)" = 3
+
+# Every run is timed, and the slow trains can't make their times.
+sed 's/^run:/run in 300 min:/' limited.txt > timed.txt
+timeout 20 "$PROGRAM" timed.txt --timetable > timed.out
+test "$(grep -cE '^[0-9:]+  T.*(on time|late)$' timed.out)" = 120
+test "$(grep -c '^ *Timed at ' timed.out)" = "$(grep -c '  Runs ' timed.out)"
+grep -q "It can't go fast enough" timed.out
+
+# No speed gets Tiny there in time, so all thousand are tried, each with a thousand stretches.
+sed 's/^run:/run in 1440 min:/' crawling.txt > hopeless.txt
+timeout 60 "$PROGRAM" hopeless.txt --speed 86400 --out hopeless.svg
+grep -q 'Timed at 1000 km/h, to take 24 h' hopeless.svg
