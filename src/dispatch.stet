@@ -55,7 +55,8 @@ pub fn plan_day(railway: Railway) -> Plan {
   // above its train's speed that way.
   claim every train, moves in result.moves {
     every move in moves {
-      move.leg.speed <= railway.trains[train].speed(move.leg.way(railway))
+      route.has_its_speed(railway, move.leg)
+        and move.leg.speed <= railway.trains[train].speed(move.leg.way(railway))
         and pace.is_pace_of(
           railway,
           railway.trains[train],
@@ -227,6 +228,10 @@ pub fn send_trains(railway: Railway, routes: [List<Leg>], order: [Step]) -> Plan
   }
 
   prove every train, made in moves { made.map(move => move.leg) == routes[train] }
+  prove every train, made in moves { rules.is_safe_day(railway, today.box, train, made) } by {
+    rules.whole_route_is_safe(railway, today.box, train, routes[train], made)
+  }
+
   proof rules.protection_keeps_apart(railway, today.box, moves)
   Plan { moves, box: today.box }
 }

@@ -117,6 +117,18 @@ pub spec fn is_sound(railway: Railway, leg: Leg) -> Bool {
     )
 }
 
+// Whether the leg has the speed that's chosen for its run. That's never above its train's speed
+// that way, and is just that unless the run is timed.
+pub spec fn has_its_speed(railway: Railway, leg: Leg) -> Bool {
+  opaque
+  train = railway.trains.get(leg.train) else return false
+  own_speed = train.speed(leg.way(railway))
+  can_make(railway, train, leg.run)
+    and leg.speed == speed_of(railway, leg.train, leg.run)
+    and leg.speed <= own_speed
+    and if train.runs[leg.run].minutes is none { leg.speed == own_speed }
+}
+
 // Whether `next` sets off where `leg` ends, on the same run or at the start of the one after.
 pub spec fn follows(leg: Leg, next: Leg) -> Bool {
   next.from == leg.to
@@ -146,7 +158,9 @@ pub spec fn reaches_every_stop(railway: Railway, train: Train, legs: [Leg]) -> B
 // Whether these legs are the whole of a train's day.
 pub spec fn is_route_of(railway: Railway, train: Int, legs: [Leg]) -> Bool {
   0 <= train < railway.trains.size
-    and (every leg in legs { leg.train == train and is_sound(railway, leg) })
+    and (every leg in legs {
+      leg.train == train and is_sound(railway, leg) and has_its_speed(railway, leg)
+    })
     and is_unbroken(legs)
     and reaches_every_stop(railway, railway.trains[train], legs)
 }
@@ -170,6 +184,8 @@ pub fn legs_of(railway: Railway, train_index: Size) -> List<Leg> {
   var legs = List<Leg>()
   for run_index in 0..possible_runs(railway, train) {
     invariant is_unbroken(legs)
+    invariant every leg in legs { leg.train == train_index and is_sound(railway, leg) }
+    invariant every leg in legs { has_its_speed(railway, leg) }
     invariant legs.is_empty() == (run_index == 0)
     invariant if legs.last() is some(last) {
       last.run == run_index - 1 and last.to == train.runs[run_index - 1].destination()
@@ -182,7 +198,9 @@ pub fn legs_of(railway: Railway, train_index: Size) -> List<Leg> {
     }
 
     speed = speed_of(railway, train_index, run_index)
-    legs.append(legs_of_run(railway, train_index, run_index, speed))
+    run_legs = legs_of_run(railway, train_index, run_index, speed)
+    prove every leg in run_legs { has_its_speed(railway, leg) }
+    legs.append(run_legs)
   }
 
   legs
@@ -206,6 +224,21 @@ pub fn seconds_alone(railway: Railway, legs: [Leg]) -> Int {
 pub fn speed_of(railway: Railway, train_index: Size, run_index: Size) -> Speed {
   proved require train_index < railway.trains.size
   proved require can_make(railway, railway.trains[train_index], run_index)
+
+  spec booked = railway.trains[train_index].runs[run_index]
+  spec top = railway.trains[train_index].speed(railway.way(booked.origin(), booked.destination()))
+  claim result <= top and if booked.minutes is none { result == top }
+
+  // A timed run is in time unless it's at the top speed, and would be too slow at any lower one.
+  claim if booked.minutes is some(asked) and result < top {
+    seconds_alone(railway, legs_of_run(railway, train_index, run_index, result)) <= 60 * asked
+  }
+
+  claim if booked.minutes is some(asked) {
+    every lower in 1..result {
+      seconds_alone(railway, legs_of_run(railway, train_index, run_index, lower)) > 60 * asked
+    }
+  }
 
   train = railway.trains[train_index]
   run = train.runs[run_index]

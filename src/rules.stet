@@ -82,7 +82,7 @@ pub spec fn is_safe_plan(railway: Railway, plan: Plan) -> Bool {
     and every train, moves in plan.moves { is_safe_day(railway, plan.box, train, moves) }
 }
 
-spec fn is_safe_day(railway: Railway, box: SignalBox, train: Int, moves: [Move]) -> Bool {
+pub spec fn is_safe_day(railway: Railway, box: SignalBox, train: Int, moves: [Move]) -> Bool {
   route.is_route_of(railway, train, moves.map(move => move.leg))
     and keeps_time(railway, moves)
     and is_protected(railway, box, moves)
@@ -92,6 +92,26 @@ spec fn is_safe_day(railway: Railway, box: SignalBox, train: Int, moves: [Move])
         and route.ends_where_it_fits(railway, move.leg)
         and move.start.reserved <= move.start.time
     }
+}
+
+pub proof fn whole_route_is_safe(
+  railway: Railway,
+  box: SignalBox,
+  train: Int,
+  legs: [Leg],
+  moves: [Move],
+) {
+  require route.is_route_of(railway, train, legs), moves.map(move => move.leg) == legs
+  require keeps_time(railway, moves), is_protected(railway, box, moves)
+  require is_in_place(railway, box, train, legs, moves)
+  require every move in moves {
+    (move.leg.wished else 0) <= move.start.time and move.start.reserved <= move.start.time
+  }
+
+  claim is_safe_day(railway, box, train, moves)
+
+  prove route.is_route_of(railway, train, moves.map(move => move.leg))
+  prove every move in moves { route.is_sound(railway, move.leg) }
 }
 
 // Whether two lists of moves differ only in why the train was passed over.
