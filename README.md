@@ -7,6 +7,7 @@ Shows how a gala timetable will play out on a single-track mountain railway. It 
     tmp/main examples/gala.txt --out gala.svg --start 10:45 --speed 20
     tmp/main examples/gala.txt --timetable
     tmp/main examples/limits.txt --out limits.svg
+    tmp/main examples/dining.txt --out dining.svg
 
 The animation loops, at a minute a second unless you give `--speed`. `--timetable` writes the same times and captions as text. With no file it reads standard input, and with no `--out` it prints. It exits with 1 for a mistake in the gala file, 2 for a bad option or an unreadable file, and 3 if it can't write.
 
@@ -26,6 +27,7 @@ The animation loops, at a minute a second unless you give `--speed`. `--timetabl
     train Duchess: length 110, speed 22, priority 5, starting 45, braking 30
       run: Foot 10:00, Summit
       run: Summit 10:20, Foot
+      run in 40 min: Foot 19:00, Summit
     train Wren: length 30, up 14, down 22
       run: Summit 09:55, Birch Loop 10:05, Foot
 
@@ -37,6 +39,7 @@ The animation loops, at a minute a second unless you give `--speed`. `--timetabl
 | `height` | metres, for the drawing and to tell up from down. Give all or none | a steady climb |
 | `speed` | whole km/h from 1 to 1000, of a train or a limit | a train does 20, and a limit doesn't apply |
 | `up`, `down` | the same, for one direction as the captions name it | `speed` |
+| `in N min` | after `run`, how long it should take, in whole minutes from 1 to 1440. `min` is required | the run goes at the train's speed |
 | `from`, `to` | where a limit begins and ends, written like `km`, with `from` the lower | required |
 | `priority` | how many times a minute's lateness counts. Higher matters more | 1 |
 | `starting`, `braking` | seconds lost at each start and each stop | 30 and 20 |
@@ -46,13 +49,21 @@ The animation loops, at a minute a second unless you give `--speed`. `--timetabl
 
 A run lists its stops, each with an optional wished-for departure. The first needs one, and the last has none. A train's next run starts where its last one ended.
 
+## Timed runs
+
+A run that's written `run in 40 min:` goes at the lowest whole km/h at which it would reach its last stop within that time of leaving its first, with the line to itself. Exactly that time is within it. Starting, braking, limits and the dwell at each stop on the way all count, and wished-for times don't. The one speed serves for the whole run, so a train that's held doesn't hurry afterwards. Reservations, meetings, lateness and the picture all go by it, and the train's other runs keep their speeds.
+
+The timetable says "Timed at 7 km/h, to take 40 min." under each of the run's moves, and so does the board while the train is moving.
+
+A train never goes faster than its own speed that way. If no speed up to that is enough, the run is made at the train's own speed, and the words go on: "It can't go fast enough, and needs 52 min 10 s." It isn't counted as late for that, unless it then misses a wished-for departure.
+
 ## Speed limits
 
 A limit needs a name of its own and at least one speed, and has to cover some of the line between the first place's km and the last's. Limits may come anywhere in the file, overlap, run past the line's ends, and cover places, where they apply on every track.
 
-A limit binds from when a train's front enters it until its tail has left it, so a long train is slowed for longer. Just touching an end doesn't count. A train goes at the lowest of its own speed and the limits that bind it. Speed changes at once, and starting and braking time are lost on top. Between one place that the train fits and the next, each unbroken stretch at one speed takes a whole number of seconds, rounded up. A train that's only slowed by limits is on time, unless they make it miss a wished-for departure.
+A limit binds from when a train's front enters it until its tail has left it, so a long train is slowed for longer. Just touching an end doesn't count. A train goes at the lowest of its run's speed and the limits that bind it. Speed changes at once, and starting and braking time are lost on top. Between one place that the train fits and the next, each unbroken stretch at one speed takes a whole number of seconds, rounded up. A train that's only slowed by limits is on time, unless they make it miss a wished-for departure.
 
-The timetable lists, under each move, the limits that bind the train and are below its own speed. The picture has a yellow band and a sign for each limit along the line, and a band on the graph. The board names a limit while it's slowing a train.
+The timetable lists, under each move, the limits that bind the train and are below its run's speed. The picture has a yellow band and a sign for each limit along the line, and a band on the graph. The board names a limit while it's slowing a train.
 
 ## How the day is planned
 
@@ -64,14 +75,16 @@ A gala of 12 trains and 120 runs usually takes under a second, and up to two or 
 
 ## What's proved, and what's tested
 
-Proved, for every plan that the program makes. The claims are on `plan_day`, in src/dispatch.stet.
+Proved, for every plan that the program makes. The claims are on `plan_day`, in src/dispatch.stet, and on `speed_of`, in src/route.stet.
 - Two trains are never on one single-track section together. One has been gone for a margin by the time that the other sets off for it.
 - No two reservations of a section share a second. Nor do two of one track at a loop or a station, and a place has only the tracks that it was given.
 - A train sets off only once it has reserved every section as far as a place that's long enough for it, a track there, and a track at any short loop on the way.
 - It keeps each of those until a margin after its tail has left it. It leaves a place from the track that it came in on, and keeps its last one until it's put away.
 - A train makes each of its runs, up to the first with a stop that's too short for it, and none from there on. It stops at every booked stop, and stands for at least the dwell or the turnaround before it goes on.
 - No train leaves a stop before the time that's wished there.
-- At every point of every move, the train is timed at the lowest of its own speed that way and the limits that any part of it is in.
+- Each run has one speed, which is never above its train's own that way, and is just that unless the run is timed.
+- A timed run would take too long at any lower whole speed, and is in time at the one that's chosen, unless that's the train's own. Adding up how long a run would take alone is only tested.
+- At every point of every move, the train is timed at the lowest of its run's speed and the limits that any part of it is in.
 - The time between two stops is that of each unbroken stretch at one speed, rounded up, plus starting and braking.
 
 Where the proofs stop:
@@ -80,15 +93,16 @@ Where the proofs stop:
 - They say nothing of a run of the program that stops with an error or never ends. That the line never jams is checked at each step of planning, and the program would stop if it did.
 - They don't say that a train leaves as soon as it could, that no wait is needless, or that track is given up as soon as it could be.
 
-Only tested, on examples and on random crowded galas, most of it both with limits and without:
+Only tested, on examples and on random crowded galas, most of it with and without limits and timed runs:
 - The line never jams, in the planner's order or in any other that it allows.
 - No wait is needless, by a separate search that tries every second of every wait. A day that had none as first planned is unchanged, and over many galas, ending them lowers the lateness weighted by priority.
 - A train is late away only if another holds track that it needs, or has been promised it. Every wait has a caption, and the trains, places, directions and lengths that it names are the right ones for as long as it's shown.
 - A train that stands at a clear line is given a reason. One that gives way lets the other move first, and one that's kept back for fear of a jam could otherwise have gone. That it really would have jammed the line isn't checked.
 - The table has the plan's times, and says truly how late each arrival is. A train that leaves late is shown as at least that late until its next wished-for departure, and the table agrees with the captions.
+- The time that a timed run would take alone is what the planner gives it in a gala of its own. The timetable and the board give its speed and its time, and say if it can't go fast enough.
 - Each move lists the right limits in the right order, and the board names those that are slowing the train.
 - Each limit has its bands, and a sign that's clear of trains, places' names and other signs.
 - The picture shows the plan at the time on its clock: the lit track and its colour, each train on its own rails, the red signal, the steam, the board and the graph. A train is checked to a pixel at each place and wherever its speed changes, and more loosely in between. These tests play the SVG with a small player of their own. One gala is also played in Chromium, and no other browser has been tried.
 - Twelve trains have colours that are well apart, to ordinary colour vision.
 
-Reading the file, not saving over it, keeping the output of a gala from before there were limits, breaking ties and choosing who gives way are tested on examples.
+Reading the file, not saving over it, keeping the output of a gala from before there were limits or timed runs, fitting a timed run's words beside the other captions, breaking ties and choosing who gives way are tested on examples.
