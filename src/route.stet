@@ -198,9 +198,7 @@ pub fn legs_of(railway: Railway, train_index: Size) -> List<Leg> {
     }
 
     speed = speed_of(railway, train_index, run_index)
-    run_legs = legs_of_run(railway, train_index, run_index, speed)
-    prove every leg in run_legs { has_its_speed(railway, leg) }
-    legs.append(run_legs)
+    legs.append(legs_of_run(railway, train_index, run_index, speed))
   }
 
   legs

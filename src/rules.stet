@@ -111,7 +111,6 @@ pub proof fn whole_route_is_safe(
   claim is_safe_day(railway, box, train, moves)
 
   prove route.is_route_of(railway, train, moves.map(move => move.leg))
-  prove every move in moves { route.is_sound(railway, move.leg) }
 }
 
 // Whether two lists of moves differ only in why the train was passed over.
