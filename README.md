@@ -82,22 +82,22 @@ Proved, for every plan that the program makes. The claims are on `plan_day`, in 
 - It keeps each of those until a margin after its tail has left it. It leaves a place from the track that it came in on, and keeps its last one until it's put away.
 - A train makes each of its runs, up to the first with a stop that's too short for it, and none from there on. It stops at every booked stop, and stands for at least the dwell or the turnaround before it goes on.
 - No train leaves a stop before the time that's wished there.
-- Each run has one speed, which is never above its train's own that way, and is just that unless the run is timed.
-- A timed run would take too long at any lower whole speed, and is in time at the one that's chosen, unless that's the train's own. Adding up how long a run would take alone is only tested.
-- At every point of every move, the train is timed at the lowest of its run's speed and the limits that any part of it is in.
-- The time between two stops is that of each unbroken stretch at one speed, rounded up, plus starting and braking.
+- Each run has one speed. An ordinary run has its train's own speed that way, and a timed run never has more.
+- A timed run gets the lowest whole speed that would be in time with the line to itself, or its train's own speed if no lower one would be. On the day, a wait or a wished-for time can make it take longer. Adding up how long it would take alone is only tested.
+- At every point on its way, a train is timed at the lowest of its run's speed and the limits that any part of it is in.
+- From one place that a train fits to the next, each stretch at one speed takes its time, rounded up to a second. Starting and braking time are added wherever it starts or stops.
 
 Where the proofs stop:
 - They begin with the gala as it was read, and end with the plan. Reading the file, telling which way is up and picking the speeds for that way, the timetable's words and the picture are only tested.
-- The moment that a tail passes a point comes from the curve in src/motion.stet and src/pace.stet, which the claims share with the code. To within a millisecond, that curve is proved never to reach a point sooner than those stretches' times allow, to lose all of the starting time by half way, and to be no slower for a train that runs through. Its exact shape is only tested, as are its speed from moment to moment and the point at which a train would have to brake.
+- They take the program's word for when a train's tail passes a point, which is worked out in src/motion.stet and src/pace.stet. To within a millisecond, that time is proved to be no sooner than the train's speeds allow, to include all of the starting time from half way on, and to be no later if the train runs through the next place. The rest of how a train speeds up and slows down is only tested, including where it has to begin braking.
 - They say nothing of a run of the program that stops with an error or never ends. That the line never jams is checked at each step of planning, and the program would stop if it did.
-- They don't say that a train leaves as soon as it could, that no wait is needless, or that track is given up as soon as it could be.
+- They don't say that the plan is a good one: that priorities are heeded, that no wait is needless, or that a train leaves or gives up track as soon as it could. Even a timetable with no clash can come out late, as REVIEWS.md shows.
 
 Only tested, on examples and on random crowded galas, most of it with and without limits and timed runs:
 - The line never jams, in the planner's order or in any other that it allows.
 - No wait is needless, by a separate search that tries every second of every wait. A day that had none as first planned is unchanged, and over many galas, ending them lowers the lateness weighted by priority.
 - A train is late away only if another holds track that it needs, or has been promised it. Every wait has a caption, and the trains, places, directions and lengths that it names are the right ones for as long as it's shown.
-- A train that stands at a clear line is given a reason. One that gives way lets the other move first, and one that's kept back for fear of a jam could otherwise have gone. That it really would have jammed the line isn't checked.
+- A train that stands at a clear line is given a reason. One that gives way lets the other move first, and one that's kept back for fear of a jam could otherwise have gone. Nothing checks that giving way really loses less time, or that going really would have jammed the line, and either can be untrue.
 - The table has the plan's times, and says truly how late each arrival is. A train that leaves late is shown as at least that late until its next wished-for departure, and the table agrees with the captions.
 - The time that a timed run would take alone is what the planner gives it in a gala of its own. The timetable and the board give its speed and its time, and say if it can't go fast enough.
 - Each move lists the right limits in the right order, and the board names those that are slowing the train.
