@@ -474,3 +474,117 @@ test "a train doesn't wait for track that's promised for later" {
     """
   expect printed(gala).contains("10:00:00  Runs up to Summit, arriving at 10:12:50, on time.")
 }
+
+test "an evening train doesn't hold a morning one all day" {
+  gala = """
+    station Foot: km 0, length 120
+    station Halt: km 1, length 120, tracks 1
+    station Summit: km 3, length 120
+    train Wren: length 40
+      run: Summit 10:00, Halt
+      run: Halt 10:40, Summit
+    train Duchess: length 40, priority 200
+      run: Halt 10:30, Foot
+    train Heather: length 40
+      run: Halt 10:00, Summit
+    train Diner: length 40
+      run: Foot 19:00, Summit
+    """
+  expect printed(gala) == """
+    Gala day
+
+    Wished    Train    From    To      Leaves    Arrives   Outcome
+    10:00:00  Wren     Summit  Halt    10:31:12  10:38:02  31 min 12 s late
+    10:00:00  Heather  Halt    Summit  10:00:00  10:06:50  on time
+    10:30:00  Duchess  Halt    Foot    10:30:00  10:33:50  on time
+    10:40:00  Wren     Halt    Summit  10:43:02  10:49:52  3 min 2 s late
+    19:00:00  Diner    Foot    Summit  19:00:00  19:09:50  on time
+
+    Wren, 40 m, priority 1
+      09:55:00  Boards at Summit, due out at 10:00.
+      10:00:00  Waits at Summit for Heather to come up the single line.
+      10:06:56  Waits at Summit for Duchess to use a track at Halt first.
+                It gives way, as Duchess has priority.
+      10:25:00  Waits at Summit for Duchess to free a track at Halt.
+      10:31:12  Runs down to Halt, arriving at 10:38:02, 31 min 12 s late.
+      10:38:02  Turns round at Halt, and can't be ready for 10:40.
+                It came in at 10:38:02 and must stand for 5 min, so it carries 3 min 2 s of delay forward.
+      10:43:02  Runs up to Summit, arriving at 10:49:52, 3 min 2 s late.
+      10:49:52  Ends its day at Summit.
+
+    Duchess, 40 m, priority 200
+      10:25:00  Boards at Halt, due out at 10:30.
+      10:30:00  Runs down to Foot, arriving at 10:33:50, on time.
+      10:33:50  Ends its day at Foot.
+
+    Heather, 40 m, priority 1
+      09:55:00  Boards at Halt, due out at 10:00.
+      10:00:00  Runs up to Summit, arriving at 10:06:50, on time.
+      10:06:50  Ends its day at Summit.
+
+    Diner, 40 m, priority 1
+      18:55:00  Boards at Foot, due out at 19:00.
+      19:00:00  Runs up to Summit, arriving at 19:09:50, on time.
+      19:09:50  Ends its day at Summit.
+
+    """
+}
+
+test "nor does one that stands at the other end of the line all day" {
+  gala = """
+    station Foot: km 0, length 120
+    station Halt: km 1, length 120, tracks 1
+    station Summit: km 3, length 120
+    train Wren: length 40
+      run: Summit 10:00, Halt
+      run: Halt 10:40, Summit
+    train Duchess: length 40, priority 200
+      run: Halt 10:30, Foot
+    train Heather: length 40
+      run: Halt 10:00, Summit
+    train Diner: length 40
+      run: Summit 08:00, Foot
+      run: Foot 19:00, Summit
+    """
+  expect printed(gala) == """
+    Gala day
+
+    Wished    Train    From    To      Leaves    Arrives   Outcome
+    08:00:00  Diner    Summit  Foot    08:00:00  08:09:50  on time
+    10:00:00  Wren     Summit  Halt    10:31:12  10:38:02  31 min 12 s late
+    10:00:00  Heather  Halt    Summit  10:00:00  10:06:50  on time
+    10:30:00  Duchess  Halt    Foot    10:30:00  10:33:50  on time
+    10:40:00  Wren     Halt    Summit  10:43:02  10:49:52  3 min 2 s late
+    19:00:00  Diner    Foot    Summit  19:00:00  19:09:50  on time
+
+    Wren, 40 m, priority 1
+      09:55:00  Boards at Summit, due out at 10:00.
+      10:00:00  Waits at Summit for Heather to come up the single line.
+      10:06:56  Waits at Summit for Duchess to use a track at Halt first.
+                It gives way, as Duchess has priority.
+      10:25:00  Waits at Summit for Duchess to free a track at Halt.
+      10:31:12  Runs down to Halt, arriving at 10:38:02, 31 min 12 s late.
+      10:38:02  Turns round at Halt, and can't be ready for 10:40.
+                It came in at 10:38:02 and must stand for 5 min, so it carries 3 min 2 s of delay forward.
+      10:43:02  Runs up to Summit, arriving at 10:49:52, 3 min 2 s late.
+      10:49:52  Ends its day at Summit.
+
+    Duchess, 40 m, priority 200
+      10:25:00  Boards at Halt, due out at 10:30.
+      10:30:00  Runs down to Foot, arriving at 10:33:50, on time.
+      10:33:50  Ends its day at Foot.
+
+    Heather, 40 m, priority 1
+      09:55:00  Boards at Halt, due out at 10:00.
+      10:00:00  Runs up to Summit, arriving at 10:06:50, on time.
+      10:06:50  Ends its day at Summit.
+
+    Diner, 40 m, priority 1
+      07:55:00  Boards at Summit, due out at 08:00.
+      08:00:00  Runs down to Foot, arriving at 08:09:50, on time.
+      08:09:50  Turns round at Foot, due out at 19:00.
+      19:00:00  Runs up to Summit, arriving at 19:09:50, on time.
+      19:09:50  Ends its day at Summit.
+
+    """
+}
