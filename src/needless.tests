@@ -28,6 +28,7 @@ fn Berths.has_room(self, from: Int, until: Int) -> Bool {
 type Outlook {
   railway: read Railway,
   moves: read List<Move>,
+  goes_on: Bool,  // whether it may go on from its next booked stop, to stay at a later one
   sections: List<Berths>,
   places: List<Berths>,
 }
@@ -43,8 +44,20 @@ fn Outlook.freed(self, move: Move, time: Int, is_from_rest: Bool, place: Size, e
   time + motion.whole_seconds_to(half_metres) + @railway.timings.margin
 }
 
-// Whether the train could begin this move at `leaves`, run on to its next booked stop, and stay
-// there until it really leaves. `reserves` is earlier than `leaves` if it runs through.
+// When a train that stopped at `stopped` is ready to set off on this move.
+fn Outlook.ready(self, move: Move, stopped: Int) -> Int {
+  timings = @railway.timings
+  stand = match move.leg.beginning {
+    :from_shed | :through => 0
+    :call => timings.dwell
+    :turnaround => max(timings.turnaround, timings.margin)
+  }
+
+  max(stopped + stand, move.leg.wished else 0)
+}
+
+// Whether the train could begin this move at `leaves`, go on as it would alone to a booked stop,
+// and stay there until it really leaves. `reserves` is earlier than `leaves` if it runs through.
 fn Outlook.could_go(self, first: Size, reserves: Int, leaves: Int, stops_first: Bool) -> Bool {
   var reserved = reserves, time = leaves, is_from_rest = stops_first
 
@@ -79,14 +92,18 @@ fn Outlook.could_go(self, first: Size, reserves: Int, leaves: Int, stops_first: 
       return @places[to].has_room(reserved, put_away + @railway.timings.margin)
     }
 
-    if @railway.trains[move.leg.train].runs[move.leg.run].calls.any(call => call.place == to) {
-      return @places[to].has_room(reserved, @freed(next, next.start.time, true, to, 1))
-    }
-
     taken = reserved
-    reserved = time + motion.seconds_to_braking()
-    time += motion.seconds() - motion.braking
-    is_from_rest = false
+    is_from_rest =
+      @railway.trains[move.leg.train].runs[move.leg.run].calls.any(call => call.place == to)
+    if is_from_rest {
+      if @places[to].has_room(reserved, @freed(next, next.start.time, true, to, 1)) { return true }
+      if not @goes_on { return false }
+      time = @ready(next, stopped: time + motion.seconds())
+      reserved = time
+    } else {
+      reserved = time + motion.seconds_to_braking()
+      time += motion.seconds() - motion.braking
+    }
   }
 
   panic("the last move ends the day")
@@ -94,25 +111,16 @@ fn Outlook.could_go(self, first: Size, reserves: Int, leaves: Int, stops_first: 
 
 // The first time at which the train could have made this move, if that's sooner than it did.
 fn Outlook.sooner(self, index: Size) -> Int? {
-  (move, timings) = (@moves[index], @railway.timings)
+  move = @moves[index]
   if not move.start.is_from_rest { return none }
-  var ready: Int = move.leg.wished else 0
-  if @moves.get(index - 1)?.arrival is some(arrival) {
-    if move.leg.beginning is :through
-        and @could_go(index, arrival.brakes_at, arrival.passes_at, stops_first: false) {
-      return arrival.passes_at
-    }
-
-    stand = match move.leg.beginning {
-      :from_shed | :through => 0
-      :call => timings.dwell
-      :turnaround => max(timings.turnaround, timings.margin)
-    }
-
-    ready = max(ready, arrival.stops_at + stand)
+  previous = @moves.get(index - 1)?.arrival
+  if previous is some(arrival)
+      and move.leg.beginning is :through
+      and @could_go(index, arrival.brakes_at, arrival.passes_at, stops_first: false) {
+    return arrival.passes_at
   }
 
-  for time in ready..move.start.time {
+  for time in @ready(move, stopped: previous?.stops_at else 0)..move.start.time {
     if @could_go(index, time, time, stops_first: true) { return time }
   }
 
@@ -122,12 +130,13 @@ fn Outlook.sooner(self, index: Size) -> Int? {
 // A needless wait before one of a train's moves, and when it could have ended.
 data Needless { train: Size, move: Size, could_leave: Int }
 
-fn needless_waits(railway: Railway, plan: Plan) -> List<Needless> {
+fn needless_waits(railway: Railway, plan: Plan, goes_on: Bool = true) -> List<Needless> {
   var found = List<Needless>()
   for train, moves in plan.moves {
     outlook = Outlook {
       railway,
       moves,
+      goes_on,
       sections: plan.box.sections.map(section => Berths([section], train)),
       places: plan.box.places.map(tracks => Berths(tracks.map(track => track.ledger), train)),
     }
@@ -170,7 +179,7 @@ test "the planner's search finds what the slow one does" {
       }
     }
 
-    expect found == needless_waits(railway, plan)
+    expect found == needless_waits(railway, plan, goes_on: false)
   }
 }
 
