@@ -14,7 +14,7 @@
 8. A train that leaves a stop after its wished-for time is shown as at least that late at every arrival until its next wished-for departure.
 9. The table and the captions agree on how late a run ends.
 10. In a gala of up to twelve trains, no two share a colour.
-11. No wait is needless, whatever its reason: no train is held when it could have gone on to its next booked stop without changing any other train's times. README.md has the full rule.
+11. No wait is needless, whatever its reason: no train is held when it could have gone on to any later booked stop of its day without changing any other train's times. README.md has the full rule.
 12. No train ever goes faster than its own speed that way, or than a limit that any part of it is in.
 13. However a train is slowed, it keeps its track until its tail is clear.
 14. A gala with no `limit`, `up`, `down` or `run in` gets the same text and picture as it did before there were those words, and one with no `run in` the same as before there was that.
@@ -33,6 +33,7 @@
 - A train that's sent sooner doesn't hang back so as to run through the next place. It sets off as soon as its next leg is clear.
 - A stop at a signal is a wait too, however brief, and is needless if the train could have run through. The time at which another train comes onto its first platform counts as one of its times.
 - Of two needless waits that can't both be ended, the one that can end first is, then the higher priority's, then that of the train listed first.
+- Waits that a train can end by going only to its next booked stop are ended before any others. A train that could stay at several stops is sent to the nearest, and goes on from there when it can.
 - Once needless waits are ended, a wait keeps its old reasons only if they're still true. One that has changed is said to give way while its line is clear, unless a jam is still feared or no train gets by.
 - A wait has a new caption whenever what's in the way changes. At a full place, it names the train that leaves first.
 - A train is said to overtake only if it came into the place after the one that waits.

@@ -69,7 +69,7 @@ The timetable lists, under each move, the limits that bind the train and are bel
 
 A train moves only when it has reserved all the track as far as the next place that it fits, and a track there. So a long train can run through a short loop, but never waits in one. Trains go first come first served, unless that could jam the line, or playing the day on shows that giving way loses less time, weighted by priority. So a priority is a weight, and a higher one doesn't always go first. The plan is usually good, but it isn't always the best possible. Track can be promised ahead, and the test for a jam is cautious, so a train can stand at an empty line for one that's due later.
 
-But no wait is needless. A wait is needless if, in the finished day, the train could have left sooner, run without stopping to its next booked stop, and stayed there until it really leaves or is put away, with no other train's times changed. All the usual reservations and margins apply, and any free track at a place will do. Such a train is sent on, even if its run ends no sooner, and others may then go sooner too. Now and then a run ends a little later for it, as a train that sets off sooner can meet a signal and have to start again.
+But no wait is needless. A wait is needless if, in the finished day, the train could have left sooner, gone on to any later booked stop of its day, and stayed there until it really leaves or is put away, with no other train's times changed. On the way it runs as it would with the line to itself, keeping its calls, turnarounds and wished-for times. All the usual reservations and margins apply, and any free track at a place will do. Such a train is sent on, even if its run ends no sooner, and others may then go sooner too. Now and then a run ends a little later for it, as a train that sets off sooner can meet a signal and have to start again.
 
 A gala of 12 trains and 120 runs usually takes under a second, and up to two or three on a crowded line of 30 places, with or without 20 limits. One of 100 trains and 400 runs, over 30 places, takes one to three minutes.
 

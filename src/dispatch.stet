@@ -4,7 +4,7 @@
 // its way, so a train never waits unless another has, or has been promised, track that it needs.
 // If the finished day has a needless wait, that train moves up the order and all are sent again.
 import ./day { Day, Offer, Yield }
-import ./needless
+import ./needless { Reach }
 import ./pace
 import ./priority
 import ./protection
@@ -90,21 +90,42 @@ pub fn plan_day(railway: Railway) -> Plan {
   routes = route.routes_of(railway)
   first = send_trains(railway, routes, order: [])
 
-  // Trains that are sent again may go sooner than those they were sent after, which can free a
-  // track for others. So this goes on until the order is that of time, and no wait is needless. It
-  // ends, since each round moves something earlier, and nothing before that any later.
-  var plan = copy first, order = replan.running_order(first, sooner: [])
+  // Waits that can end at the next stop are ended first. That's often enough, and such a day keeps
+  // the times that volunteers already know, which one wider search could change.
+  nearly = without_needless_waits(railway, routes, first, :next_stop)
+  plan = without_needless_waits(railway, routes, nearly, :any_stop)
+  if plan == first { plan } else { with_reasons(railway, first, plan) }
+}
+
+// Ending one of a train's waits in each round lets others have the track that it frees, and a few
+// rounds do for most days. But a train that has gained hours would need one for every later stop.
+const patient_rounds = 4
+
+// Trains that are sent again may go sooner than those they were sent after, which can free a track
+// for others. So this goes on until the order is that of time, and no wait is needless. It ends,
+// since each round moves something earlier, and nothing before that any later.
+pub fn without_needless_waits(
+  railway: Railway,
+  routes: [List<Leg>],
+  take plan: Plan,
+  reach: Reach,
+) -> Plan {
+  proved require route.are_routes_of(railway, routes), rules.is_safe_plan(railway, plan)
+
+  claim rules.is_safe_plan(railway, result)
+
+  var order = replan.running_order(plan, sooner: []), rounds = 0
   loop {
     invariant rules.is_safe_plan(railway, plan)
 
-    sooner = needless.find(railway, plan)
+    follows_on = reach is :any_stop and rounds >= patient_rounds
+    sooner = needless.find(railway, plan, reach, follows_on)
     next = replan.running_order(plan, sooner)
-    if sooner.is_empty() and next == order { break }
+    if sooner.is_empty() and next == order { return plan }
     order = next
+    rounds += 1
     plan = send_trains(railway, routes, order)
   }
-
-  if plan == first { plan } else { with_reasons(railway, first, plan) }
 }
 
 // Says why trains are passed over in a plan that was made from `first`.

@@ -1,61 +1,56 @@
 // Finds a wait that gains nothing, in a finished day. A wait is needless if the train could have
-// left sooner, run without stopping to its next booked stop and stayed there until it really
+// left sooner, gone on as it would alone to a later booked stop and stayed there until it really
 // leaves, with no other train's times changed.
 import ./dispatch { Move, Plan }
 import ./railway { Railway }
 import ./signal_box { Piece, SignalBox, Start }
-import ./timing
+import ./timing { Arrival }
 
-// Other starts for a train's moves, from the one at `first` as far as its next booked stop.
+// Which of a train's booked stops are tried as a place for it to stay.
+pub type Reach = next_stop | any_stop
+
+// Other starts for a train's moves, from the one at `first` as far as the stop where it stays.
 pub data Sooner { train: Size, first: Size, starts: List<Start> }
 
 // A piece of the line that a train would have to hold.
-data Need { piece: Piece, from: Int, until: Int }
+data Need { train: Size, piece: Piece, from: Int, until: Int }
 
-// The starts of a train that sets off on the first of these moves and runs to its next booked stop.
-fn without_stopping(railway: Railway, moves: [Move], start: Start) -> List<Start> {
-  var starts: List<Start> = [start]
-  for index in 1..moves.size {
-    if moves[index].leg.beginning is not :through { break }
-    arrival = timing.arrival_of(railway, moves[index - 1].leg, starts[index - 1])
-    starts.push(timing.unhindered_start(railway.timings, moves[index].leg, arrival))
+// All that a train would take for one of these moves, if it began the first few at `starts` and the
+// rest when it really does. It has a track where it's waiting already, unless it's in the shed.
+fn needs_of(railway: Railway, moves: [Move], starts: [Start], index: Size) -> List<Need> {
+  (leg, start) = (moves[index].leg, starts[index])
+  var needs = List<Need>()
+  for section in leg.first_section()..leg.end_section() {
+    until = signal_box.section_release(railway, leg, start, section)
+    needs.push(Need { train: leg.train, piece: :section(section), from: start.reserved, until })
   }
 
-  starts
-}
-
-// All that a train would take if it began the first few of these moves at `starts`. It has a track
-// where it's waiting already, unless it's in the shed.
-fn needs_of(railway: Railway, moves: [Move], starts: [Start]) -> List<Need> {
-  var needs = List<Need>()
-  for index, start in starts {
-    leg = moves[index].leg
-    for section in leg.first_section()..leg.end_section() {
-      until = signal_box.section_release(railway, leg, start, section)
-      needs.push(Need { piece: :section(section), from: start.reserved, until })
+  for place in leg.places_needed() {
+    until = if place != leg.to {
+      signal_box.track_release(railway, leg, start, place)
+    } else if moves.get(index + 1) is some(next) {
+      signal_box.track_release(railway, next.leg, starts.get(index + 1) else next.start, place)
+    } else {
+      arrival = timing.arrival_of(railway, leg, start)
+      timing.put_away_at(railway.timings, arrival) + railway.timings.margin
     }
 
-    for place in leg.places_needed() {
-      until = if place != leg.to {
-        signal_box.track_release(railway, leg, start, place)
-      } else if moves.get(index + 1) is some(next) {
-        signal_box.track_release(railway, next.leg, starts.get(index + 1) else next.start, place)
-      } else {
-        arrival = timing.arrival_of(railway, leg, start)
-        timing.put_away_at(railway.timings, arrival) + railway.timings.margin
-      }
-
-      needs.push(Need { piece: :track_at(place), from: start.reserved, until })
-    }
+    needs.push(Need { train: leg.train, piece: :track_at(place), from: start.reserved, until })
   }
 
   needs
 }
 
-// How much later the train would have to set off to miss the first thing that's in its way.
-fn hindrance(railway: Railway, box: SignalBox, moves: [Move], starts: [Start]) -> Int? {
-  for need in needs_of(railway, moves, starts) {
-    if box.taken_until(need.piece, moves[0].leg.train, need.from, need.until) is some(until) {
+// How much later one of the moves would have to begin to miss the first thing that's in its way.
+fn hindrance(
+  railway: Railway,
+  box: SignalBox,
+  moves: [Move],
+  starts: [Start],
+  index: Size,
+) -> Int? {
+  for need in needs_of(railway, moves, starts, index) {
+    if box.taken_until(need.piece, need.train, need.from, need.until) is some(until) {
       return until - need.from
     }
   }
@@ -63,14 +58,57 @@ fn hindrance(railway: Railway, box: SignalBox, moves: [Move], starts: [Start]) -
   none
 }
 
-// The soonest way to end the wait before one of a train's moves, if that wait is needless.
-fn soonest(railway: Railway, plan: Plan, train: Size, first: Size) -> Sooner? {
-  moves = plan.moves[train][first..]
-  previous = plan.moves[train].get(first - 1)?.arrival
+// A train either gets to a stop where it can stay, by these starts, or would have to set off at
+// least this much later.
+type Attempt = stays(List<Start>) | hindered(Int)
+
+// Follows a train that sets off on the first of these moves, and runs as it would alone.
+fn attempt(railway: Railway, box: SignalBox, moves: [Move], start: Start, reach: Reach) -> Attempt {
+  var starts: List<Start> = [start], delay = Int.max_value()
+
+  // How long it has stood for wished-for times. It could set off that much later, and get here no
+  // later at all.
+  var slack = 0
+  for index, move in moves {
+    next = moves.get(index + 1)?.leg
+    if next?.beginning is not :through {
+      to_stay = hindrance(railway, box, moves, starts, index) else return :stays(starts)
+      delay = min(delay, slack + to_stay)
+      if reach is :next_stop { break }
+    }
+
+    leg = next else break
+    arrival = timing.arrival_of(railway, move.leg, starts[index])
+    onward = timing.unhindered_start(railway.timings, leg, arrival)
+    starts.push(onward)
+    if hindrance(railway, box, moves, starts, index) is some(to_pass) {
+      return :hindered(min(delay, slack + to_pass))
+    }
+
+    if onward.is_from_rest {
+      slack += onward.time
+        - arrival.stops_at
+        - timing.shortest_stand(railway.timings, leg.beginning)
+    }
+  }
+
+  :hindered(delay)
+}
+
+// The soonest way to end the wait before the first of these moves, if that wait is needless.
+fn soonest(
+  railway: Railway,
+  box: SignalBox,
+  moves: [Move],
+  previous: Arrival?,
+  reach: Reach,
+) -> List<Start>? {
   var start = timing.unhindered_start(railway.timings, moves[0].leg, previous)
   while start.reserved < moves[0].start.reserved {
-    starts = without_stopping(railway, moves, start)
-    delay = hindrance(railway, plan.box, moves, starts) else return Sooner { train, first, starts }
+    delay = match attempt(railway, box, moves, start, reach) {
+      :stays(starts) => return starts
+      :hindered(seconds) => seconds
+    }
 
     // If it can't run through, its next chance is as soon as it has stopped.
     time = if previous is some(arrival) and not start.is_from_rest {
@@ -85,32 +123,68 @@ fn soonest(railway: Railway, plan: Plan, train: Size, first: Size) -> Sooner? {
   none
 }
 
-// Finds needless waits that can all be ended together, at most one for each train. Where two would
-// want the same track, the one that can end first has it, or else the higher priority, or else the
-// train that's listed first. There are none only if the day has none.
-pub fn find(railway: Railway, plan: Plan) -> List<Sooner> {
-  var found = List<Sooner>()
-  for train, moves in plan.moves {
-    for first in 0..moves.size {
-      if soonest(railway, plan, train, first) is some(sooner) {
-        found.push(sooner)
-        break
-      }
-    }
+// The way to end a train's first needless wait, or its next one once it has gone sooner like this.
+fn next_sooner(railway: Railway, plan: Plan, train: Size, reach: Reach, after: Sooner?) -> Sooner? {
+  moves = plan.moves[train]
+  var from = 0, previous: Arrival? = none
+  if after is some(Sooner { first, starts, .. }) {
+    from = first + starts.size
+    previous = timing.arrival_of(railway, moves[from - 1].leg, starts[starts.size - 1])
   }
 
-  found.sort_by(sooner => (sooner.starts[0].reserved, -railway.trains[sooner.train].priority))
-  var chosen = List<Sooner>(), taken = List<Need>()
-  for sooner in found {
-    needs = needs_of(railway, plan.moves[sooner.train][sooner.first..], sooner.starts)
-    if needs.any(need => taken.any(other => overlap(need, other))) { continue }
+  for first in from..moves.size {
+    if soonest(railway, plan.box, moves[first..], previous, reach) is some(starts) {
+      return Sooner { train, first, starts }
+    }
+
+    previous = moves[first].arrival
+  }
+
+  none
+}
+
+// Finds needless waits that can all be ended together. That's at most one for each train, unless it
+// `follows_on` to the waits that the train would then have. Where two would want the same track,
+// the one that can end first has it, or else the higher priority, or else the train that's listed
+// first. There are none only if the day has none.
+pub fn find(railway: Railway, plan: Plan, reach: Reach, follows_on: Bool) -> List<Sooner> {
+  var found = List<Sooner>()
+  for train in 0..plan.moves.size {
+    if next_sooner(railway, plan, train, reach, after: none) is some(sooner) { found.push(sooner) }
+  }
+
+  var chosen = List<Sooner>(), taken = Map<Piece, List<Need>>()
+  while found.find_min_by(sooner => rank(railway, sooner)) is some(earliest) {
+    sooner = found.swap_remove(earliest)
+    var needs = List<Need>()
+    for index in 0..sooner.starts.size {
+      needs.append(
+        needs_of(railway, plan.moves[sooner.train][sooner.first..], sooner.starts, index)
+      )
+    }
+
+    if needs.any(need => taken.get(need.piece) is some(others) and clashes(need, others)) {
+      continue
+    }
+
+    for need in needs { taken.get_or_insert(need.piece, []).push(need) }
+    if follows_on and next_sooner(railway, plan, sooner.train, reach, after: sooner) is some(next) {
+      found.push(next)
+    }
+
     chosen.push(sooner)
-    taken.append(needs)
   }
 
   chosen
 }
 
-fn overlap(a: Need, b: Need) -> Bool {
-  a.piece == b.piece and a.from < b.until and b.from < a.until
+fn rank(railway: Railway, sooner: Sooner) -> (Int, Int, Int) {
+  (sooner.starts[0].reserved, -railway.trains[sooner.train].priority, sooner.train)
+}
+
+// Whether another train has one of these needs for the same piece at the same time.
+fn clashes(need: Need, others: [Need]) -> Bool {
+  others.any(
+    other => other.train != need.train and need.from < other.until and other.from < need.until
+  )
 }

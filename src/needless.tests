@@ -3,6 +3,7 @@
 import ./dispatch
 import ./ledger { Hold, Ledger }
 import ./random_galas
+import ./replan
 import ./story
 import ./route
 
@@ -167,19 +168,21 @@ fn first_plan(railway: Railway) -> Plan {
 
 test "the planner's search finds what the slow one does" {
   set_time_limit(120s)
+  reach = each(Reach.all)
   for seed in 0..1000 {
     railway = random_galas.gala(u64(seed))
     plan = first_plan(railway)
     var found = List<Needless>()
     for train, moves in plan.moves {
       for move in 0..moves.size {
-        if soonest(railway, plan, train, move) is some(sooner) {
-          found.push(Needless { train, move, could_leave: sooner.starts[0].time })
+        previous = moves.get(move - 1)?.arrival
+        if soonest(railway, plan.box, moves[move..], previous, reach) is some(starts) {
+          found.push(Needless { train, move, could_leave: starts[0].time })
         }
       }
     }
 
-    expect found == needless_waits(railway, plan, goes_on: false)
+    expect found == needless_waits(railway, plan, goes_on: reach is :any_stop)
   }
 }
 
@@ -237,4 +240,43 @@ test "only a day with a needless wait is changed, and less time is lost over man
   }
 
   expect savings.size > 50 and savings.sum() > 0
+}
+
+// One search as far as any stop would have changed some of these days.
+test "a day keeps its times if going sooner to the next stop ends all its needless waits" {
+  set_time_limit(120s)
+  var at_risk = 0
+  for seed in 0..1000 {
+    railway = random_galas.gala(u64(seed))
+    (routes, first) = (route.routes_of(railway), first_plan(railway))
+    known = dispatch.without_needless_waits(railway, routes, first, :next_stop)
+    if not needless_waits(railway, known).is_empty() { continue }
+    expect dispatch.plan_day(railway).box == known.box
+    if dispatch.without_needless_waits(railway, routes, first, :any_stop).box != known.box {
+      at_risk += 1
+    }
+  }
+
+  expect at_risk > 0
+}
+
+// Sending trains in an order that has no room for one of them panics.
+test "several waits of one train can be ended together" {
+  set_time_limit(120s)
+  var followed_on = 0
+  for seed in 0..1000 {
+    railway = random_galas.gala(u64(seed))
+    var plan = first_plan(railway)
+    loop {
+      sooner = find(railway, plan, :any_stop, follows_on: true)
+      if sooner.is_empty() { break }
+      followed_on += sooner.size - Set.of(sooner.map(it => it.train)).size
+      order = replan.running_order(plan, sooner)
+      plan = dispatch.send_trains(railway, route.routes_of(railway), order)
+    }
+
+    expect needless_waits(railway, plan) == []
+  }
+
+  expect followed_on > 50
 }

@@ -18,7 +18,8 @@ pub fn running_order(plan: Plan, sooner: [Sooner]) -> List<Step> {
   for train, moves in plan.moves {
     if moves.is_empty() { continue }
     var times = moves.map(move => move.start.reserved)
-    if sooner.first_where(change => change.train == train) is some(change) {
+    for change in sooner {
+      if change.train != train { continue }
       for index, start in change.starts { times[change.first + index] = start.reserved }
     }
 

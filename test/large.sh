@@ -76,3 +76,20 @@ grep -q "It can't go fast enough" timed.out
 sed 's/^run:/run in 1440 min:/' crawling.txt > hopeless.txt
 timeout 60 "$PROGRAM" hopeless.txt --speed 86400 --out hopeless.svg
 grep -q 'Timed at 1000 km/h, to take 24 h' hopeless.svg
+
+# A train gains hours by going on to a later stop, and can then leave thousands of stops sooner.
+# This takes under two seconds, and over twenty if those waits are ended one to a round.
+awk 'BEGIN {
+  for (p = 0; p < 30; p++) printf "station P%d: km %d, length 100, tracks %d\n", p, p * 2 + p % 2, p % 3 ? 1 : 3
+  for (t = 0; t < 4; t++) {
+    printf "train T%d: length 40, priority %d\n", t, t % 3 ? 1000 : 3
+    for (r = 0; r < 170; r++) {
+      minutes = t * 7 + r * 8
+      printf "run: P%d %d:%02d", (t + r) % 2 * 29, minutes / 60, minutes % 60
+      for (p = 1; p < 30; p++) printf ", P%d", (t + r) % 2 ? 29 - p : p
+      print ""
+    }
+  }
+}' > shuttles.txt
+timeout 15 "$PROGRAM" shuttles.txt --timetable > shuttles.out
+test "$(grep -cE '^[0-9:]+ +T.*(on time|late)$' shuttles.out)" = 680
