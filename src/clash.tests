@@ -1,0 +1,84 @@
+// Checks that a timetable with no clash is run as wished. This plans each train in a gala of its
+// own, and counts how many would want each section and place at once.
+import random
+import ./dispatch { Plan }
+import ./ledger { Hold }
+import ./railway { Railway, Train }
+import ./random_galas
+
+fn plan_alone(railway: Railway, train: Train) -> Plan {
+  dispatch.plan_day(Railway { ..railway, trains: [train] })
+}
+
+// The most of these holds that share a second.
+fn most_at_once(holds: [Hold]) -> Int {
+  holds.map(hold => holds.count(other => other.from <= hold.from < other.until)).max() else 0
+}
+
+fn has_clash(railway: Railway, alone: [Plan]) -> Bool {
+  for section in 0..railway.places.size - 1 {
+    if most_at_once(alone.flat_map(plan => plan.box.sections[section].holds)) > 1 { return true }
+  }
+
+  for index, place in railway.places {
+    holds = alone.flat_map(plan => plan.box.places[index].flat_map(track => track.ledger.holds))
+    if most_at_once(holds) > place.tracks { return true }
+  }
+
+  false
+}
+
+// The same train with other wished-for times, and often a long stand before one.
+fn retimed(edit rng: random.Rng, take train: Train) -> Train {
+  var time = 28_800
+  for edit run in train.runs {
+    var calls = copy run.calls
+    for index in 0..calls.size - 1 {
+      time = min(time + 60 * rng.below(if rng.chance(0.5) { 20 } else { 150 }), 86_399)
+      calls[index].wished = if index > 0 and rng.chance(0.3) { none } else { time }
+    }
+
+    run.calls = calls
+  }
+
+  train
+}
+
+// The same gala, with times for each train that clash with none before it, if any are found.
+fn without_clash(railway: Railway, seed: u64) -> Railway {
+  var rng = random.new(seed), trains = List<Train>(), alone = List<Plan>()
+  for train in railway.trains {
+    for _ in 0..20 {
+      trains.push(retimed(edit rng, train))
+      alone.push(plan_alone(railway, trains[trains.size - 1]))
+      if not has_clash(railway, alone) { break }
+      _ = trains.pop()
+      _ = alone.pop()
+    }
+  }
+
+  Railway { ..railway, trains }
+}
+
+fn expect_run_as_alone(railway: Railway) {
+  plan = dispatch.plan_day(railway)
+  for index, train in railway.trains {
+    alone = plan_alone(railway, train)
+    expect plan.moves[index].map(move => (move.start, move.arrival, move.last_obstacle))
+      == alone.moves[0].map(move => (move.start, move.arrival, move.last_obstacle))
+    if not alone.moves[0].is_empty() {
+      expect plan.brought_out_at(index) == alone.brought_out_at(0)
+    }
+  }
+}
+
+test "no train waits in any timetable that has no clash" (seed: u64) {
+  expect_run_as_alone(without_clash(random_galas.with_timed_runs(seed), seed))
+}
+
+test "no train waits in a fixed run of timetables that have no clash" {
+  set_time_limit(120s)
+  for seed in 0..2000 {
+    expect_run_as_alone(without_clash(random_galas.gala(u64(seed)), u64(seed)))
+  }
+}
