@@ -67,7 +67,11 @@ The timetable lists, under each move, the limits that bind the train and are bel
 
 ## How the day is planned
 
-A train moves only when it has reserved all the track as far as the next place that it fits, and a track there. So a long train can run through a short loop, but never waits in one. Trains go first come first served, unless that could jam the line, or playing the day on shows that giving way loses less time, weighted by priority. So a priority is a weight, and a higher one doesn't always go first. The plan is usually good, but it isn't always the best possible. Track can be promised ahead, and the test for a jam is cautious, so a train can stand at an empty line for one that's due later.
+A train moves only when it has reserved all the track as far as the next place that it fits, and a track there. So a long train can run through a short loop, but never waits in one.
+
+A timetable has no clash if all its trains can keep the times that each would have alone, including when it comes onto its first platform. The usual reservations and margins apply, and any free track at a place will do. Such a timetable is run at just those times.
+
+Where there's a clash, trains go first come first served, unless that could jam the line, or playing the day on shows that giving way loses less time, weighted by priority. So a priority is a weight, and a higher one doesn't always go first. The plan is usually good, but it isn't always the best possible. Track can be promised ahead, and the test for a jam is cautious, so a train can stand at an empty line for one that's due later.
 
 But no wait is needless. A wait is needless if, in the finished day, the train could have left sooner, gone on to any later booked stop of its day, and stayed there until it really leaves or is put away, with no other train's times changed. On the way it runs as it would with the line to itself, keeping its calls, turnarounds and wished-for times. All the usual reservations and margins apply, and any free track at a place will do. Such a train is sent on, even if its run ends no sooner, and others may then go sooner too. Now and then a run ends a little later for it, as a train that sets off sooner can meet a signal and have to start again.
 
@@ -91,11 +95,12 @@ Where the proofs stop:
 - They begin with the gala as it was read, and end with the plan. Reading the file, telling which way is up and picking the speeds for that way, the timetable's words and the picture are only tested.
 - They take the program's word for when a train's tail passes a point, which is worked out in src/motion.stet and src/pace.stet. To within a millisecond, that time is proved to be no sooner than the train's speeds allow, to include all of the starting time from half way on, and to be no later if the train runs through the next place. The rest of how a train speeds up and slows down is only tested, including where it has to begin braking.
 - They say nothing of a run of the program that stops with an error or never ends. That the line never jams is checked at each step of planning, and the program would stop if it did.
-- They don't say that the plan is a good one: that priorities are heeded, that no wait is needless, or that a train leaves or gives up track as soon as it could. Even a timetable with no clash can come out late, as REVIEWS.md shows.
+- They don't say that the plan is a good one: that priorities are heeded, that no wait is needless, that a timetable with no clash has no waits, or that a train leaves or gives up track as soon as it could.
 
 Only tested, on examples and on random crowded galas, most of it with and without limits and timed runs:
 - The line never jams, in the planner's order or in any other that it allows.
-- No wait is needless, by a separate search that tries every second of every wait. A day that had none as first planned is unchanged, and over many galas, ending them lowers the lateness weighted by priority.
+- No wait is needless, by a separate search that tries every second of every wait. A day with a clash that had none as first planned is unchanged, and over many galas, ending them lowers the lateness weighted by priority.
+- In a timetable with no clash, each train has the times that it has in a gala of its own. The planner finds a clash just where a separate count of who wants each piece of track does.
 - A train is late away only if another holds track that it needs, or has been promised it. Every wait has a caption, and the trains, places, directions and lengths that it names are the right ones for as long as it's shown.
 - A train that stands at a clear line is given a reason. One that gives way lets the other move first, and one that's kept back for fear of a jam could otherwise have gone. Nothing checks that giving way really loses less time, or that going really would have jammed the line, and either can be untrue.
 - The table has the plan's times, and says truly how late each arrival is. A train that leaves late is shown as at least that late until its next wished-for departure, and the table agrees with the captions.

@@ -1,10 +1,11 @@
 // Checks that a timetable with no clash is run as wished. This plans each train in a gala of its
 // own, and counts how many would want each section and place at once.
 import random
-import ./dispatch { Plan }
+import ./dispatch
 import ./ledger { Hold }
-import ./railway { Railway, Train }
+import ./railway { Train }
 import ./random_galas
+import ./reader
 
 fn plan_alone(railway: Railway, train: Train) -> Plan {
   dispatch.plan_day(Railway { ..railway, trains: [train] })
@@ -81,4 +82,36 @@ test "no train waits in a fixed run of timetables that have no clash" {
   for seed in 0..2000 {
     expect_run_as_alone(without_clash(random_galas.gala(u64(seed)), u64(seed)))
   }
+}
+
+test "the planner finds a clash just where counting does" {
+  set_time_limit(120s)
+  var clashes = 0
+  for seed in 0..2000 {
+    var railway = random_galas.gala(u64(seed)), rng = random.new(u64(seed))
+    railway.trains = railway.trains.map(train => retimed(edit rng, train))
+    is_found = order_as_wished(railway, route.routes_of(railway)) is none
+    expect is_found == has_clash(railway, railway.trains.map(train => plan_alone(railway, train)))
+    if is_found { clashes += 1 }
+  }
+
+  expect 500 < clashes < 1500
+}
+
+fn clashes(trains: Str) -> Bool {
+  railway = reader.read_railway("""
+    station Foot: km 0, length 100, tracks 1
+    station Top: km 1, length 100, tracks 3
+    train First: length 50, speed 36, starting 0, braking 0
+    run: Foot 10:00, Top
+    train Second: length 50
+    {trains}
+    """)
+  order_as_wished(railway, route.routes_of(railway)) is none
+}
+
+// With the margin, First gives up its platform at 10:00:38 and the single line at 10:02:08.
+test "track can be taken in the second that it's given up, and no sooner" {
+  expect clashes("run: Foot 10:05:37, Top") and not clashes("run: Foot 10:05:38, Top")
+  expect clashes("run: Top 10:02:07, Foot") and not clashes("run: Top 10:02:08, Foot")
 }

@@ -2,7 +2,9 @@
 //
 // This only chooses an order. Each train then starts as soon as the trains before it have cleared
 // its way, so a train never waits unless another has, or has been promised, track that it needs.
-// If the finished day has a needless wait, that train moves up the order and all are sent again.
+// If the finished day has a needless wait, that train moves up the order and all are sent again. A
+// timetable that has no clash needs no choices, and is run as wished.
+import ./clash
 import ./day { Day, Offer, Yield }
 import ./needless { Reach }
 import ./pace
@@ -89,6 +91,12 @@ pub fn plan_day(railway: Railway) -> Plan {
 
   routes = route.routes_of(railway)
   first = send_trains(railway, routes, order: [])
+
+  // A first plan that's as wished is kept, so that its picture has each train on the same tracks.
+  if clash.is_as_wished(railway, first) { return first }
+  if clash.order_as_wished(railway, routes) is some(order) {
+    return send_trains(railway, routes, order)
+  }
 
   // Waits that can end at the next stop are ended first. That's often enough, and such a day keeps
   // the times that volunteers already know, which one wider search could change.

@@ -31,7 +31,7 @@ pub fn SignalBox.new(railway: Railway) -> SignalBox {
 }
 
 // When a track at this place is next free. It's none if each has a train that's yet to be sent on.
-fn SignalBox.room_at(self, place: Size) -> Int? {
+pub fn SignalBox.room_at(self, place: Size) -> Int? {
   claim if result is some(time) { has_room(self, place, time) }
   claim if result is some(time) {
     every track in @places[place] {
