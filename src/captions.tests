@@ -282,7 +282,7 @@ fn Wait.true_note(self, other: Size, clear: Int?) -> Text {
 
   if rivals.first() is some(rival) {
     has_priority = @railway.trains[rival].priority > train.priority
-    why = if has_priority { "T{rival} has priority" } else { "that loses less time" }
+    why = if has_priority { "T{rival} has priority" } else { "that seems to lose less time" }
     reasons.push("It gives way{if rival == other { "" } else { " to T{rival}" }}, as {why}.")
   } else if clear is not none and not could_jam {
     reasons.push("T{other} was promised the track first.")
