@@ -71,7 +71,7 @@ A train moves only when it has reserved all the track as far as the next place t
 
 A timetable has no clash if all its trains can keep the times that each would have alone, including when it comes onto its first platform. The usual reservations and margins apply, and any free track at a place will do. Such a timetable is run at just those times.
 
-Where there's a clash, trains go first come first served, unless that could jam the line, or playing the day on shows that giving way loses less time, weighted by priority. So a priority is a weight, and a higher one doesn't always go first. The plan is usually good, but it isn't always the best possible. Track can be promised ahead, and the test for a jam is cautious, so a train can stand at an empty line for one that's due later.
+Where there's a clash, trains go first come first served, unless that could jam the line, or giving way seems to lose less time, weighted by priority. That's an estimate, made by playing the day on for a while, and it can be wrong. A priority is only a weight, so a higher one doesn't always go first, and even a train of high priority can be badly delayed. The plan is usually good, but it isn't always the best possible. Track can be promised ahead, and the test for a jam is cautious, so a train can stand at an empty line for one that's due later.
 
 But no wait is needless. A wait is needless if, in the finished day, the train could have left sooner, gone on to any later booked stop of its day, and stayed there until it really leaves or is put away, with no other train's times changed. On the way it runs as it would with the line to itself, keeping its calls, turnarounds and wished-for times. All the usual reservations and margins apply, and any free track at a place will do. Such a train is sent on, even if its run ends no sooner, and others may then go sooner too. Now and then a run ends a little later for it, as a train that sets off sooner can meet a signal and have to start again.
 

@@ -122,13 +122,19 @@ test "the picture is printed, or saved anywhere but over the gala file" with sce
   })
 }
 
+// A digest of the output, with the words that giving way had when the digests below were taken.
+fn old_digest(arguments: Str, input: Str) -> Text {
+  output = run_command(arguments, input: input).stdout
+  codec.hex(sha256.sha256(output.replace("seems to lose less time", "loses less time")))
+}
+
 // These digests are of what the program wrote before it had limits.
 test "a gala with no limits, and one speed for each train, keeps its text and its picture"
     with scenarios {
   with_tool(() => {
-    expect codec.hex(sha256.sha256(run_command("--timetable", input: autumn).stdout))
+    expect old_digest("--timetable", autumn)
       == "da1ea860e282e68b63dd929d05679fea107049eb73cd85a3ace3f41e22fbe86b"
-    expect codec.hex(sha256.sha256(run_command("", input: autumn).stdout))
+    expect old_digest("", autumn)
       == "a3b5c9f285b967d6ae097b022d17363d1517db75460f632648aaa072f413f558"
   })
 }
@@ -136,9 +142,9 @@ test "a gala with no limits, and one speed for each train, keeps its text and it
 // These are of what it wrote before a run could be timed.
 test "a gala with limits, and no timed run, keeps its text and its picture" with scenarios {
   with_tool(() => {
-    expect codec.hex(sha256.sha256(run_command("--timetable", input: limited).stdout))
+    expect old_digest("--timetable", limited)
       == "13b65b4784f2986ff82a0256294c9af1a756909faa54afbe2964295ff3e3b603"
-    expect codec.hex(sha256.sha256(run_command("", input: limited).stdout))
+    expect old_digest("", limited)
       == "7a8ab13d46191cac718a52b1ecd94c1cebee81fd8c2a6b067ebc9bbaab7d5f38"
   })
 }

@@ -407,7 +407,7 @@ test "a train goes on to its next stop even if its run ends no sooner" {
       10:15:50  Calls at Tarn.
       10:16:50  Waits at Tarn for Heather to come down the single line.
       10:30:56  Waits at Tarn for Ptarmigan to come down the single line.
-                It gives way, as that loses less time.
+                It gives way, as that seems to lose less time.
       10:45:02  Runs up to Summit, arriving at 11:00:52, 28 min 12 s late.
       11:00:52  Ends its day at Summit.
 

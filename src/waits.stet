@@ -124,7 +124,7 @@ fn giving_way(railway: Railway, own: Size, rival_index: Size, named: Size) -> Te
   why = if rival.priority > railway.trains[own].priority {
     "{rival.name} has priority"
   } else {
-    "that loses less time"
+    "that seems to lose less time"
   }
 
   "It gives way{whom}, as {why}."

@@ -48,8 +48,9 @@ test "giving way, to a higher priority or to a quicker train" {
   slow = "train B: length 50, speed 5\nrun: Foot 10:00, Loop"
   expect explained("train A: length 50, priority 2\nrun: Loop 10:01, Foot\n{slow}")
     == ["Waits at Foot for A to come down the single line. It gives way, as A has priority."]
-  expect explained("train A: length 50\nrun: Loop 10:01, Foot\n{slow}")
-    == ["Waits at Foot for A to come down the single line. It gives way, as that loses less time."]
+  expect explained("train A: length 50\nrun: Loop 10:01, Foot\n{slow}") == [
+    "Waits at Foot for A to come down the single line. It gives way, as that seems to lose less time.",
+  ]
 }
 
 test "giving way is the reason only for the train that was let by, and only at that place" {
@@ -105,7 +106,7 @@ test "a train that has already gone on to a short loop is just ahead" {
 test "letting a train from the same place go first" {
   expect explained(
     "train A: length 50\nrun: Foot 10:01, Loop\ntrain B: length 50, speed 5\nrun: Foot 10:00, Loop"
-  ) == ["Waits at Foot for A to go first. It gives way, as that loses less time."]
+  ) == ["Waits at Foot for A to go first. It gives way, as that seems to lose less time."]
 }
 
 test "being held so that the line can't jam" {
