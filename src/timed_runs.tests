@@ -237,3 +237,38 @@ test "a train that can't be in time keeps to its own speed, and says how long it
 
     """
 }
+
+test "the table says how long a run needs, if it can't be made in its time" {
+  gala = """
+    station Foot: km 0, length 120
+    station Summit: km 4, length 120
+    train Diner: length 40
+      run in 5 min: Foot 19:00, Summit
+      run in 10 min: Summit 19:15, Foot
+      run in 13 min: Foot 20:00, Summit
+    """
+  expect printed(gala) == """
+    Gala day
+
+    Wished    Train  From    To      Leaves    Arrives   Outcome
+    19:00:00  Diner  Foot    Summit  19:00:00  19:12:50  on time; needs 12 min 50 s, not 5 min
+    19:15:00  Diner  Summit  Foot    19:17:50  19:30:40  2 min 50 s late; needs 12 min 50 s, not 10 min
+    20:00:00  Diner  Foot    Summit  20:00:00  20:12:50  on time
+
+    Diner, 40 m, priority 1
+      18:55:00  Boards at Foot, due out at 19:00.
+      19:00:00  Runs up to Summit, arriving at 19:12:50, on time.
+                Timed at 20 km/h, to take 5 min.
+                It can't go fast enough, and needs 12 min 50 s.
+      19:12:50  Turns round at Summit, and can't be ready for 19:15.
+                It came in at 19:12:50 and must stand for 5 min, so it carries 2 min 50 s of delay forward.
+      19:17:50  Runs down to Foot, arriving at 19:30:40, 2 min 50 s late.
+                Timed at 20 km/h, to take 10 min.
+                It can't go fast enough, and needs 12 min 50 s.
+      19:30:40  Turns round at Foot, due out at 20:00.
+      20:00:00  Runs up to Summit, arriving at 20:12:50, on time.
+                Timed at 20 km/h, to take 13 min.
+      20:12:50  Ends its day at Summit.
+
+    """
+}
