@@ -410,6 +410,14 @@ fn expect_true_captions(railway: Railway, plan: Plan, train: Size, lines: [Line]
   expect next == moves.size
 }
 
+// What the table should say after a run's lateness, given the caption with which the run sets off.
+fn true_shortfall(line: Line) -> Text? {
+  [timed, too_slow] = line.timed else return none
+  asked = timed.cut_text(", to take ").1 else panic("a timed run gives its time")
+  needed = too_slow.cut_text(", and needs ").1 else panic("it says what it needs")
+  "needs {needed.trim_suffix(".")}, not {asked.trim_suffix(".")}"
+}
+
 // Each run has a row with its own times, or else it's held back, and its train is told why.
 fn expect_true_table(railway: Railway, plan: Plan, index: Size, printed: Str) {
   train = railway.trains[index]
@@ -438,6 +446,10 @@ fn expect_true_table(railway: Railway, plan: Plan, index: Size, printed: Str) {
       made = plan.moves[index].filter(move => move.leg.run == number)
       expect seconds(row[4]) == made[0].start.time and seconds(row[4]) >= wished
       expect seconds(row[5]) == made[made.size - 1].arrival.stops_at
+      setting_off = lines_of(printed, index)
+          .first_where(line => line.time == made[0].start.time and line.text.starts_with("Runs "))
+        else panic("each run has a caption")
+      expect row[6..].join(" ").cut_text("; ").1 == true_shortfall(setting_off)
     }
   }
 }

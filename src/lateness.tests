@@ -46,7 +46,8 @@ fn late_in_table(printed: Str, move: Move) -> Int {
     words.get(1) == "T{move.leg.train}" and words.get(5) == arrives
   }) else panic("each run has a row")
 
-  seconds_late(row[6..].join(" "))
+  // What may follow the lateness is checked in captions.tests.
+  seconds_late(row[6..].join(" ").cut(';').0)
 }
 
 // When a train would reach the end of the move, in a gala of its own that begins at its last
