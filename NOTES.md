@@ -1,7 +1,7 @@
 # Notes
 
 ## Open questions
-- What should happen to a run that can't be made in the time that it asks for? The ticket takes the lowest speed "from 1 up", which could be above the train's own, against rule 12, and with limits or long dwells there may be no such speed. For now rules 5 and 12 win: the run is made at the train's own speed, and its captions say how long it needs. It isn't counted as late for that. The owner may prefer the file to be refused.
+None.
 
 ## Rules that must always hold
 1. Two trains never hold the same single-track section in the same second.
@@ -12,7 +12,7 @@
 6. Every wait has a caption, and the train that it names really is in the way. If none is, it names one that has the track first, and says why.
 7. The animation shows the plan: each train is drawn where the plan has it at the time on the clock.
 8. A train that leaves a stop after its wished-for time is shown as at least that late at every arrival until its next wished-for departure.
-9. The table and the captions agree on how late a run ends.
+9. The table and the captions agree on how late a run ends, and on how long it needs if it can't be made in its time.
 10. In a gala of up to twelve trains, no two share a colour.
 11. No wait is needless, whatever its reason: no train is held when it could have gone on to any later booked stop of its day without changing any other train's times. README.md has the full rule.
 12. No train ever goes faster than its own speed that way, or than a limit that any part of it is in.

@@ -55,7 +55,7 @@ A run that's written `run in 40 min:` goes at the lowest whole km/h at which it 
 
 The timetable says "Timed at 7 km/h, to take 40 min." under each of the run's moves, and so does the board while the train is moving.
 
-A train never goes faster than its own speed that way. If no speed up to that is enough, the run is made at the train's own speed, and the words go on: "It can't go fast enough, and needs 52 min 10 s." It isn't counted as late for that, unless it then misses a wished-for departure.
+A train never goes faster than its own speed that way. If no speed up to that is enough, the run is made at the train's own speed, and the words go on: "It can't go fast enough, and needs 52 min 10 s." It isn't refused, or counted as late for that unless it then misses a wished-for departure. The table gives both times after the lateness, as in "on time; needs 52 min 10 s, not 40 min". A run that's held back is just "held back".
 
 ## Speed limits
 
@@ -104,7 +104,7 @@ Only tested, on examples and on random crowded galas, most of it with and withou
 - A train is late away only if another holds track that it needs, or has been promised it. Every wait has a caption, and the trains, places, directions and lengths that it names are the right ones for as long as it's shown.
 - A train that stands at a clear line is given a reason. One that gives way lets the other move first, and one that's kept back for fear of a jam could otherwise have gone. Nothing checks that giving way really loses less time, or that going really would have jammed the line, and either can be untrue.
 - The table has the plan's times, and says truly how late each arrival is. A train that leaves late is shown as at least that late until its next wished-for departure, and the table agrees with the captions.
-- The time that a timed run would take alone is what the planner gives it in a gala of its own. The timetable and the board give its speed and its time, and say if it can't go fast enough.
+- The time that a timed run would take alone is what the planner gives it in a gala of its own. The timetable and the board give its speed and its time, and say if it can't go fast enough. The table then gives the same two times.
 - Each move lists the right limits in the right order, and the board names those that are slowing the train.
 - Each limit has its bands, and a sign that's clear of trains, places' names and other signs.
 - The picture shows the plan at the time on its clock: the lit track and its colour, each train on its own rails, the red signal, the steam, the board and the graph. A train is checked to a pixel at each place and wherever its speed changes, and more loosely in between. These tests play the SVG with a small player of their own. One gala is also played in Chromium, and no other browser has been tried.

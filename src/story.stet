@@ -152,15 +152,23 @@ fn tell_booked_stop(railway: Railway, move: Move, from: Int, until: Int) -> Capt
   }
 }
 
+// The seconds that a timed run is asked to take, and the longer time that it needs.
+pub data Shortfall { asked: Int, needed: Int }
+
+// There's none unless the run that this leg is part of is timed, and can't be made in its time.
+pub fn shortfall(railway: Railway, moves: [Move], leg: Leg) -> Shortfall? {
+  asked = (try railway.trains[leg.train].runs[leg.run].minutes) * clock.minute
+  legs = moves.filter_map(move => if move.leg.run == leg.run { move.leg } else { none })
+  needed = route.seconds_alone(railway, legs)
+  if needed > asked { Shortfall { asked, needed } } else { none }
+}
+
 // The speed of the timed run that a leg is part of, and how long it needs if that's not enough.
 fn tell_timed(railway: Railway, moves: [Move], leg: Leg) -> List<Text> {
   minutes = railway.trains[leg.train].runs[leg.run].minutes else return []
-  asked = minutes * clock.minute
-  timed = "Timed at {leg.speed} km/h, to take {clock.duration(asked)}."
-  legs = moves.filter_map(move => if move.leg.run == leg.run { move.leg } else { none })
-  needed = route.seconds_alone(railway, legs)
-  if needed <= asked { return [timed] }
-  [timed, "It can't go fast enough, and needs {clock.duration(needed)}."]
+  timed = "Timed at {leg.speed} km/h, to take {clock.duration(minutes * clock.minute)}."
+  short = shortfall(railway, moves, leg) else return [timed]
+  [timed, "It can't go fast enough, and needs {clock.duration(short.needed)}."]
 }
 
 fn limited_to(speed: Int, name: Str) -> Text { "Limited to {speed} km/h at {name}." }

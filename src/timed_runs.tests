@@ -220,8 +220,8 @@ test "a train that can't be in time keeps to its own speed, and says how long it
     Gala day
 
     Wished    Train    From    To      Leaves    Arrives   Outcome
-    10:00:00  Duchess  Foot    Summit  10:00:00  10:12:50  on time
-    11:00:00  Duchess  Summit  Foot    11:00:00  11:17:38  on time
+    10:00:00  Duchess  Foot    Summit  10:00:00  10:12:50  on time; needs 12 min 50 s, not 5 min
+    11:00:00  Duchess  Summit  Foot    11:00:00  11:17:38  on time; needs 17 min 38 s, not 15 min
 
     Duchess, 100 m, priority 1
       09:55:00  Boards at Foot, due out at 10:00.

@@ -3,7 +3,7 @@ import unicode
 import ./clock
 import ./dispatch { Plan }
 import ./railway { Railway }
-import ./story
+import ./story { Shortfall }
 
 pub fn write(railway: Railway, plan: Plan) -> Text {
   var text = "{railway.title}\n\n{runs_table(railway, plan)}"
@@ -27,6 +27,12 @@ pub fn write(railway: Railway, plan: Plan) -> Text {
   text
 }
 
+fn outcome(late: Int, shortfall: Shortfall?) -> Text {
+  punctuality = story.punctuality(late)
+  short = shortfall else return punctuality
+  "{punctuality}; needs {clock.duration(short.needed)}, not {clock.duration(short.asked)}"
+}
+
 fn runs_table(railway: Railway, plan: Plan) -> Text {
   var rows = List<List<Text>>()
   for index, train in railway.trains {
@@ -46,7 +52,7 @@ fn runs_table(railway: Railway, plan: Plan) -> Text {
       } else {
         row.push(clock.to_the_second(moves[first].start.time))
         row.push(clock.to_the_second(moves[end - 1].arrival.stops_at))
-        row.push(story.punctuality(late[end - 1]))
+        row.push(outcome(late[end - 1], story.shortfall(railway, moves, moves[first].leg)))
       }
 
       rows.push(row)

@@ -68,7 +68,8 @@ test "$(grep -c "class='train'" crawling.svg)" = 3
 # Every run is timed, and the slow trains can't make their times.
 sed 's/^run:/run in 300 min:/' limited.txt > timed.txt
 timeout 20 "$PROGRAM" timed.txt --timetable > timed.out
-test "$(grep -cE '^[0-9:]+  T.*(on time|late)$' timed.out)" = 120
+test "$(grep -cE '^[0-9:]+  T.*(on time|late)$' timed.out)" = 80
+test "$(grep -cE '^[0-9:]+  T.*(on time|late); needs .*, not 5 h$' timed.out)" = 40
 test "$(grep -c '^ *Timed at ' timed.out)" = "$(grep -c '  Runs ' timed.out)"
 grep -q "It can't go fast enough" timed.out
 
