@@ -132,6 +132,25 @@ pub fn Player.texts(self, element: Size) -> List<Text> {
   @named("text", element).map(index => copy @text(index))
 }
 
+// Where a point that's inside an element appears, in a window that's 1600 pixels wide.
+pub fn Player.in_window(self, element: Size, take point: Point) -> Point {
+  if element == 0 {
+    zoom = 1600.0 / number(@attribute(0, "viewbox").words().list()[2])
+    return Point { x: zoom * point.x, y: zoom * point.y }
+  }
+
+  for step in reverse (@elements[element].tag.get("transform") else "").split(')').list() {
+    (name, some(numbers)) = step.trim().cut('(') else continue
+    point = match (name, numbers.words().map(word => number(word))) {
+      ("translate", [x, y]) => Point { x: point.x + x, y: point.y + y }
+      ("scale", [zoom]) => Point { x: zoom * point.x, y: zoom * point.y }
+      else => panic("{step} isn't known")
+    }
+  }
+
+  @in_window(@parent(element), point)
+}
+
 // The key that's in force, and how far on it is to the next.
 fn Animation.progress(self, seconds: F64) -> (Size, F64) {
   rounds = (seconds - @begin) / @duration
