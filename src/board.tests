@@ -1,8 +1,11 @@
 // Measures the clock and the board as they appear in a window.
 import ./dispatch
 import ./drawing { Point }
+import ./graph
 import ./picture
 import ./player { Player, number }
+import ./railway { Place }
+import ./random_galas
 import ./reader
 
 fn drawn(railway: Railway) -> Player {
@@ -28,4 +31,73 @@ test "captions and the clock are as large on a line of 16 stations as on one of 
   for (words, size) in [(caption, "17"), (svg.having("g", "class", "clock")[0], "34")] {
     expect apparent(svg, words, number(svg.attribute(words, "font-size"))) == size
   }
+}
+
+// The same gala, on a line that goes on through this many places where no train goes.
+fn lengthened(take railway: Railway, places: Int) -> Railway {
+  for index in 0..places {
+    last = railway.places[railway.places.size - 1]
+    railway.places.push(Place { ..last, name: "Beyond {index}", middle: last.middle + 1500 })
+  }
+
+  railway
+}
+
+fn scene_of(svg: Player) -> Size { svg.having("g", "clip-path", "url(#scene)")[0] }
+
+fn board_of(svg: Player) -> Size {
+  svg.parent(svg.parent(svg.having("g", "class", "caption")[0]))
+}
+
+// The words in the header and on the board, each with how far across it appears, and how large.
+fn lettering(svg: Player) -> List<(Text, Text, Text)> {
+  in_header = svg.named("text").filter(words => words < scene_of(svg))
+  (in_header + svg.named("text", board_of(svg))).map(words => {
+    at = svg.in_window(words, Point { x: number(svg.attribute(words, "x")), y: 0.0 })
+    sized = if svg.parent(words) == svg.having("g", "class", "clock")[0] {
+      svg.parent(words)
+    } else {
+      words
+    }
+
+    (
+      copy svg.text(words),
+      px(at.x),
+      apparent(svg, words, number(svg.attribute(sized, "font-size"))),
+    )
+  })
+}
+
+// From the top, the header, the line, the board and the graph fill the picture, and don't overlap.
+fn expect_nothing_hidden(railway: Railway, svg: Player) {
+  clip = svg.named("rect", svg.having("clippath", "id", "scene")[0])[0]
+  (width, height) = (number(svg.attribute(clip, "width")), number(svg.attribute(clip, "height")))
+  key = svg.named("text").first_where(words => svg.text(words).starts_with("The whole day."))
+    else panic("the graph has a key")
+  parts = [
+    (svg.parent(svg.having("g", "class", "clock")[0]), Point { x: 1600.0, y: header_height }),
+    (scene_of(svg), Point { x: width, y: height }),
+    (board_of(svg), Point { x: 1600.0, y: rows_height(railway) }),
+    (svg.parent(key), Point { x: width, y: graph.height(railway) }),
+  ]
+
+  var bottom = 0.0
+  for (part, size) in parts {
+    (near, far) = (svg.in_window(part, Point { x: 0.0, y: 0.0 }), svg.in_window(part, size))
+    expect near.x == 0.0 and (far.x - 1600.0).abs() < 0.1 and (near.y - bottom).abs() < 0.1
+    bottom = far.y
+  }
+
+  whole = player.points(svg.attribute(0, "viewbox").trim_prefix("0 0 ").replace(" ", ","))[0]
+  expect (svg.in_window(0, whole).y - bottom).abs() < 0.1
+}
+
+test "a longer line changes nothing in the header or on the board, and nothing is hidden" (
+  seed: u64,
+  places: u8,
+) {
+  short = random_galas.with_timed_runs(seed)
+  long = lengthened(short, places)
+  expect lettering(drawn(long)) == lettering(drawn(short))
+  expect_nothing_hidden(long, drawn(long))
 }
