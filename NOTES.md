@@ -21,6 +21,7 @@ None.
 15. A timed run is no faster than it needs to be: at any lower whole speed, it would take too long.
 16. Timing a run changes the speed of none of the train's other runs.
 17. If a timetable has no clash, no train waits, or comes onto its first platform late. README.md says what a clash is.
+18. However long the line, the clock and the board appear as large as they do for a short one, and hide nothing.
 
 ## Other rules that a user would notice
 - A train that's too long for one of a run's stops is held back from that run and all its later ones. The picture and the timetable say why, and the command still succeeds.

@@ -1,6 +1,6 @@
 # Meeting at the Passing Loop
 
-Shows how a gala timetable will play out on a single-track mountain railway. It reserves track ahead of each train, decides who waits at which loop, and carries delays forward. The result is one animated SVG, with the line, a clock, a caption for every wait and a graph of the whole day. Open it in a web browser. Each of the first twelve trains has a colour of its own, and after that the colours repeat.
+Shows how a gala timetable will play out on a single-track mountain railway. It reserves track ahead of each train, decides who waits at which loop, and carries delays forward. The result is one animated SVG, with the line, a clock, a caption for every wait and a graph of the whole day. Open it in a web browser. However long the line, the clock and the captions keep their size, and the line and the graph shrink to fit. Each of the first twelve trains has a colour of its own, and after that the colours repeat.
 
     stet build
     tmp/main examples/gala.txt --out gala.svg
@@ -108,6 +108,7 @@ Only tested, on examples and on random crowded galas, most of it with and withou
 - Each move lists the right limits in the right order, and the board names those that are slowing the train.
 - Each limit has its bands, and a sign that's clear of trains, places' names and other signs.
 - The picture shows the plan at the time on its clock: the lit track and its colour, each train on its own rails, the red signal, the steam, the board and the graph. A train is checked to a pixel at each place and wherever its speed changes, and more loosely in between. These tests play the SVG with a small player of their own. One gala is also played in Chromium, and no other browser has been tried.
+- A longer line makes nothing smaller in the header or on the board, and no part of the picture covers another.
 - Twelve trains have colours that are well apart, to ordinary colour vision.
 
 Reading the file, not saving over it, keeping the output of a gala from before there were limits or timed runs, fitting a timed run's words beside the other captions, breaking ties and choosing who gives way are tested on examples.

@@ -4,6 +4,8 @@ import unicode
 
 pub data Point { x: F64, y: F64 }
 
+pub const picture_width = 1600.0
+
 pub const ink = "#22303a"
 pub const faint_ink = "#5d6b74"
 pub const limit_ink = "#8a5a00"

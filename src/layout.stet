@@ -3,11 +3,10 @@
 //
 // Trains and places share one scale, so that it's plain which fit where. The single track between
 // places is drawn much shorter than that scale would make it.
-import ./drawing { Point }
+import ./drawing { Point, picture_width }
 import ./railway { Railway }
 import ./route
 
-const least_width = 1600.0
 const side_margin = 70.0
 const least_gap = 164.0   // between two places
 pub const turnout = 68.0  // the width in which a track rejoins the single line
@@ -56,7 +55,7 @@ pub fn Layout.train_width(self, metres: Int) -> F64 { symbol_width(metres, @pixe
 fn gaps_between(railway: Railway, widths: [F64]) -> List<F64> {
   places = railway.places
   count = places.size - 1
-  spare = max(least_width - 2.0 * side_margin - widths.sum() - least_gap * F64(count), 0.0)
+  spare = max(picture_width - 2.0 * side_margin - widths.sum() - least_gap * F64(count), 0.0)
   whole = F64(places[count].middle - places[0].middle)
   List.filled_by(
     count,

@@ -5,7 +5,7 @@ import ./board
 import ./clock
 import ./daylight
 import ./dispatch { Plan }
-import ./drawing { px }
+import ./drawing { picture_width, px }
 import ./graph
 import ./layout { Layout }
 import ./railway { Railway }
@@ -34,25 +34,29 @@ pub fn draw(railway: Railway, plan: Plan, timeline: Timeline) -> Text {
   limit_signs = signs.arrange(railway, bare)
   layout = signs.with_room(bare, limit_signs)
   stories = List.filled_by(railway.trains.size, train => story.tell(railway, plan, train))
-  board_y = board.header_height + layout.height
+
+  // A long line and its graph shrink to fit the picture. The header and the board never do.
+  scale = picture_width / layout.width
+  shrunk = if layout.width > picture_width { " scale({scale})" } else { "" }
+  board_y = board.header_height + scale * layout.height
   graph_y = board_y + board.rows_height(railway)
-  (width, height) = (px(layout.width), px(graph_y + graph.height(railway)))
+  (width, height) = (px(picture_width), px(graph_y + scale * graph.height(railway)))
   svg: Html = """
     <svg xmlns='http://www.w3.org/2000/svg' viewBox='0 0 {width} {height}' width='{width}' height='{height}' style='width:100%;height:auto' font-family='Helvetica, Arial, sans-serif'>
     <title>{railway.title}</title>
     {trains.shapes}
     <rect width='{width}' height='{height}' fill='{drawing.paper}'/>
-    {board.header(railway, layout.width, timeline)}
-    <clipPath id='scene'><rect width='{width}' height='{px(layout.height)}'/></clipPath>
-    <g transform='translate(0 {px(board.header_height)})' clip-path='url(#scene)'>
+    {board.header(railway, picture_width, timeline)}
+    <clipPath id='scene'><rect width='{px(layout.width)}' height='{px(layout.height)}'/></clipPath>
+    <g transform='translate(0 {px(board.header_height)}){shrunk}' clip-path='url(#scene)'>
     {scenery.sky(layout)}{daylight.sun(layout, timeline)}
     {scenery.landscape(railway, layout)}{daylight.dusk(layout, timeline)}
     {signs.draw(railway, layout, limit_signs)}{scenery.line(railway, layout)}
     {trains.reservations(plan, layout, timeline)}
     {trains.all_runs(railway, plan, stories, layout, timeline)}
     </g>
-    <g transform='translate(0 {px(board_y)})'>{board.rows(railway, stories, layout.width, timeline)}</g>
-    <g transform='translate(0 {px(graph_y)})'>{graph.draw(railway, plan, stories, layout, timeline)}</g>
+    <g transform='translate(0 {px(board_y)})'>{board.rows(railway, stories, picture_width, timeline)}</g>
+    <g transform='translate(0 {px(graph_y)}){shrunk}'>{graph.draw(railway, plan, stories, layout, timeline)}</g>
     </svg>
 
     """

@@ -578,7 +578,7 @@ test "a timed run's words are on the board beside a limit and a wait's note, and
   })
 
   for index, (top_left, bottom_right) in boxes {
-    expect bottom_right.x <= showing.layout.width
+    expect bottom_right.x <= drawing.picture_width
     for (_, earlier) in boxes[..index].filter(((corner, _)) => corner.y < bottom_right.y) {
       expect earlier.x <= top_left.x or earlier.y <= top_left.y
     }
