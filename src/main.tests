@@ -2,6 +2,7 @@
 import codec
 import sha256
 import server/scenarios { CommandResult, read_file, run_command, write_file }
+import ./player { Player }
 
 const meeting: Str = embed "../examples/meeting.txt"
 const autumn: Str = embed "../examples/gala.txt"
@@ -161,6 +162,26 @@ test "the animation's speed and opening time can be chosen" with scenarios {
     }
 
     expect run_command("meeting.txt {each("--start noon", "--speed 0")}").exit_code == 2
+  })
+}
+
+test "the animation can open after midnight" with scenarios {
+  owl = """
+    station Foot: km 0, length 120
+    station Summit: km 8, length 120
+    train Owl: length 40
+      run: Foot 23:50, Summit
+    """
+  with_tool(() => {
+    expect run_command("--start 24:10 --out owl.svg", input: owl) == CommandResult {}
+    svg = Player(read_file("owl.svg") else panic("it was saved"))
+    shown = svg.named("text").filter(it => svg.is_shown(it, 0.01)).map(it => copy svg.text(it))
+    expect shown[..2] == ["24:1", "0"]
+    expect shown.has("Runs up to Summit, arriving at 24:14:50, on time.")
+    expect run_command("--start {each("24:20", "00:10")}", input: owl) == CommandResult {
+      exit_code: 2,
+      stderr: "passing-loop: --start must be from 23:40 to before 24:20\n",
+    }
   })
 }
 
