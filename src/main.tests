@@ -185,6 +185,32 @@ test "the animation can open after midnight" with scenarios {
   })
 }
 
+// At 1 km/h the day lasts for up to 256 hours, so the clock can show three digits of them.
+test "--start takes just the times that its message gives" (km: u8, within: u32) with scenarios {
+  gala = """
+    station Foot: km 0, length 120
+    station Summit: km {Int(km) + 1}, length 120
+    train Snail: length 40, speed 1
+      run: Foot 23:00, Summit
+    """
+  (from, until) = (82_200, 83_400 + 3600 * (Int(km) + 1))
+  refusal = CommandResult {
+    exit_code: 2,
+    stderr: "passing-loop: --start must be from 22:50 to before {clock.brief(until)}\n",
+  }
+
+  with_tool(() => {
+    for time in [from - 1, from, from + Int(within) % (until - from), until - 1, until] {
+      outcome = run_command("--speed 1 --start {clock.brief(time)}", input: gala)
+      if from <= time < until {
+        expect outcome.exit_code == 0 and outcome.stdout.contains("begin='-{time - from}.000000s'")
+      } else {
+        expect outcome == refusal
+      }
+    }
+  })
+}
+
 test "a damaged file is drawn or refused, and never crashes" (position: u16, new_byte: u8?)
     with scenarios {
   var input = copy meeting.bytes
