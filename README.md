@@ -9,7 +9,7 @@ Shows how a gala timetable will play out on a single-track mountain railway. It 
     tmp/main examples/limits.txt --out limits.svg
     tmp/main examples/dining.txt --out dining.svg
 
-The animation loops, at a minute a second unless you give `--speed`. `--timetable` writes the same times and captions as text. With no file it reads standard input, and with no `--out` it prints. It exits with 1 for a mistake in the gala file, 2 for a bad option or an unreadable file, and 3 if it can't write.
+The animation loops, at a minute a second unless you give `--speed`. `--start` opens it at any time that its clock shows, so ten past midnight at the end of the day is 24:10, and not 00:10. `--timetable` writes the same times and captions as text. With no file it reads standard input, and with no `--out` it prints. It exits with 1 for a mistake in the gala file, 2 for a bad option or an unreadable file, and 3 if it can't write.
 
 ## The gala file
 

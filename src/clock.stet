@@ -7,14 +7,15 @@ pub const hour = 3600
 pub type TimeOfDay = Int where 0 <= it < 24 * hour
 
 // Reads a time such as 9:05 or 09:05:30.
-pub fn parse(text: Str) -> TimeOfDay? {
+pub fn parse(text: Str) -> TimeOfDay? { TimeOfDay.of(try parse_past_midnight(text)) }
+
+// Also reads the later times that a delay can lead to, such as 24:10 or 100:00.
+pub fn parse_past_midnight(text: Str) -> Int? {
   (hours, rest) = text.cut(':')
   (minutes, seconds) = (try rest).cut(':')
-  if not 1 <= hours.size <= 2 { return none }
-  whole_hours = try TimeOfDay.of(try hours.parse_digits(10))
-  TimeOfDay.of(
-    whole_hours * hour + (try sixtieths(minutes)) * minute + (try sixtieths(seconds else "00"))
-  )
+  if hours.size > 2 and hours.starts_with("0") { return none }
+  on_the_hour = try (try hours.parse_digits(10)).checked_mul(hour)
+  on_the_hour.checked_add((try sixtieths(minutes)) * minute + (try sixtieths(seconds else "00")))
 }
 
 fn sixtieths(text: Str) -> Int? {
@@ -49,3 +50,12 @@ test "a malformed time is refused" {
 }
 
 test "a time reads back" (time: TimeOfDay) { expect parse(brief(time)) == time }
+
+test "a time past midnight reads back" (time: Size) {
+  expect parse_past_midnight(brief(time)) == time
+}
+
+test "a malformed or enormous time is refused, even where it may be past midnight" {
+  text = each(":10", "024:10", "+24:10", "24:60", "2562047788015215:59", "9999999999999999:00")
+  expect parse_past_midnight(text) is none
+}

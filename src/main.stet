@@ -49,7 +49,8 @@ fn animate(railway: Railway, plan: Plan, options: Options) -> Text {
   Span { from, until } = picture.busy_hours(railway, plan)
   var start = from
   if options.start is some(text) {
-    start = clock.parse(text) else fail bad_command("--start must be a time such as 10:30")
+    start =
+      clock.parse_past_midnight(text) else fail bad_command("--start must be a time such as 10:30")
     if not from <= start < until {
       fail bad_command("--start must be from {clock.brief(from)} to before {clock.brief(until)}")
     }

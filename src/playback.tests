@@ -385,7 +385,7 @@ fn Showing.expect_graph(self, train: Size) {
     @railway.places.map(place => number(@svg.attribute(@label(place.name, graph), "y")) - 4.5)
   expect (levels[0] > levels[levels.size - 1]) == @railway.is_listed_uphill()
   for label in @svg.having("text", "text-anchor", "middle", graph) {
-    time = clock.parse(@svg.text(label)) else continue
+    time = clock.parse_past_midnight(@svg.text(label)) else continue
     if time < @timeline.until {
       expect (
         number(@svg.attribute(label, "x")) - @svg.value(cursor, "transform", @played(F64(time)))
