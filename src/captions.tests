@@ -493,6 +493,11 @@ test "all that's printed of a fixed run of galas with timed runs is true" {
   }
 }
 
+test "all that's printed of a fixed run of long and quiet days is true" {
+  set_time_limit(120s)
+  for seed in 0..500 { expect_true_timetable(random_galas.spread_out(u64(seed))) }
+}
+
 // T2 waits for T1's track at P1, although T5, which is planned later, leaves the other one sooner.
 test "a train that's planned out of time order doesn't change who is named" {
   expect_true_timetable(random_galas.gala(16_131_779_910_099_659_558))

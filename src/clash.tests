@@ -29,28 +29,12 @@ fn has_clash(railway: Railway, alone: [Plan]) -> Bool {
   false
 }
 
-// The same train with other wished-for times, and often a long stand before one.
-fn retimed(edit rng: random.Rng, take train: Train) -> Train {
-  var time = 28_800
-  for edit run in train.runs {
-    var calls = copy run.calls
-    for index in 0..calls.size - 1 {
-      time = min(time + 60 * rng.below(if rng.chance(0.5) { 20 } else { 150 }), 86_399)
-      calls[index].wished = if index > 0 and rng.chance(0.3) { none } else { time }
-    }
-
-    run.calls = calls
-  }
-
-  train
-}
-
 // The same gala, with times for each train that clash with none before it, if any are found.
 fn without_clash(railway: Railway, seed: u64) -> Railway {
   var rng = random.new(seed), trains = List<Train>(), alone = List<Plan>()
   for train in railway.trains {
     for _ in 0..20 {
-      trains.push(retimed(edit rng, train))
+      trains.push(random_galas.retimed(edit rng, train))
       alone.push(plan_alone(railway, trains[trains.size - 1]))
       if not has_clash(railway, alone) { break }
       _ = trains.pop()
@@ -88,8 +72,7 @@ test "the planner finds a clash just where counting does" {
   set_time_limit(120s)
   var clashes = 0
   for seed in 0..2000 {
-    var railway = random_galas.gala(u64(seed)), rng = random.new(u64(seed))
-    railway.trains = railway.trains.map(train => retimed(edit rng, train))
+    railway = random_galas.spread_out(u64(seed))
     is_found = order_as_wished(railway, route.routes_of(railway)) is none
     expect is_found == has_clash(railway, railway.trains.map(train => plan_alone(railway, train)))
     if is_found { clashes += 1 }

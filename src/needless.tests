@@ -168,9 +168,14 @@ fn first_plan(railway: Railway) -> Plan {
 
 test "the planner's search finds what the slow one does" {
   set_time_limit(120s)
-  reach = each(Reach.all)
+  (reach, is_quiet) = (each(Reach.all), each(false, true))
   for seed in 0..1000 {
-    railway = random_galas.gala(u64(seed))
+    railway = if is_quiet {
+      random_galas.spread_out(u64(seed))
+    } else {
+      random_galas.gala(u64(seed))
+    }
+
     plan = first_plan(railway)
     var found = List<Needless>()
     for train, moves in plan.moves {
@@ -209,6 +214,11 @@ test "no train is held for no gain, in a fixed run of galas with timed runs" {
   for seed in 0..200 {
     expect_no_needless_wait(random_galas.with_timed_runs(u64(seed)))
   }
+}
+
+test "no train is held for no gain, in a fixed run of long and quiet days" {
+  set_time_limit(120s)
+  for seed in 0..1000 { expect_no_needless_wait(random_galas.spread_out(u64(seed))) }
 }
 
 // The seconds by which runs end late, each counted `priority` times.

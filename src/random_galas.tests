@@ -1,7 +1,7 @@
 // Makes small, crowded galas for other tests, with many ties, short loops and one-track halts.
 import random
 import ./clock
-import ./railway { Limit, Railway }
+import ./railway { Limit, Railway, Train }
 import ./reader
 
 fn pick(edit rng: random.Rng, choices: [Int]) -> Int { choices[rng.below(choices.size)] }
@@ -105,5 +105,28 @@ pub fn with_timed_runs(seed: u64) -> Railway {
     }
   }
 
+  railway
+}
+
+// The same train with other wished-for times, and often a long stand before one.
+pub fn retimed(edit rng: random.Rng, take train: Train) -> Train {
+  var time = 28_800
+  for edit run in train.runs {
+    var calls = copy run.calls
+    for index in 0..calls.size - 1 {
+      time = min(time + 60 * rng.below(if rng.chance(0.5) { 20 } else { 150 }), 86_399)
+      calls[index].wished = if index > 0 and rng.chance(0.3) { none } else { time }
+    }
+
+    run.calls = calls
+  }
+
+  train
+}
+
+// The same gala, spread over a long and quieter day.
+pub fn spread_out(seed: u64) -> Railway {
+  var railway = gala(seed), rng = random.new(seed)
+  railway.trains = railway.trains.map(train => retimed(edit rng, train))
   railway
 }
