@@ -17,11 +17,12 @@ None.
 11. No wait is needless, whatever its reason: no train is held when it could have gone on to any later booked stop of its day without changing any other train's times. README.md has the full rule.
 12. No train ever goes faster than its own speed that way, or than a limit that any part of it is in.
 13. However a train is slowed, it keeps its track until its tail is clear.
-14. A gala with no `limit`, `up`, `down` or `run in` gets the same text and picture as it did before there were those words, and one with no `run in` the same as before there was that.
+14. A gala with no `limit`, `up`, `down` or `run in` gets the same text and picture as it did before there were those words, and one with no `run in` the same as before there was that. The only exceptions are what rules 11, 17 and 18 call for, and the words "seems to lose less time".
 15. A timed run is no faster than it needs to be: at any lower whole speed, it would take too long.
 16. Timing a run changes the speed of none of the train's other runs.
 17. If a timetable has no clash, no train waits, or comes onto its first platform late. README.md says what a clash is.
 18. However long the line, the clock and the board appear as large as they do for a short one, and hide nothing.
+19. A day keeps its times if, as first planned and with the waits ended that can end at the next booked stop, it meets rules 11 and 17.
 
 ## Other rules that a user would notice
 - A train that's too long for one of a run's stops is held back from that run and all its later ones. The picture and the timetable say why, and the command still succeeds.
@@ -31,11 +32,11 @@ None.
 - To run through a place, a train needs the track beyond it before it would have to brake. Otherwise it stops there, if only for a moment.
 - Track is released as if the train were going to stop at the next place, even if it then runs through.
 - Of two trains that could go at the same moment, the higher priority is tried first, then the one that has waited longer, then the one listed first.
-- Track may be promised to a train ahead of its turn, a train may wait for a track while another there is empty, and the test for a jam may be cautious, so long as no wait is needless.
+- Track may be promised to a train ahead of its turn, a train may wait for a track while another there is empty, and the test for a jam may be cautious, so long as the timetable has a clash and no wait is needless.
 - A train that's sent sooner doesn't hang back so as to run through the next place. It sets off as soon as its next leg is clear.
 - A stop at a signal is a wait too, however brief, and is needless if the train could have run through. The time at which another train comes onto its first platform counts as one of its times.
-- Of two needless waits that can't both be ended, the one that can end first is, then the higher priority's, then that of the train listed first.
-- Waits that a train can end by going only to its next booked stop are ended before any others. A train that could stay at several stops is sent to the nearest, and goes on from there when it can.
+- Of two needless waits that can't both be ended, the one that can end first is, then the higher priority's, then that of the train listed first. But those that can end at the next booked stop all come before the rest. On a day that takes many rounds to settle, a train may also take track before another has had the chance.
+- A train that could stay at several stops is sent to the nearest, and goes on from there when it can.
 - Once needless waits are ended, a wait keeps its old reasons only if they're still true. One that has changed is said to give way while its line is clear, unless a jam is still feared or no train gets by.
 - A wait has a new caption whenever what's in the way changes. At a full place, it names the train that leaves first.
 - A train is said to overtake only if it came into the place after the one that waits.

@@ -97,7 +97,7 @@ Where the proofs stop:
 - They say nothing of a run of the program that stops with an error or never ends. That the line never jams is checked at each step of planning, and the program would stop if it did.
 - They don't say that the plan is a good one: that priorities are heeded, that no wait is needless, that a timetable with no clash has no waits, or that a train leaves or gives up track as soon as it could.
 
-Only tested, on examples and on random crowded galas, most of it with and without limits and timed runs:
+Only tested, on examples and on random galas, crowded or quiet, most of it with and without limits and timed runs:
 - The line never jams, in the planner's order or in any other that it allows.
 - No wait is needless, by a separate search that tries every second of every wait. A day with a clash that had none as first planned is unchanged, and over many galas, ending them lowers the lateness weighted by priority.
 - In a timetable with no clash, each train has the times that it has in a gala of its own. The planner finds a clash just where a separate count of who wants each piece of track does.
@@ -111,4 +111,4 @@ Only tested, on examples and on random crowded galas, most of it with and withou
 - A longer line makes nothing smaller in the header or on the board, and no part of the picture covers another.
 - Twelve trains have colours that are well apart, to ordinary colour vision.
 
-Reading the file, not saving over it, keeping the output of a gala from before there were limits or timed runs, fitting a timed run's words beside the other captions, breaking ties and choosing who gives way are tested on examples.
+Reading the file, not saving over it, the range of `--start`, keeping the output of a gala from before there were limits or timed runs, fitting a timed run's words beside the other captions, breaking ties and choosing who gives way are tested on examples.
