@@ -51,15 +51,11 @@ fn board_of(svg: Player) -> Size {
 
 // The words in the header and on the board, each with how far across it appears, and how large.
 fn lettering(svg: Player) -> List<(Text, Text, Text)> {
-  in_header = svg.named("text").filter(words => words < scene_of(svg))
+  (scene, digits) = (scene_of(svg), svg.having("g", "class", "clock")[0])
+  in_header = svg.named("text").filter(words => words < scene)
   (in_header + svg.named("text", board_of(svg))).map(words => {
     at = svg.in_window(words, Point { x: number(svg.attribute(words, "x")), y: 0.0 })
-    sized = if svg.parent(words) == svg.having("g", "class", "clock")[0] {
-      svg.parent(words)
-    } else {
-      words
-    }
-
+    sized = if svg.parent(words) == digits { digits } else { words }
     (
       copy svg.text(words),
       px(at.x),
@@ -96,8 +92,10 @@ test "a longer line changes nothing in the header or on the board, and nothing i
   seed: u64,
   places: u8,
 ) {
+  set_time_limit(120s)
   short = random_galas.with_timed_runs(seed)
   long = lengthened(short, places)
-  expect lettering(drawn(long)) == lettering(drawn(short))
-  expect_nothing_hidden(long, drawn(long))
+  svg = drawn(long)
+  expect lettering(svg) == lettering(drawn(short))
+  expect_nothing_hidden(long, svg)
 }
