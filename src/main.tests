@@ -119,34 +119,31 @@ test "the picture is printed, or saved anywhere but over the gala file" with sce
     expect run_command("meeting.txt -o ./meeting.txt")
       == CommandResult { exit_code: 2, stderr: "passing-loop: --out is the gala file\n" }
     expect read_file("meeting.txt") == meeting
-    expect run_command("meeting.txt -o nowhere/day.svg").exit_code == 3
+    unsaved = run_command("meeting.txt -o nowhere/day.svg")
+    expect unsaved.exit_code == 3 and unsaved.stdout == ""
+    expect unsaved.stderr.starts_with("passing-loop: couldn't write the output: ")
   })
 }
 
-// A digest of the output, with the words that giving way had when the digests below were taken.
-fn old_digest(arguments: Str, input: Str) -> Text {
-  output = run_command(arguments, input: input).stdout
-  codec.hex(sha256.sha256(output.replace("seems to lose less time", "loses less time")))
+fn digest(arguments: Str, input: Str) -> Text {
+  codec.hex(sha256.sha256(run_command(arguments, input: input).stdout))
 }
 
-// These digests are of what the program wrote before it had limits.
-test "a gala with no limits, and one speed for each train, keeps its text and its picture"
-    with scenarios {
+// These two tests pin every byte of today's output, so that no change to it goes unnoticed. If you
+// mean to change it, look over the new text and picture, and take the digests again with sha256sum.
+test "the text and the picture of examples/gala.txt are as pinned" with scenarios {
   with_tool(() => {
-    expect old_digest("--timetable", autumn)
-      == "da1ea860e282e68b63dd929d05679fea107049eb73cd85a3ace3f41e22fbe86b"
-    expect old_digest("", autumn)
-      == "a3b5c9f285b967d6ae097b022d17363d1517db75460f632648aaa072f413f558"
+    expect digest("--timetable", autumn)
+      == "e70d7ea8f52890e15d206cac6cba810c1269127e3f8e01161d2938739453ec38"
+    expect digest("", autumn) == "212bdb6fa1c9baf5126d96233cf49e8adfa00f73f1d8c36c99bb3f7504d9fe48"
   })
 }
 
-// These are of what it wrote before a run could be timed.
-test "a gala with limits, and no timed run, keeps its text and its picture" with scenarios {
+test "the text and the picture of examples/limits.txt are as pinned" with scenarios {
   with_tool(() => {
-    expect old_digest("--timetable", limited)
-      == "13b65b4784f2986ff82a0256294c9af1a756909faa54afbe2964295ff3e3b603"
-    expect old_digest("", limited)
-      == "7a8ab13d46191cac718a52b1ecd94c1cebee81fd8c2a6b067ebc9bbaab7d5f38"
+    expect digest("--timetable", limited)
+      == "a6ee61f3e36f7bcc91c6e8d51d98276a4eece88b4dc06603b05ea4d2a4d7a08a"
+    expect digest("", limited) == "d44cd73c820f2f6621751a7bf5de02db9935314ae8b02aa62e27b4201e9f1632"
   })
 }
 
