@@ -1,18 +1,11 @@
 // Measures the clock and the board as they appear in a window.
-import ./dispatch
 import ./drawing { Point }
 import ./graph
-import ./picture
+import ./helpers { opened }
 import ./player { Player, number }
 import ./railway { Place }
 import ./random_galas
 import ./reader
-
-fn drawn(railway: Railway) -> Player {
-  plan = dispatch.plan_day(railway)
-  Span { from, until } = picture.busy_hours(railway, plan)
-  Player(picture.draw(railway, plan, Timeline { from, until, start: from, speed: 60 }))
-}
 
 // How large `size` pixels appear, inside an element.
 fn apparent(svg: Player, element: Size, size: F64) -> Text {
@@ -26,7 +19,7 @@ test "captions and the clock are as large on a line of 16 stations as on one of 
     gala.add("station S{place}: km {F64(place) * 1.5}, length 120\n")
   }
 
-  svg = drawn(reader.read_railway("{gala}train Duchess: length 110\nrun: S0 10:00, S1"))
+  svg = opened(reader.read_railway("{gala}train Duchess: length 110\nrun: S0 10:00, S1"))
   caption = svg.named("text", svg.having("g", "class", "caption")[0])[1]
   for (words, size) in [(caption, "17"), (svg.having("g", "class", "clock")[0], "34")] {
     expect apparent(svg, words, number(svg.attribute(words, "font-size"))) == size
@@ -43,15 +36,13 @@ fn lengthened(take railway: Railway, places: Int) -> Railway {
   railway
 }
 
-fn scene_of(svg: Player) -> Size { svg.having("g", "clip-path", "url(#scene)")[0] }
-
 fn board_of(svg: Player) -> Size {
   svg.parent(svg.parent(svg.having("g", "class", "caption")[0]))
 }
 
 // The words in the header and on the board, each with how far across it appears, and how large.
 fn lettering(svg: Player) -> List<(Text, Text, Text)> {
-  (scene, digits) = (scene_of(svg), svg.having("g", "class", "clock")[0])
+  (scene, digits) = (svg.scene(), svg.having("g", "class", "clock")[0])
   in_header = svg.named("text").filter(words => words < scene)
   (in_header + svg.named("text", board_of(svg))).map(words => {
     at = svg.in_window(words, Point { x: number(svg.attribute(words, "x")), y: 0.0 })
@@ -72,7 +63,7 @@ fn expect_nothing_hidden(railway: Railway, svg: Player) {
     else panic("the graph has a key")
   parts = [
     (svg.parent(svg.having("g", "class", "clock")[0]), Point { x: 1600.0, y: header_height }),
-    (scene_of(svg), Point { x: width, y: height }),
+    (svg.scene(), Point { x: width, y: height }),
     (board_of(svg), Point { x: 1600.0, y: rows_height(railway) }),
     (svg.parent(key), Point { x: width, y: graph.height(railway) }),
   ]
@@ -95,7 +86,7 @@ test "a longer line changes nothing in the header or on the board, and nothing i
   set_time_limit(120s)
   short = random_galas.with_timed_runs(seed)
   long = lengthened(short, places)
-  svg = drawn(long)
-  expect lettering(svg) == lettering(drawn(short))
+  svg = opened(long)
+  expect lettering(svg) == lettering(opened(short))
   expect_nothing_hidden(long, svg)
 }

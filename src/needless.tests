@@ -1,11 +1,12 @@
 // Looks for needless waits in the slow and obvious way, by trying every second of every wait. It
 // works out for itself what a train would hold, and counts the trains at each place.
 import ./dispatch
+import ./helpers { first_plan }
 import ./ledger { Hold, Ledger }
 import ./random_galas
 import ./replan
-import ./story
 import ./route
+import ./story
 
 // A section, or all the tracks of a place, with the holds that other trains have there.
 data Berths { count: Int, holds: List<Hold> }
@@ -159,11 +160,6 @@ fn needless_waits(railway: Railway, plan: Plan, goes_on: Bool = true) -> List<Ne
   }
 
   found
-}
-
-// The day as it's first planned, before any needless wait is looked for.
-fn first_plan(railway: Railway) -> Plan {
-  dispatch.send_trains(railway, route.routes_of(railway), order: [])
 }
 
 test "the planner's search finds what the slow one does" {

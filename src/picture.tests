@@ -1,4 +1,5 @@
 import ./dispatch
+import ./helpers { Drawn, drawn }
 import ./random_galas
 import ./reader
 
@@ -11,7 +12,7 @@ fn lists_of(svg: Str, attribute: Str) -> List<List<Text>> {
 
 // A browser silently ignores an animation whose times are out of order.
 test "every animation's times run in order from 0 to 1" (seed: u64) {
-  svg = drawn(random_galas.gala(seed)) + drawn(random_galas.with_limits(seed))
+  svg = drawn(random_galas.gala(seed)).svg + drawn(random_galas.with_limits(seed)).svg
   expect not svg.contains("NaN")
   for texts in lists_of(svg, "keyTimes") {
     times = texts.map(text => text.to_float() else panic("a time is a number"))
@@ -20,16 +21,10 @@ test "every animation's times run in order from 0 to 1" (seed: u64) {
   }
 }
 
-fn drawn(railway: Railway) -> Text {
-  plan = dispatch.plan_day(railway)
-  Span { from, until } = busy_hours(railway, plan)
-  draw(railway, plan, Timeline { from, until, start: from, speed: 60 })
-}
-
 test "every caption is on the board, and every wait is on the graph" (seed: u64) {
   railway = random_galas.gala(seed)
-  svg = drawn(railway).replace("&#39;", "'")
-  plan = dispatch.plan_day(railway)
+  Drawn { plan, svg: escaped, .. } = drawn(railway)
+  svg = escaped.replace("&#39;", "'")
   for train in 0..railway.trains.size {
     told = story.tell(railway, plan, train)
     expect svg.contains(">{told.afterwards}</text>")
@@ -49,7 +44,7 @@ test "the board shows a train as late once it has missed its time at a stop" {
     station Summit: km 5, length 100
     train Heather: length 50
     run: Foot 10:00, Halfway 10:05, Summit
-    """))
+    """)).svg
   expect svg.contains(">Runs up to Halfway, arriving at 10:06:50, on time.</text>")
   expect svg.contains(">Runs up to Summit, arriving at 10:17:40, 2 min 50 s late.</text>")
 }
@@ -61,7 +56,7 @@ test "the board gives both of a train's speeds only if they differ" {
     train Wren: length 50, up 14, down 22
     run: Foot 10:00, Summit
     train Heather: length 60, up 18, down 18
-    """))
+    """)).svg
   expect svg.contains(">50 m, priority 1</text>")
   expect svg.contains(">14 km/h up, 22 km/h down</text>")
   expect svg.contains(">60 m, 18 km/h, priority 1</text>")
@@ -74,7 +69,7 @@ test "names can't add markup" {
     station Top: km 1, length 50
     train '><script>: length 50
     run: <script> 10:00, Top
-    """))
+    """)).svg
   expect not svg.contains("<script") and svg.contains("&lt;script&gt;")
 }
 

@@ -4,9 +4,9 @@ import ./animation { Span, Timeline }
 import ./clock
 import ./dispatch { Move, Plan }
 import ./drawing { Point }
+import ./helpers { Drawn }
 import ./layout { Layout }
 import ./ledger { Ledger }
-import ./picture
 import ./player { Player, number }
 import ./railway { Place, Railway }
 import ./random_galas
@@ -17,11 +17,8 @@ type Showing { railway: Railway, plan: Plan, layout: Layout, timeline: Timeline,
 
 // The picture opens partway through the day, so the day's beginning is seen on its second round.
 fn Showing.new(take railway: Railway, speed: Int) -> Showing {
-  plan = dispatch.plan_day(railway)
-  Span { from, until } = picture.busy_hours(railway, plan)
-  timeline = Timeline { from, until, start: from + (until - from) / 7, speed }
-  svg = Player(picture.draw(railway, plan, timeline))
-  Showing { layout: Layout(railway), railway, plan, timeline, svg }
+  Drawn { plan, timeline, svg } = helpers.drawn(railway, speed, opens_partway: true)
+  Showing { layout: Layout(railway), railway, plan, timeline, svg: Player(svg) }
 }
 
 // How long the picture has played when it reaches a time of day. Its length is rounded, so this is
@@ -58,8 +55,6 @@ fn Showing.colour(self, train: Size) -> Str {
   @svg.attribute(@svg.parent(@label(@railway.trains[train].name, 0)), "fill")
 }
 
-fn Showing.scene(self) -> Size { @svg.having("g", "clip-path", "url(#scene)")[0] }
-
 fn Showing.expect_clock(self) {
   digits = @svg.named("text", @svg.having("g", "class", "clock")[0])
   hands = @svg.having("animatetransform", "type", "rotate").map(turning => @svg.parent(turning))
@@ -91,11 +86,11 @@ fn Showing.expect_lit(self, lights: [Size], ledger: Ledger, colours: [Text]) {
 fn Showing.expect_reservations(self) {
   colours = List.filled_by(@railway.trains.size, train => copy @colour(train))
   expect Set.of(colours).size == colours.size
-  lights = @svg.named("polyline", @scene())
+  lights = @svg.named("polyline", @svg.scene())
     .map(light => (light, player.points(@svg.attribute(light, "points"))))
   var matched = List<Size>()
   for place, site in @layout.sites {
-    nameplate = @label(@railway.places[place].name, @scene())
+    nameplate = @label(@railway.places[place].name, @svg.scene())
     expect (number(@svg.attribute(nameplate, "x")) - site.x).abs() < 0.1
     Place { tracks, length, .. } = @railway.places[place]
     expect @svg.texts(@svg.parent(@svg.parent(nameplate)))[1]

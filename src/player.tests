@@ -117,6 +117,9 @@ pub fn Player.having(
   @named(name, ancestor).filter(index => @elements[index].tag.get(attribute) == value)
 }
 
+// The part of the picture that has the line and its trains.
+pub fn Player.scene(self) -> Size { @having("g", "clip-path", "url(#scene)")[0] }
+
 pub fn Player.parent(self, element: Size) -> Size {
   @elements[element].parent else panic("it's the root")
 }

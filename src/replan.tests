@@ -1,9 +1,8 @@
 // Checks days that have been planned again. That each caption names the right train is checked for
 // all days, in captions.tests.
 import ./dispatch
+import ./helpers { first_plan, printed }
 import ./random_galas
-import ./reader
-import ./timetable
 
 // Whether a move's way was free at a moment, or was only taken in that very second.
 fn is_open(plan: Plan, leg: Leg, time: Int) -> Bool {
@@ -68,8 +67,7 @@ fn expect_no_later_boarding(first: Plan, plan: Plan) {
 }
 
 fn expect_well_replanned(railway: Railway) {
-  (first, plan) =
-    (dispatch.send_trains(railway, route.routes_of(railway), order: []), dispatch.plan_day(railway))
+  (first, plan) = (first_plan(railway), dispatch.plan_day(railway))
   if plan == first { return }
   expect_true_reasons(railway, first, plan)
   expect_no_later_boarding(first, plan)
@@ -99,11 +97,6 @@ test "a fixed run of days with timed runs that are planned again have true reaso
 // T2 sets off 30 seconds before it could run right through, and so has to start again at P2.
 test "a train that sets off sooner, and is then checked, can keep another in the shed" {
   expect_well_replanned(random_galas.gala(3915))
-}
-
-fn printed(gala: Str) -> Text {
-  railway = reader.read_railway(gala)
-  timetable.write(railway, dispatch.plan_day(railway))
 }
 
 // T2 no longer waits at P1 to be overtaken, and so gets to P0 ahead of T1.

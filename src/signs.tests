@@ -1,16 +1,8 @@
 // Reads the signs back from the picture.
-import ./animation { Span, Timeline }
-import ./dispatch
-import ./picture
+import ./helpers { opened }
 import ./player { Player, number }
 import ./random_galas
 import ./reader
-
-fn drawn(railway: Railway) -> Player {
-  plan = dispatch.plan_day(railway)
-  Span { from, until } = picture.busy_hours(railway, plan)
-  Player(picture.draw(railway, plan, Timeline { from, until, start: from, speed: 60 }))
-}
 
 data Area { left: F64, right: F64, top: F64, bottom: F64 }
 
@@ -36,7 +28,7 @@ fn area_of_words(svg: Player, label: Size) -> Area {
 }
 
 fn expect_signs_clear(railway: Railway) {
-  svg = drawn(railway)
+  svg = opened(railway)
   signs = svg.having("g", "class", "limit")
   expect signs.map(sign => svg.texts(sign)[0]) == railway.limits.map(limit => limit.name)
   scene = svg.named("rect", svg.having("clippath", "id", "scene")[0])[0]
@@ -46,7 +38,7 @@ fn expect_signs_clear(railway: Railway) {
   outline = svg.attribute(svg.having("path", "id", "rails")[0], "d").replace("M", " ")
   var taken = player.points(outline)
     .map(at => Area { left: at.x - 3.0, right: at.x + 3.0, top: at.y - 33.0, bottom: at.y + 9.0 })
-  for label in svg.named("text", svg.having("g", "clip-path", "url(#scene)")[0]) {
+  for label in svg.named("text", svg.scene()) {
     words = svg.text(label)
     if words.contains(" of ") or railway.places.any(place => place.name == words) {
       taken.push(area_of_words(svg, label))
@@ -86,7 +78,7 @@ test "twenty limits at one spot all have room, however long their names" {
 }
 
 test "a sign gives its limit's speeds and directions" {
-  svg = drawn(
+  svg = opened(
     reader.read_railway(
       line + """
         limit Viaduct: from 1.2, to 1.5, speed 10
@@ -112,7 +104,7 @@ test "a band covers its limit's part of the line, as far as the buffers" {
       limit Spur: from 2.5, to 3.025, speed 10
       """
   )
-  svg = drawn(railway)
+  svg = opened(railway)
   [foot, top] = Layout(railway).sites else panic("there are two")
   quarter = (top.x - foot.x) / 4.0
   ends = [

@@ -1,12 +1,5 @@
 // Whole timetables of galas with speeds up and down the hill, and with limits along the line.
-import ./dispatch
-import ./reader
-import ./timetable
-
-fn printed(gala: Str) -> Text {
-  railway = reader.read_railway(gala)
-  timetable.write(railway, dispatch.plan_day(railway))
-}
+import ./helpers { printed }
 
 test "a train climbs at one speed and comes down at another, even if the summit is listed first" {
   gala = """

@@ -1,12 +1,5 @@
 // Whole timetables of galas with runs that say how long they take.
-import ./dispatch
-import ./reader
-import ./timetable
-
-fn printed(gala: Str) -> Text {
-  railway = reader.read_railway(gala)
-  timetable.write(railway, dispatch.plan_day(railway))
-}
+import ./helpers { printed }
 
 test "only the timed runs are slowed" {
   gala = """

@@ -1,10 +1,4 @@
-import ./dispatch
-import ./reader
-
-fn printed(gala: Str) -> Text {
-  railway = reader.read_railway(gala)
-  write(railway, dispatch.plan_day(railway))
-}
+import ./helpers { printed }
 
 test "a train that misses its time at a stop ends its run late" {
   gala = """
