@@ -4,7 +4,7 @@ import ./clock
 import ./dispatch { Deferrals, Move, Plan }
 import ./ledger { Hold, Ledger }
 import ./railway { Railway }
-import ./random_galas
+import ./random_galas { fixed_run }
 import ./route
 import ./timetable
 
@@ -472,30 +472,15 @@ test "all that's printed of any gala is true" (seed: u64) {
   expect_true_timetable(random_galas.gala(seed))
 }
 
-test "all that's printed of a fixed run of galas is true" {
-  set_time_limit(120s)
-  for seed in 0..500 { expect_true_timetable(random_galas.gala(u64(seed))) }
-}
-
 test "all that's printed of any gala with limits is true" (seed: u64) {
   expect_true_timetable(random_galas.with_limits(seed))
 }
 
-test "all that's printed of a fixed run of galas with limits is true" {
+test "all that's printed of a fixed run of galas is true" {
   set_time_limit(120s)
-  for seed in 0..500 { expect_true_timetable(random_galas.with_limits(u64(seed))) }
-}
-
-test "all that's printed of a fixed run of galas with timed runs is true" {
-  set_time_limit(120s)
-  for seed in 0..500 {
-    expect_true_timetable(random_galas.with_timed_runs(u64(seed)))
+  for railway in fixed_run(plain: 500, limits: 500, timed_runs: 500, quiet: 500) {
+    expect_true_timetable(railway)
   }
-}
-
-test "all that's printed of a fixed run of long and quiet days is true" {
-  set_time_limit(120s)
-  for seed in 0..500 { expect_true_timetable(random_galas.spread_out(u64(seed))) }
 }
 
 // T2 waits for T1's track at P1, although T5, which is planned later, leaves the other one sooner.

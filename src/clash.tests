@@ -4,7 +4,7 @@ import random
 import ./dispatch
 import ./ledger { Hold }
 import ./railway { Train }
-import ./random_galas
+import ./random_galas { fixed_run }
 import ./reader
 
 fn plan_alone(railway: Railway, train: Train) -> Plan {
@@ -63,16 +63,15 @@ test "no train waits in any timetable that has no clash" (seed: u64) {
 
 test "no train waits in a fixed run of timetables that have no clash" {
   set_time_limit(120s)
-  for seed in 0..2000 {
-    expect_run_as_alone(without_clash(random_galas.gala(u64(seed)), u64(seed)))
+  for seed, railway in fixed_run(plain: 2000) {
+    expect_run_as_alone(without_clash(railway, u64(seed)))
   }
 }
 
 test "the planner finds a clash just where counting does" {
   set_time_limit(120s)
   var clashes = 0
-  for seed in 0..2000 {
-    railway = random_galas.spread_out(u64(seed))
+  for railway in fixed_run(quiet: 2000) {
     is_found = order_as_wished(railway, route.routes_of(railway)) is none
     expect is_found == has_clash(railway, railway.trains.map(train => plan_alone(railway, train)))
     if is_found { clashes += 1 }

@@ -1,5 +1,5 @@
 import random
-import ./random_galas
+import ./random_galas { fixed_run }
 import ./reader
 import ./route
 
@@ -87,8 +87,7 @@ fn has_room(railway: Railway, routes: [List<Leg>], done: [Size], train: Size) ->
 
 // Sends trains in any order that's allowed, and not just the planner's. It fills the line when it
 // can, by choosing among the trains that have done least.
-fn expect_no_jam(seed: u64) {
-  railway = random_galas.gala(seed)
+fn expect_no_jam(railway: Railway, seed: u64) {
   routes = route.routes_of(railway)
   var rng = random.new(seed), traffic = Traffic(railway)
   for _ in 0..routes.sum(legs => legs.size) {
@@ -123,13 +122,16 @@ fn expect_no_jam(seed: u64) {
 }
 
 test "some train can always move, in whatever order they're sent" (seed: u64) {
-  expect_no_jam(seed)
+  expect_no_jam(random_galas.gala(seed), seed)
 }
 
 test "some train can always move, on a fixed run of galas" {
   set_time_limit(120s)
-  for seed in 0..1000 { expect_no_jam(u64(seed)) }
+  for seed, railway in fixed_run(plain: 1000) { expect_no_jam(railway, u64(seed)) }
 }
 
 // These are the only two in 40,000 that jam if the way out that was kept isn't followed.
-test "some train can move when the search loses its way" { expect_no_jam(each(3449, 19_676)) }
+test "some train can move when the search loses its way" {
+  seed = each(u64(3449), 19_676)
+  expect_no_jam(random_galas.gala(seed), seed)
+}

@@ -3,7 +3,7 @@
 import ./clock
 import ./dispatch { Move }
 import ./railway { Call, Railway, Run, Train }
-import ./random_galas
+import ./random_galas { fixed_run }
 import ./timetable
 
 // The seconds in words such as "on time" or "2 min 50 s late".
@@ -96,17 +96,7 @@ test "lateness is shown truly on any gala" (seed: u64) {
 
 test "lateness is shown truly on a fixed run of galas" {
   set_time_limit(120s)
-  for seed in 0..200 { expect_true_lateness(random_galas.gala(u64(seed))) }
-}
-
-test "lateness is shown truly on a fixed run of galas with limits" {
-  set_time_limit(120s)
-  for seed in 0..200 { expect_true_lateness(random_galas.with_limits(u64(seed))) }
-}
-
-test "lateness is shown truly on a fixed run of galas with timed runs" {
-  set_time_limit(120s)
-  for seed in 0..200 {
-    expect_true_lateness(random_galas.with_timed_runs(u64(seed)))
+  for railway in fixed_run(plain: 200, limits: 200, timed_runs: 200) {
+    expect_true_lateness(railway)
   }
 }

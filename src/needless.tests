@@ -3,7 +3,7 @@
 import ./dispatch
 import ./helpers { first_plan }
 import ./ledger { Hold, Ledger }
-import ./random_galas
+import ./random_galas { fixed_run }
 import ./replan
 import ./route
 import ./story
@@ -164,14 +164,8 @@ fn needless_waits(railway: Railway, plan: Plan, goes_on: Bool = true) -> List<Ne
 
 test "the planner's search finds what the slow one does" {
   set_time_limit(120s)
-  (reach, is_quiet) = (each(Reach.all), each(false, true))
-  for seed in 0..1000 {
-    railway = if is_quiet {
-      random_galas.spread_out(u64(seed))
-    } else {
-      random_galas.gala(u64(seed))
-    }
-
+  reach = each(Reach.all)
+  for railway in fixed_run(plain: 1000, quiet: 1000) {
     plan = first_plan(railway)
     var found = List<Needless>()
     for train, moves in plan.moves {
@@ -197,24 +191,9 @@ test "no train is held for no gain, in any gala" (seed: u64) {
 
 test "no train is held for no gain, in a fixed run of galas" {
   set_time_limit(120s)
-  for seed in 0..1000 { expect_no_needless_wait(random_galas.gala(u64(seed))) }
-}
-
-test "no train is held for no gain, in a fixed run of galas with limits" {
-  set_time_limit(120s)
-  for seed in 0..500 { expect_no_needless_wait(random_galas.with_limits(u64(seed))) }
-}
-
-test "no train is held for no gain, in a fixed run of galas with timed runs" {
-  set_time_limit(120s)
-  for seed in 0..200 {
-    expect_no_needless_wait(random_galas.with_timed_runs(u64(seed)))
+  for railway in fixed_run(plain: 1000, limits: 500, timed_runs: 200, quiet: 1000) {
+    expect_no_needless_wait(railway)
   }
-}
-
-test "no train is held for no gain, in a fixed run of long and quiet days" {
-  set_time_limit(120s)
-  for seed in 0..1000 { expect_no_needless_wait(random_galas.spread_out(u64(seed))) }
 }
 
 // The seconds by which runs end late, each counted `priority` times.
@@ -235,8 +214,7 @@ fn weighted_lateness(railway: Railway, plan: Plan) -> Int {
 test "only a day with a needless wait is changed, and less time is lost over many of those" {
   set_time_limit(120s)
   var savings = List<Int>()
-  for seed in 0..1000 {
-    railway = random_galas.gala(u64(seed))
+  for railway in fixed_run(plain: 1000) {
     (first, plan) = (first_plan(railway), dispatch.plan_day(railway))
     if needless_waits(railway, first).is_empty() {
       expect plan == first
@@ -252,8 +230,7 @@ test "only a day with a needless wait is changed, and less time is lost over man
 test "a day keeps its times if going sooner to the next stop ends all its needless waits" {
   set_time_limit(120s)
   var at_risk = 0
-  for seed in 0..1000 {
-    railway = random_galas.gala(u64(seed))
+  for railway in fixed_run(plain: 1000) {
     (routes, first) = (route.routes_of(railway), first_plan(railway))
     known = dispatch.without_needless_waits(railway, routes, first, :next_stop)
     if not needless_waits(railway, known).is_empty() { continue }
@@ -270,8 +247,7 @@ test "a day keeps its times if going sooner to the next stop ends all its needle
 test "several waits of one train can be ended together" {
   set_time_limit(120s)
   var followed_on = 0
-  for seed in 0..1000 {
-    railway = random_galas.gala(u64(seed))
+  for railway in fixed_run(plain: 1000) {
     var plan = first_plan(railway)
     loop {
       sooner = find(railway, plan, :any_stop, follows_on: true)

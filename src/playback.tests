@@ -9,7 +9,7 @@ import ./layout { Layout }
 import ./ledger { Ledger }
 import ./player { Player, number }
 import ./railway { Place, Railway }
-import ./random_galas
+import ./random_galas { fixed_run }
 import ./reader
 import ./story
 
@@ -481,26 +481,14 @@ test "the picture shows the plan of any gala" (seed: u64) {
   expect_plan_shown(random_galas.gala(seed), seed)
 }
 
-test "the picture shows the plan of a fixed run of galas" {
-  set_time_limit(120s)
-  for seed in 0..200 { expect_plan_shown(random_galas.gala(u64(seed)), u64(seed)) }
-}
-
 test "the picture shows the plan of any gala with limits" (seed: u64) {
   expect_plan_shown(random_galas.with_limits(seed), seed)
 }
 
-test "the picture shows the plan of a fixed run of galas with limits" {
+test "the picture shows the plan of a fixed run of galas" {
   set_time_limit(120s)
-  for seed in 0..200 {
-    expect_plan_shown(random_galas.with_limits(u64(seed)), u64(seed))
-  }
-}
-
-test "the picture shows the plan of a fixed run of galas with timed runs" {
-  set_time_limit(120s)
-  for seed in 0..100 {
-    expect_plan_shown(random_galas.with_timed_runs(u64(seed)), u64(seed))
+  for seed, railway in fixed_run(plain: 200, limits: 200, timed_runs: 100) {
+    expect_plan_shown(railway, u64(seed))
   }
 }
 

@@ -130,3 +130,29 @@ pub fn spread_out(seed: u64) -> Railway {
   railway.trains = railway.trains.map(train => retimed(edit rng, train))
   railway
 }
+
+type Kind = plain | limits | timed_runs | quiet
+
+// The same galas every time: so many of each kind, from the seeds 0, 1, 2 and so on. The test that
+// calls this is run once for each kind that it asks for, with its own time limit. A gala's position
+// in the list is its seed.
+pub fn fixed_run(
+  plain: Size = 0,
+  limits: Size = 0,
+  timed_runs: Size = 0,
+  quiet: Size = 0,
+) -> List<Railway> {
+  counts = [
+    (Kind.plain, plain),
+    (Kind.limits, limits),
+    (Kind.timed_runs, timed_runs),
+    (Kind.quiet, quiet),
+  ]
+  (kind, count) = each(counts.filter(((_, wanted)) => wanted > 0))
+  List.filled_by(count, seed => match kind {
+    :plain => gala(u64(seed))
+    :limits => with_limits(u64(seed))
+    :timed_runs => with_timed_runs(u64(seed))
+    :quiet => spread_out(u64(seed))
+  })
+}

@@ -2,7 +2,7 @@
 // all days, in captions.tests.
 import ./dispatch
 import ./helpers { first_plan, printed }
-import ./random_galas
+import ./random_galas { fixed_run }
 
 // Whether a move's way was free at a moment, or was only taken in that very second.
 fn is_open(plan: Plan, leg: Leg, time: Int) -> Bool {
@@ -79,18 +79,8 @@ test "any day that's planned again has true reasons, and keeps its platforms" (s
 
 test "a fixed run of days that are planned again have true reasons, and keep their platforms" {
   set_time_limit(120s)
-  for seed in 0..2000 { expect_well_replanned(random_galas.gala(u64(seed))) }
-}
-
-test "a fixed run of days with limits that are planned again have true reasons" {
-  set_time_limit(120s)
-  for seed in 0..1000 { expect_well_replanned(random_galas.with_limits(u64(seed))) }
-}
-
-test "a fixed run of days with timed runs that are planned again have true reasons" {
-  set_time_limit(120s)
-  for seed in 0..500 {
-    expect_well_replanned(random_galas.with_timed_runs(u64(seed)))
+  for railway in fixed_run(plain: 2000, limits: 1000, timed_runs: 500) {
+    expect_well_replanned(railway)
   }
 }
 

@@ -1,6 +1,6 @@
 import ./dispatch
 import ./railway { Call }
-import ./random_galas
+import ./random_galas { fixed_run }
 import ./reader
 
 fn legs_for(train: Str) -> List<(Int, Int, Beginning, Int?)> {
@@ -106,7 +106,5 @@ test "each timed run of any gala is in time if it can be, and would be late if i
 
 test "each timed run of a fixed run of galas has the lowest speed that's in time" {
   set_time_limit(120s)
-  for seed in 0..300 {
-    expect_lowest_speeds(random_galas.with_timed_runs(u64(seed)))
-  }
+  for railway in fixed_run(timed_runs: 300) { expect_lowest_speeds(railway) }
 }

@@ -4,7 +4,7 @@ import ./dispatch { Move, Plan }
 import ./ledger { Ledger }
 import ./motion { Motion }
 import ./railway { Place, Railway }
-import ./random_galas
+import ./random_galas { fixed_run }
 import ./route { Leg }
 
 fn expect_no_shared_second(ledger: Ledger) {
@@ -144,21 +144,11 @@ fn expect_rules(railway: Railway) {
 
 test "the rules hold on any gala" (seed: u64) { expect_rules(random_galas.gala(seed)) }
 
-test "the rules hold on a fixed run of galas" {
-  set_time_limit(120s)
-  for seed in 0..500 { expect_rules(random_galas.gala(u64(seed))) }
-}
-
 test "the rules hold on any gala with limits" (seed: u64) {
   expect_rules(random_galas.with_limits(seed))
 }
 
-test "the rules hold on a fixed run of galas with limits" {
+test "the rules hold on a fixed run of galas" {
   set_time_limit(120s)
-  for seed in 0..500 { expect_rules(random_galas.with_limits(u64(seed))) }
-}
-
-test "the rules hold on a fixed run of galas with timed runs" {
-  set_time_limit(120s)
-  for seed in 0..500 { expect_rules(random_galas.with_timed_runs(u64(seed))) }
+  for railway in fixed_run(plain: 500, limits: 500, timed_runs: 500) { expect_rules(railway) }
 }
