@@ -224,3 +224,48 @@ test "a jam isn't given as a reason if the new day doesn't bear it out" {
                 It gives way, as T1 has priority.
     """)
 }
+
+test "a train that's left at a clear line, as another has gone sooner, says that it gives way" {
+  gala = """
+    station Foot: km 0, length 100
+    station Halfway: km 2, length 100
+    station Summit: km 4, length 100
+    train Wren: length 50
+      run: Summit 10:05, Halfway, Foot
+    train Duchess: length 50, priority 10
+      run: Summit 10:15, Foot
+    train Heather: length 50, speed 12
+      run: Foot 10:15, Halfway, Summit
+    """
+  expect printed(gala) == """
+    Gala day
+
+    Wished    Train    From    To      Leaves    Arrives   Outcome
+    10:05:00  Wren     Summit  Foot    10:05:00  10:19:40  on time
+    10:15:00  Duchess  Summit  Foot    10:15:00  10:27:50  on time
+    10:15:00  Heather  Foot    Summit  10:28:02  10:50:42  13 min 2 s late
+
+    Wren, 50 m, priority 1
+      10:00:00  Boards at Summit, due out at 10:05.
+      10:05:00  Runs down to Halfway, arriving at 10:11:50, on time.
+      10:11:50  Calls at Halfway.
+      10:12:50  Runs down to Foot, arriving at 10:19:40, on time.
+      10:19:40  Ends its day at Foot.
+
+    Duchess, 50 m, priority 10
+      10:10:00  Boards at Summit, due out at 10:15.
+      10:15:00  Runs down to Foot, arriving at 10:27:50, on time.
+      10:27:50  Ends its day at Foot.
+
+    Heather, 50 m, priority 1
+      10:10:00  Boards at Foot, due out at 10:15.
+      10:15:00  Waits at Foot for Wren to come down the single line.
+      10:19:52  Waits at Foot for Duchess to come down the single line.
+                It gives way, as Duchess has priority.
+      10:28:02  Runs up to Halfway, arriving at 10:38:52, 13 min 2 s late.
+      10:38:52  Calls at Halfway.
+      10:39:52  Runs up to Summit, arriving at 10:50:42, 13 min 2 s late.
+      10:50:42  Ends its day at Summit.
+
+    """
+}
