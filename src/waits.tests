@@ -1,4 +1,5 @@
 import ./dispatch
+import ./helpers { printed }
 import ./random_galas
 import ./reader
 import ./timing
@@ -273,4 +274,251 @@ test "a train that's held back says so, even if it's another train that gets by"
     """
   expect explained(trains, line)
     == ["Waits at Foot for A to come down the single line. It gives way, as A has priority."]
+}
+
+test "a train that gives way only says that it seems to lose less time" {
+  gala = """
+    station Foot: km 0, length 120
+    loop Birch: km 3, length 70
+    loop Tarn: km 6, length 70
+    station Halt: km 9, length 120
+    station Summit: km 10, length 120
+    train Duchess: length 110
+      run: Summit 10:10, Foot
+      run: Foot 10:40, Summit
+      run: Summit 11:10, Foot
+    train Wren: length 40
+      run: Foot 10:20, Summit
+      run: Summit 10:50, Birch
+    """
+  expect printed(gala) == """
+    Gala day
+
+    Wished    Train    From    To      Leaves    Arrives   Outcome
+    10:10:00  Duchess  Summit  Foot    10:10:00  11:15:46  34 min 56 s late
+    10:20:00  Wren     Foot    Summit  10:20:00  10:50:50  on time
+    10:40:00  Duchess  Foot    Summit  11:20:46  11:51:36  40 min 46 s late
+    10:50:00  Wren     Summit  Birch   10:55:50  11:17:40  5 min 50 s late
+    11:10:00  Duchess  Summit  Foot    11:56:36  12:27:26  46 min 36 s late
+
+    Duchess, 110 m, priority 1
+      10:05:00  Boards at Summit, due out at 10:10.
+      10:10:00  Runs down to Halt, arriving at 10:13:50, on time.
+      10:13:50  Waits at Halt for Wren to come up the single line.
+                It gives way, as that seems to lose less time. At 110 m it's too long for Tarn (70 m), so it needs the line to Foot.
+      10:47:56  Runs down to Foot, arriving at 11:15:46, 34 min 56 s late.
+      11:15:46  Turns round at Foot, and can't be ready for 10:40.
+                It came in at 11:15:46 and must stand for 5 min, so it carries 40 min 46 s of delay forward.
+      11:20:46  Runs up to Summit, arriving at 11:51:36, 40 min 46 s late.
+      11:51:36  Turns round at Summit, and can't be ready for 11:10.
+                It came in at 11:51:36 and must stand for 5 min, so it carries 46 min 36 s of delay forward.
+      11:56:36  Runs down to Foot, arriving at 12:27:26, 46 min 36 s late.
+      12:27:26  Ends its day at Foot.
+
+    Wren, 40 m, priority 1
+      10:15:00  Boards at Foot, due out at 10:20.
+      10:20:00  Runs up to Summit, arriving at 10:50:50, on time.
+      10:50:50  Turns round at Summit, and can't be ready for 10:50.
+                It came in at 10:50:50 and must stand for 5 min, so it carries 5 min 50 s of delay forward.
+      10:55:50  Runs down to Birch, arriving at 11:17:40, 5 min 50 s late.
+      11:17:40  Ends its day at Birch.
+
+    """
+}
+
+test "a train that waits in the shed for its platform has no time to board" {
+  gala = """
+    timings: dwell 600
+    station Foot: km 0, length 120, tracks 1
+    station Summit: km 2, length 120
+    train Heather: length 40
+      run: Summit 09:50, Foot
+    train Wren: length 40
+      run: Foot 10:00, Summit
+    """
+  expect printed(gala) == """
+    Gala day
+
+    Wished    Train    From    To      Leaves    Arrives   Outcome
+    09:50:00  Heather  Summit  Foot    09:50:00  09:56:50  on time
+    10:00:00  Wren     Foot    Summit  10:07:20  10:14:10  7 min 20 s late
+
+    Heather, 40 m, priority 1
+      09:45:00  Boards at Summit, due out at 09:50.
+      09:50:00  Runs down to Foot, arriving at 09:56:50, on time.
+      09:56:50  Ends its day at Foot.
+
+    Wren, 40 m, priority 1
+      10:00:00  Waits in the shed at Foot for Heather to free a platform.
+      10:07:20  Runs up to Summit, arriving at 10:14:10, 7 min 20 s late.
+      10:14:10  Ends its day at Summit.
+
+    """
+}
+
+test "a train is overtaken at a loop, and loses the time that it waits there" {
+  gala = """
+    station Foot: km 0, length 120
+    loop Birch: km 1, length 120
+    station Summit: km 3, length 120
+    train Goods: length 40, speed 10
+      run: Foot 10:00, Summit
+    train Duchess: length 40, speed 30, priority 9
+      run: Foot 10:07, Summit
+    """
+  expect printed(gala) == """
+    Gala day
+
+    Wished    Train    From  To      Leaves    Arrives   Outcome
+    10:00:00  Goods    Foot  Summit  10:00:00  10:26:51  8 min 1 s late
+    10:07:00  Duchess  Foot  Summit  10:07:00  10:13:50  on time
+
+    Goods, 40 m, priority 1
+      09:55:00  Boards at Foot, due out at 10:00.
+      10:00:00  Runs up to Birch, arriving at 10:06:50, on time.
+      10:06:50  Waits at Birch for Duchess to overtake.
+                It gives way, as Duchess has priority.
+      10:14:01  Runs up to Summit, arriving at 10:26:51, 8 min 1 s late.
+      10:26:51  Ends its day at Summit.
+
+    Duchess, 40 m, priority 9
+      10:02:00  Boards at Foot, due out at 10:07.
+      10:07:00  Runs up to Summit, arriving at 10:13:50, on time.
+      10:13:50  Ends its day at Summit.
+
+    """
+}
+
+test "a train that's kept back for fear of a jam is told so under each of its captions" {
+  gala = """
+    station Foot: km 0, length 120
+    station Halt: km 2, length 120, tracks 1
+    station Summit: km 4, length 120, tracks 1
+    train Heather: length 40
+      run: Foot 09:00, Summit
+      run: Summit 10:05, Foot
+    train Wren: length 40
+      run: Foot 10:00, Summit
+    """
+  expect printed(gala) == """
+    Gala day
+
+    Wished    Train    From    To      Leaves    Arrives   Outcome
+    09:00:00  Heather  Foot    Summit  09:00:00  09:12:50  on time
+    10:00:00  Wren     Foot    Summit  10:17:56  10:30:46  17 min 56 s late
+    10:05:00  Heather  Summit  Foot    10:05:00  10:17:50  on time
+
+    Heather, 40 m, priority 1
+      08:55:00  Boards at Foot, due out at 09:00.
+      09:00:00  Runs up to Summit, arriving at 09:12:50, on time.
+      09:12:50  Turns round at Summit, due out at 10:05.
+      10:05:00  Runs down to Foot, arriving at 10:17:50, on time.
+      10:17:50  Ends its day at Foot.
+
+    Wren, 40 m, priority 1
+      09:55:00  Boards at Foot, due out at 10:00.
+      10:00:00  Waits at Foot for Heather to use a track at Halt first.
+                Going sooner could jam the line.
+      10:05:00  Waits at Foot for Heather to free a track at Halt.
+                Going sooner could jam the line.
+      10:12:15  Waits at Foot for Heather to come down the single line.
+                Going sooner could jam the line.
+      10:17:56  Runs up to Summit, arriving at 10:30:46, 17 min 56 s late.
+      10:30:46  Ends its day at Summit.
+
+    """
+}
+
+test "a train gives way to one train while it waits for another" {
+  gala = """
+    station Foot: km 0, length 120
+    station Birch: km 1, length 120, tracks 3
+    station Summit: km 2, length 120, tracks 1
+    train Heather: length 40
+      run: Birch 10:05, Summit
+    train Duchess: length 40, priority 2
+      run: Summit 10:12, Birch
+    train Wren: length 40
+      run: Birch 10:00, Summit
+      run: Summit 12:00, Birch
+    """
+  expect printed(gala) == """
+    Gala day
+
+    Wished    Train    From    To      Leaves    Arrives   Outcome
+    10:00:00  Wren     Birch   Summit  10:15:56  10:19:46  15 min 56 s late
+    10:05:00  Heather  Birch   Summit  10:05:00  10:08:50  on time
+    10:12:00  Duchess  Summit  Birch   10:12:00  10:15:50  on time
+    12:00:00  Wren     Summit  Birch   12:00:00  12:03:50  on time
+
+    Heather, 40 m, priority 1
+      10:00:00  Boards at Birch, due out at 10:05.
+      10:05:00  Runs up to Summit, arriving at 10:08:50, on time.
+      10:08:50  Ends its day at Summit.
+
+    Duchess, 40 m, priority 2
+      10:10:20  Boards at Summit, due out at 10:12.
+      10:12:00  Runs down to Birch, arriving at 10:15:50, on time.
+      10:15:50  Ends its day at Birch.
+
+    Wren, 40 m, priority 1
+      09:55:00  Boards at Birch, due out at 10:00.
+      10:00:00  Waits at Birch for Heather to go first.
+                It gives way to Duchess, as Duchess has priority.
+      10:08:56  Waits at Birch for Heather to free a track at Summit.
+      10:10:20  Waits at Birch for Duchess to free a track at Summit.
+                It gives way, as Duchess has priority.
+      10:13:12  Waits at Birch for Duchess to come down the single line.
+                It gives way, as Duchess has priority.
+      10:15:56  Runs up to Summit, arriving at 10:19:46, 15 min 56 s late.
+      10:19:46  Turns round at Summit, due out at 12:00.
+      12:00:00  Runs down to Birch, arriving at 12:03:50, on time.
+      12:03:50  Ends its day at Birch.
+
+    """
+}
+
+test "a train stands at a clear line that another was promised" {
+  gala = """
+    station Foot: km 0, length 120, tracks 3
+    station Halt: km 1, length 120, tracks 1
+    station Birch: km 4, length 120
+    station Tarn: km 7, length 120
+    station Summit: km 9, length 120, tracks 3
+    train Duchess: length 40, speed 40, priority 100
+      run: Summit 11:20, Foot
+    train Heather: length 40, priority 100
+      run: Summit 11:45, Foot
+    train Wren: length 40, speed 25
+      run: Foot 11:30, Summit
+    """
+  expect printed(gala) == """
+    Gala day
+
+    Wished    Train    From    To      Leaves    Arrives   Outcome
+    11:20:00  Duchess  Summit  Foot    11:20:00  11:34:20  on time
+    11:30:00  Wren     Foot    Summit  11:34:34  12:13:46  21 min 20 s late
+    11:45:00  Heather  Summit  Foot    11:45:00  12:12:50  on time
+
+    Duchess, 40 m, priority 100
+      11:15:00  Boards at Summit, due out at 11:20.
+      11:20:00  Runs down to Foot, arriving at 11:34:20, on time.
+      11:34:20  Ends its day at Foot.
+
+    Heather, 40 m, priority 100
+      11:40:00  Boards at Summit, due out at 11:45.
+      11:45:00  Runs down to Foot, arriving at 12:12:50, on time.
+      12:12:50  Ends its day at Foot.
+
+    Wren, 40 m, priority 1
+      11:25:00  Boards at Foot, due out at 11:30.
+      11:30:00  Waits at Foot for Duchess to free a track at Halt.
+      11:33:08  Waits at Foot for Duchess to come down the single line.
+      11:34:34  Runs up to Birch, arriving at 11:45, 4 min 34 s late.
+      11:45:00  Waits at Birch for Heather to come down the single line.
+                Heather was promised the track first.
+      12:00:56  Runs up to Summit, arriving at 12:13:46, 21 min 20 s late.
+      12:13:46  Ends its day at Summit.
+
+    """
 }
