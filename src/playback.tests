@@ -1,5 +1,4 @@
 // Plays the picture of random galas, and checks that it shows the plan at the time on the clock.
-import colors
 import ./animation { Span, Timeline }
 import ./clock
 import ./dispatch { Move, Plan }
@@ -13,10 +12,10 @@ import ./random_galas { fixed_run }
 import ./reader
 import ./story
 
-type Showing { railway: Railway, plan: Plan, layout: Layout, timeline: Timeline, svg: Player }
+pub type Showing { railway: Railway, plan: Plan, layout: Layout, timeline: Timeline, svg: Player }
 
 // The picture opens partway through the day, so the day's beginning is seen on its second round.
-fn Showing.new(take railway: Railway, speed: Int) -> Showing {
+pub fn Showing.new(take railway: Railway, speed: Int) -> Showing {
   Drawn { plan, timeline, svg } = helpers.drawn(railway, speed, opens_partway: true)
   Showing { layout: Layout(railway), railway, plan, timeline, svg: Player(svg) }
 }
@@ -51,7 +50,7 @@ fn Showing.label(self, text: Str, ancestor: Size) -> Size {
 }
 
 // The colour of a train's name on the board, which is the key to the rest of the picture.
-fn Showing.colour(self, train: Size) -> Str {
+pub fn Showing.colour(self, train: Size) -> Str {
   @svg.attribute(@svg.parent(@label(@railway.trains[train].name, 0)), "fill")
 }
 
@@ -83,7 +82,7 @@ fn Showing.expect_lit(self, lights: [Size], ledger: Ledger, colours: [Text]) {
 }
 
 // Each light is matched with a piece of track by where it's drawn.
-fn Showing.expect_reservations(self) {
+pub fn Showing.expect_reservations(self) {
   colours = List.filled_by(@railway.trains.size, train => copy @colour(train))
   expect Set.of(colours).size == colours.size
   lights = @svg.named("polyline", @svg.scene())
@@ -206,7 +205,7 @@ fn Showing.expect_move(self, drawings: [Size], move: Move, stops: Bool) {
   }
 }
 
-fn Showing.expect_train(self, train: Size) {
+pub fn Showing.expect_train(self, train: Size) {
   moves = @plan.moves[train]
   drawings = @drawings(train)
   [first, ..] = moves else {
@@ -369,7 +368,7 @@ fn Showing.level(self, levels: [F64], x: F64) -> F64 {
 }
 
 // On the graph, time runs across and each place has a level line beside its name.
-fn Showing.expect_graph(self, train: Size) {
+pub fn Showing.expect_graph(self, train: Size) {
   [cursor] = @svg.having("path", "stroke-width", "1.5")
       .filter(path => not @svg.named("animatetransform", path).is_empty()) else {
     panic("one line slides across the graph")
@@ -566,51 +565,4 @@ test "a timed run's words are on the board beside a limit and a wait's note, and
       expect earlier.x <= top_left.x or earlier.y <= top_left.y
     }
   }
-}
-
-// A gala in which this many trains follow each other up the line.
-fn procession(trains: Size) -> Showing {
-  var text = "station Foot: km 0, length 100\nstation Top: km 2, length 100\n"
-  for train in 0..trains {
-    text.add("train T{train}: length 50\nrun: Foot 10:00, Top\n")
-  }
-
-  Showing(reader.read_railway(text), speed: 60)
-}
-
-test "the tenth train doesn't look like the first" {
-  showing = procession(10)
-  expect showing.colour(9) != showing.colour(0)
-}
-
-// How unlike two colours look. In Oklab, about 0.02 can just be seen.
-fn unlikeness(a: Str, b: Str) -> F64 {
-  (p, q) = (oklab(a), oklab(b))
-  (p.0 - q.0).hypot(p.1 - q.1).hypot(p.2 - q.2)
-}
-
-fn oklab(colour: Str) -> (F64, F64, F64) {
-  (colors.parse(colour) else panic("{colour} is a colour")).to_oklab()
-}
-
-test "each of twelve trains has a colour of its own, on the line, the board and the graph" {
-  showing = procession(12)
-  for train in 0..12 {
-    // The closest two of the first nine colours are 0.116 apart.
-    for other in 0..train {
-      expect unlikeness(showing.colour(train), showing.colour(other)) > 0.11
-    }
-
-    expect unlikeness(showing.colour(train), drawing.paper) > 0.3
-    showing.expect_train(train)
-    showing.expect_graph(train)
-  }
-
-  showing.expect_reservations()
-}
-
-test "the first nine trains keep the colours that volunteers know" {
-  showing = procession(12)
-  expect List.filled_by(9, train => copy showing.colour(train)).join(" ")
-    == "#b3262e #7d3c98 #1565c0 #d96c06 #00838f #c2187a #795548 #37474f #8a8500"
 }
