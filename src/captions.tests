@@ -110,8 +110,8 @@ fn Wait.holds_in(self, ledger: Ledger, other: Size) -> List<Hold> {
 }
 
 // Expects the other train to give up a track at the place. Each of the rest is taken then or
-// promised for later, unless a train that was passed over has been planned out of time order (see
-// NOTES.md).
+// promised for later. That needn't be so once any train has been passed over, as its legs are then
+// planned after later ones, and it may leave a track free sooner than the one that's waited for.
 fn Wait.expect_full(self, place: Size, other: Size) {
   tracks = @plan.box.places[place]
   freed = tracks.flat_map(track => @holds_in(track.ledger, other))

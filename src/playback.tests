@@ -323,7 +323,7 @@ fn Showing.timing(self, train: Size, time: F64) -> List<Text> {
 }
 
 // The red signal, the steam and the board all have to say what the train is doing.
-fn Showing.expect_signs(self, train: Size) {
+fn Showing.expect_doings_shown(self, train: Size) {
   Doings { running, held } = @doings(train)
   told = story.tell(@railway, @plan, train)
   drawings = @drawings(train)
@@ -470,7 +470,7 @@ fn expect_plan_shown(railway: Railway, seed: u64) {
   showing.expect_bands()
   for train in 0..showing.railway.trains.size {
     showing.expect_train(train)
-    showing.expect_signs(train)
+    showing.expect_doings_shown(train)
     showing.expect_limits_named(train)
     showing.expect_graph(train)
   }
@@ -505,7 +505,7 @@ test "a train that comes out of the shed partway through a wait has its red sign
     train B: length 50
     run: Foot 10:00, Top
     """)
-  Showing(railway, speed: 60).expect_signs(1)
+  Showing(railway, speed: 60).expect_doings_shown(1)
 }
 
 test "the board names a limit only while it slows the train, and not while the train stands in it" {
