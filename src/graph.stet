@@ -1,5 +1,5 @@
-// The whole day at a glance, as a railway's planners draw it: time runs across and the line runs
-// up. Trains meet where their lines cross, and a level line is a stop.
+// The whole day at a glance, as a railway's planners draw it: time runs across, and the line's
+// higher end is at the top. Trains meet where their lines cross, and a level line is a stop.
 import markup
 import ./animation { Key, Timeline }
 import ./clock

@@ -37,7 +37,7 @@ pub fn positions(railway: Railway, moves: [Move]) -> List<Key<F64>> {
     for metres in marks {
       keys.push(Key {
         time: F64(move.start.time) + motion.seconds_to(metres),
-        value: if leg.is_up() { origin + metres } else { origin - metres },
+        value: if leg.is_outward() { origin + metres } else { origin - metres },
       })
     }
   }

@@ -57,7 +57,7 @@ fn arrival_alone(railway: Railway, move: Move) -> Int {
   leg = move.leg
   train = railway.trains[leg.train]
   behind = train.runs[leg.run].calls.filter(call => {
-    if leg.is_up() { call.place < leg.to } else { call.place > leg.to }
+    if leg.is_outward() { call.place < leg.to } else { call.place > leg.to }
   })
 
   first = behind.find_last_where(call => call.wished is not none) else panic("a run has a time")

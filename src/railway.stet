@@ -12,7 +12,8 @@ pub type Allowance = Int where 0 <= it <= 86_400  // seconds
 pub type Margin = Int where 1 <= it <= 86_400     // seconds
 pub type Minutes = Int where 1 <= it <= 1440
 
-// Up or down the hill, as people would say it.
+// Up or down the hill, as people would say it. A direction by the order of the places is never
+// called up or down, but outward or inward.
 pub type Way = up | down
 
 pub type PlaceKind = station | passing_loop

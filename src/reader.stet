@@ -239,10 +239,10 @@ fn read_run(places: [Place], text: Str, minutes: Minutes?) -> Run {
     fail bad("times are departures, so the last place can't have one")
   }
 
-  is_up = calls[1].place > calls[0].place
+  is_outward = calls[1].place > calls[0].place
   for i in 1..calls.size {
     step = calls[i].place - calls[i - 1].place
-    if step == 0 or (step > 0) != is_up { fail bad("a run must keep going one way") }
+    if step == 0 or (step > 0) != is_outward { fail bad("a run must keep going one way") }
   }
 
   Run { calls, minutes }

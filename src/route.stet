@@ -19,11 +19,10 @@ pub data Leg {
   pace: Frozen<Pace>,  // worked out once, since the planner tries each leg many times
 }
 
-// "Up" is away from the first place in the file.
-pub fn Leg.is_up(self) -> Bool { @to > @from }
+// Outward is away from the first place in the file, and inward is toward it.
+pub fn Leg.is_outward(self) -> Bool { @to > @from }
 
-// "up" or "down" as people would say it, which is the other way round if the summit is listed
-// first.
+// Up or down the hill. An outward leg goes down if the summit is listed first.
 pub fn Leg.way(self, railway: Railway) -> Way { railway.way(@from, @to) }
 
 // The leg's sections are first_section()..end_section().

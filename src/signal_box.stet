@@ -178,13 +178,13 @@ pub fn SignalBox.taken_until(self, piece: Piece, train: Size, from: Int, until: 
   }
 }
 
-// Up trains take the first track that's free and down trains the last, so they keep to their sides.
+// Outward trains take the first free track and inward ones the last, so they keep to their sides.
 fn SignalBox.take_track(edit self, place: Size, leg: Leg, since: Int) -> Size {
   claim if is_in_shed(old self, leg.train) { stands_on(self, leg.train, place, result, since) }
   claim keeps_holds(old self, self) and moves_only(old self, self, leg.train)
 
   edit tracks = @places[place]
-  free = if leg.is_up() {
+  free = if leg.is_outward() {
     tracks.find_where(track => track.is_free(since))
   } else {
     tracks.find_last_where(track => track.is_free(since))
@@ -233,7 +233,7 @@ fn ends_of(railway: Railway, leg: Leg, place: Size) -> (Int, Int) {
 }
 
 pub fn section_release(railway: Railway, leg: Leg, start: Start, section: Size) -> Int {
-  (near_end, _) = ends_of(railway, leg, if leg.is_up() { section + 1 } else { section })
+  (near_end, _) = ends_of(railway, leg, if leg.is_outward() { section + 1 } else { section })
   release_time(railway, leg, start, near_end)
 }
 

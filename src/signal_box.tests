@@ -13,7 +13,7 @@ fn three_trains() -> Railway {
     run: Foot 00:05, Top
     train Short: length 20, speed 36, starting 0, braking 0
     run: Foot 00:05, Top
-    train Down: length 20, speed 36, starting 0, braking 0
+    train Inward: length 20, speed 36, starting 0, braking 0
     run: Top 00:05, Foot
     """)
 }
@@ -43,7 +43,7 @@ test "a leg isn't clear until its sections are free and there's room at its end"
   expect box.clear_at(following[1]) == 600
 }
 
-test "up and down trains keep to their own sides of a loop" {
+test "outward and inward trains keep to their own sides of a loop" {
   railway = three_trains()
   var box = SignalBox(railway)
   expect box.reserve(railway, route.legs_of(railway, 2)[0], at(300)) == [0, 1]

@@ -61,13 +61,13 @@ fn shown_while(timeline: Timeline, told: Story, mood: Mood, span: Span) -> Html 
 }
 
 // The train's name and direction, with a red signal beside it while it's held.
-fn name_tag(name: Str, is_up: Bool, while_held: Html) -> Html {
-  text = if is_up { "{name} ▸" } else { "◂ {name}" }
+fn name_tag(name: Str, is_outward: Bool, while_held: Html) -> Html {
+  text = if is_outward { "{name} ▸" } else { "◂ {name}" }
   half = min(drawing.text_width(text, 11.0), 130.0) / 2.0 + 4.0
   """
     <rect x='{px(-half)}' y='-32' width='{px(2.0 * half)}' height='13' rx='6.5'/>
     <g fill='#fff' font-weight='bold' text-anchor='middle'>{drawing.label(text, 0.0, -21.6, 11.0, 130.0)}</g>
-    <g display='none' transform='translate({px(if is_up { half + 9.0 } else { -half - 9.0 })} -25.5)'>{while_held}
+    <g display='none' transform='translate({px(if is_outward { half + 9.0 } else { -half - 9.0 })} -25.5)'>{while_held}
     <circle r='7' fill='#e01b1b' stroke='#fff' stroke-width='1.5'/><path d='M-4 0H4' stroke='#fff' stroke-width='2.6'/></g>
     """
 }
@@ -106,7 +106,7 @@ fn one_run(
   }
 
   middle = xs.map(key => Key { time: key.time, value: rails.share_at(key.value, 0.0) })
-  tag = name_tag(train.name, leg.is_up(), shown_while(timeline, told, :held, span))
+  tag = name_tag(train.name, leg.is_outward(), shown_while(timeline, told, :held, span))
   """
     <defs><path id='path-{leg.train}-{leg.run}' d='M{drawing.points_text(rails.points)}'/></defs>
     <g class='train' display='none' fill='{drawing.livery(leg.train)}'>{timeline.shown_during([span])}{parts}

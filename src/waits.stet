@@ -73,7 +73,7 @@ fn headline(railway: Railway, plan: Plan, move: Move, cause: Cause) -> Text {
     }
     :track_at(place) if place == here => "{start} free a platform."
     :track_at(place) => "{start} free a track at {railway.places[place].name}."
-    :section(_) if other.leg.is_up() != move.leg.is_up() => {
+    :section(_) if other.leg.is_outward() != move.leg.is_outward() => {
       "{start} come {other.leg.way(railway).name} the single line."
     }
     :section(_) if obstacle.hold.from < move.wanted or is_ahead(other.leg, move.leg) => {
@@ -86,7 +86,7 @@ fn headline(railway: Railway, plan: Plan, move: Move, cause: Cause) -> Text {
 
 // Whether `other`, which is going the same way, begins further on than `leg` does.
 fn is_ahead(other: Leg, leg: Leg) -> Bool {
-  if leg.is_up() { other.from > leg.from } else { other.from < leg.from }
+  if leg.is_outward() { other.from > leg.from } else { other.from < leg.from }
 }
 
 // Whether `other`, which is going the same way, is on a run that followed this train into its
