@@ -4,8 +4,8 @@ import ./gridlock { Traffic }
 import ./protection
 import ./railway { Railway }
 import ./route { Leg }
-import ./signal_box { SignalBox, Start }
-import ./timing { Arrival }
+import ./signal_box { SignalBox }
+import ./timing { Arrival, Start }
 
 pub type Day {
   pub readonly box: SignalBox,

@@ -14,8 +14,8 @@ import ./railway { Railway }
 import ./replan { Step }
 import ./route { Leg }
 import ./rules
-import ./signal_box { Obstacle, SignalBox, Start }
-import ./timing { Arrival }
+import ./signal_box { Obstacle, SignalBox }
+import ./timing { Arrival, Start }
 
 // Why a train was passed over for its next leg, when it could have had the track.
 pub data Deferrals {

@@ -3,8 +3,8 @@
 // leaves, with no other train's times changed.
 import ./dispatch { Move, Plan }
 import ./railway { Railway }
-import ./signal_box { Piece, SignalBox, Start }
-import ./timing { Arrival }
+import ./signal_box { Piece, SignalBox }
+import ./timing { Arrival, Start }
 
 // Which of a train's booked stops are tried as a place for it to stay.
 pub type Reach = next_stop | any_stop

@@ -6,8 +6,7 @@
 import ./day { Day, Offer, Turn, Yield }
 import ./railway { Railway }
 import ./route { Leg }
-import ./signal_box { Start }
-import ./timing { Arrival }
+import ./timing { Arrival, Start }
 
 // How many legs a trial plays on, and how many rivals are tried. More of either takes longer.
 const trial_legs = 60

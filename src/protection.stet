@@ -3,7 +3,8 @@
 import ./ledger
 import ./railway { Railway }
 import ./route { Leg }
-import ./signal_box { Occupant, SignalBox, Start }
+import ./signal_box { Occupant, SignalBox }
+import ./timing { Start }
 
 // Where a train enters a place.
 spec fn near_end(railway: Railway, leg: Leg, place: Int) -> Int {

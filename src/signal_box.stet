@@ -3,6 +3,7 @@ import ./ledger { Hold, Ledger }
 import ./protection { has_room, has_track, is_in_shed, keeps_holds, moves_only, stands_on }
 import ./railway { Railway }
 import ./route { Leg }
+import ./timing { Start }
 
 // A train whose departure isn't planned yet, so its hold has no end.
 pub data Occupant { train: Size, since: Int }
@@ -211,10 +212,6 @@ pub fn SignalBox.leave_track(edit self, place: Size, train: Size, until: Int) ->
   track.ledger.add(Hold { train, from: occupant.since, until })
   index
 }
-
-// A leg is reserved at one moment, and the train begins it then or, if it's running through, a
-// little later.
-pub data Start { reserved: Int, time: Int, is_from_rest: Bool }
 
 // When track is free again, once the train's tail has passed a point `half_metres` into the leg. It
 // isn't known yet whether the train will stop at the leg's end, so this allows for braking.

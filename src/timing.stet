@@ -2,7 +2,10 @@
 // forward, along a run and on to the train's next one.
 import ./railway { Railway, Timings }
 import ./route { Beginning, Leg }
-import ./signal_box { Start }
+
+// A leg is reserved at one moment, and the train begins it then or, if it's running through, a
+// little later.
+pub data Start { reserved: Int, time: Int, is_from_rest: Bool }
 
 // The end of a leg. If the next leg is clear by `brakes_at`, the train can run through at
 // `passes_at`. If not, it comes to a stand at `stops_at`.
