@@ -7,6 +7,7 @@
 import ./clash
 import ./day { Day, Offer, Yield }
 import ./needless { Reach }
+import ./obstacles { Obstacle }
 import ./pace
 import ./priority
 import ./protection
@@ -14,7 +15,7 @@ import ./railway { Railway }
 import ./replan { Step }
 import ./route { Leg }
 import ./rules
-import ./signal_box { Obstacle, SignalBox }
+import ./signal_box { SignalBox }
 import ./timing { Arrival, Start }
 
 // Why a train was passed over for its next leg, when it could have had the track.
@@ -227,7 +228,7 @@ pub fn send_trains(railway: Railway, routes: [List<Leg>], order: [Step]) -> Plan
     prove route.is_sound(railway, leg) and leg.from != leg.to
     prove (leg.beginning is :from_shed) == (latest is none)
     prove protection.is_ready(today.box, railway, leg, track, since)
-    last_obstacle = today.box.last_obstacle(leg, wanted)
+    last_obstacle = obstacles.last(today.box, leg, wanted)
     tracks = today.send(railway, routes, turn)
     move = Move {
       leg,

@@ -2,8 +2,9 @@
 // left sooner, gone on as it would alone to a later booked stop and stayed there until it really
 // leaves, with no other train's times changed.
 import ./dispatch { Move, Plan }
+import ./obstacles { Piece }
 import ./railway { Railway }
-import ./signal_box { Piece, SignalBox }
+import ./signal_box { SignalBox }
 import ./timing { Arrival, Start }
 
 // Which of a train's booked stops are tried as a place for it to stay.
@@ -50,7 +51,7 @@ fn hindrance(
   index: Size,
 ) -> Int? {
   for need in needs_of(railway, moves, starts, index) {
-    if box.taken_until(need.piece, need.train, need.from, need.until) is some(until) {
+    if obstacles.taken_until(box, need.piece, need.train, need.from, need.until) is some(until) {
       return until - need.from
     }
   }

@@ -1,8 +1,9 @@
 // Puts into words why a train was held at a place.
 import ./dispatch { Move, Plan }
+import ./obstacles { Obstacle }
 import ./railway { Railway }
 import ./route { Leg }
-import ./signal_box { Obstacle, SignalBox }
+import ./signal_box { SignalBox }
 
 // The part of a wait that's down to one other train. It lasts until that train is out of the way.
 pub data Wait { until: Int, for_train: Size, text: Text, note: Text }
@@ -20,12 +21,12 @@ pub data Cause { obstacle: Obstacle, from: Int, until: Int, is_way_clear: Bool }
 // Why a train isn't yet on a leg, at a time before the last obstacle to it has gone.
 fn cause_at(box: SignalBox, leg: Leg, last: Obstacle, time: Int) -> Cause {
   // A train that's in the way on several pieces of track is named once, for the last of them.
-  in_the_way = box.obstacles_at(leg, time)
+  in_the_way = obstacles.at(box, leg, time)
   if in_the_way.chunks_by(obstacle => obstacle.hold.train).first()?.last() is some(obstacle) {
     return Cause { obstacle, from: time, until: obstacle.hold.until, is_way_clear: false }
   }
 
-  next = box.next_obstacle(leg, after: time, before: last.hold.until)
+  next = obstacles.next(box, leg, after: time, before: last.hold.until)
     else return Cause { obstacle: last, from: time, until: last.hold.until, is_way_clear: true }
 
   // Once a place is full, the wait is for whichever train leaves it first.
@@ -132,8 +133,8 @@ fn giving_way(railway: Railway, own: Size, rival_index: Size, named: Size) -> Te
 
 // Whether a leg's way was clear at a moment, or was only taken in that very second.
 pub fn had_the_chance(box: SignalBox, leg: Leg, time: Int) -> Bool {
-  already = box.obstacles_at(leg, time - 1)
-  not box.obstacles_at(leg, time).any(obstacle => already.has(obstacle))
+  already = obstacles.at(box, leg, time - 1)
+  not obstacles.at(box, leg, time).any(obstacle => already.has(obstacle))
 }
 
 // Whether the train was kept back for fear of a jam, at a moment when it could have gone. It
