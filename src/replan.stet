@@ -89,8 +89,8 @@ pub fn deferrals_of(
 ) -> Deferrals {
   (was, move) = (first.moves[train][index], plan.moves[train][index])
   var deferrals = still_true(railway, routes, plan, train, index, had: was.deferrals)
-  told = waits.before(railway, plan, Move { ..move, deferrals })
-  if move.wanted == was.wanted and told == waits.before(railway, first, was) { return deferrals }
+  told = waits.before(plan, Move { ..move, deferrals })
+  if move.wanted == was.wanted and told == waits.before(first, was) { return deferrals }
 
   causes = waits.causes_of(plan.box, move)
   for at, cause in causes {

@@ -22,25 +22,25 @@ fn could_have_gone(plan: Plan, move: Move, until: Int) -> Bool {
   any time in move.wanted..=until { is_open(plan, move.leg, time) }
 }
 
-fn expect_true_reasons(railway: Railway, first: Plan, plan: Plan) {
+fn expect_true_reasons(first: Plan, plan: Plan) {
   for train, moves in plan.moves {
     for index, move in moves {
-      before = waits.before(railway, first, first.moves[train][index])
-      told = waits.before(railway, plan, move)
+      before = waits.before(first, first.moves[train][index])
+      told = waits.before(plan, move)
       for number, wait in told {
         from = told.get(number - 1)?.until else move.wanted
-        if wait.note.contains("gives way") {
+        if wait.reasons.any(reason => reason is :gives_way(_)) {
           expect could_have_gone(plan, move, move.start.reserved - 1)
         }
 
-        if wait.note.contains("could jam") {
+        if wait.reasons.has(:could_jam) {
           expect first.moves[train][index].deferrals.could_jam_at != []
         }
 
         // A train that's newly held for another to get by isn't just told of a promise.
-        if wait.note.contains("was promised") and not before.has(wait) {
+        if wait.reasons.has(:was_promised) and not before.has(wait) {
           expect told[number..]
-            .flat_map(later => plan.moves[later.for_train])
+            .flat_map(later => plan.moves[later.purpose.other])
             .all(it => { not (from <= it.start.reserved <= move.start.reserved) })
         }
       }
@@ -69,7 +69,7 @@ fn expect_no_later_boarding(first: Plan, plan: Plan) {
 fn expect_well_replanned(railway: Railway) {
   (first, plan) = (first_plan(railway), dispatch.plan_day(railway))
   if plan == first { return }
-  expect_true_reasons(railway, first, plan)
+  expect_true_reasons(first, plan)
   expect_no_later_boarding(first, plan)
 }
 

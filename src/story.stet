@@ -5,6 +5,7 @@ import ./pace
 import ./railway { Railway }
 import ./route { Leg }
 import ./timing { Arrival }
+import ./wait_words
 import ./waits
 
 // `late` is a stop that overruns because of an earlier delay, and `held` is a wait for another
@@ -81,9 +82,9 @@ pub fn tell(railway: Railway, plan: Plan, train: Size) -> Story {
     last = index
       + (moves[index + 1..].find_where(next => next.start.is_from_rest) else moves.size - index - 1)
     timed = tell_timed(railway, moves, move.leg)
-    running = tell_running(railway, moves[index..=last], late[last], stop, timed)
+    running = tell_running(railway, moves[index..=last], late[last], take stop.recalled, timed)
     now = running.until
-    captions.append(stop)
+    captions.append(take stop.captions)
     captions.push(running)
   }
 
@@ -100,28 +101,37 @@ pub fn tell(railway: Railway, plan: Plan, train: Size) -> Story {
   }
 }
 
+// The captions of a stop, and the note that recalls what kept the train there. That's shown as it
+// runs on, since a short wait is gone in a blink.
+data Stop { captions: List<Caption> = [], recalled: Text = "" }
+
 // The stop before a move: first the part that the train would have made anyway, and then its waits.
 // A train that's only checked at a signal has a wait that takes no time.
-fn tell_stop(
-  railway: Railway,
-  plan: Plan,
-  move: Move,
-  previous: Arrival?,
-  from: Int,
-) -> List<Caption> {
-  var captions = List<Caption>(), now = from
+fn tell_stop(railway: Railway, plan: Plan, move: Move, previous: Arrival?, from: Int) -> Stop {
+  var stop = Stop {}, now = from
   if move.leg.beginning is not :through {
     now = timing.unhindered_start(railway.timings, move.leg, previous).time
-    captions.push(tell_booked_stop(railway, move, from, now))
+    booked = tell_booked_stop(railway, move, from, now)
+    if booked.mood is :late { stop.recalled = booked.note }
+    stop.captions.push(booked)
   }
 
-  for wait in waits.before(railway, plan, move) {
+  held = waits.before(plan, move)
+  for wait in held {
     until = max(now, wait.until)  // The other train may clear the line while this one is braking.
-    captions.push(Caption { from: now, until, mood: :held, text: wait.text, note: wait.note })
+    stop.captions.push(Caption {
+      from: now,
+      until,
+      mood: :held,
+      text: wait_words.headline(railway, move.leg, wait),
+      note: wait_words.note(railway, move.leg, wait),
+    })
+
     now = until
   }
 
-  captions
+  if held.last() is some(wait) { stop.recalled = wait_words.recalled(railway, move.leg, wait) }
+  stop
 }
 
 fn tell_booked_stop(railway: Railway, move: Move, from: Int, until: Int) -> Caption {
@@ -202,12 +212,11 @@ fn slowings(railway: Railway, moves: [Move]) -> List<Slowing> {
   found
 }
 
-// The note recalls what kept the train at its last stop, since a short wait is gone in a blink.
 fn tell_running(
   railway: Railway,
   moves: [Move],
   late: Int,
-  stop: [Caption],
+  take note: Text,
   take timed: List<Text>,
 ) -> Caption {
   (first, last) = (moves[0], moves[moves.size - 1])
@@ -215,19 +224,13 @@ fn tell_running(
   arrives = last.arrival.stops_at
   train = railway.trains[first.leg.train]
   zones = pace.zones(railway, train, first.leg.speed, first.leg.from, last.leg.to)
-  cause = stop.last_where(caption => caption.mood is :held | :late)
   Caption {
     from: first.start.time,
     until: arrives,
     mood: :running,
     text: "Runs {way} to {railway.places[last.leg.to].name}, arriving at {clock.brief(arrives)}, "
       + "{punctuality(late)}.",
-    note: match cause {
-      some(caption) if caption.mood is :held =>
-        "Waited{caption.text.trim_prefix("Waits")} {caption.note}".trim()
-      some(caption) => caption.note
-      none => ""
-    },
+    note,
     timed,
     limits: zones.map(zone => limited_to(zone.speed, railway.limits[zone.limit].name)),
     slowings: slowings(railway, moves),

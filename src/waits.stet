@@ -1,12 +1,31 @@
-// Puts into words why a train was held at a place.
+// Works out what a train is held at a place for, and why. wait_words.stet puts that into words.
 import ./dispatch { Move, Plan }
 import ./obstacles { Obstacle }
-import ./railway { Railway }
 import ./route { Leg }
 import ./signal_box { SignalBox }
 
-// The part of a wait that's down to one other train. It lasts until that train is out of the way.
-pub data Wait { until: Int, for_train: Size, text: Text, note: Text }
+// What a train waits for another to do.
+pub type Awaited =
+  | use_track_first(Size)  // take a track that it's been promised, at this place
+  | free_platform          // leave the place where the train is to begin its day
+  | free_track(Size)       // leave this place, which is further on
+  | come_the_other_way
+  | clear_the_line_ahead
+  | overtake
+  | go_first
+
+// Which train it waits for, to do what, and whether it's still in the shed meanwhile.
+pub data Purpose { other: Size, awaited: Awaited, is_in_shed: Bool }
+
+// Why it doesn't go sooner, or a shorter way.
+pub type Reason =
+  | gives_way(Size)  // to this train, which needn't be the one that it waits for
+  | was_promised     // the train that it waits for has the track first
+  | too_long(Size)   // for this place, which is the next
+  | could_jam
+
+// The part of a wait that has one purpose. It lasts until the other train is out of the way.
+pub data Wait { until: Int, purpose: Purpose, reasons: List<Reason> }
 
 // The move for which a train took the track in question. Its first platform is taken before any.
 fn move_behind(plan: Plan, obstacle: Obstacle) -> read Move {
@@ -49,40 +68,31 @@ pub fn causes_of(box: SignalBox, move: Move) -> List<Cause> {
 }
 
 // Splits the wait before a move among the trains that caused it.
-pub fn before(railway: Railway, plan: Plan, move: Move) -> List<Wait> {
-  // A caption stays up while the other train goes on from one section to the next.
-  causes = causes_of(plan.box, move)
-  causes.chunks_by(cause => headline(railway, plan, move, cause)).map(alike => Wait {
+pub fn before(plan: Plan, move: Move) -> List<Wait> {
+  // A wait carries on while the other train goes on from one section to the next.
+  causes_of(plan.box, move).chunks_by(cause => purpose_of(plan, move, cause)).map(alike => Wait {
     until: alike[alike.size - 1].until,
-    for_train: alike[0].obstacle.hold.train,
-    text: headline(railway, plan, move, alike[0]),
-    note: reasons(railway, plan, move, alike).join(" "),
+    purpose: purpose_of(plan, move, alike[0]),
+    reasons: reasons_for(plan, move, alike),
   })
 }
 
-fn headline(railway: Railway, plan: Plan, move: Move, cause: Cause) -> Text {
-  obstacle = cause.obstacle
-  other = move_behind(plan, obstacle)
-  here = move.leg.from
+fn purpose_of(plan: Plan, move: Move, cause: Cause) -> Purpose {
+  Obstacle { piece, hold } = cause.obstacle
+  other = move_behind(plan, cause.obstacle)
+  awaited: Awaited = match piece {
+    :track_at(place) if cause.is_way_clear => :use_track_first(place)
+    :track_at(place) if place == move.leg.from => :free_platform
+    :track_at(place) => :free_track(place)
+    :section(_) if other.leg.is_outward() != move.leg.is_outward() => :come_the_other_way
+    :section(_) if hold.from < move.wanted or is_ahead(other.leg, move.leg) => :clear_the_line_ahead
+    :section(_) if is_overtaking(plan, other, move) => :overtake
+    :section(_) => :go_first
+  }
+
   is_in_shed =
     move.leg.beginning is :from_shed and cause.until <= plan.brought_out_at(move.leg.train)
-  waits = if is_in_shed { "Waits in the shed" } else { "Waits" }
-  start = "{waits} at {railway.places[here].name} for {railway.trains[other.leg.train].name} to"
-  match obstacle.piece {
-    :track_at(place) if cause.is_way_clear => {
-      "{start} use a track at {railway.places[place].name} first."
-    }
-    :track_at(place) if place == here => "{start} free a platform."
-    :track_at(place) => "{start} free a track at {railway.places[place].name}."
-    :section(_) if other.leg.is_outward() != move.leg.is_outward() => {
-      "{start} come {other.leg.way(railway).name} the single line."
-    }
-    :section(_) if obstacle.hold.from < move.wanted or is_ahead(other.leg, move.leg) => {
-      "{start} clear the single line ahead."
-    }
-    :section(_) if is_overtaking(plan, other, move) => "{start} overtake."
-    :section(_) => "{start} go first."
-  }
+  Purpose { other: hold.train, awaited, is_in_shed }
 }
 
 // Whether `other`, which is going the same way, begins further on than `leg` does.
@@ -119,18 +129,6 @@ fn went_instead(plan: Plan, move: Move, other: Size, before: Int) -> Bool {
   time < before and plan.moves[other].any(it => time <= it.start.reserved <= move.start.reserved)
 }
 
-fn giving_way(railway: Railway, own: Size, rival_index: Size, named: Size) -> Text {
-  rival = railway.trains[rival_index]
-  whom = if rival_index == named { "" } else { " to {rival.name}" }
-  why = if rival.priority > railway.trains[own].priority {
-    "{rival.name} has priority"
-  } else {
-    "that seems to lose less time"
-  }
-
-  "It gives way{whom}, as {why}."
-}
-
 // Whether a leg's way was clear at a moment, or was only taken in that very second.
 pub fn had_the_chance(box: SignalBox, leg: Leg, time: Int) -> Bool {
   already = obstacles.at(box, leg, time - 1)
@@ -143,34 +141,26 @@ fn could_have_jammed(box: SignalBox, move: Move, before: Int) -> Bool {
   move.deferrals.could_jam_at.any(time => time < before and had_the_chance(box, move.leg, time))
 }
 
-// The note under one caption, whose causes all name the same train.
-fn reasons(railway: Railway, plan: Plan, move: Move, causes: [Cause]) -> List<Text> {
-  train = railway.trains[move.leg.train]
-  named = causes[0].obstacle.hold.train
+// The reasons for one wait, whose causes are all down to the same train.
+fn reasons_for(plan: Plan, move: Move, causes: [Cause]) -> List<Reason> {
+  other = causes[0].obstacle.hold.train
   until = causes[causes.size - 1].until
   could_jam = could_have_jammed(plan.box, move, before: until)
-  var found = List<Text>()
-  if let_by(plan, move, move.wanted).has(named) {
-    found.push(giving_way(railway, move.leg.train, named, named))
+  var found = List<Reason>()
+  if let_by(plan, move, move.wanted).has(other) {
+    found.push(:gives_way(other))
   } else if causes.first_where(cause => cause.is_way_clear) is some(clear) {
     if let_by(plan, move, clear.from).first() is some(rival) {
-      found.push(giving_way(railway, move.leg.train, rival, named))
-    } else if went_instead(plan, move, named, before: until) {
-      found.push(giving_way(railway, move.leg.train, named, named))
+      found.push(:gives_way(rival))
+    } else if went_instead(plan, move, other, before: until) {
+      found.push(:gives_way(other))
     } else if not could_jam {
-      found.push("{railway.trains[named].name} was promised the track first.")
+      found.push(:was_promised)
     }
   }
 
   ahead = move.leg.places_ahead()
-  if ahead.size > 1 {
-    short = railway.places[ahead[0]]
-    found.push(
-      "At {train.length} m it's too long for {short.name} ({short.length} m), "
-        + "so it needs the line to {railway.places[move.leg.to].name}."
-    )
-  }
-
-  if could_jam { found.push("Going sooner could jam the line.") }
+  if ahead.size > 1 { found.push(:too_long(ahead[0])) }
+  if could_jam { found.push(:could_jam) }
   found
 }

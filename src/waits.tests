@@ -3,6 +3,7 @@ import ./helpers { printed }
 import ./random_galas
 import ./reader
 import ./timing
+import ./wait_words
 
 const line_with_loop = """
   station Foot: km 0, length 100
@@ -14,8 +15,10 @@ const line_with_loop = """
 fn explained(trains: Str, line: Str = line_with_loop) -> List<Text> {
   railway = reader.read_railway("{line}\n{trains}")
   plan = dispatch.plan_day(railway)
-  waits = plan.moves[plan.moves.size - 1].flat_map(move => before(railway, plan, move))
-  waits.map(wait => copy "{wait.text} {wait.note}".trim())
+  plan.moves[plan.moves.size - 1].flat_map(move => before(plan, move).map(wait => {
+    note = wait_words.note(railway, move.leg, wait)
+    copy "{wait_words.headline(railway, move.leg, wait)} {note}".trim()
+  }))
 }
 
 test "a meeting, and a train ahead" {
@@ -134,7 +137,7 @@ test "a train is late away only if another holds what it needs, right up to then
       leg = move.leg
       previous = moves.get(index - 1)?.arrival
       unhindered = timing.unhindered_start(railway.timings, leg, previous)
-      waits = before(railway, plan, move)
+      waits = before(plan, move)
       expect waits.is_empty() == (move.start == unhindered)
       var ledgers = copy plan.box.sections[leg.first_section()..leg.end_section()]
       for tracks in plan.box.places[leg.first_section()..=leg.end_section()] {
@@ -144,16 +147,19 @@ test "a train is late away only if another holds what it needs, right up to then
       for number, wait in waits {
         // A train that has had to brake goes on only once it has stopped.
         was_checked = leg.beginning is :through and wait.until == previous?.stops_at
-        expect wait.for_train != train and wait.text.contains(" for T{wait.for_train} to ")
+        other = wait.purpose.other
+        expect other != train
+        expect wait_words.headline(railway, leg, wait).contains(" for T{other} to ")
         expect ledgers.any(ledger => ledger.holds.any(hold => {
           // A wait for a train to use a track first can end as it takes that track.
-          ends: List<Int> = if number < waits.size - 1 and wait.text.contains(" to use ") {
+          ends: List<Int> = if number < waits.size - 1
+              and wait.purpose.awaited is :use_track_first(_) {
             [hold.from, hold.until]
           } else {
             [hold.until]
           }
 
-          hold.train == wait.for_train and ends.any(end => {
+          hold.train == other and ends.any(end => {
             end == wait.until or (was_checked and unhindered.reserved < end < wait.until)
           })
         }))
@@ -175,9 +181,12 @@ test "a train with two short places ahead is told of the first, and of the one t
     run: Foot 09:44, Top
     """)
   plan = dispatch.plan_day(railway)
-  wait = before(railway, plan, plan.moves[1][0])[0]
-  expect wait.text == "Waits at Foot for A to free a track at Halt."
-  expect wait.note == "At 90 m it's too long for Lower (60 m), so it needs the line to Top."
+  move = plan.moves[1][0]
+  wait = before(plan, move)[0]
+  expect wait_words.headline(railway, move.leg, wait)
+    == "Waits at Foot for A to free a track at Halt."
+  expect wait_words.note(railway, move.leg, wait)
+    == "At 90 m it's too long for Lower (60 m), so it needs the line to Top."
 }
 
 const line_with_halt = """
