@@ -12,9 +12,10 @@ import ./pace
 import ./priority
 import ./protection
 import ./railway { Railway }
-import ./replan { Step }
+import ./replan
 import ./route { Leg }
 import ./rules
+import ./running_order { Step }
 import ./signal_box { SignalBox }
 import ./timing { Arrival, Start }
 
@@ -123,13 +124,13 @@ pub fn without_needless_waits(
 
   claim rules.is_safe_plan(railway, result)
 
-  var order = replan.running_order(plan, sooner: []), rounds = 0
+  var order = needless.order_of(plan, sooner: []), rounds = 0
   loop {
     invariant rules.is_safe_plan(railway, plan)
 
     follows_on = reach is :any_stop and rounds >= patient_rounds
     sooner = needless.find(railway, plan, reach, follows_on)
-    next = replan.running_order(plan, sooner)
+    next = needless.order_of(plan, sooner)
     if sooner.is_empty() and next == order { return plan }
     order = next
     rounds += 1

@@ -4,6 +4,7 @@
 import ./dispatch { Move, Plan }
 import ./obstacles { Piece }
 import ./railway { Railway }
+import ./running_order { Step, Times }
 import ./signal_box { SignalBox }
 import ./timing { Arrival, Start }
 
@@ -188,4 +189,23 @@ fn clashes(need: Need, others: [Need]) -> Bool {
   others.any(
     other => other.train != need.train and need.from < other.until and other.from < need.until
   )
+}
+
+// The order of a day's steps, once these trains have gone sooner. Each finds room when its turn
+// comes, as it had room at that time.
+pub fn order_of(plan: Plan, sooner: [Sooner]) -> List<Step> {
+  var trains = List<Times>()
+  for train, moves in plan.moves {
+    if moves.is_empty() { continue }
+    var reserved = moves.map(move => move.start.reserved)
+    for change in sooner {
+      if change.train != train { continue }
+      for index, start in change.starts { reserved[change.first + index] = start.reserved }
+    }
+
+    brought_out = min(plan.brought_out_at(train), reserved[0])
+    trains.push(Times { train, brought_out, reserved })
+  }
+
+  running_order.by_time(trains)
 }

@@ -5,7 +5,6 @@ import ./dispatch
 import ./helpers { first_plan, printed }
 import ./ledger { Hold, Ledger }
 import ./random_galas { fixed_run }
-import ./replan
 import ./route
 import ./story
 
@@ -254,7 +253,7 @@ test "several waits of one train can be ended together" {
       sooner = find(railway, plan, :any_stop, follows_on: true)
       if sooner.is_empty() { break }
       followed_on += sooner.size - Set.of(sooner.map(it => it.train)).size
-      order = replan.running_order(plan, sooner)
+      order = order_of(plan, sooner)
       plan = dispatch.send_trains(railway, route.routes_of(railway), order)
     }
 

@@ -1,34 +1,11 @@
-// What's needed to plan a day again, once a train is to go sooner: the order in which to send the
-// trains, and the reasons for the waits that are left.
+// Gives the reasons for the waits that are left, in a day that has been planned again.
 import ./day { Yield }
 import ./dispatch { Deferrals, Move, Plan }
 import ./gridlock
-import ./needless { Sooner }
 import ./railway { Railway }
 import ./route { Leg }
 import ./timing
 import ./waits { Cause }
-
-// A train comes out of the shed, or reserves its next leg.
-pub type Step = bring_out(Size) | send(Size)
-
-// The day's steps in order of time. Each finds room when its turn comes, as it had room then.
-pub fn running_order(plan: Plan, sooner: [Sooner]) -> List<Step> {
-  var steps = List<(Int, Step)>()
-  for train, moves in plan.moves {
-    if moves.is_empty() { continue }
-    var times = moves.map(move => move.start.reserved)
-    for change in sooner {
-      if change.train != train { continue }
-      for index, start in change.starts { times[change.first + index] = start.reserved }
-    }
-
-    steps.push((min(plan.brought_out_at(train), times[0]), :bring_out(train)))
-    for time in times { steps.push((time, :send(train))) }
-  }
-
-  steps.sorted_by(((time, _)) => time).map(((_, step)) => step)
-}
 
 // Whether a train's move could jam the line, with the others where they are at a time. Those that
 // move in that very second may have gone before it or after.

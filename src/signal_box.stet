@@ -239,8 +239,8 @@ fn SignalBox.reserve_tracks(edit self, railway: Railway, leg: Leg, start: Start)
   tracks
 }
 
-// Puts a train on its first platform a turnaround before it's due to leave, or as soon as it can,
-// unless it's there already.
+// Puts a train on its first platform when it's due there, or as soon as it can, unless it's there
+// already.
 pub fn SignalBox.bring_out(edit self, railway: Railway, leg: Leg) {
   spec is_unstarted = protection.is_yet_to_start(old self, leg.train, leg.from)
   claim if is_unstarted { protection.is_yet_to_start(self, leg.train, leg.from) }
@@ -255,7 +255,6 @@ pub fn SignalBox.bring_out(edit self, railway: Railway, leg: Leg) {
   claim keeps_holds(old self, self) and moves_only(old self, self, leg.train)
 
   if @standing_since(leg) is not none { return }
-  wished = railway.trains[leg.train].runs[leg.run].wished()
   free_at = @room_at(leg.from) else panic("a track was free")
-  _ = @take_track(leg.from, leg, max(wished - railway.timings.turnaround, free_at))
+  _ = @take_track(leg.from, leg, max(timing.boards_at(railway, leg), free_at))
 }

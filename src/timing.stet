@@ -78,5 +78,10 @@ pub fn arrival_of(railway: Railway, leg: Leg, start: Start) -> Arrival {
   }
 }
 
+// A train is due on the platform for its first leg a turnaround before it's wished to leave.
+pub fn boards_at(railway: Railway, first: Leg) -> Int {
+  max(railway.trains[first.train].runs[first.run].wished() - railway.timings.turnaround, 0)
+}
+
 // After its last run, a train sets down its passengers and goes to the shed.
 pub fn put_away_at(timings: Timings, arrival: Arrival) -> Int { arrival.stops_at + timings.dwell }
