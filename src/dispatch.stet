@@ -6,7 +6,7 @@
 // timetable that has no clash needs no choices, and is run as wished.
 import ./clash
 import ./day { Day, Offer, Yield }
-import ./needless { Reach }
+import ./needless
 import ./obstacles { Obstacle }
 import ./pace
 import ./priority
@@ -100,42 +100,9 @@ pub fn plan_day(railway: Railway) -> Plan {
     return send_trains(railway, routes, order)
   }
 
-  // Waits that can end at the next stop are ended first. That's often enough, and such a day keeps
-  // the times that volunteers already know, which one wider search could change.
-  nearly = without_needless_waits(railway, routes, first, :next_stop)
-  plan = without_needless_waits(railway, routes, nearly, :any_stop)
+  plan =
+    needless.end_at_any_stop(railway, routes, needless.end_at_next_stop(railway, routes, first))
   if plan == first { plan } else { with_reasons(railway, first, plan) }
-}
-
-// Ending one of a train's waits in each round lets others have the track that it frees, and a few
-// rounds do for most days. But a train that has gained hours would need one for every later stop.
-const patient_rounds = 4
-
-// Trains that are sent again may go sooner than those they were sent after, which can free a track
-// for others. So this goes on until the order is that of time, and no wait is needless. It ends,
-// since each round moves something earlier, and nothing before that any later.
-pub fn without_needless_waits(
-  railway: Railway,
-  routes: [List<Leg>],
-  take plan: Plan,
-  reach: Reach,
-) -> Plan {
-  proved require route.are_routes_of(railway, routes), rules.is_safe_plan(railway, plan)
-
-  claim rules.is_safe_plan(railway, result)
-
-  var order = needless.order_of(plan, sooner: []), rounds = 0
-  loop {
-    invariant rules.is_safe_plan(railway, plan)
-
-    follows_on = reach is :any_stop and rounds >= patient_rounds
-    sooner = needless.find(railway, plan, reach, follows_on)
-    next = needless.order_of(plan, sooner)
-    if sooner.is_empty() and next == order { return plan }
-    order = next
-    rounds += 1
-    plan = send_trains(railway, routes, order)
-  }
 }
 
 // Says why trains are passed over in a plan that was made from `first`.

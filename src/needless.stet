@@ -1,18 +1,79 @@
-// Finds a wait that gains nothing, in a finished day. A wait is needless if the train could have
+// Ends the waits that gain nothing, in a finished day. A wait is needless if the train could have
 // left sooner, gone on as it would alone to a later booked stop and stayed there until it really
 // leaves, with no other train's times changed.
+//
+// This goes in rounds. Each finds waits that can all be ended together, brings those trains forward
+// in the order, and plans the whole day again.
 import ./dispatch { Move, Plan }
 import ./obstacles { Piece }
 import ./railway { Railway }
+import ./route { Leg }
+import ./rules
 import ./running_order { Step, Times }
 import ./signal_box { SignalBox }
 import ./timing { Arrival, Start }
 
-// Which of a train's booked stops are tried as a place for it to stay.
-pub type Reach = next_stop | any_stop
+// Which waits a round looks for.
+type Search =
+  | next_stop  // each train's first wait that can end by going on to its next booked stop
+  | any_stop   // each train's first needless wait, however far it has to go on
+  | whole_day  // that one, and all the needless waits that the train would then have
+
+// Ends the waits that can end at the next booked stop.
+pub fn end_at_next_stop(railway: Railway, routes: [List<Leg>], take plan: Plan) -> Plan {
+  proved require route.are_routes_of(railway, routes), rules.is_safe_plan(railway, plan)
+
+  claim rules.is_safe_plan(railway, result)
+
+  var order = order_of(plan, sooner: [])
+  while play_round(railway, routes, edit plan, edit order, :next_stop) {}
+  plan
+}
+
+// Ends every needless wait.
+pub fn end_at_any_stop(railway: Railway, routes: [List<Leg>], take plan: Plan) -> Plan {
+  proved require route.are_routes_of(railway, routes), rules.is_safe_plan(railway, plan)
+
+  claim rules.is_safe_plan(railway, result)
+
+  // Ending just one of a train's waits in a round lets others have the track that it frees. Four
+  // such rounds do for most days.
+  var order = order_of(plan, sooner: [])
+  for _ in 0..4 {
+    if not play_round(railway, routes, edit plan, edit order, :any_stop) { return plan }
+  }
+
+  // But a train that has gained hours would need a round for every later stop, which is too slow.
+  while play_round(railway, routes, edit plan, edit order, :whole_day) {}
+  plan
+}
+
+// Ends the waits that a search finds, in a plan that was sent in `order`. Returns false if the day
+// has settled, which is once there are none and the order is that of time. Until then, a train may
+// have gone sooner than one that it was sent after, which can free a track for others.
+//
+// A day does settle, since each round moves something earlier, and nothing before that any later.
+fn play_round(
+  railway: Railway,
+  routes: [List<Leg>],
+  edit plan: Plan,
+  edit order: List<Step>,
+  search: Search,
+) -> Bool {
+  proved require route.are_routes_of(railway, routes), rules.is_safe_plan(railway, plan)
+
+  claim rules.is_safe_plan(railway, plan)
+
+  sooner = find(railway, plan, search)
+  next = order_of(plan, sooner)
+  if sooner.is_empty() and next == order { return false }
+  order = next
+  plan = dispatch.send_trains(railway, routes, order)
+  true
+}
 
 // Other starts for a train's moves, from the one at `first` as far as the stop where it stays.
-pub data Sooner { train: Size, first: Size, starts: List<Start> }
+data Sooner { train: Size, first: Size, starts: List<Start> }
 
 // A piece of the line that a train would have to hold.
 data Need { train: Size, piece: Piece, from: Int, until: Int }
@@ -65,7 +126,13 @@ fn hindrance(
 type Attempt = stays(List<Start>) | hindered(Int)
 
 // Follows a train that sets off on the first of these moves, and runs as it would alone.
-fn attempt(railway: Railway, box: SignalBox, moves: [Move], start: Start, reach: Reach) -> Attempt {
+fn attempt(
+  railway: Railway,
+  box: SignalBox,
+  moves: [Move],
+  start: Start,
+  search: Search,
+) -> Attempt {
   var starts: List<Start> = [start], delay = Int.max_value()
 
   // How long it has stood for wished-for times. It could set off that much later, and get here no
@@ -76,7 +143,7 @@ fn attempt(railway: Railway, box: SignalBox, moves: [Move], start: Start, reach:
     if next?.beginning is not :through {
       to_stay = hindrance(railway, box, moves, starts, index) else return :stays(starts)
       delay = min(delay, slack + to_stay)
-      if reach is :next_stop { break }
+      if search is :next_stop { break }
     }
 
     leg = next else break
@@ -103,11 +170,11 @@ fn soonest(
   box: SignalBox,
   moves: [Move],
   previous: Arrival?,
-  reach: Reach,
+  search: Search,
 ) -> List<Start>? {
   var start = timing.unhindered_start(railway.timings, moves[0].leg, previous)
   while start.reserved < moves[0].start.reserved {
-    delay = match attempt(railway, box, moves, start, reach) {
+    delay = match attempt(railway, box, moves, start, search) {
       :stays(starts) => return starts
       :hindered(seconds) => seconds
     }
@@ -126,7 +193,13 @@ fn soonest(
 }
 
 // The way to end a train's first needless wait, or its next one once it has gone sooner like this.
-fn next_sooner(railway: Railway, plan: Plan, train: Size, reach: Reach, after: Sooner?) -> Sooner? {
+fn next_sooner(
+  railway: Railway,
+  plan: Plan,
+  train: Size,
+  search: Search,
+  after: Sooner?,
+) -> Sooner? {
   moves = plan.moves[train]
   var from = 0, previous: Arrival? = none
   if after is some(Sooner { first, starts, .. }) {
@@ -135,7 +208,7 @@ fn next_sooner(railway: Railway, plan: Plan, train: Size, reach: Reach, after: S
   }
 
   for first in from..moves.size {
-    if soonest(railway, plan.box, moves[first..], previous, reach) is some(starts) {
+    if soonest(railway, plan.box, moves[first..], previous, search) is some(starts) {
       return Sooner { train, first, starts }
     }
 
@@ -145,14 +218,13 @@ fn next_sooner(railway: Railway, plan: Plan, train: Size, reach: Reach, after: S
   none
 }
 
-// Finds needless waits that can all be ended together. That's at most one for each train, unless it
-// `follows_on` to the waits that the train would then have. Where two would want the same track,
-// the one that can end first has it, or else the higher priority, or else the train that's listed
-// first. There are none only if the day has none.
-pub fn find(railway: Railway, plan: Plan, reach: Reach, follows_on: Bool) -> List<Sooner> {
+// Finds needless waits that can all be ended together. Where two would want the same track, the one
+// that can end first has it, or else the higher priority, or else the train that's listed first.
+// There are none only if the day has none that the search looks for.
+fn find(railway: Railway, plan: Plan, search: Search) -> List<Sooner> {
   var found = List<Sooner>()
   for train in 0..plan.moves.size {
-    if next_sooner(railway, plan, train, reach, after: none) is some(sooner) { found.push(sooner) }
+    if next_sooner(railway, plan, train, search, after: none) is some(sooner) { found.push(sooner) }
   }
 
   var chosen = List<Sooner>(), taken = Map<Piece, List<Need>>()
@@ -165,12 +237,13 @@ pub fn find(railway: Railway, plan: Plan, reach: Reach, follows_on: Bool) -> Lis
       )
     }
 
-    if needs.any(need => taken.get(need.piece) is some(others) and clashes(need, others)) {
+    if needs.any(need => taken.get(need.piece) is some(others) and need.is_contested(others)) {
       continue
     }
 
     for need in needs { taken.get_or_insert(need.piece, []).push(need) }
-    if follows_on and next_sooner(railway, plan, sooner.train, reach, after: sooner) is some(next) {
+    if search is :whole_day
+        and next_sooner(railway, plan, sooner.train, search, after: sooner) is some(next) {
       found.push(next)
     }
 
@@ -184,16 +257,14 @@ fn rank(railway: Railway, sooner: Sooner) -> (Int, Int, Int) {
   (sooner.starts[0].reserved, -railway.trains[sooner.train].priority, sooner.train)
 }
 
-// Whether another train has one of these needs for the same piece at the same time.
-fn clashes(need: Need, others: [Need]) -> Bool {
-  others.any(
-    other => other.train != need.train and need.from < other.until and other.from < need.until
-  )
+// Whether any of these needs for the same piece is another train's, at the same time.
+fn Need.is_contested(self, others: [Need]) -> Bool {
+  others.any(other => other.train != @train and @from < other.until and other.from < @until)
 }
 
 // The order of a day's steps, once these trains have gone sooner. Each finds room when its turn
 // comes, as it had room at that time.
-pub fn order_of(plan: Plan, sooner: [Sooner]) -> List<Step> {
+fn order_of(plan: Plan, sooner: [Sooner]) -> List<Step> {
   var trains = List<Times>()
   for train, moves in plan.moves {
     if moves.is_empty() { continue }

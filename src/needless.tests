@@ -1,11 +1,9 @@
 // Looks for needless waits in the slow and obvious way, by trying every second of every wait. It
 // works out for itself what a train would hold, and counts the trains at each place. Examples
 // come last.
-import ./dispatch
 import ./helpers { first_plan, printed }
 import ./ledger { Hold, Ledger }
 import ./random_galas { fixed_run }
-import ./route
 import ./story
 
 // A section, or all the tracks of a place, with the holds that other trains have there.
@@ -164,20 +162,20 @@ fn needless_waits(railway: Railway, plan: Plan, goes_on: Bool = true) -> List<Ne
 
 test "the planner's search finds what the slow one does" {
   set_time_limit(120s)
-  reach = each(Reach.all)
+  search = each(Search.next_stop, :any_stop)
   for railway in fixed_run(plain: 1000, quiet: 1000) {
     plan = first_plan(railway)
     var found = List<Needless>()
     for train, moves in plan.moves {
       for move in 0..moves.size {
         previous = moves.get(move - 1)?.arrival
-        if soonest(railway, plan.box, moves[move..], previous, reach) is some(starts) {
+        if soonest(railway, plan.box, moves[move..], previous, search) is some(starts) {
           found.push(Needless { train, move, could_leave: starts[0].time })
         }
       }
     }
 
-    expect found == needless_waits(railway, plan, goes_on: reach is :any_stop)
+    expect found == needless_waits(railway, plan, goes_on: search is :any_stop)
   }
 }
 
@@ -226,18 +224,17 @@ test "only a day with a needless wait is changed, and less time is lost over man
   expect savings.size > 50 and savings.sum() > 0
 }
 
-// One search as far as any stop would have changed some of these days.
-test "a day keeps its times if going sooner to the next stop ends all its needless waits" {
+// Where that leaves no needless wait, the day is done. Searching as far as any stop from the start
+// would give some of these days other times.
+test "waits that can end at the next stop are ended before any others" {
   set_time_limit(120s)
   var at_risk = 0
   for railway in fixed_run(plain: 1000) {
     (routes, first) = (route.routes_of(railway), first_plan(railway))
-    known = dispatch.without_needless_waits(railway, routes, first, :next_stop)
-    if not needless_waits(railway, known).is_empty() { continue }
-    expect dispatch.plan_day(railway).box == known.box
-    if dispatch.without_needless_waits(railway, routes, first, :any_stop).box != known.box {
-      at_risk += 1
-    }
+    nearest = end_at_next_stop(railway, routes, first)
+    if not needless_waits(railway, nearest).is_empty() { continue }
+    expect dispatch.plan_day(railway).box == nearest.box
+    if end_at_any_stop(railway, routes, first).box != nearest.box { at_risk += 1 }
   }
 
   expect at_risk > 0
@@ -246,13 +243,13 @@ test "a day keeps its times if going sooner to the next stop ends all its needle
 // Sending trains in an order that has no room for one of them panics.
 test "several waits of one train can be ended together" {
   set_time_limit(120s)
-  var followed_on = 0
+  var later_waits = 0
   for railway in fixed_run(plain: 1000) {
     var plan = first_plan(railway)
     loop {
-      sooner = find(railway, plan, :any_stop, follows_on: true)
+      sooner = find(railway, plan, :whole_day)
       if sooner.is_empty() { break }
-      followed_on += sooner.size - Set.of(sooner.map(it => it.train)).size
+      later_waits += sooner.size - Set.of(sooner.map(it => it.train)).size
       order = order_of(plan, sooner)
       plan = dispatch.send_trains(railway, route.routes_of(railway), order)
     }
@@ -260,7 +257,7 @@ test "several waits of one train can be ended together" {
     expect needless_waits(railway, plan) == []
   }
 
-  expect followed_on > 50
+  expect later_waits > 50
 }
 
 test "a train gives way on its second run, and not on its first, where it's in nobody's way" {
