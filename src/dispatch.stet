@@ -5,7 +5,8 @@
 // If the finished day has a needless wait, that train moves up the order and all are sent again. A
 // timetable that has no clash needs no choices, and is run as wished.
 import ./clash
-import ./day { Day, Offer, Yield }
+import ./day { Yield }
+import ./draft { Draft }
 import ./needless
 import ./obstacles { Obstacle }
 import ./pace
@@ -92,12 +93,12 @@ pub fn plan_day(railway: Railway) -> Plan {
   claim rules.no_trains_meet(railway, result.moves)
 
   routes = route.routes_of(railway)
-  first = send_trains(railway, routes, order: [])
+  first = first_plan(railway, routes)
 
   // A first plan that's as wished is kept, so that its picture has each train on the same tracks.
   if clash.is_as_wished(railway, first) { return first }
   if clash.order_as_wished(railway, routes) is some(order) {
-    return send_trains(railway, routes, order)
+    return plan_in_order(railway, routes, order)
   }
 
   plan =
@@ -121,115 +122,55 @@ fn with_reasons(railway: Railway, first: Plan, plan: Plan) -> Plan {
   Plan { moves, box: plan.box }
 }
 
-// Sends every train on all its legs. If the order is empty, it chooses one as it goes.
-pub fn send_trains(railway: Railway, routes: [List<Leg>], order: [Step]) -> Plan {
+// Plans the day by choosing as it goes. The earliest train that can't jam the line is sent next,
+// unless it seems better that it gives way.
+pub fn first_plan(railway: Railway, routes: [List<Leg>]) -> Plan {
   proved require route.are_routes_of(railway, routes)
 
   claim rules.is_safe_plan(railway, result)
 
-  var today = Day(railway), moves = railway.trains.map(_ => List<Move>())
-  var deferrals = List.filled(railway.trains.size, Deferrals {}), steps_done = 0
+  var draft = Draft(railway, routes), deferrals = List.filled(routes.size, Deferrals {})
   loop {
-    invariant moves.size == routes.size
-      and today.arrivals.size == routes.size
-      and today.traffic.legs_done.size == routes.size
-    invariant every train, made in moves {
-      made.size == today.traffic.legs_done[train] and today.arrivals[train] == made.last()?.arrival
-    }
+    invariant rules.is_safe_so_far(railway, routes, draft)
 
-    invariant protection.is_box_of(today.box, railway)
-    invariant every train, made in moves { rules.begins_route(made, routes[train]) }
-    invariant every made in moves { rules.keeps_time(railway, made) }
-    invariant every made in moves {
-      every move in made {
-        (move.leg.wished else 0) <= move.start.time and move.start.reserved <= move.start.time
-      }
-    }
-
-    invariant every made in moves { rules.is_protected(railway, today.box, made) }
-    invariant every train, made in moves {
-      rules.is_in_place(railway, today.box, train, routes[train], made)
-    }
-
-    step = order.get(steps_done)
-    if step is not none { steps_done += 1 }
-    turn = match step {
-      some(:bring_out(train)) => {
-        spec before = today.box
-        today.bring_out(railway, routes[train][0])
-        prove every made in moves { rules.is_protected(railway, today.box, made) } by {
-          rules.stays_protected(railway, before, today.box, made)
-        }
-
-        prove every other, made in moves {
-          if other != train {
-            rules.is_in_place(railway, today.box, other, routes[other], made)
-          }
-        }
-
-        continue
-      }
-      some(:send(train)) => today.turn_of(railway, routes, train)
-      none => today.next_turn(railway, routes) else break
-    }
-
-    Offer { leg, start, wanted } = turn.offer
+    turn = draft.today.next_turn(railway, routes) else break
     for refused in turn.could_jam {
       deferrals[refused.leg.train].could_jam_at.push_unique(refused.start.reserved)
     }
 
-    if step is none
-        and not today.is_giving_way(leg.train)
-        and priority.best_yield(railway, routes, today, turn) is some(yield) {
-      today.give_way(leg.train, yield)
-      edit deferred = deferrals[leg.train]
+    train = turn.offer.leg.train
+    edit deferred = deferrals[train]
+    if not draft.today.is_giving_way(train)
+        and priority.best_yield(railway, routes, draft.today, turn) is some(yield) {
+      draft.give_way(train, yield)
       deferred.yields.push(yield)
-      deferred.gave_way_at = deferred.gave_way_at else start.reserved
-      continue
+      deferred.gave_way_at = deferred.gave_way_at else turn.offer.start.reserved
+    } else {
+      draft.send(railway, routes, turn, replace(edit deferred, Deferrals {}))
     }
+  }
 
-    // The signal box has the train where this leg begins.
-    spec before = today.box
-    spec latest = moves[leg.train].last()
-    spec track = latest?.tracks.last() else 0
-    spec since = latest?.start.reserved else start.time
-    prove route.is_sound(railway, leg) and leg.from != leg.to
-    prove (leg.beginning is :from_shed) == (latest is none)
-    prove protection.is_ready(today.box, railway, leg, track, since)
-    last_obstacle = obstacles.last(today.box, leg, wanted)
-    tracks = today.send(railway, routes, turn)
-    move = Move {
-      leg,
-      wanted,
-      start,
-      arrival: timing.arrival_of(railway, leg, start),
-      tracks,
-      last_obstacle,
-      deferrals: replace(edit deferrals[leg.train], Deferrals {}),
-    }
+  draft.finish(railway, routes)
+}
 
-    // No earlier hold is lost, no other train has moved, and the new move is covered too.
-    prove every made in moves { rules.is_protected(railway, today.box, made) } by {
-      rules.stays_protected(railway, before, today.box, made)
-    }
+// Plans the day with no choices, in an order that has every step and leaves room for each.
+pub fn plan_in_order(railway: Railway, routes: [List<Leg>], order: [Step]) -> Plan {
+  proved require route.are_routes_of(railway, routes)
 
-    prove every train, made in moves {
-      if train != leg.train {
-        rules.is_in_place(railway, today.box, train, routes[train], made)
+  claim rules.is_safe_plan(railway, result)
+
+  var draft = Draft(railway, routes)
+  for step in order {
+    invariant rules.is_safe_so_far(railway, routes, draft)
+
+    match step {
+      :bring_out(train) => draft.bring_out(railway, routes, train)
+      :send(train) => {
+        turn = draft.today.turn_of(railway, routes, train)
+        draft.send(railway, routes, turn, Deferrals {})
       }
     }
-
-    prove rules.is_covered(railway, today.box, latest, move)
-    spec earlier = moves[leg.train]
-    moves[leg.train].push(move)
-    proof rules.protects_one_more(railway, today.box, earlier, moves[leg.train])
   }
 
-  prove every train, made in moves { made.map(move => move.leg) == routes[train] }
-  prove every train, made in moves { rules.is_safe_day(railway, today.box, train, made) } by {
-    rules.whole_route_is_safe(railway, today.box, train, routes[train], made)
-  }
-
-  proof rules.protection_keeps_apart(railway, today.box, moves)
-  Plan { moves, box: today.box }
+  draft.finish(railway, routes)
 }

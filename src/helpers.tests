@@ -10,7 +10,7 @@ import ./timetable
 
 // The day as it's first planned, before any clash or needless wait is looked for.
 pub fn first_plan(railway: Railway) -> Plan {
-  dispatch.send_trains(railway, route.routes_of(railway), order: [])
+  dispatch.first_plan(railway, route.routes_of(railway))
 }
 
 // What --timetable prints for a gala file.

@@ -68,7 +68,7 @@ fn play_round(
   next = order_of(plan, sooner)
   if sooner.is_empty() and next == order { return false }
   order = next
-  plan = dispatch.send_trains(railway, routes, order)
+  plan = dispatch.plan_in_order(railway, routes, order)
   true
 }
 

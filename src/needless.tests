@@ -251,7 +251,7 @@ test "several waits of one train can be ended together" {
       if sooner.is_empty() { break }
       later_waits += sooner.size - Set.of(sooner.map(it => it.train)).size
       order = order_of(plan, sooner)
-      plan = dispatch.send_trains(railway, route.routes_of(railway), order)
+      plan = dispatch.plan_in_order(railway, route.routes_of(railway), order)
     }
 
     expect needless_waits(railway, plan) == []

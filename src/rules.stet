@@ -1,5 +1,6 @@
 // What's proved of each train's moves. These are terms and lemmas for claims, and never run.
 import ./dispatch { Move, Plan }
+import ./draft { Draft }
 import ./protection
 import ./railway { Railway }
 import ./route { Leg }
@@ -53,6 +54,27 @@ pub spec fn is_in_place(
   if made.size == legs.size { return is_put_away(railway, box, last) }
   track = last.tracks.last() else return false
   protection.stands_on(box, train, last.leg.to, track, last.start.reserved)
+}
+
+// What holds after each step of planning: the moves so far are safe, and the day agrees with them.
+pub spec fn is_safe_so_far(railway: Railway, routes: [List<Leg>], draft: Draft) -> Bool {
+  (today, moves) = (draft.today, draft.moves)
+  moves.size == routes.size
+    and today.arrivals.size == routes.size
+    and today.traffic.legs_done.size == routes.size
+    and protection.is_box_of(today.box, railway)
+    and (every train, made in moves {
+      made.size == today.traffic.legs_done[train] and today.arrivals[train] == made.last()?.arrival
+    })
+    and (every train, made in moves { begins_route(made, routes[train]) })
+    and (every made in moves { keeps_time(railway, made) })
+    and (every made in moves {
+      every move in made {
+        (move.leg.wished else 0) <= move.start.time and move.start.reserved <= move.start.time
+      }
+    })
+    and (every made in moves { is_protected(railway, today.box, made) })
+    and every train, made in moves { is_in_place(railway, today.box, train, routes[train], made) }
 }
 
 // Whether, on each section that both moves cross, one train has been gone for a margin by the time
