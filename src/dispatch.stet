@@ -1,9 +1,9 @@
-// Plans the day, by choosing again and again which train takes its next leg.
+// Plans the day. Each pass only chooses an order for the trains' legs. A train then starts as soon
+// as those before it have cleared its way, so it never waits unless another has, or has been
+// promised, track that it needs.
 //
-// This only chooses an order. Each train then starts as soon as the trains before it have cleared
-// its way, so a train never waits unless another has, or has been promised, track that it needs.
-// If the finished day has a needless wait, that train moves up the order and all are sent again. A
-// timetable that has no clash needs no choices, and is run as wished.
+// The first plan chooses as it goes. It's cautious about jams and only estimates who should give
+// way, so it can hold a train for nothing. The later passes mend that.
 import ./clash
 import ./day { Yield }
 import ./draft { Draft }
@@ -95,31 +95,20 @@ pub fn plan_day(railway: Railway) -> Plan {
   routes = route.routes_of(railway)
   first = first_plan(railway, routes)
 
-  // A first plan that's as wished is kept, so that its picture has each train on the same tracks.
-  if clash.is_as_wished(railway, first) { return first }
-  if clash.order_as_wished(railway, routes) is some(order) {
-    return plan_in_order(railway, routes, order)
+  if clash.is_as_wished(railway, first) {
+    // No train is held, so there's nothing to mend. Any other order could only change their tracks.
+    first
+  } else if clash.order_as_wished(railway, routes) is some(order) {
+    // No train need be held. Ending waits one train at a time mightn't find that, as two can be
+    // waiting on each other.
+    plan_in_order(railway, routes, order)
+  } else {
+    // There's a clash, so the first plan's choices stand, but no wait may be needless. Going on to
+    // the next stop changes the day least, so those waits have first claim to any free track.
+    nearest = needless.end_at_next_stop(railway, routes, first)
+    settled = needless.end_at_any_stop(railway, routes, nearest)
+    replan.with_reasons(railway, first, settled)
   }
-
-  plan =
-    needless.end_at_any_stop(railway, routes, needless.end_at_next_stop(railway, routes, first))
-  if plan == first { plan } else { with_reasons(railway, first, plan) }
-}
-
-// Says why trains are passed over in a plan that was made from `first`.
-fn with_reasons(railway: Railway, first: Plan, plan: Plan) -> Plan {
-  claim if rules.is_safe_plan(railway, plan) { rules.is_safe_plan(railway, result) }
-
-  routes = plan.moves.map(made => made.map(move => move.leg))
-  moves = List.filled_by(plan.moves.size, train => {
-    List.filled_by(plan.moves[train].size, index => Move {
-      ..plan.moves[train][index],
-      deferrals: replan.deferrals_of(railway, routes, first, plan, train, index),
-    })
-  })
-
-  proof rules.reasons_change_nothing(railway, plan, Plan { moves, box: plan.box })
-  Plan { moves, box: plan.box }
 }
 
 // Plans the day by choosing as it goes. The earliest train that can't jam the line is sent next,

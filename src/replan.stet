@@ -4,8 +4,26 @@ import ./dispatch { Deferrals, Move, Plan }
 import ./gridlock
 import ./railway { Railway }
 import ./route { Leg }
+import ./rules
 import ./timing
 import ./waits { Cause }
+
+// The same plan, which was made from `first`, with the reasons why trains are passed over in it.
+pub fn with_reasons(railway: Railway, first: Plan, plan: Plan) -> Plan {
+  claim if rules.is_safe_plan(railway, plan) { rules.is_safe_plan(railway, result) }
+
+  if plan == first { return plan }
+  routes = plan.moves.map(made => made.map(move => move.leg))
+  moves = List.filled_by(plan.moves.size, train => {
+    List.filled_by(plan.moves[train].size, index => Move {
+      ..plan.moves[train][index],
+      deferrals: deferrals_of(railway, routes, first, plan, train, index),
+    })
+  })
+
+  proof rules.reasons_change_nothing(railway, plan, Plan { moves, box: plan.box })
+  Plan { moves, box: plan.box }
+}
 
 // Whether a train's move could jam the line, with the others where they are at a time. Those that
 // move in that very second may have gone before it or after.
@@ -56,7 +74,7 @@ fn still_true(
 // Why a train is passed over for one of its moves in `plan`, which was made from `first`. It keeps
 // the reasons that still hold. If its wait has changed, it's also giving way from the first time
 // that its way is clear and no jam is feared.
-pub fn deferrals_of(
+fn deferrals_of(
   railway: Railway,
   routes: [List<Leg>],
   first: Plan,
