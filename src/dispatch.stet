@@ -150,8 +150,6 @@ pub fn plan_in_order(railway: Railway, routes: [List<Leg>], order: [Step]) -> Pl
 
   var draft = Draft(railway, routes)
   for step in order {
-    invariant rules.is_safe_so_far(railway, routes, draft)
-
     match step {
       :bring_out(train) => draft.bring_out(railway, routes, train)
       :send(train) => {

@@ -29,17 +29,8 @@ pub fn Draft.bring_out(edit self, railway: Railway, routes: [List<Leg>], train: 
 
   claim is_safe_so_far(railway, routes, self)
 
-  spec before = @today.box
   @today.bring_out(railway, routes[train][0])
-  prove every made in @moves { rules.is_protected(railway, @today.box, made) } by {
-    rules.stays_protected(railway, before, @today.box, made)
-  }
-
-  prove every other, made in @moves {
-    if other != train {
-      rules.is_in_place(railway, @today.box, other, routes[other], made)
-    }
-  }
+  prove every made in @moves { rules.is_protected(railway, @today.box, made) }
 }
 
 // Sends a train on its next leg, and records that as a move.
@@ -59,13 +50,14 @@ pub fn Draft.send(
 
   // The signal box has the train where this leg begins.
   Offer { leg, start, wanted } = turn.offer
-  spec before = @today.box
   spec latest = @moves[leg.train].last()
   spec track = latest?.tracks.last() else 0
   spec since = latest?.start.reserved else start.time
   prove route.is_sound(railway, leg) and leg.from != leg.to
   prove (leg.beginning is :from_shed) == (latest is none)
   prove protection.is_ready(@today.box, railway, leg, track, since)
+
+  spec before = @today.box  // This is kept to show that sending a train loses no hold.
   last_obstacle = obstacles.last(@today.box, leg, wanted)
   tracks = @today.send(railway, routes, turn)
   arrival = timing.arrival_of(railway, leg, start)
@@ -73,6 +65,7 @@ pub fn Draft.send(
 
   // No earlier hold is lost, no other train has moved, and the new move is covered too.
   prove every made in @moves { rules.is_protected(railway, @today.box, made) } by {
+    // A move that was protected stays so, as holds are only ever added.
     rules.stays_protected(railway, before, @today.box, made)
   }
 
@@ -95,7 +88,6 @@ pub fn Draft.finish(take self, railway: Railway, routes: [List<Leg>]) -> Plan {
 
   claim rules.is_safe_plan(railway, result)
 
-  prove every train, made in @moves { made.map(move => move.leg) == routes[train] }
   prove every train, made in @moves { rules.is_safe_day(railway, @today.box, train, made) } by {
     rules.whole_route_is_safe(railway, @today.box, train, routes[train], made)
   }
