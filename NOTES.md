@@ -23,8 +23,6 @@ None.
 - Numbers have wide ranges, such as 10,000 km of line and 100 tracks at a place, and one outside its range is refused with its line number.
 - A run's minutes are plain digits, with no sign, and are followed by a space and `min`.
 - Wished-for times lie within one day, though a delay can run past midnight.
-- "Up" is toward the higher end of the line, or away from the first place if there are no heights.
-- `--out` is refused if it's the gala file, even by a link or by `< file`. A file that comes through a pipe can't be recognized.
 
 ### How trains run
 - A train that's too long for one of a run's stops is held back from that run and all its later ones. The picture and the timetable say why, and the command still succeeds.

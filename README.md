@@ -1,17 +1,73 @@
 # Meeting at the Passing Loop
 
-Shows how a gala timetable will play out on a single-track mountain railway. It reserves track ahead of each train, decides who waits at which loop, and carries delays forward. The result is one animated SVG, with the line, a clock, a caption for every wait and a graph of the whole day. Open it in a web browser. However long the line, the clock and the captions keep their size, and the line and the graph shrink to fit. Each of the first twelve trains has a colour of its own, and after that the colours repeat.
+This program shows the volunteers of a single-track mountain railway how a gala timetable will play out. You give it the line, the trains and the times at which you'd like them to leave. It decides which train waits at which loop, carries the delays forward, and explains every wait. It gives you the day as a timetable or as an animated picture.
+
+## Trying it
+
+This gala is in examples/meeting.txt. Two trains set off toward each other, and there's one loop where they can pass.
+
+    title: Meeting at the passing loop
+
+    station Foot: km 0, length 100
+    loop Birch Loop: km 2, length 80
+    station Summit: km 5, length 100
+
+    train Heather: length 60
+      run: Foot 10:00, Summit
+    train Ptarmigan: length 45
+      run: Summit 10:00, Foot
+
+Build the program, and ask it for the timetable:
 
     stet build
-    tmp/main examples/gala.txt --out gala.svg
-    tmp/main examples/gala.txt --out gala.svg --start 10:45 --speed 20
-    tmp/main examples/gala.txt --timetable
-    tmp/main examples/limits.txt --out limits.svg
-    tmp/main examples/dining.txt --out dining.svg
+    tmp/main examples/meeting.txt --timetable
 
-The animation loops, at a minute a second unless you give `--speed`. `--start` opens it at any time that its clock shows, so ten past midnight at the end of the day is 24:10, and not 00:10. `--timetable` writes the same times and captions as text. With no file it reads standard input, and with no `--out` it prints. It exits with 1 for a mistake in the gala file, 2 for a bad option or an unreadable file, and 3 if it can't write.
+It prints this:
+
+    Meeting at the passing loop
+
+    Wished    Train      From    To      Leaves    Arrives   Outcome
+    10:00:00  Heather    Foot    Summit  10:00:00  10:19:55  4 min 5 s late
+    10:00:00  Ptarmigan  Summit  Foot    10:00:00  10:15:50  on time
+
+    Heather, 60 m, priority 1
+      09:55:00  Boards at Foot, due out at 10:00.
+      10:00:00  Runs up to Birch Loop, arriving at 10:06:50, on time.
+      10:06:50  Waits at Birch Loop for Ptarmigan to come down the single line.
+      10:10:05  Runs up to Summit, arriving at 10:19:55, 4 min 5 s late.
+      10:19:55  Ends its day at Summit.
+
+    Ptarmigan, 45 m, priority 1
+      09:55:00  Boards at Summit, due out at 10:00.
+      10:00:00  Runs down to Foot, arriving at 10:15:50, on time.
+      10:15:50  Ends its day at Foot.
+
+To watch the same day, save the picture and open it in a web browser:
+
+    tmp/main examples/meeting.txt --out meeting.svg
+
+The picture is one animated SVG, which plays over and over. It has the line, a clock, a board with a caption for each train, and a graph of the whole day. However long the line is, the clock and the captions keep their size, and the line and the graph shrink to fit. Each of the first twelve trains has a colour of its own, and after that the colours repeat.
+
+There are three more galas to try. examples/gala.txt is a busier day, examples/limits.txt has speed limits, and examples/dining.txt has timed runs.
+
+## The command
+
+The program reads the gala file that you name, or standard input if you name none.
+
+| Option | What it does |
+|-|-|
+| `--timetable` | It writes the times and the captions as text, in place of the picture. |
+| `--out FILE` | It saves the result in that file. Otherwise the result is printed. |
+| `--speed N` | It plays N seconds of the day each second. Otherwise N is 60. |
+| `--start TIME` | It opens the animation at that time, which can be any that its clock shows. Ten past midnight at the end of the day is 24:10, and not 00:10. |
+
+The program refuses to save over the gala file, even by a link or if you give it with `< file`. But it can't recognize a file that comes through a pipe, so `cat gala.txt | tmp/main --out gala.txt` would replace your gala.
+
+It exits with 1 for a mistake in the gala file, with 2 for a bad option or a file that it can't read, and with 3 if it can't write.
 
 ## The gala file
+
+A gala file lists the places along the line, any speed limits, and the trains with their runs. This one shows each kind of line.
 
     # Places go in order along the line, and before the trains.
     title: Spring gala
@@ -38,7 +94,7 @@ The animation loops, at a minute a second unless you give `--speed`. `--start` o
 | `tracks` | how many trains a place holds | 2 |
 | `height` | metres, for the drawing and to tell up from down. Give all or none | a steady climb |
 | `speed` | whole km/h from 1 to 1000, of a train or a limit | a train does 20, and a limit doesn't apply |
-| `up`, `down` | the same, for one direction as the captions name it | `speed` |
+| `up`, `down` | the same, for one way only | `speed` |
 | `in N min` | after `run`, how long it should take, in whole minutes from 1 to 1440. `min` is required | the run goes at the train's speed |
 | `from`, `to` | where a limit begins and ends, written like `km`, with `from` the lower | required |
 | `priority` | how many times a minute's lateness counts. Higher matters more | 1 |
@@ -48,6 +104,8 @@ The animation loops, at a minute a second unless you give `--speed`. `--start` o
 | `margin` | seconds that track stays reserved after a train clears it | 30 |
 
 A run lists its stops, each with an optional wished-for departure. The first needs one, and the last has none. A train's next run starts where its last one ended.
+
+Up is toward the higher end of the line, or away from the first place if there are no heights.
 
 ## Timed runs
 
@@ -77,38 +135,65 @@ But no wait is needless. A wait is needless if, in the finished day, the train c
 
 A gala of 12 trains and 120 runs usually takes under a second, and up to two or three on a crowded line of 30 places, with or without 20 limits. One of 100 trains and 400 runs, over 30 places, takes one to three minutes.
 
-## What's proved, and what's tested
+## What's proved, and what's only tested
 
-Proved, for every plan that the program makes. The claims are on `plan_day`, in src/dispatch.stet, and on `speed_of`, in src/route.stet.
+The rules that keep trains apart, and those that time them, are proved for every plan that the program makes. That the plan is a good one, and that the timetable and the picture show it truly, is only tested. `stet prove --thorough` checks the proofs, and `stet test --thorough --scripts` runs the tests.
+
+### What's proved
+
+The claims are on `plan_day`, in src/dispatch.stet, and on `speed_of`, in src/route.stet.
+
+Trains are kept apart.
 - Two trains are never on one single-track section together. One has been gone for a margin by the time that the other sets off for it.
 - No two reservations of a section share a second. Nor do two of one track at a loop or a station, and a place has only the tracks that it was given.
 - A train sets off only once it has reserved every section as far as a place that's long enough for it, a track there, and a track at any short loop on the way.
 - It keeps each of those until a margin after its tail has left it. It leaves a place from the track that it came in on, and keeps its last one until it's put away.
-- A train makes each of its runs, up to the first with a stop that's too short for it, and none from there on. It stops at every booked stop, and stands for at least the dwell or the turnaround before it goes on.
+
+Trains do what's booked.
+- A train makes each of its runs, up to the first with a stop that's too short for it, and none from there on.
+- It stops at every booked stop, and stands for at least the dwell or the turnaround before it goes on.
 - No train leaves a stop before the time that's wished there.
+
+Trains go at the right speeds.
 - Each run has one speed. An ordinary run has its train's own speed that way, and a timed run never has more.
-- A timed run gets the lowest whole speed that would be in time with the line to itself, or its train's own speed if no lower one would be. On the day, a wait or a wished-for time can make it take longer. Adding up how long it would take alone is only tested.
+- A timed run gets the lowest whole speed that would be in time with the line to itself, or its train's own speed if no lower one would be. On the day, a wait or a wished-for time can make it take longer.
 - At every point on its way, a train is timed at the lowest of its run's speed and the limits that any part of it is in.
 - From one place that a train fits to the next, each stretch at one speed takes its time, rounded up to a second. Starting and braking time are added wherever it starts or stops.
 
-Where the proofs stop:
-- They begin with the gala as it was read, and end with the plan. Reading the file, telling which way is up and picking the speeds for that way, the timetable's words and the picture are only tested.
-- They take the program's word for when a train's tail passes a point, which is worked out in src/motion.stet and src/pace.stet. To within a millisecond, that time is proved to be no sooner than the train's speeds allow, to include all of the starting time from half way on, and to be no later if the train runs through the next place. The rest of how a train speeds up and slows down is only tested, including where it has to begin braking.
-- They say nothing of a run of the program that stops with an error or never ends. That the line never jams is checked at each step of planning, and the program would stop if it did.
-- They don't say that the plan is a good one: that priorities are heeded, that no wait is needless, that a timetable with no clash has no waits, or that a train leaves or gives up track as soon as it could.
+### Where the proofs stop
 
-Only tested, on examples and on random galas, crowded or quiet, most of it with and without limits and timed runs:
+- They begin with the gala as it was read, and end with the plan. Reading the file, the timetable's words and the picture are only tested.
+- Telling which way is up, picking the speeds for that way, and adding up how long a timed run would take alone are only tested.
+- They take the program's word for when a train's tail passes a point, which is worked out in src/motion.stet and src/pace.stet. To within a millisecond, that time is proved to be no sooner than the train's speeds allow, to include all of the starting time from half way on, and to be no later if the train runs through the next place. The rest of how a train speeds up and slows down is only tested, including where it has to begin braking.
+- They say nothing of a run of the program that stops with an error or never ends. That the line never jams is checked at each step of planning, and that every train has finished its day is checked on every plan. The program would stop if either check failed.
+- They don't say that priorities are heeded, that no wait is needless, that a timetable with no clash has no waits, or that a train leaves or gives up track as soon as it could.
+
+### What's only tested
+
+These are tested on examples and on random galas, crowded or quiet, and most of them with and without limits and timed runs.
+
+The plan is a reasonable one.
 - The line never jams, in the planner's order or in any other that it allows.
-- No wait is needless, by a separate search that tries every second of every wait. A day with a clash that had none as first planned is unchanged, and over many galas, ending them lowers the lateness weighted by priority.
+- No wait is needless, by a separate search that tries every second of every wait. Ending needless waits changes nothing in a day that has none, and over many galas it lowers the lateness weighted by priority.
 - In a timetable with no clash, each train has the times that it has in a gala of its own. The planner finds a clash just where a separate count of who wants each piece of track does.
-- A train is late away only if another holds track that it needs, or has been promised it. Every wait has a caption, and the trains, places, directions and lengths that it names are the right ones for as long as it's shown.
-- A train that stands at a clear line is given a reason. One that gives way lets the other move first, and one that's kept back for fear of a jam could otherwise have gone. Nothing checks that giving way really loses less time, or that going really would have jammed the line, and either can be untrue.
+- A train is late away only if another holds track that it needs, or has been promised it.
+- The time that a timed run would take alone is what the planner gives it in a gala of its own.
+
+The words are true.
+- Every wait has a caption, and the trains, places, directions and lengths that it names are the right ones for as long as it's shown.
+- A train that stands at a clear line is given a reason. One that gives way lets the other move first, and one that's kept back for fear of a jam could otherwise have gone.
 - The table has the plan's times, and says truly how late each arrival is. A train that leaves late is shown as at least that late until its next wished-for departure, and the table agrees with the captions.
-- The time that a timed run would take alone is what the planner gives it in a gala of its own. The timetable and the board give its speed and its time, and say if it can't go fast enough. The table then gives the same two times.
+- The timetable and the board give a timed run's speed and its time, and say if it can't go fast enough. The table then gives the same two times.
 - Each move lists the right limits in the right order, and the board names those that are slowing the train.
+
+The picture shows the plan.
+- At the time on its clock, it has the right lit track and colour, each train on its own rails, the red signal, the steam, the board and the graph. A train is checked to a pixel at each place and wherever its speed changes, and more loosely in between.
 - Each limit has its bands, and a sign that's clear of trains, places' names and other signs.
-- The picture shows the plan at the time on its clock: the lit track and its colour, each train on its own rails, the red signal, the steam, the board and the graph. A train is checked to a pixel at each place and wherever its speed changes, and more loosely in between. These tests play the SVG with a small player of their own. One gala is also played in Chromium, and no other browser has been tried.
 - A longer line makes nothing smaller in the header or on the board, and no part of the picture covers another.
 - Twelve trains have colours that are well apart, to ordinary colour vision.
 
-Reading the file, not saving over it, the range of `--start`, keeping the output of a gala from before there were limits or timed runs, fitting a timed run's words beside the other captions, breaking ties and choosing who gives way are tested on examples.
+The tests play the SVG with a small player of their own. One gala is also played in Chromium, and no other browser has been tried.
+
+Reading the file, not saving over it, the range of `--start`, fitting a timed run's words beside the other captions, breaking ties and choosing who gives way are tested on examples. The text and the picture of two example galas are checked byte for byte.
+
+Nothing checks that giving way really loses less time, or that going sooner really would have jammed the line. A caption that says either can be untrue.
